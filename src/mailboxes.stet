@@ -1,0 +1,38 @@
+// The mailboxes that have to move. Other modules refer to one by its position in the file.
+import unicode
+import ./load { Load }
+import ./sheet
+
+pub data Mailbox { name: Text, load: Load }
+
+pub type Directory { pub readonly mailboxes: List<Mailbox>, position_by_key: Map<Text, Size> }
+
+// Mail systems ignore case, so "Ann" and "ann" are one mailbox.
+pub fn Directory.find(self, name: Str) -> Size? { try @position_by_key.get(unicode.name_key(name)) }
+
+// The total is checked here, so that no sum of mailboxes can overflow later.
+pub fn parse(text: Str) -> Directory {
+  columns = sheet.Columns { required: ["mailbox", "size"], optional: ["tickets"] }
+  rows = sheet.rows(text, columns)
+  var directory = Directory { mailboxes: [], position_by_key: Map() }, total = Load {}
+  for position, row in rows {
+    mailbox = parse_mailbox(row)
+    if directory.find(mailbox.name) is some(earlier) {
+      fail row.mistake("\"{mailbox.name}\" is already on line {rows[earlier].line}")
+    }
+
+    total = total.checked_plus(mailbox.load)
+      else fail row.mistake("the mailboxes add up to more than can be counted")
+    directory.position_by_key[unicode.name_key(mailbox.name)] = position
+    directory.mailboxes.push(mailbox)
+  }
+
+  directory
+}
+
+fn parse_mailbox(row: sheet.Row) -> Mailbox {
+  name = row.label("mailbox")
+  if name.is_empty() { fail row.mistake("the mailbox has no name") }
+  tickets = if row.text("tickets").is_empty() { 1 } else { row.count("tickets") }
+  Mailbox { name, load: Load { bytes: row.bytes("size"), tickets } }
+}

@@ -1,0 +1,75 @@
+// Reads a CSV file whose first row names its columns. Every mistake gives its line.
+import csv
+import settings
+import unicode
+
+pub data Mistake { line: Int, message: Text }
+
+pub data Columns { required: List<Text>, optional: List<Text> }
+
+pub type Row { pub readonly line: Int, cells: Map<Text, Text> }
+
+// Returns the rows that have something in them.
+pub fn rows(text: Str, columns: Columns) -> List<Row> {
+  var found = List<Row>()
+  {
+    var reader = csv.named_reader(text, ',')
+    reader.rename_columns(name => name.trim().lower_ascii())
+    columns.check(reader.names)
+    while reader.next() {
+      if reader.row.all(cell => cell.is_blank()) { continue }
+      var cells = Map<Text, Text>()
+      for at, name in reader.names { cells[name] = unicode.trim(reader.row[at]) }
+      found.push(Row { line: reader.line, cells })
+    }
+  } catch csv.ParseError(e) {
+    fail Mistake { line: e.line, message: "{e.kind.message()}" }
+  }
+
+  found
+}
+
+// An unknown column is refused, since ignoring a misspelled one would silently drop what it says.
+fn Columns.check(self, names: [Text]) {
+  if @required.first_where(name => not names.has(name)) is some(missing) {
+    fail Mistake { line: 1, message: "there's no column named \"{missing}\"" }
+  }
+
+  known = @required + @optional
+  if names.first_where(name => not known.has(name)) is some(unknown) {
+    choices = known.join(", ")
+    fail Mistake { line: 1, message: "the column \"{unknown}\" isn't one of {choices}" }
+  }
+}
+
+pub fn Row.mistake(self, message: Str) -> Mistake { Mistake { line: @line, message } }
+
+// The mistake of a cell that doesn't hold what its column is for.
+pub fn Row.expected(self, column: Str, wanted: Str) -> Mistake {
+  @mistake("{column} should be {wanted}, but is \"{@text(column)}\"")
+}
+
+// An optional column that was left out reads as an empty cell.
+pub fn Row.text(self, column: Str) -> Str {
+  if @cells.get(column) is some(cell) { cell } else { "" }
+}
+
+// Text that will be printed, where a line break or an escape code could pass for part of the plan.
+pub fn Row.label(self, column: Str) -> Str {
+  text = @text(column)
+  if text.chars.any(c => c.is_unsafe_to_print()) {
+    fail @mistake("{column} has a line break or another control character")
+  }
+
+  text
+}
+
+pub fn Row.bytes(self, column: Str) -> Int {
+  settings.SizeBase.decimal.parse_size(@text(column))
+    else fail @expected(column, "a size such as 750MB or 1.5GB")
+}
+
+pub fn Row.count(self, column: Str) -> Int {
+  if @text(column).to_int() is some(number) and number >= 0 { return number }
+  fail @expected(column, "a whole number, 0 or more")
+}

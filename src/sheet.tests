@@ -1,0 +1,26 @@
+fn read_sample(text: Str) -> List<Row> {
+  rows(text, Columns { required: ["name"], optional: ["size"] })
+}
+
+test "a spreadsheet's export is read, whatever its column order, case, spaces and empty rows" {
+  found = read_sample("\u{feff}Size, NAME\r\n1.5GB, ann \r\n,\r\n\r\n2 KiB,\"lee, bo\"\r\n")
+  expect found.map(row => (row.line, copy row.text("name"), row.bytes("size")))
+    == [(2, "ann", 1_500_000_000), (5, "lee, bo", 2048)]
+}
+
+expect read_sample("name\nann")[0].text("size") == ""
+expect read_sample("") fails Mistake { line: 1, message: "there's no column named \"name\"" }
+
+expect read_sample("name,sise") fails Mistake {
+  line: 1,
+  message: "the column \"sise\" isn't one of name, size",
+}
+
+expect read_sample("name,Name") fails Mistake { line: 1, .. }
+expect read_sample("name\nann\nbo,1") fails Mistake { line: 3, .. }
+
+test "a cell that isn't a size or a count is refused" {
+  row = read_sample("name,size\nann,{each("", "-1", "big", "0.5", "99999999999999999999")}")[0]
+  expect row.bytes("size") fails Mistake { line: 2, .. }
+  expect row.count("size") fails Mistake { line: 2, .. }
+}
