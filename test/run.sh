@@ -19,10 +19,11 @@ expect_text() {
 }
 
 printf 'mailbox,size\nann,6GB\nbo,3GB\n' > mailboxes.csv
-expect_exit 0 "$PROGRAM" mailboxes.csv
+printf 'user,mailbox,uses_per_week\nbo,ann,5\n' > links.csv
+expect_exit 0 "$PROGRAM" mailboxes.csv links.csv
 expect_text out '2 mailboxes'
 
-expect_exit 2 "$PROGRAM" missing
+expect_exit 2 "$PROGRAM" missing links.csv
 expect_text err 'no such file or folder'
 
 expect_exit 0 "$PROGRAM" --help
