@@ -2,17 +2,23 @@
 import cli
 import io
 import system
+import ./calendar { Calendar }
 import ./links
 import ./mailboxes
+import ./migration { Migration }
 import ./sheet
 
 // Divides mailboxes into migration weekends, keeping people with the mailboxes that they use.
 data Options {
-  mailboxes: cli.File,  // CSV: mailbox, size, and optionally tickets
-  links: cli.File,      // CSV: user, mailbox, uses_per_week, and optionally essential and access
+  mailboxes: cli.File,   // CSV: mailbox, size, and optionally tickets
+  links: cli.File,       // CSV: user, mailbox, uses_per_week, and optionally essential and access
+  weekends: cli.File,    // CSV: from, transfer, help_desk, and optionally to
+  blackouts: cli.File?,  // CSV: from, and optionally to and reason
 }
 
-Options is cli.Cli { mailboxes as "MAILBOXES", links as "LINKS" }
+Options is cli.Cli {
+  mailboxes as "MAILBOXES", links as "LINKS", weekends as "WEEKENDS"
+}
 
 type BadInput { message: Text }
 
@@ -23,18 +29,28 @@ fn read_file<T: Owned>(file: cli.File, parse: fn(Str) -> T fails sheet.Mistake) 
   }
 }
 
-fn summarize(options: Options) -> Text {
+fn read_migration(options: Options) -> Migration {
   directory = read_file(options.mailboxes, text => mailboxes.parse(text))
   all_links = read_file(options.links, text => links.parse(text, directory))
-  "{directory.mailboxes.size} mailboxes, {all_links.size} links"
+  offered = read_file(options.weekends, text => calendar.parse_weekends(text))
+  var blackouts = List<calendar.Blackout>()
+  if options.blackouts is some(file) {
+    blackouts = read_file(file, text => calendar.parse_blackouts(text))
+  }
+
+  Migration {
+    mailboxes: directory.mailboxes,
+    links: all_links,
+    calendar: Calendar(offered, blackouts),
+  }
 }
 
 fn main() -> u8 {
-  options = cli.read<Options>("mailwaves") catch e { return cli.report(e) }
-  summary = summarize(options) catch e {
+  options = cli.read<Options>("mailwaves", reject_repeats: true) catch e { return cli.report(e) }
+  migration = read_migration(options) catch e {
     return io.report(2, "mailwaves: {system.unquoted_line(e.message)}")
   }
 
-  Console.print(summary)
+  Console.print("{migration.mailboxes.size} mailboxes, {migration.calendar.open.size} weekends")
   0
 }

@@ -1,6 +1,7 @@
 // Reads a CSV file whose first row names its columns. Every mistake gives its line.
 import csv
 import settings
+import time
 import unicode
 
 pub data Mistake { line: Int, message: Text }
@@ -72,4 +73,8 @@ pub fn Row.bytes(self, column: Str) -> Int {
 pub fn Row.count(self, column: Str) -> Int {
   if @text(column).to_int() is some(number) and number >= 0 { return number }
   fail @expected(column, "a whole number, 0 or more")
+}
+
+pub fn Row.date(self, column: Str) -> time.Date {
+  time.Date.read(@text(column)) else fail @expected(column, "a date such as 2027-03-06")
 }
