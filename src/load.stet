@@ -12,3 +12,5 @@ pub fn Load.checked_plus(self, other: Load) -> Load? {
     tickets: try @tickets.checked_add(other.tickets),
   }
 }
+
+pub fn Load.fits(self, room: Load) -> Bool { @bytes <= room.bytes and @tickets <= room.tickets }
