@@ -6,6 +6,10 @@ pub fn Load.plus(self, other: Load) -> Load {
   Load { bytes: @bytes + other.bytes, tickets: @tickets + other.tickets }
 }
 
+pub fn Load.minus(self, other: Load) -> Load {
+  Load { bytes: @bytes - other.bytes, tickets: @tickets - other.tickets }
+}
+
 pub fn Load.checked_plus(self, other: Load) -> Load? {
   Load {
     bytes: try @bytes.checked_add(other.bytes),
