@@ -6,6 +6,8 @@ import ./calendar { Calendar }
 import ./links
 import ./mailboxes
 import ./migration { Migration }
+import ./planner
+import ./report
 import ./sheet
 
 // Divides mailboxes into migration weekends, keeping people with the mailboxes that they use.
@@ -51,6 +53,14 @@ fn main() -> u8 {
     return io.report(2, "mailwaves: {system.unquoted_line(e.message)}")
   }
 
-  Console.print("{migration.mailboxes.size} mailboxes, {migration.calendar.open.size} weekends")
+  plan = planner.make_plan(migration) catch obstacle {
+    io.print_error(report.of_obstacle(obstacle))
+    return 1
+  }
+
+  io.with_stdout(add => add(report.of_plan(migration, plan))) catch e {
+    return io.report(3, "mailwaves: the plan wasn't written in full: {e}")
+  }
+
   0
 }

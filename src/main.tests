@@ -22,11 +22,62 @@ fn with_tool(scene: fn()) {
   })
 }
 
-test "the files are read" with scenarios {
+test "a plan has its waves, and warns of each link that breaks" with scenarios {
   with_tool(() => {
-    expect run_command(files) == CommandResult { stdout: "4 mailboxes, 3 weekends\n" }
-    expect run_command("{files} --blackouts b.csv")
-      == CommandResult { stdout: "4 mailboxes, 2 weekends\n" }
+    expect run_command("{files} --blackouts b.csv") == CommandResult {
+      stdout: """
+        Plan for 4 mailboxes, 18.0 GB in all
+          Waves: 2 (2027-03-06 to 2027-03-20)
+          Links that break for a time: 1 of 3
+          Blacked out: weekend of 2027-03-13 (audit)
+
+        Wave 1: weekend of 2027-03-06
+          2 mailboxes, 9.0 GB of 10.0 GB, 2 of 3 tickets
+            ann  6.0 GB
+            bo   3.0 GB
+
+        Wave 2: weekend of 2027-03-20
+          2 mailboxes, 9.0 GB of 10.0 GB, 2 of 3 tickets
+            cy     5.0 GB
+            sales  4.0 GB
+
+        Warnings
+          Who  Loses access to  From        Until       Days  Uses a week
+          ann  sales (send as)  2027-03-06  2027-03-20    14            2
+
+        """,
+    }
+  })
+}
+
+test "a plan with nothing to warn of says so" with scenarios {
+  with_tool(() => {
+    write_file("w.csv", "from,transfer,help_desk\n2027-03-06,18GB,4\n")
+    output = run_command(files).stdout
+    expect output.contains("  Waves: 1 (2027-03-06)\n")
+    expect output.ends_with("\n\nWarnings: none. Nobody loses access.\n")
+
+    write_file("m.csv", "mailbox,size\n")
+    write_file("l.csv", "user,mailbox,uses_per_week\n")
+    expect run_command(files) == CommandResult { stdout: "There are no mailboxes to move.\n" }
+  })
+}
+
+// Returns what's said when there's no plan for these weekends.
+fn refusal(weekend_rows: Str) -> Text {
+  write_file("w.csv", "from,to,transfer,help_desk\n{weekend_rows}")
+  outcome = run_command(files)
+  expect outcome.exit_code == 1 and outcome.stdout == ""
+  outcome.stderr
+}
+
+test "there's no plan if the mailboxes can't be arranged to fit" with scenarios {
+  with_tool(() => {
+    expect refusal("2027-03-06,,10GB,3\n2027-03-13,,8GB,3") == """
+      No plan: no arrangement of the mailboxes fits the weekends' limits.
+      Offer another weekend, or raise a limit.
+
+      """
   })
 }
 

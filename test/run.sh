@@ -22,7 +22,11 @@ printf 'mailbox,size\nann,6GB\nbo,3GB\n' > mailboxes.csv
 printf 'user,mailbox,uses_per_week\nbo,ann,5\n' > links.csv
 printf 'from,transfer,help_desk\n2027-03-06,10GB,5\n' > weekends.csv
 expect_exit 0 "$PROGRAM" mailboxes.csv links.csv weekends.csv
-expect_text out '2 mailboxes'
+expect_text out 'Wave 1: weekend of 2027-03-06'
+
+printf 'from,transfer,help_desk\n2027-03-06,8GB,5\n' > tight.csv
+expect_exit 1 "$PROGRAM" mailboxes.csv links.csv tight.csv
+expect_text err 'No plan'
 
 expect_exit 2 "$PROGRAM" missing links.csv weekends.csv
 expect_text err 'no such file or folder'
