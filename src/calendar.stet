@@ -63,6 +63,14 @@ pub fn Calendar.new(offered: [Weekend], take blackouts: List<Blackout>) -> Calen
   Calendar { open, closed, blackouts }
 }
 
+pub fn Calendar.has_room_for(self, load: Load) -> Bool {
+  claim result == any weekend in @open {
+    load.bytes <= weekend.limit.bytes and load.tickets <= weekend.limit.tickets
+  }
+
+  @open.any(weekend => load.fits(weekend.limit))
+}
+
 pub fn Blackout.closes(self, weekend: Weekend) -> Bool {
   claim result == falls_on(@period, weekend)
 

@@ -54,7 +54,7 @@ fn main() -> u8 {
   }
 
   plan = planner.make_plan(migration) catch obstacle {
-    io.print_error(report.of_obstacle(obstacle))
+    io.print_error(report.of_obstacle(migration, obstacle))
     return 1
   }
 

@@ -41,6 +41,10 @@ test "a plan has its waves, and warns of each link that breaks" with scenarios {
             cy     5.0 GB
             sales  4.0 GB
 
+        Linked groups that were cut
+          ann and 3 others: 18.0 GB, 4 tickets
+            Too big for any weekend, so it moves in waves 1, 2.
+
         Warnings
           Who  Loses access to  From        Until       Days  Uses a week
           ann  sales (send as)  2027-03-06  2027-03-20    14            2
@@ -75,6 +79,50 @@ test "there's no plan if the mailboxes can't be arranged to fit" with scenarios 
   with_tool(() => {
     expect refusal("2027-03-06,,10GB,3\n2027-03-13,,8GB,3") == """
       No plan: no arrangement of the mailboxes fits the weekends' limits.
+      Offer another weekend, or raise a limit.
+
+      """
+  })
+}
+
+test "a group that would fit an empty weekend isn't called too big" with scenarios {
+  with_tool(() => {
+    write_file("l.csv", "user,mailbox,uses_per_week,essential\nbo,ann,1,\ncy,sales,9,yes\n")
+    write_file("w.csv", "from,transfer,help_desk\n2027-03-06,12GB,3\n2027-03-13,6GB,3\n")
+    expect run_command(files).stdout.contains("""
+      Linked groups that were cut
+        ann and 1 other: 9.0 GB, 2 tickets
+          No weekend had enough room left, so it moves in waves 1, 2.
+
+      Warnings
+      """)
+  })
+}
+
+test "everything that can't be split and fits no weekend is reported" with scenarios {
+  with_tool(() => {
+    expect refusal("2027-03-06,,4GB,9\n2027-03-13,,4.5GB,9") == """
+      No plan: these can't be split, and are too big for any weekend.
+        ann and 1 other: 9.0 GB, 2 tickets
+          The closest fit is 2027-03-13, which is short by 4.5 GB.
+          Essential: bo uses ann (40 a week)
+        cy: 5.0 GB, 1 ticket
+          The closest fit is 2027-03-13, which is short by 500.0 MB.
+      Raise a weekend's limits, shrink a mailbox, or mark fewer links as essential.
+
+      """
+
+    // One weekend has the bytes and another the tickets, but none has both.
+    expect refusal("2027-03-06,,1TB,1\n2027-03-13,,4GB,9")
+      .contains("The closest fit is 2027-03-06, which is short by 1 ticket.\n")
+  })
+}
+
+test "too few weekends are reported, with what's missing" with scenarios {
+  with_tool(() => {
+    expect refusal("") == "No plan: no weekend is offered that isn't blacked out.\n"
+    expect refusal("2027-03-06,,10GB,3") == """
+      No plan: all the open weekends together are short by 8.0 GB and 1 ticket.
       Offer another weekend, or raise a limit.
 
       """

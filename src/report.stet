@@ -2,6 +2,9 @@
 import printf
 import unicode
 import ./calendar { Calendar, Weekend }
+import ./groups { Group }
+import ./links { Link }
+import ./load { Load }
 import ./migration { Migration }
 import ./plan { Outage, Plan, Wave }
 import ./planner { Obstacle }
@@ -12,6 +15,7 @@ pub fn of_plan(migration: Migration, plan: Plan) -> Text {
 
   var sections: List<Text> = [summary(migration, waves, plan.outages)]
   for at, wave in waves { sections.push(wave_section(migration, at + 1, wave)) }
+  if not plan.outages.is_empty() { sections.push(cuts_section(migration, waves)) }
   sections.push(warnings_section(migration, plan.outages))
   sections.join("\n")
 }
@@ -55,6 +59,43 @@ fn wave_section(migration: Migration, number: Int, wave: Wave) -> Text {
   )
 }
 
+fn cuts_section(migration: Migration, waves: [Wave]) -> Text {
+  var wave_number = List.filled(migration.mailboxes.size, 0)
+  for at, wave in waves {
+    for member in wave.members { wave_number[member] = at + 1 }
+  }
+
+  var text = "Linked groups that were cut\n"
+  for group in groups.by_any_link(migration).groups(migration) {
+    numbers = Set.of(group.members.map(member => wave_number[member])).keys().sorted()
+    if numbers.size == 1 { continue }
+
+    reason = if migration.calendar.has_room_for(group.load) {
+      "No weekend had enough room left"
+    } else {
+      "Too big for any weekend"
+    }
+
+    text += "  {group_title(migration, group)}\n"
+    text += "    {reason}, so it moves in waves {numbers.map(number => "{number}").join(", ")}.\n"
+  }
+
+  text
+}
+
+// A group is named after its largest mailbox.
+fn group_title(migration: Migration, group: Group) -> Text {
+  largest = group.members.max_by(member => migration.mailboxes[member].load.bytes)
+    else panic("a group has a member")
+  others = if group.members.size == 1 {
+    ""
+  } else {
+    " and {(group.members.size - 1).with_noun("other")}"
+  }
+
+  "{migration.mailboxes[largest].name}{others}: {size_text(group.load.bytes)}, {count_tickets(group.load.tickets)}"
+}
+
 // They're in the order that access is lost, so that each weekend's notices can be sent together.
 fn warnings_section(migration: Migration, outages: [Outage]) -> Text {
   if outages.is_empty() { return "Warnings: none. Nobody loses access.\n" }
@@ -72,15 +113,23 @@ fn warnings_section(migration: Migration, outages: [Outage]) -> Text {
       "{outage.from}",
       "{outage.until}",
       "{outage.days}",
-      link.uses.text().without_trailing_zeros(),
+      uses_text(link),
     ])
   }
 
   "Warnings\n" + indented_table(rows, [:left, :left, :left, :left, :right, :right], 2)
 }
 
-pub fn of_obstacle(obstacle: Obstacle) -> Text {
+pub fn of_obstacle(migration: Migration, obstacle: Obstacle) -> Text {
   match obstacle {
+    :no_weekends => "No plan: no weekend is offered that isn't blacked out."
+    :too_big(bundles) => "No plan: these can't be split, and are too big for any weekend.\n"
+      + bundles.map(bundle => too_big_lines(migration, bundle)).join("")
+      + "Raise a weekend's limits, shrink a mailbox, or mark fewer links as essential."
+    :short_by(load) => """
+      No plan: all the open weekends together are short by {excess_text(load)}.
+      Offer another weekend, or raise a limit.
+      """
     :no_fit => """
       No plan: no arrangement of the mailboxes fits the weekends' limits.
       Offer another weekend, or raise a limit.
@@ -91,6 +140,31 @@ pub fn of_obstacle(obstacle: Obstacle) -> Text {
       """
   }
 }
+
+// The essential links are listed least used first, as those are the likeliest to be given up.
+fn too_big_lines(migration: Migration, bundle: Group) -> Text {
+  closest = migration.calendar.open.min_by(
+    weekend => bundle.load.beyond(weekend.limit).share_of(bundle.load)
+  ) else panic("a bundle is only too big if there are weekends")
+  var text = "  {group_title(migration, bundle)}\n"
+  text += "    The closest fit is {closest.saturday}, which is short by "
+  text += "{excess_text(bundle.load.beyond(closest.limit))}.\n"
+  for link in bundle.links.filter(each => each.is_essential).sorted_by(each => each.uses) {
+    text += "    Essential: {migration.mailboxes[link.user].name} uses "
+    text += "{migration.mailboxes[link.owner].name} ({uses_text(link)} a week)\n"
+  }
+
+  text
+}
+
+fn excess_text(excess: Load) -> Text {
+  var parts = List<Text>()
+  if excess.bytes > 0 { parts.push(size_text(excess.bytes)) }
+  if excess.tickets > 0 { parts.push(count_tickets(excess.tickets)) }
+  parts.join(" and ")
+}
+
+fn uses_text(link: Link) -> Text { link.uses.text().without_trailing_zeros() }
 
 fn size_text(bytes: Int) -> Text { printf.format_size(bytes, :decimal) }
 
