@@ -1,0 +1,95 @@
+// The graph that the search works on. A node is some mailboxes that move together for now, and a
+// tie stands for all the links between two nodes.
+import random
+import ./groups { Partition }
+import ./load { Load }
+import ./migration { Migration }
+
+// Strength is in hundredths of a use a week.
+pub data Tie { other: Size, strength: Int }
+
+// Each tie is listed at both of its ends, and no node is tied to itself.
+pub type Network { pub readonly loads: List<Load>, pub readonly ties: List<List<Tie>> }
+
+// Has a node for each mailbox.
+pub fn Network.of(migration: Migration) -> Network {
+  var ties = List.filled(migration.mailboxes.size, List<Tie>())
+  for link in migration.links {
+    if link.user == link.owner { continue }
+
+    // Even a link that's never used is kept whole if that costs nothing.
+    strength = max(link.uses.units, 1)
+    ties[link.user].push(Tie { other: link.owner, strength })
+    ties[link.owner].push(Tie { other: link.user, strength })
+  }
+
+  Network { loads: migration.mailboxes.map(mailbox => mailbox.load), ties }
+}
+
+pub fn Network.size(self) -> Size { @loads.size }
+
+pub fn Network.nodes(self) -> List<Size> { List.filled_by(@size(), node => node) }
+
+// Has a node for each part.
+pub fn Network.merged(self, partition: Partition) -> Network {
+  var loads = List.filled(partition.count, Load {})
+  var ties = List.filled(partition.count, List<Tie>())
+  for node, part in partition.part_of {
+    loads[part] = loads[part].plus(@loads[node])
+    for tie in @ties[node] {
+      other = partition.part_of[tie.other]
+      if other != part { ties[part].push(Tie { other, strength: tie.strength }) }
+    }
+  }
+
+  var totals = List.filled(partition.count, 0)
+  Network { loads, ties: ties.map(each => combined(each, edit totals)) }
+}
+
+// Adds up the ties that lead to the same node. `totals` is scratch space, which is left all zero.
+fn combined(ties: [Tie], edit totals: [Int]) -> List<Tie> {
+  for tie in ties { totals[tie.other] += tie.strength }
+
+  var result = List<Tie>()
+  for tie in ties {
+    strength = replace(edit totals[tie.other], 0)
+    if strength > 0 { result.push(Tie { other: tie.other, strength }) }
+  }
+
+  result
+}
+
+// One round of finding tightly linked nodes. In a random order, each node that's still alone joins
+// the cluster of its closest neighbor, if `may_join` allows and the cluster stays within `cap`.
+pub fn Network.clusters(
+  self,
+  cap: Load,
+  edit rng: random.Rng,
+  may_join: fn(Size, Size) -> Bool,
+) -> Partition {
+  var leader_of = @nodes(), loads = copy @loads, is_alone = List.filled(@size(), true)
+  var order = @nodes()
+  rng.shuffle(edit order)
+  for node in order {
+    if not is_alone[node] { continue }
+
+    var closest: Size? = none, best_closeness = 0.0
+    for tie in @ties[node] {
+      leader = leader_of[tie.other]
+      together = loads[leader].plus(loads[node])
+      if not together.fits(cap) or not may_join(node, tie.other) { continue }
+
+      // A large cluster has strong ties just by being large, so it mustn't win for that alone.
+      closeness = F64(tie.strength) / (together.share_of(cap) + F64.epsilon()).sqrt()
+      if closeness > best_closeness { (closest, best_closeness) = (leader, closeness) }
+    }
+
+    leader = closest else continue
+    leader_of[node] = leader
+    loads[leader] = loads[leader].plus(loads[node])
+    is_alone[node] = false
+    is_alone[leader] = false
+  }
+
+  Partition.by_label(leader_of)
+}
