@@ -29,3 +29,38 @@ pub fn link(user: Size, owner: Size, uses: Int) -> Link {
 pub fn essential(user: Size, owner: Size) -> Link {
   Link { user, owner, uses: 1, is_essential: true }
 }
+
+// Few mailboxes and small numbers, so that links overlap and limits matter.
+pub type Position = Int where 0 <= it < 6
+pub type Small = Int where 0 <= it <= 5
+pub data DrawnLink { user: Position, owner: Position, uses: Small, kind: Small }
+pub data DrawnWeekend { weeks_skipped: Small, bytes: Small, tickets: Small }
+
+pub data Drawn { sizes: [Small; 6], links: List<DrawnLink>, weekends: [DrawnWeekend; 3] }
+
+pub fn Drawn.migration(self) -> Migration {
+  var weekends = List<Weekend>(), week = 0
+  for drawn in @weekends {
+    weekends.push(weekend(week, 4 + 2 * drawn.bytes, 1 + drawn.tickets))
+    week += 1 + drawn.weeks_skipped
+  }
+
+  drawn_links = @links.first_items(10).map(drawn => Link {
+    ..link(drawn.user, drawn.owner, drawn.uses),
+    is_essential: drawn.kind == 3,
+  })
+
+  migration(@sizes.map(size => Int(size)), drawn_links, weekends)
+}
+
+// The uses that are lost, in hundredths, with an unused link counted as one hundredth a week.
+pub fn lost_uses(given: Migration, weekend_of: [Size]) -> Int {
+  weekends = given.calendar.open
+  given.links.sum(each => {
+    days = time.days_between(
+      weekends[weekend_of[each.user]].saturday,
+      weekends[weekend_of[each.owner]].saturday,
+    )
+    max(each.uses.units, 1) * days.abs() / 7
+  })
+}

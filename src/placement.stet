@@ -1,0 +1,124 @@
+// Where a network's nodes are while the search runs, with the room left and the cost so far.
+import time
+import ./calendar { Weekend }
+import ./groups { Partition }
+import ./load { Load }
+import ./network { Network }
+
+// A node that's waiting is to be placed as soon as it fits, and one that's held is to be placed
+// later.
+pub type Spot = held | waiting | on(Size)
+
+pub type Placement {
+  pub readonly spots: List<Spot>,
+  // For each weekend. It's negative if the weekend is overloaded.
+  pub readonly room: List<Load>,
+  // Each tie's strength times the weeks between its ends, which measures the uses that are lost.
+  // A tie only counts once both ends are placed.
+  pub readonly cost: Int,
+  // For each weekend, the number of weeks since the first.
+  weeks: List<Int>,
+}
+
+// Every node starts out held.
+pub fn Placement.new(network: Network, weekends: [Weekend]) -> Placement {
+  Placement {
+    spots: List.filled(network.size(), Spot.held),
+    room: weekends.map(weekend => weekend.limit),
+    cost: 0,
+    weeks: weekends.map(weekend => time.days_between(weekends[0].saturday, weekend.saturday) / 7),
+  }
+}
+
+pub fn Placement.weekend_of(self, node: Size) -> Size? {
+  if @spots[node] is :on(weekend) { weekend } else { none }
+}
+
+pub fn Placement.release(edit self, node: Size) {
+  require @spots[node] is :held
+
+  @spots[node] = :waiting
+}
+
+pub fn Placement.put(edit self, network: Network, node: Size, weekend: Size) {
+  require @spots[node] is not :on(_)
+
+  @spots[node] = :on(weekend)
+  @room[weekend] = @room[weekend].minus(network.loads[node])
+  @cost += @cost_on(network, node, weekend)
+}
+
+// Takes a node off its weekend, and returns that weekend.
+pub fn Placement.lift(edit self, network: Network, node: Size) -> Size {
+  weekend = @weekend_of(node) else panic("only a placed node is lifted")
+  @spots[node] = :waiting
+  @room[weekend] = @room[weekend].plus(network.loads[node])
+  @cost -= @cost_on(network, node, weekend)
+  weekend
+}
+
+// What the node's ties would cost if it were on this weekend.
+pub fn Placement.cost_on(self, network: Network, node: Size, weekend: Size) -> Int {
+  var cost = 0
+  for tie in network.ties[node] {
+    if @spots[tie.other] is :on(theirs) {
+      cost += tie.strength * (@weeks[weekend] - @weeks[theirs]).abs()
+    }
+  }
+
+  cost
+}
+
+// The earliest of the weekends that would cost the node least, if room were no object. That's the
+// weighted median of its neighbors' weekends, and the cost only rises on either side of it.
+pub fn Placement.ideal_weekend(self, network: Network, node: Size) -> Size {
+  var low: Size = @weeks.size, high: Size = 0, total = 0
+  for tie in network.ties[node] {
+    theirs = @weekend_of(tie.other) else continue
+    (low, high) = (min(low, theirs), max(high, theirs))
+    total += tie.strength
+  }
+
+  while low < high {
+    middle = (low + high) / 2
+    so_far = network.ties[node].sum(
+      tie => if @spots[tie.other] is :on(theirs) and theirs <= middle { tie.strength } else { 0 }
+    )
+    if 2 * so_far >= total { high = middle } else { low = middle + 1 }
+  }
+
+  high
+}
+
+// The cheapest weekend that has room for a node that isn't placed. The earliest wins a tie.
+pub fn Placement.best_weekend(self, network: Network, node: Size) -> Size? {
+  load = network.loads[node]
+  ideal = @ideal_weekend(network, node)
+  if load.fits(@room[ideal]) { return ideal }
+
+  earlier = @room[..ideal].find_last_where(room => load.fits(room))
+  later = ideal + (@room[ideal..].find_where(room => load.fits(room)) else return earlier)
+  if earlier is some(weekend)
+      and @cost_on(network, node, weekend) <= @cost_on(network, node, later) {
+    return weekend
+  }
+
+  later
+}
+
+// The same placement, of the network that `partition` merges. A part's nodes must share a spot.
+pub fn Placement.merged(self, partition: Partition) -> Placement {
+  var spots = List.filled(partition.count, Spot.held)
+  for node, part in partition.part_of { spots[part] = @spots[node] }
+  Placement { spots, room: @room, cost: @cost, weeks: @weeks }
+}
+
+// Undoes `merged`, giving each node the spot that its part has now.
+pub fn Placement.unmerged(self, partition: Partition) -> Placement {
+  Placement {
+    spots: partition.part_of.map(part => @spots[part]),
+    room: @room,
+    cost: @cost,
+    weeks: @weeks,
+  }
+}

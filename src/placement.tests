@@ -1,0 +1,49 @@
+import ./samples { Drawn, Position }
+
+type WeekendPosition = Int where 0 <= it < 3
+
+test "the cost, the room and the best weekend are as if worked out afresh" (
+  drawn: Drawn,
+  moves: List<(Position, WeekendPosition)>,
+) {
+  migration = drawn.migration()
+  network = Network.of(migration)
+  var placement = Placement(network, migration.calendar.open)
+  var weekend_of: List<Size> = List.filled(network.size(), 0)
+  for node in network.nodes() { placement.put(network, node, 0) }
+
+  for (node, target) in moves {
+    expect placement.lift(network, node) == weekend_of[node]
+
+    var choices = List<(Int, Size)>()
+    for at, weekend in migration.calendar.open {
+      weekend_of[node] = at
+      there = network.nodes().filter(each => weekend_of[each] == at)
+      bytes = there.sum(each => drawn.sizes[each])
+      if bytes <= weekend.limit.bytes and there.size <= weekend.limit.tickets {
+        choices.push((samples.lost_uses(migration, weekend_of), at))
+      }
+    }
+
+    expect placement.best_weekend(network, node) == choices.sorted().first().map(choice => choice.1)
+
+    placement.put(network, node, target)
+    weekend_of[node] = target
+    expect placement.cost == samples.lost_uses(migration, weekend_of)
+  }
+}
+
+test "moving a merged node moves all that's in it" {
+  links = [samples.link(0, 1, 9), samples.link(1, 2, 1)]
+  migration =
+    samples.migration([1, 2, 4], links, [samples.weekend(0, 9, 9), samples.weekend(3, 9, 9)])
+  network = Network.of(migration)
+  pair = Partition.by_label([0, 0, 1])
+  var coarse = Placement(network, migration.calendar.open).merged(pair)
+  coarse.put(network.merged(pair), 0, 1)
+  coarse.put(network.merged(pair), 1, 0)
+
+  fine = coarse.unmerged(pair)
+  expect fine.spots == [:on(1), :on(1), :on(0)] and fine.cost == 300
+  expect fine.room.map(room => room.bytes) == [5, 6]
+}
