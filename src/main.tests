@@ -24,9 +24,15 @@ fn with_tool(scene: fn()) {
 
 test "a plan has its waves, and warns of each link that breaks" with scenarios {
   with_tool(() => {
+    // Ann and Bo don't fit the last weekend, so there's only one best plan.
+    write_file("m.csv", "mailbox,size\nann,6GB\nbo,3GB\ncy,5GB\nsales,3GB\n")
+    write_file(
+      "w.csv",
+      "from,to,transfer,help_desk\n2027-03-06,2027-03-13,10GB,3\n2027-03-20,,8GB,3",
+    )
     expect run_command("{files} --blackouts b.csv") == CommandResult {
       stdout: """
-        Plan for 4 mailboxes, 18.0 GB in all
+        Plan for 4 mailboxes, 17.0 GB in all
           Waves: 2 (2027-03-06 to 2027-03-20)
           Links that break for a time: 1 of 3
           Blacked out: weekend of 2027-03-13 (audit)
@@ -37,12 +43,12 @@ test "a plan has its waves, and warns of each link that breaks" with scenarios {
             bo   3.0 GB
 
         Wave 2: weekend of 2027-03-20
-          2 mailboxes, 9.0 GB of 10.0 GB, 2 of 3 tickets
+          2 mailboxes, 8.0 GB of 8.0 GB, 2 of 3 tickets
             cy     5.0 GB
-            sales  4.0 GB
+            sales  3.0 GB
 
         Linked groups that were cut
-          ann and 3 others: 18.0 GB, 4 tickets
+          ann and 3 others: 17.0 GB, 4 tickets
             Too big for any weekend, so it moves in waves 1, 2.
 
         Warnings

@@ -1,5 +1,6 @@
 // The graph that the search works on. A node is some mailboxes that move together for now, and a
 // tie stands for all the links between two nodes.
+import graph
 import random
 import ./groups { Partition }
 import ./load { Load }
@@ -29,6 +30,16 @@ pub fn Network.of(migration: Migration) -> Network {
 pub fn Network.size(self) -> Size { @loads.size }
 
 pub fn Network.nodes(self) -> List<Size> { List.filled_by(@size(), node => node) }
+
+// Nodes share a part if any chain of ties joins them.
+pub fn Network.components(self) -> Partition {
+  var sets = graph.UnionFind.new()
+  for node, ties in @ties {
+    for tie in ties { _ = sets.union(node, tie.other) }
+  }
+
+  Partition.by_label(sets.labels(@size()))
+}
 
 // Has a node for each part.
 pub fn Network.merged(self, partition: Partition) -> Network {

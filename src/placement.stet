@@ -34,6 +34,14 @@ pub fn Placement.weekend_of(self, node: Size) -> Size? {
   if @spots[node] is :on(weekend) { weekend } else { none }
 }
 
+// Lower is better: fewer lost uses first, and then an earlier finish.
+pub fn Placement.score(self) -> (Int, Int) {
+  (
+    @cost,
+    @spots.filter_map(spot => if spot is :on(weekend) { Int(weekend) } else { none }).max() else 0,
+  )
+}
+
 pub fn Placement.release(edit self, node: Size) {
   require @spots[node] is :held
 

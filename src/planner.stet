@@ -1,10 +1,13 @@
 // Makes a plan, or says what stands in its way.
 import ./calendar { Calendar }
-import ./groups { Group }
+import ./groups { Group, Partition }
 import ./load { Load }
 import ./migration { Migration }
+import ./network { Network }
 import ./packing
+import ./placement { Placement }
 import ./plan { Plan }
+import ./search { Search }
 
 pub type Obstacle =
   | no_weekends
@@ -18,19 +21,35 @@ const max_packing_steps = 200_000_000
 
 pub fn make_plan(migration: Migration) -> Plan {
   bundles = groups.by_essential_link(migration)
-  bundle_groups = bundles.groups(migration)
-  if plain_obstacle(bundle_groups, migration.calendar) is some(obstacle) { fail obstacle }
+  if plain_obstacle(bundles.groups(migration), migration.calendar) is some(obstacle) {
+    fail obstacle
+  }
 
-  loads = bundle_groups.map(bundle => bundle.load)
-  limits = migration.calendar.open.map(weekend => weekend.limit)
-  weekend_of_bundle = match packing.pack(loads, limits, max_packing_steps) {
-    :packed(weekend_of) => weekend_of
+  weekend_of = if migration.mailboxes.is_empty() { [] } else { choose_weekends(migration, bundles) }
+  Plan.checked(migration, weekend_of)
+    else panic("the search only proposes plans that keep the rules")
+}
+
+// Returns a weekend for each mailbox.
+fn choose_weekends(migration: Migration, bundles: Partition) -> List<Size> {
+  network = Network.of(migration).merged(bundles)
+  var search = Search(network, migration.calendar)
+  placement = search.best_attempt() else pack(network, migration.calendar)
+  bundles.part_of.map(bundle => placement.weekend_of(bundle) else panic("every bundle is placed"))
+}
+
+// The last resort, for limits so tight that following the links finds no fit.
+fn pack(network: Network, calendar: Calendar) -> Placement {
+  limits = calendar.open.map(weekend => weekend.limit)
+  weekend_of = match packing.pack(network.loads, limits, max_packing_steps) {
+    :packed(weekends) => weekends
     :impossible => fail Obstacle.no_fit
     :gave_up => fail Obstacle.none_found
   }
 
-  Plan.checked(migration, bundles.part_of.map(bundle => weekend_of_bundle[bundle]))
-    else panic("the search only proposes plans that keep the rules")
+  var placement = Placement(network, calendar.open)
+  for node, weekend in weekend_of { placement.put(network, node, weekend) }
+  placement
 }
 
 // An obstacle that takes no search to find.

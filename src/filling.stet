@@ -1,0 +1,52 @@
+// Gives waiting nodes their first weekends.
+import random
+import ./load { Load }
+import ./network { Network, Tie }
+import ./placement { Placement }
+
+// `pull` is the share of the node's ties, by strength, that lead to placed nodes.
+data Candidate { node: Size, pull: F64, rank: F64 }
+
+fn goes_first(a: Candidate, b: Candidate) -> Bool { (a.pull, a.rank) > (b.pull, b.rank) }
+
+// Places each waiting node that fits somewhere. The one that's most tied to what's already placed
+// goes next, so a group spreads outward and its close parts land on close weekends.
+pub fn fill(network: Network, edit placement: Placement, scale: Load, edit rng: random.Rng) {
+  totals = network.ties.map(ties => ties.sum(tie => tie.strength))
+  var to_placed = network.ties.map(ties => ties.sum(tie => if placement.spots[tie.other] is :on(_) {
+    tie.strength
+  } else {
+    0
+  }))
+
+  var queue = Heap<Candidate>()
+  for node in network.nodes() {
+    if placement.spots[node] is not :waiting { continue }
+
+    // Whole groups go largest first, which packs best. Any other group starts at a random node.
+    candidate = if totals[node] == 0 {
+      Candidate { node, pull: 0.0, rank: network.loads[node].share_of(scale) }
+    } else {
+      Candidate { node, pull: F64(to_placed[node]) / F64(totals[node]), rank: rng.float() }
+    }
+
+    queue.push(candidate, goes_first)
+  }
+
+  // A node is queued again whenever its pull grows, and only its first turn counts.
+  var has_had_turn = List.filled(network.size(), false)
+  while queue.pop(goes_first) is some(Candidate { node, .. }) {
+    if replace(edit has_had_turn[node], true) { continue }
+
+    weekend = placement.best_weekend(network, node) else continue
+    placement.put(network, node, weekend)
+    for Tie { other, strength } in network.ties[node] {
+      if has_had_turn[other] or placement.spots[other] is not :waiting { continue }
+      to_placed[other] += strength
+      queue.push(
+        Candidate { node: other, pull: F64(to_placed[other]) / F64(totals[other]), rank: 0.0 },
+        goes_first,
+      )
+    }
+  }
+}

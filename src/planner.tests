@@ -1,0 +1,74 @@
+import ./samples { Drawn, essential, link, weekend }
+
+// For each mailbox, the position of its weekend.
+fn weekends_in(plan: Plan, mailbox_count: Size) -> List<Size> {
+  List.filled_by(
+    mailbox_count,
+    mailbox => plan.waves.find_where(wave => wave.members.has(mailbox)) else panic("it moves"),
+  )
+}
+
+fn broken_links(migration: Migration) -> List<(Size, Size, Int)> {
+  make_plan(migration).outages.map(outage => (outage.link.user, outage.link.owner, outage.days))
+}
+
+test "groups that fit stay whole, on the earliest weekends" {
+  links = [link(0, 3, 1), link(1, 4, 1), link(2, 5, 0)]
+  weekends = List.filled_by(9, week => weekend(week, 100, 3))
+  plan = make_plan(samples.migration([1; 7], links, weekends))
+  expect plan.outages.is_empty() and plan.waves[3..].all(wave => wave.members.is_empty())
+}
+
+test "a group waits for a weekend that can take all of it" {
+  weekends = [weekend(0, 2, 9), weekend(1, 2, 9), weekend(5, 3, 9)]
+  plan = make_plan(samples.migration([1; 3], [link(0, 1, 1), link(1, 2, 1)], weekends))
+  expect weekends_in(plan, 3) == [2, 2, 2]
+}
+
+test "an oversized group is cut at its weakest link, unless that's essential" {
+  weekends = [weekend(0, 3, 9), weekend(1, 3, 9)]
+  others = [link(0, 1, 9), link(1, 2, 5), link(3, 4, 9)]
+  expect broken_links(samples.migration([1; 5], others + [link(2, 3, 1)], weekends)) == [(2, 3, 7)]
+  expect broken_links(samples.migration([1; 5], others + [essential(2, 3)], weekends))
+    == [(1, 2, 7)]
+}
+
+// The spec's rules, written out with nothing of the planner's.
+fn keeps_rules(migration: Migration, weekend_of: [Size]) -> Bool {
+  for at, open in migration.calendar.open {
+    var bytes = 0, tickets = 0
+    for position, mailbox in migration.mailboxes {
+      if weekend_of[position] != at { continue }
+      bytes += mailbox.load.bytes
+      tickets += mailbox.load.tickets
+    }
+
+    if bytes > open.limit.bytes or tickets > open.limit.tickets { return false }
+  }
+
+  migration.links.all(
+    each => not each.is_essential or weekend_of[each.user] == weekend_of[each.owner]
+  )
+}
+
+// Tries every weekend for every mailbox.
+fn all_valid_plans(migration: Migration) -> List<List<Size>> {
+  var plans: List<List<Size>> = [[]]
+  for _ in migration.mailboxes {
+    plans =
+      plans.flat_map(start => List.filled_by(migration.calendar.open.size, at => start + [at]))
+  }
+
+  plans.filter(weekend_of => keeps_rules(migration, weekend_of))
+}
+
+test "there's a plan just when trying everything finds one" (drawn: Drawn) {
+  migration = drawn.migration()
+  valid = all_valid_plans(migration)
+  plan = make_plan(migration) catch obstacle {
+    expect valid.is_empty() and obstacle is not :none_found
+    return
+  }
+
+  expect valid.has(weekends_in(plan, migration.mailboxes.size))
+}

@@ -1,0 +1,98 @@
+// Looks for the placement that loses the fewest uses. It merges tightly linked nodes into ever
+// larger clusters, places those, and then takes them apart again, so that only the clusters that
+// don't fit are cut, and at the ties that were the last to be merged, which are the weakest.
+import random
+import ./calendar { Calendar }
+import ./filling
+import ./groups { Partition }
+import ./load { Load }
+import ./network { Network }
+import ./placement { Placement }
+
+// `network` has a node for each bundle, and `linked` divides those into the linked groups.
+pub type Search {
+  network: Network,
+  linked: Partition,
+  calendar: Calendar,
+  total: Load,
+  rng: random.Rng,
+}
+
+pub fn Search.new(take network: Network, take calendar: Calendar) -> Search {
+  var total = Load {}
+  for load in network.loads { total = total.plus(load) }
+
+  // The seed is fixed, so that the same files always give the same plan.
+  Search { linked: network.components(), network, calendar, total, rng: random.new(1) }
+}
+
+// Returns the best of several attempts, or none if they all leave something without room.
+pub fn Search.best_attempt(edit self) -> Placement? {
+  var best: Placement? = none
+  for round in 0..@rounds() {
+    placement = @attempt(round) else continue
+    if best is some(so_far) and so_far.score() <= placement.score() { continue }
+    best = placement
+  }
+
+  best
+}
+
+// A larger network gets fewer rounds, which keeps the whole search to seconds.
+fn Search.rounds(self) -> Int {
+  size = @network.size() + @network.ties.sum(ties => ties.size)
+  (2_000_000 / (size + 1)).clamp(4, 48)
+}
+
+// Groups that have to be cut need a run of weekends, so small groups wait to fill the gaps. But
+// large groups that can stay whole go first, while there are empty weekends.
+type Turn = large_group | oversized_group | small_group
+
+fn Search.attempt(edit self, round: Int) -> Placement? {
+  // Attempts differ in how large a cluster may grow, from a whole weekend to an eighth of one.
+  limit = @calendar.open[@rng.below(@calendar.open.size)].limit
+  divisor = 1 << (round % 4)
+  cap = Load { bytes: limit.bytes / divisor, tickets: limit.tickets / divisor }
+  turns = @network.merged(@linked).loads.map(load => if load.fits(cap) {
+    Turn.small_group
+  } else if @calendar.has_room_for(load) {
+    Turn.large_group
+  } else {
+    Turn.oversized_group
+  })
+
+  var placement = Placement(@network, @calendar.open)
+  for turn in Turn.all {
+    for node, group in @linked.part_of {
+      if turns[group] == turn { placement.release(node) }
+    }
+
+    settle(
+      @network,
+      edit placement,
+      if turn is :oversized_group { cap } else { @total },
+      @total,
+      edit @rng,
+    )
+  }
+
+  if placement.spots.has(:waiting) { none } else { placement }
+}
+
+// Places the waiting nodes, in clusters no larger than `cap`, keeping each whole if there's room.
+fn settle(
+  network: Network,
+  edit placement: Placement,
+  cap: Load,
+  total: Load,
+  edit rng: random.Rng,
+) {
+  clusters = network.clusters(cap, edit rng, (a, b) => placement.spots[a] == placement.spots[b])
+  if clusters.count < network.size() {
+    var coarse = placement.merged(clusters)
+    settle(network.merged(clusters), edit coarse, cap, total, edit rng)
+    placement = coarse.unmerged(clusters)
+  }
+
+  filling.fill(network, edit placement, total, edit rng)
+}
