@@ -65,6 +65,11 @@ pub fn Placement.lift(edit self, network: Network, node: Size) -> Size {
   weekend
 }
 
+pub fn Placement.move(edit self, network: Network, node: Size, weekend: Size) {
+  _ = @lift(network, node)
+  @put(network, node, weekend)
+}
+
 // What the node's ties would cost if it were on this weekend.
 pub fn Placement.cost_on(self, network: Network, node: Size, weekend: Size) -> Int {
   var cost = 0

@@ -8,6 +8,7 @@ import ./groups { Partition }
 import ./load { Load }
 import ./network { Network }
 import ./placement { Placement }
+import ./squeezing
 
 // `network` has a node for each bundle, and `linked` divides those into the linked groups.
 pub type Search {
@@ -76,7 +77,8 @@ fn Search.attempt(edit self, round: Int) -> Placement? {
     )
   }
 
-  if placement.spots.has(:waiting) { none } else { placement }
+  fits = squeezing.squeeze_in(@network, edit placement, @calendar.open, @total, edit @rng)
+  if fits { placement } else { none }
 }
 
 // Places the waiting nodes, in clusters no larger than `cap`, keeping each whole if there's room.
