@@ -65,8 +65,9 @@ pub fn Placement.lift(edit self, network: Network, node: Size) -> Size {
   weekend
 }
 
+// Like `put`, for a node that may already be on a weekend.
 pub fn Placement.move(edit self, network: Network, node: Size, weekend: Size) {
-  _ = @lift(network, node)
+  if @spots[node] is :on(_) { _ = @lift(network, node) }
   @put(network, node, weekend)
 }
 

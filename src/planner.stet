@@ -34,7 +34,8 @@ pub fn make_plan(migration: Migration) -> Plan {
 fn choose_weekends(migration: Migration, bundles: Partition) -> List<Size> {
   network = Network.of(migration).merged(bundles)
   var search = Search(network, migration.calendar)
-  placement = search.best_attempt() else pack(network, migration.calendar)
+  var placement = search.best_attempt() else pack(network, migration.calendar)
+  search.refine(edit placement)
   bundles.part_of.map(bundle => placement.weekend_of(bundle) else panic("every bundle is placed"))
 }
 

@@ -1,3 +1,6 @@
+import random
+import ./calendar { Weekend }
+import ./links { Link }
 import ./samples { Drawn, essential, link, weekend }
 
 // For each mailbox, the position of its weekend.
@@ -71,4 +74,61 @@ test "there's a plan just when trying everything finds one" (drawn: Drawn) {
   }
 
   expect valid.has(weekends_in(plan, migration.mailboxes.size))
+}
+
+test "no single move would lose fewer uses, and no cut group had room to move whole" (
+  drawn: Drawn,
+) {
+  migration = drawn.migration()
+  valid = all_valid_plans(migration)
+  if valid.is_empty() { return }
+
+  chosen = weekends_in(make_plan(migration), migration.mailboxes.size)
+  bundles = groups.by_essential_link(migration).groups(migration)
+  for group in bundles + groups.by_any_link(migration).groups(migration) {
+    for at in 0..migration.calendar.open.size {
+      var moved = copy chosen
+      for member in group.members { moved[member] = at }
+      if valid.has(moved) {
+        expect samples.lost_uses(migration, moved) >= samples.lost_uses(migration, chosen)
+      }
+    }
+  }
+}
+
+// Teams of five that each share an inbox, with a weak link from each team to the next. They're
+// shuffled, so that the order of the file is no help.
+fn chain_of_teams(team_count: Size, seed: u8, weekends: [Weekend]) -> Migration {
+  var people: List<Size> = List.filled_by(5 * team_count, at => at), rng = random.new(seed)
+  rng.shuffle(edit people)
+  var links = List<Link>()
+  for team in 0..team_count {
+    for member in 1..5 {
+      links.push(link(people[5 * team + member], people[5 * team], 20))
+    }
+
+    if team > 0 {
+      links.push(link(people[5 * team + 1], people[5 * team - 1], 1))
+    }
+  }
+
+  samples.migration(List.filled(people.size, 1), links, weekends)
+}
+
+test "a chain of teams is cut between teams, and neighbors move a week apart" {
+  weekends = List.filled_by(4, week => weekend(week, 15, 15))
+  plan = make_plan(chain_of_teams(12, each(1, 2, 3), weekends))
+  expect plan.outages.map(outage => (outage.link.uses, outage.days)) == [(1, 7), (1, 7), (1, 7)]
+}
+
+test "a group isn't cut across a blackout that it can wait out" {
+  weekends = [weekend(0, 5, 5), weekend(4, 5, 5), weekend(5, 5, 5), weekend(6, 5, 5)]
+  plan = make_plan(chain_of_teams(2, 1, weekends))
+  expect plan.waves.map(wave => wave.members.size) == [0, 5, 5, 0]
+}
+
+test "with weekends to spare, the plan takes the first ones" {
+  weekends = List.filled_by(20, week => weekend(week, 5, 5))
+  plan = make_plan(chain_of_teams(5, each(1, 2, 3), weekends))
+  expect plan.waves[5..].all(wave => wave.members.is_empty()) and plan.outages.size == 4
 }

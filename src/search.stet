@@ -5,6 +5,7 @@ import random
 import ./calendar { Calendar }
 import ./filling
 import ./groups { Partition }
+import ./improving
 import ./load { Load }
 import ./network { Network }
 import ./placement { Placement }
@@ -39,10 +40,35 @@ pub fn Search.best_attempt(edit self) -> Placement? {
   best
 }
 
-// A larger network gets fewer rounds, which keeps the whole search to seconds.
+// Improves a placement that has every node on a weekend with room for it.
+pub fn Search.refine(edit self, edit placement: Placement) {
+  for _ in 0..@rounds() { @refine_once(edit placement) }
+  improving.polish(@network, edit placement, @linked)
+}
+
+// Moves whole waves first, and then ever smaller clusters within them.
+fn Search.refine_once(edit self, edit placement: Placement) {
+  on_waves(
+    @network,
+    edit placement,
+    (waves, edit coarse) => improving.improve(waves, edit coarse, edit @rng),
+  )
+  on_waves(@network, edit placement, (waves, edit coarse) => improving.close_up(waves, edit coarse))
+  settle(@network, edit placement, @total, @total, edit @rng)
+}
+
+// Makes a change to a network that has one node for each wave.
+fn on_waves(network: Network, edit placement: Placement, change: fn(Network, edit Placement)) {
+  waves = Partition.by_label(placement.spots)
+  var coarse = placement.merged(waves)
+  change(network.merged(waves), edit coarse)
+  placement = coarse.unmerged(waves)
+}
+
+// A tiny network needs few rounds, and a large one can afford few if the search is to take seconds.
 fn Search.rounds(self) -> Int {
   size = @network.size() + @network.ties.sum(ties => ties.size)
-  (2_000_000 / (size + 1)).clamp(4, 48)
+  max(min(size, 2_000_000 / size), 4)
 }
 
 // Groups that have to be cut need a run of weekends, so small groups wait to fill the gaps. But
@@ -78,7 +104,10 @@ fn Search.attempt(edit self, round: Int) -> Placement? {
   }
 
   fits = squeezing.squeeze_in(@network, edit placement, @calendar.open, @total, edit @rng)
-  if fits { placement } else { none }
+  if not fits { return none }
+
+  @refine_once(edit placement)
+  placement
 }
 
 // Places the waiting nodes, in clusters no larger than `cap`, keeping each whole if there's room.
@@ -97,4 +126,5 @@ fn settle(
   }
 
   filling.fill(network, edit placement, total, edit rng)
+  improving.improve(network, edit placement, edit rng)
 }

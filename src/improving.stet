@@ -1,0 +1,144 @@
+// Moves placed nodes to lose fewer uses. No move overloads a weekend or raises the cost.
+import random
+import ./groups { Partition }
+import ./load { Load }
+import ./network { Network }
+import ./placement { Placement }
+import ./roster { Roster }
+
+const max_passes = 3
+const tries_per_node = 6
+const max_evictions = 4
+
+// Brings nodes closer to their neighbors, pushing others aside where there's no room.
+pub fn improve(network: Network, edit placement: Placement, edit rng: random.Rng) {
+  var order = network.nodes().filter(node => placement.spots[node] is :on(_))
+  for _ in 0..max_passes {
+    before = placement.cost
+    roster = Roster.of(network, placement)
+    rng.shuffle(edit order)
+    for node in order {
+      _ = move_to_best(network, edit placement, node)
+      push_closer(network, edit placement, node, roster, edit rng)
+    }
+
+    if placement.cost == before { return }
+  }
+}
+
+// Returns whether the node moved, which is always to a cheaper weekend or an earlier one.
+fn move_to_best(network: Network, edit placement: Placement, node: Size) -> Bool {
+  from = placement.lift(network, node)
+  to = placement.best_weekend(network, node) else panic("there's room where it came from")
+  placement.put(network, node, to)
+  to != from
+}
+
+// Tries the weekends between the node's own and its ideal one.
+fn push_closer(
+  network: Network,
+  edit placement: Placement,
+  node: Size,
+  roster: Roster,
+  edit rng: random.Rng,
+) {
+  from = placement.weekend_of(node) else panic("only placed nodes are improved")
+  ideal = placement.ideal_weekend(network, node)
+  if placement.cost_on(network, node, ideal) == placement.cost_on(network, node, from) { return }
+
+  for _ in 0..tries_per_node {
+    target = if ideal < from { rng.between(ideal, from - 1) } else { rng.between(from + 1, ideal) }
+    if displace(network, edit placement, node, target, roster, edit rng) { return }
+  }
+}
+
+// Moves the node to `target`, and sends enough others from there to their own best weekends.
+// Unless that lowers the cost, it puts everything back and returns false.
+fn displace(
+  network: Network,
+  edit placement: Placement,
+  node: Size,
+  target: Size,
+  roster: Roster,
+  edit rng: random.Rng,
+) -> Bool {
+  before = placement.cost
+  from = placement.lift(network, node)
+  var evicted = List<Size>()
+  for _ in 0..max_evictions {
+    if network.loads[node].fits(placement.room[target]) { break }
+
+    // The roster is from the start of the pass, so the node that it picks may have left.
+    other = roster.pick(target, edit rng) else break
+    if placement.weekend_of(other) != target { continue }
+    _ = placement.lift(network, other)
+    evicted.push(other)
+  }
+
+  fits = network.loads[node].fits(placement.room[target])
+  placement.put(network, node, target)
+  if fits and place_all(network, edit placement, evicted) and placement.cost < before {
+    return true
+  }
+
+  placement.move(network, node, from)
+  for other in evicted { placement.move(network, other, target) }
+  false
+}
+
+// Returns false as soon as one of them has no room.
+fn place_all(network: Network, edit placement: Placement, nodes: [Size]) -> Bool {
+  for node in nodes {
+    placement.put(network, node, placement.best_weekend(network, node) else return false)
+  }
+
+  true
+}
+
+// Moves the waves up to the earliest weekends that keep their order, unless that costs more, as it
+// may across a blackout. `waves` has a node for each.
+pub fn close_up(waves: Network, edit placement: Placement) {
+  var closed_up = copy placement
+  origins = waves.nodes().map(wave => (closed_up.lift(waves, wave), wave))
+  var next: Size = 0
+  for (_, wave) in origins.sorted() {
+    skipped = closed_up.room[next..].find_where(room => waves.loads[wave].fits(room))
+      else panic("a wave fits the weekend that it came from")
+    closed_up.put(waves, wave, next + skipped)
+    next += skipped + 1
+  }
+
+  if closed_up.cost <= placement.cost { placement = closed_up }
+}
+
+// Goes on until no node can move to a cheaper or an earlier weekend, and no group that's cut has
+// room to move whole. Every node has to be placed, and `linked` divides them into groups.
+pub fn polish(network: Network, edit placement: Placement, linked: Partition) {
+  var members = List.filled(linked.count, List<Size>())
+  for node, group in linked.part_of { members[group].push(node) }
+
+  var has_changed = true
+  while has_changed {
+    has_changed = false
+    for nodes in members {
+      if move_whole(network, edit placement, nodes) { has_changed = true }
+    }
+
+    for node in network.nodes() {
+      if move_to_best(network, edit placement, node) { has_changed = true }
+    }
+  }
+}
+
+// Moves a group to the earliest weekend with room for all of it. Returns whether anything moved.
+fn move_whole(network: Network, edit placement: Placement, nodes: [Size]) -> Bool {
+  var load = Load {}, origins = List<Size>()
+  for node in nodes {
+    load = load.plus(network.loads[node])
+    origins.push(placement.lift(network, node))
+  }
+
+  target = placement.room.find_where(room => load.fits(room))
+  for at, node in nodes { placement.put(network, node, target else origins[at]) }
+  target is some(weekend) and origins.any(origin => origin != weekend)
+}
