@@ -10,6 +10,10 @@ const max_passes = 3
 const tries_per_node = 6
 const max_evictions = 4
 
+// Evicting takes time for each tie. Without this limit, every user of a company-wide inbox would
+// try to push that inbox aside, which takes quadratic time.
+const max_extra_ties = 100
+
 // Brings nodes closer to their neighbors, pushing others aside where there's no room.
 pub fn improve(network: Network, edit placement: Placement, edit rng: random.Rng) {
   var order = network.nodes().filter(node => placement.spots[node] is :on(_))
@@ -22,7 +26,7 @@ pub fn improve(network: Network, edit placement: Placement, edit rng: random.Rng
       push_closer(network, edit placement, node, roster, edit rng)
     }
 
-    if placement.cost == before { return }
+    if before - placement.cost <= before / 100 { return }  // Another pass would gain little.
   }
 }
 
@@ -71,6 +75,7 @@ fn displace(
     // The roster is from the start of the pass, so the node that it picks may have left.
     other = roster.pick(target, edit rng) else break
     if placement.weekend_of(other) != target { continue }
+    if network.ties[other].size > network.ties[node].size + max_extra_ties { continue }
     _ = placement.lift(network, other)
     evicted.push(other)
   }
@@ -124,8 +129,12 @@ pub fn polish(network: Network, edit placement: Placement, linked: Partition) {
       if move_whole(network, edit placement, nodes) { has_changed = true }
     }
 
-    for node in network.nodes() {
-      if move_to_best(network, edit placement, node) { has_changed = true }
+    // A move is followed up at once, so that a cut can slide along a chain in a single pass.
+    var pending = network.nodes()
+    while pending.pop() is some(node) {
+      if not move_to_best(network, edit placement, node) { continue }
+      has_changed = true
+      for tie in network.ties[node] { pending.push(tie.other) }
     }
   }
 }

@@ -67,7 +67,7 @@ fn on_waves(network: Network, edit placement: Placement, change: fn(Network, edi
 
 // A tiny network needs few rounds, and a large one can afford few if the search is to take seconds.
 fn Search.rounds(self) -> Int {
-  size = @network.size() + @network.ties.sum(ties => ties.size)
+  size = @network.size() + @network.ties.sum(ties => ties.size) + @calendar.open.size
   max(min(size, 2_000_000 / size), 4)
 }
 
