@@ -20,18 +20,22 @@ pub type Obstacle =
 const max_packing_steps = 200_000_000
 
 pub fn make_plan(migration: Migration) -> Plan {
-  bundles = groups.by_essential_link(migration)
-  if plain_obstacle(bundles.groups(migration), migration.calendar) is some(obstacle) {
-    fail obstacle
+  // Links are only broken if no way is found to keep every group whole.
+  weekend_of = choose_weekends(migration, groups.by_any_link(migration)) catch Obstacle(_) {
+    choose_weekends(migration, groups.by_essential_link(migration))
   }
 
-  weekend_of = if migration.mailboxes.is_empty() { [] } else { choose_weekends(migration, bundles) }
   Plan.checked(migration, weekend_of)
     else panic("the search only proposes plans that keep the rules")
 }
 
-// Returns a weekend for each mailbox.
+// Returns a weekend for each mailbox. Each part of `bundles` moves whole.
 fn choose_weekends(migration: Migration, bundles: Partition) -> List<Size> {
+  if bundles.count == 0 { return [] }
+  if plain_obstacle(bundles.groups(migration), migration.calendar) is some(obstacle) {
+    fail obstacle
+  }
+
   network = Network.of(migration).merged(bundles)
   var search = Search(network, migration.calendar)
   var placement = search.best_attempt() else pack(network, migration.calendar)
@@ -62,7 +66,6 @@ fn plain_obstacle(bundles: [Group], calendar: Calendar) -> Obstacle? {
       and reported == bundles.filter(bundle => not calendar.has_room_for(bundle.load))
   }
 
-  if bundles.is_empty() { return none }
   if calendar.open.is_empty() { return :no_weekends }
 
   too_big = bundles.filter(bundle => not calendar.has_room_for(bundle.load))

@@ -132,3 +132,22 @@ test "with weekends to spare, the plan takes the first ones" {
   plan = make_plan(chain_of_teams(5, each(1, 2, 3), weekends))
   expect plan.waves[5..].all(wave => wave.members.is_empty()) and plan.outages.size == 4
 }
+
+test "nobody loses access if there's any plan in which nobody does" (drawn: Drawn) {
+  migration = drawn.migration()
+  if all_valid_plans(migration).any(weekend_of => samples.lost_uses(migration, weekend_of) == 0) {
+    expect make_plan(migration).outages.is_empty()
+  }
+}
+
+test "groups stay whole even if they only fit one way" {
+  // Largest first, the groups of 5 and 4 would share a weekend, and the last group would be cut.
+  var links = List<Link>(), first = 0
+  for size in [5, 4, 4, 3, 2, 2] {
+    for member in 1..size { links.push(link(first, first + member, 1)) }
+    first += size
+  }
+
+  expect broken_links(samples.migration([1; 20], links, [weekend(0, 10, 10), weekend(1, 10, 10)]))
+    == []
+}
