@@ -71,6 +71,13 @@ pub fn Calendar.has_room_for(self, load: Load) -> Bool {
   @open.any(weekend => load.fits(weekend.limit))
 }
 
+// How much of the load is more than these weekends offer between them.
+pub fn shortfall(load: Load, weekends: [Weekend]) -> Load {
+  var left = load
+  for weekend in weekends { left = left.beyond(weekend.limit) }
+  left
+}
+
 pub fn Blackout.closes(self, weekend: Weekend) -> Bool {
   claim result == falls_on(@period, weekend)
 

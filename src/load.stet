@@ -32,3 +32,7 @@ pub fn Load.share_of(self, whole: Load) -> F64 {
 fn share(part: Int, whole: Int) -> F64 {
   if part == 0 { 0.0 } else { F64(part) / F64(whole) }
 }
+
+pub fn total(loads: [Load]) -> Load {
+  Load { bytes: loads.sum(load => load.bytes), tickets: loads.sum(load => load.tickets) }
+}

@@ -35,11 +35,16 @@ pub fn Placement.weekend_of(self, node: Size) -> Size? {
 }
 
 // Lower is better: fewer lost uses first, and then an earlier finish.
-pub fn Placement.score(self) -> (Int, Int) {
-  (
-    @cost,
-    @spots.filter_map(spot => if spot is :on(weekend) { Int(weekend) } else { none }).max() else 0,
-  )
+pub fn Placement.score(self) -> (Int, Int) { (@cost, @weekends_needed()) }
+
+// The number of weekends up to the last one that has a node.
+pub fn Placement.weekends_needed(self) -> Int {
+  var needed = 0
+  for spot in @spots {
+    if spot is :on(weekend) { needed = max(needed, weekend + 1) }
+  }
+
+  needed
 }
 
 pub fn Placement.release(edit self, node: Size) {
@@ -135,4 +140,19 @@ pub fn Placement.unmerged(self, partition: Partition) -> Placement {
     cost: @cost,
     weeks: @weeks,
   }
+}
+
+// The same placement with the calendar cut short or made longer. Nodes that lose their weekend
+// wait.
+pub fn Placement.within(self, network: Network, weekends: [Weekend]) -> Placement {
+  var placement = Placement(network, weekends)
+  for node, spot in @spots {
+    if spot is :on(weekend) and weekend < weekends.size {
+      placement.put(network, node, weekend)
+    } else {
+      placement.release(node)
+    }
+  }
+
+  placement
 }

@@ -1,5 +1,5 @@
 // Makes a plan, or says what stands in its way.
-import ./calendar { Calendar }
+import ./calendar { Calendar, shortfall }
 import ./groups { Group, Partition }
 import ./load { Load }
 import ./migration { Migration }
@@ -71,8 +71,6 @@ fn plain_obstacle(bundles: [Group], calendar: Calendar) -> Obstacle? {
   too_big = bundles.filter(bundle => not calendar.has_room_for(bundle.load))
   if not too_big.is_empty() { return :too_big(too_big) }
 
-  var left = Load {}
-  for bundle in bundles { left = left.plus(bundle.load) }
-  for weekend in calendar.open { left = left.beyond(weekend.limit) }
+  left = shortfall(load.total(bundles.map(bundle => bundle.load)), calendar.open)
   if left == Load {} { none } else { :short_by(left) }
 }

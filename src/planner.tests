@@ -151,3 +151,11 @@ test "groups stay whole even if they only fit one way" {
   expect broken_links(samples.migration([1; 20], links, [weekend(0, 10, 10), weekend(1, 10, 10)]))
     == []
 }
+
+test "large and small mailboxes are mixed, so that the move ends sooner" {
+  // Largest first, two weekends would run out of bytes, and four more would be needed for tickets.
+  sizes = List.filled(4, 50) + List.filled(36, 1)
+  weekends = List.filled_by(12, week => weekend(week, 100, 10))
+  plan = make_plan(samples.migration(sizes, [], weekends))
+  expect plan.waves[..4].all(wave => wave.load == Load { bytes: 59, tickets: 10 })
+}

@@ -2,7 +2,7 @@
 // larger clusters, places those, and then takes them apart again, so that only the clusters that
 // don't fit are cut, and at the ties that were the last to be merged, which are the weakest.
 import random
-import ./calendar { Calendar }
+import ./calendar { Calendar, shortfall }
 import ./filling
 import ./groups { Partition }
 import ./improving
@@ -21,8 +21,7 @@ pub type Search {
 }
 
 pub fn Search.new(take network: Network, take calendar: Calendar) -> Search {
-  var total = Load {}
-  for load in network.loads { total = total.plus(load) }
+  total = load.total(network.loads)
 
   // The seed is fixed, so that the same files always give the same plan.
   Search { linked: network.components(), network, calendar, total, rng: random.new(1) }
@@ -43,7 +42,37 @@ pub fn Search.best_attempt(edit self) -> Placement? {
 // Improves a placement that has every node on a weekend with room for it.
 pub fn Search.refine(edit self, edit placement: Placement) {
   for _ in 0..@rounds() { @refine_once(edit placement) }
+  @finish_sooner(edit placement)
   improving.polish(@network, edit placement, @linked)
+}
+
+// Bisects for the fewest weekends that lose no more uses.
+fn Search.finish_sooner(edit self, edit placement: Placement) {
+  var too_few = 0, enough = placement.weekends_needed()
+  while too_few + 1 < enough {
+    count = (too_few + enough) / 2
+    if @squeezed_into(count, placement) is some(sooner) and sooner.cost <= placement.cost {
+      placement = sooner
+      enough = count
+    } else {
+      too_few = count
+    }
+  }
+}
+
+// Fits a placement into the first `count` weekends, without cutting any group further.
+fn Search.squeezed_into(edit self, count: Size, placement: Placement) -> Placement? {
+  weekends = @calendar.open[..count]
+  if shortfall(@total, weekends) != Load {} { return none }
+
+  pieces =
+    Partition.by_label(@network.nodes().map(node => (@linked.part_of[node], placement.spots[node])))
+  network = @network.merged(pieces)
+  var coarse = placement.merged(pieces).within(network, weekends)
+  filling.fill(network, edit coarse, @total, edit @rng)
+  if not squeezing.squeeze_in(network, edit coarse, weekends, @total, edit @rng) { return none }
+
+  coarse.within(network, @calendar.open).unmerged(pieces)
 }
 
 // Moves whole waves first, and then ever smaller clusters within them.

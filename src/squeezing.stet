@@ -25,9 +25,9 @@ pub fn squeeze_in(
   if not placement.spots.has(:waiting) { return true }
 
   for node in network.nodes() {
-    if placement.spots[node] is :waiting {
-      force_in(network, edit placement, node, weekends, total)
-    }
+    if placement.spots[node] is not :waiting { continue }
+    weekend = least_overloaded(network.loads[node], placement, weekends, total) else return false
+    placement.put(network, node, weekend)
   }
 
   var roster = Roster.of(network, placement), fruitless = 0, least = F64.infinity()
@@ -50,20 +50,12 @@ pub fn squeeze_in(
 
 fn overload(room: Load, total: Load) -> F64 { Load {}.beyond(room).share_of(total) }
 
-fn force_in(
-  network: Network,
-  edit placement: Placement,
-  node: Size,
-  weekends: [Weekend],
-  total: Load,
-) {
-  load = network.loads[node]
-  weekend = List
-      .filled_by(weekends.size, at => at)
-      .filter(at => load.fits(weekends[at].limit))
-      .min_by(at => overload(placement.room[at].minus(load), total))
-    else panic("a bundle that fits no weekend is reported before the search")
-  placement.put(network, node, weekend)
+// Of the weekends that could take this load if they were empty, the one that it overloads least.
+fn least_overloaded(load: Load, placement: Placement, weekends: [Weekend], total: Load) -> Size? {
+  List
+    .filled_by(weekends.size, at => at)
+    .filter(at => load.fits(weekends[at].limit))
+    .min_by(at => overload(placement.room[at].minus(load), total))
 }
 
 // Of some random trades, the one that costs least for the overload that it removes. Failing that,
