@@ -19,15 +19,21 @@ pub fn fill(network: Network, edit placement: Placement, scale: Load, edit rng: 
     0
   }))
 
+  hops = hops_from_random_start(network, edit rng)
   var queue = Heap<Candidate>()
   for node in network.nodes() {
     if placement.spots[node] is not :waiting { continue }
 
-    // Whole groups go largest first, which packs best. Any other group starts at a random node.
+    // Whole groups go largest first, which packs best. Any other group starts at its edge, since
+    // one that spreads both ways from its middle is cut twice between each pair of weekends.
     candidate = if totals[node] == 0 {
       Candidate { node, pull: 0.0, rank: network.loads[node].share_of(scale) }
     } else {
-      Candidate { node, pull: F64(to_placed[node]) / F64(totals[node]), rank: rng.float() }
+      Candidate {
+        node,
+        pull: F64(to_placed[node]) / F64(totals[node]),
+        rank: F64(hops[node]) + rng.float(),
+      }
     }
 
     queue.push(candidate, goes_first)
@@ -49,4 +55,23 @@ pub fn fill(network: Network, edit placement: Placement, scale: Load, edit rng: 
       )
     }
   }
+}
+
+// How many ties each node is from a random node of its group.
+fn hops_from_random_start(network: Network, edit rng: random.Rng) -> List<Int> {
+  var starts = network.nodes(), queue = Deque<Size>()
+  var hops = List.filled(network.size(), 0), is_reached = List.filled(network.size(), false)
+  rng.shuffle(edit starts)
+  for start in starts {
+    if not replace(edit is_reached[start], true) { queue.push_back(start) }
+    while queue.pop_front() is some(node) {
+      for tie in network.ties[node] {
+        if replace(edit is_reached[tie.other], true) { continue }
+        hops[tie.other] = hops[node] + 1
+        queue.push_back(tie.other)
+      }
+    }
+  }
+
+  hops
 }

@@ -159,3 +159,10 @@ test "large and small mailboxes are mixed, so that the move ends sooner" {
   plan = make_plan(samples.migration(sizes, [], weekends))
   expect plan.waves[..4].all(wave => wave.load == Load { bytes: 59, tickets: 10 })
 }
+
+test "a long chain is cut once between each pair of weekends" {
+  links = List.filled_by(199, at => link(at, at + 1, 1))
+  weekends = List.filled_by(10, week => weekend(week, 21, 21))
+  expect broken_links(samples.migration([1; 200], links, weekends)).map(each => each.2)
+    == List.filled(9, 7)
+}

@@ -78,4 +78,4 @@ assert check(teams, 100_000, 30) < 0.01
 
 # These two shapes once took quadratic time.
 check(one_inbox, 20_000, 20)
-assert check(chain, 50_000, 20) < 0.001
+assert check(chain, 50_000, 20) < 0.0005
