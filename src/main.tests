@@ -1,5 +1,5 @@
 // These tests run the real main on a simulated machine.
-import server/scenarios { CommandResult, run_command, write_file }
+import server/scenarios { CommandResult, read_file_bytes, run_command, write_file }
 
 const files = "m.csv l.csv w.csv"
 
@@ -150,5 +150,35 @@ test "bad input exits with 2, and says where it is" with scenarios {
 test "a second file of blackouts is refused, so that it can't hide the first" with scenarios {
   with_tool(() => {
     expect run_command("{files} --blackouts b.csv --blackouts b.csv").exit_code == 2
+  })
+}
+
+table Input | path: Str {
+  mailboxes | "m.csv"
+  links     | "l.csv"
+  weekends  | "w.csv"
+  blackouts | "b.csv"
+}
+
+// Changes one byte of a file, or cuts the file off there.
+test "damaged input gives a plan or a reason, and never a crash" (
+  input: Input,
+  position: u16,
+  new_byte: u8?,
+) with scenarios {
+  with_tool(() => {
+    var bytes = read_file_bytes(input.path) else panic("with_tool wrote it")
+    at = Int(position) % bytes.size
+    if new_byte is some(byte) { bytes[at] = byte } else { bytes.truncate(at) }
+    write_file(input.path, bytes)
+
+    outcome = run_command("{files} --blackouts b.csv")
+    match outcome.exit_code {
+      0 => expect outcome.stdout.starts_with("Plan for ") and outcome.stderr == ""
+      1 => expect outcome.stderr.starts_with("No plan: ") and outcome.stdout == ""
+      else => expect outcome.exit_code == 2
+        and outcome.stderr.starts_with("mailwaves: ")
+        and outcome.stdout == ""
+    }
   })
 }

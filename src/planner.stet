@@ -60,10 +60,11 @@ fn pack(network: Network, calendar: Calendar) -> Placement {
 // An obstacle that takes no search to find.
 fn plain_obstacle(bundles: [Group], calendar: Calendar) -> Obstacle? {
   // Every bundle that's too big is reported, and no other is.
-  claim if not calendar.open.is_empty()
-      and bundles.any(bundle => not calendar.has_room_for(bundle.load)) {
-    result is some(:too_big(reported))
-      and reported == bundles.filter(bundle => not calendar.has_room_for(bundle.load))
+  claim (result is some(:too_big(_)))
+    == (not calendar.open.is_empty()
+      and bundles.any(bundle => not calendar.has_room_for(bundle.load)))
+  claim if result is some(:too_big(reported)) {
+    reported == bundles.filter(bundle => not calendar.has_room_for(bundle.load))
   }
 
   if calendar.open.is_empty() { return :no_weekends }
