@@ -21,3 +21,18 @@
 6. A linked group that's too big for any weekend is reported.
 7. People stay with the mailboxes that they use wherever the planner finds room, and it's the weakest
    links that are cut.
+
+## Other rules
+- Mailbox names are matched whatever their case. A mailbox or a weekend that's listed twice is refused,
+  and so is a link to a mailbox that isn't listed.
+- A column with an unknown name is refused, so that a misspelled `essential` can't be ignored.
+- GB means 10^9 bytes and GiB 2^30. A size with no unit is in bytes. Sizes are printed rounded, but
+  limits are applied to the byte.
+- `essential` may be yes, true, no, false or empty. `uses_per_week` may have two decimals.
+- A link has a direction only in its warning: it's the user who loses access. Each row is its own
+  link, so two rows for one pair add up, and each gets a warning. A link to oneself never breaks.
+- A link with no uses is still kept whole if that costs nothing, and is warned of if it breaks.
+- Days without access run from the Saturday that one end moves to the Saturday that the other does.
+- Today's date plays no part, so a weekend in the past is used if it's offered.
+- Names and labels with control characters are refused, and so are totals too large to add up: over
+  9 EB of mail, or 10 billion uses a week.

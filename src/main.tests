@@ -182,3 +182,14 @@ test "damaged input gives a plan or a reason, and never a crash" (
     }
   })
 }
+
+const example: [(Str, [u8])] = embed "../example/"
+const readme: [u8] = embed "../README.md"
+
+test "the example prints what README.md shows" with scenarios {
+  with_tool(() => {
+    for (name, contents) in example { write_file(name, contents) }
+    outcome = run_command("mailboxes.csv links.csv weekends.csv --blackouts blackouts.csv")
+    expect outcome.exit_code == 0 and readme.contains("```\n{outcome.stdout}```\n")
+  })
+}
