@@ -1,27 +1,32 @@
+import ./model
 import ./samples { Drawn, Position }
 
-type WeekendPosition = Int where 0 <= it < 3
+type WeekendPosition = Int where 0 <= it < 4
 
 test "the cost, the room and the best weekend are as if worked out afresh" (
   drawn: Drawn,
   moves: List<(Position, WeekendPosition)>,
 ) {
   migration = drawn.migration()
+  if migration.mailboxes.is_empty() or migration.calendar.open.is_empty() { return }
+
   network = Network.of(migration)
   var placement = Placement(network, migration.calendar.open)
   var weekend_of: List<Size> = List.filled(network.size(), 0)
   for node in network.nodes() { placement.put(network, node, 0) }
 
-  for (node, target) in moves {
+  for (position, weekend_position) in moves {
+    (node, target) = (position % network.size(), weekend_position % migration.calendar.open.size)
     expect placement.lift(network, node) == weekend_of[node]
 
     var choices = List<(Int, Size)>()
     for at, weekend in migration.calendar.open {
       weekend_of[node] = at
       there = network.nodes().filter(each => weekend_of[each] == at)
-      bytes = there.sum(each => drawn.sizes[each])
-      if bytes <= weekend.limit.bytes and there.size <= weekend.limit.tickets {
-        choices.push((samples.lost_uses(migration, weekend_of), at))
+      bytes = there.sum(each => migration.mailboxes[each].load.bytes)
+      tickets = there.sum(each => migration.mailboxes[each].load.tickets)
+      if bytes <= weekend.limit.bytes and tickets <= weekend.limit.tickets {
+        choices.push((model.lost_uses(migration, weekend_of), at))
       }
     }
 
@@ -29,7 +34,7 @@ test "the cost, the room and the best weekend are as if worked out afresh" (
 
     placement.put(network, node, target)
     weekend_of[node] = target
-    expect placement.cost == samples.lost_uses(migration, weekend_of)
+    expect placement.cost == model.lost_uses(migration, weekend_of)
   }
 }
 

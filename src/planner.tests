@@ -1,6 +1,7 @@
 import random
 import ./calendar { Weekend }
 import ./links { Link }
+import ./model
 import ./samples { Drawn, essential, link, weekend }
 
 // For each mailbox, the position of its weekend.
@@ -36,52 +37,21 @@ test "an oversized group is cut at its weakest link, unless that's essential" {
     == [(1, 2, 7)]
 }
 
-// The spec's rules, written out with nothing of the planner's.
-fn keeps_rules(migration: Migration, weekend_of: [Size]) -> Bool {
-  for at, open in migration.calendar.open {
-    var bytes = 0, tickets = 0
-    for position, mailbox in migration.mailboxes {
-      if weekend_of[position] != at { continue }
-      bytes += mailbox.load.bytes
-      tickets += mailbox.load.tickets
-    }
-
-    if bytes > open.limit.bytes or tickets > open.limit.tickets { return false }
-  }
-
-  migration.links.all(
-    each => not each.is_essential or weekend_of[each.user] == weekend_of[each.owner]
-  )
-}
-
-// Tries every weekend for every mailbox.
-fn all_valid_plans(migration: Migration) -> List<List<Size>> {
-  var plans: List<List<Size>> = [[]]
-  for _ in migration.mailboxes {
-    plans =
-      plans.flat_map(start => List.filled_by(migration.calendar.open.size, at => start + [at]))
-  }
-
-  plans.filter(weekend_of => keeps_rules(migration, weekend_of))
-}
-
 test "there's a plan just when trying everything finds one" (drawn: Drawn) {
   migration = drawn.migration()
-  valid = all_valid_plans(migration)
   plan = make_plan(migration) catch obstacle {
-    expect valid.is_empty() and obstacle is not :none_found
+    expect model.best_score(migration) is none and obstacle is not :none_found
     return
   }
 
-  expect valid.has(weekends_in(plan, migration.mailboxes.size))
+  expect model.keeps_rules(migration, weekends_in(plan, migration.mailboxes.size))
 }
 
 test "no single move would lose fewer uses, and no cut group had room to move whole" (
   drawn: Drawn,
 ) {
   migration = drawn.migration()
-  valid = all_valid_plans(migration)
-  if valid.is_empty() { return }
+  if model.best_score(migration) is none { return }
 
   chosen = weekends_in(make_plan(migration), migration.mailboxes.size)
   bundles = groups.by_essential_link(migration).groups(migration)
@@ -89,8 +59,8 @@ test "no single move would lose fewer uses, and no cut group had room to move wh
     for at in 0..migration.calendar.open.size {
       var moved = copy chosen
       for member in group.members { moved[member] = at }
-      if valid.has(moved) {
-        expect samples.lost_uses(migration, moved) >= samples.lost_uses(migration, chosen)
+      if model.keeps_rules(migration, moved) {
+        expect model.lost_uses(migration, moved) >= model.lost_uses(migration, chosen)
       }
     }
   }
@@ -135,9 +105,7 @@ test "with weekends to spare, the plan takes the first ones" {
 
 test "nobody loses access if there's any plan in which nobody does" (drawn: Drawn) {
   migration = drawn.migration()
-  if all_valid_plans(migration).any(weekend_of => samples.lost_uses(migration, weekend_of) == 0) {
-    expect make_plan(migration).outages.is_empty()
-  }
+  if model.best_score(migration)?.lost_uses == 0 { expect make_plan(migration).outages.is_empty() }
 }
 
 test "groups stay whole even if they only fit one way" {

@@ -1,15 +1,18 @@
 // Migrations for tests to use.
 import time { Date }
-import ./calendar { Calendar, Weekend }
+import ./calendar { Blackout, Calendar, Period, Weekend }
 import ./links { Link }
 import ./load { Load }
 import ./mailboxes { Mailbox }
 import ./migration { Migration }
 
-// Week 0 is the weekend of 2027-03-06.
+// Day 0 is Saturday 2027-03-06.
+fn day(number: Int) -> Date {
+  Date.read("2027-03-06")?.plus_days(number) else panic("that's a date")
+}
+
 pub fn weekend(week: Int, bytes: Int, tickets: Int) -> Weekend {
-  saturday = Date.read("2027-03-06")?.plus_days(7 * week) else panic("that's a date")
-  Weekend { saturday, limit: Load { bytes, tickets } }
+  Weekend { saturday: day(7 * week), limit: Load { bytes, tickets } }
 }
 
 // The mailboxes are named m0, m1 and so on, and each raises one ticket.
@@ -31,36 +34,76 @@ pub fn essential(user: Size, owner: Size) -> Link {
 }
 
 // Few mailboxes and small numbers, so that links overlap and limits matter.
-pub type Position = Int where 0 <= it < 6
+pub type Position = Int where 0 <= it < 8
 pub type Small = Int where 0 <= it <= 5
-pub data DrawnLink { user: Position, owner: Position, uses: Small, kind: Small }
-pub data DrawnWeekend { weeks_skipped: Small, bytes: Small, tickets: Small }
+pub type Amount = Int where 0 <= it <= 8
+pub type Day = Int where 0 <= it < 42
 
-pub data Drawn { sizes: [Small; 6], links: List<DrawnLink>, weekends: [DrawnWeekend; 3] }
+// Each of these picks from a list below, whose usual values come first, since drawn numbers lean
+// toward 0.
+pub data DrawnMailbox { bytes: Small, tickets: Small }
+pub data DrawnLink { user: Position, owner: Position, uses: Amount, kind: Small }
+pub data DrawnWeekend { weeks_skipped: Small, bytes: Amount, tickets: Amount }
+pub data DrawnBlackout { first: Day, extra_days: Amount }
 
-pub fn Drawn.migration(self) -> Migration {
+// Up to 8 mailboxes, 12 links, 4 weekends and 2 blackouts.
+pub data Drawn {
+  mailboxes: [DrawnMailbox; 8],
+  mailbox_count: Amount,
+  links: [DrawnLink; 12],
+  link_count: Amount,
+  weekends: [DrawnWeekend; 4],
+  weekend_count: Amount,
+  blackouts: [DrawnBlackout; 2],
+  blackout_count: Small,
+}
+
+const mailbox_counts = [8, 7, 6, 5, 4, 3, 2, 1, 0]
+const link_counts = [8, 12, 10, 6, 4, 3, 2, 1, 0]
+const weekend_counts = [4, 3, 4, 3, 4, 2, 1, 4, 3]
+const blackout_counts = [0, 1, 2, 1, 0, 0]
+const mailbox_bytes = [3, 2, 4, 1, 5, 0]
+const mailbox_tickets = [1, 1, 2, 0, 3, 1]
+const weekend_bytes = [8, 10, 6, 12, 4, 14, 0, 7, 9]
+const weekend_tickets = [4, 3, 5, 2, 6, 1, 0, 8, 4]
+const link_uses: [links.UsesPerWeek; 9] = [1, 2, 3, 4, 5, 0, 0.25, 40, 1]
+const access_labels: List<Text> = ["", "calendar", "send as", "", "read, write", ""]
+
+// They aren't in order, and some have capitals, a space or a letter outside ASCII.
+const names: List<Text> = ["ed", "Bo", "sales desk", "ann", "Éva", "Cy", "gus@a.example", "di"]
+
+pub fn Drawn.offered(self) -> List<Weekend> {
   var weekends = List<Weekend>(), week = 0
-  for drawn in @weekends {
-    weekends.push(weekend(week, 4 + 2 * drawn.bytes, 1 + drawn.tickets))
+  for drawn in @weekends[..weekend_counts[@weekend_count]] {
+    weekends.push(weekend(week, weekend_bytes[drawn.bytes], weekend_tickets[drawn.tickets]))
     week += 1 + drawn.weeks_skipped
   }
 
-  drawn_links = @links.first_items(10).map(drawn => Link {
-    ..link(drawn.user, drawn.owner, drawn.uses),
-    is_essential: drawn.kind == 3,
-  })
-
-  migration(@sizes.map(size => Int(size)), drawn_links, weekends)
+  weekends
 }
 
-// The uses that are lost, in hundredths, with an unused link counted as one hundredth a week.
-pub fn lost_uses(given: Migration, weekend_of: [Size]) -> Int {
-  weekends = given.calendar.open
-  given.links.sum(each => {
-    days = time.days_between(
-      weekends[weekend_of[each.user]].saturday,
-      weekends[weekend_of[each.owner]].saturday,
-    )
-    max(each.uses.units, 1) * days.abs() / 7
+pub fn Drawn.migration(self) -> Migration {
+  count = mailbox_counts[@mailbox_count]
+  mailboxes = List.filled_by(count, at => Mailbox {
+    name: names[at],
+    load: Load {
+      bytes: mailbox_bytes[@mailboxes[at].bytes],
+      tickets: mailbox_tickets[@mailboxes[at].tickets],
+    },
   })
+
+  drawn_links = @links[..if count == 0 { 0 } else { link_counts[@link_count] }].map(drawn => Link {
+    user: drawn.user % count,
+    owner: drawn.owner % count,
+    uses: link_uses[drawn.uses],
+    is_essential: drawn.kind == 3,
+    access: access_labels[drawn.kind],
+  })
+
+  blackouts = @blackouts[..blackout_counts[@blackout_count]].map(drawn => Blackout {
+    period: Period { first: day(drawn.first), last: day(drawn.first + drawn.extra_days) },
+    reason: if drawn.first % 3 == 0 { "" } else { "audit {drawn.first}" },
+  })
+
+  Migration { mailboxes, links: drawn_links, calendar: Calendar(@offered(), blackouts) }
 }

@@ -1,0 +1,64 @@
+// The spec's rules, written out slowly and with nothing of the planner's. Each `weekend_of` has a
+// position in the open weekends for each mailbox, or for just the first few.
+import time
+import ./migration { Migration }
+
+pub fn keeps_rules(migration: Migration, weekend_of: [Size]) -> Bool {
+  for at, open in migration.calendar.open {
+    var bytes = 0, tickets = 0
+    for position, chosen in weekend_of {
+      if chosen != at { continue }
+      bytes += migration.mailboxes[position].load.bytes
+      tickets += migration.mailboxes[position].load.tickets
+    }
+
+    if bytes > open.limit.bytes or tickets > open.limit.tickets { return false }
+  }
+
+  migration.links.all(
+    link => not link.is_essential
+      or max(link.user, link.owner) >= weekend_of.size
+      or weekend_of[link.user] == weekend_of[link.owner]
+  )
+}
+
+// The uses that are lost, in hundredths, with an unused link counted as one hundredth a week.
+pub fn lost_uses(migration: Migration, weekend_of: [Size]) -> Int {
+  weekends = migration.calendar.open
+  var lost = 0
+  for link in migration.links {
+    if max(link.user, link.owner) >= weekend_of.size { continue }
+    days = time.days_between(
+      weekends[weekend_of[link.user]].saturday,
+      weekends[weekend_of[link.owner]].saturday,
+    )
+    lost += max(link.uses.units, 1) * days.abs() / 7
+  }
+
+  lost
+}
+
+// Lower is better. `last_weekend` only settles a tie.
+pub data Score { lost_uses: Int, last_weekend: Int }
+
+Score is Ordered
+
+pub fn score(migration: Migration, weekend_of: [Size]) -> Score {
+  Score { lost_uses: lost_uses(migration, weekend_of), last_weekend: weekend_of.max() else 0 }
+}
+
+// Tries every weekend for every mailbox. Returns none if no plan keeps the rules.
+pub fn best_score(migration: Migration) -> Score? { best_after(migration, [], none) }
+
+// Placing more mailboxes can't mend a rule or lower a score, so a start that's no good is dropped.
+fn best_after(migration: Migration, start: [Size], best_so_far: Score?) -> Score? {
+  if not keeps_rules(migration, start) { return best_so_far }
+
+  reached = score(migration, start)
+  if best_so_far is some(known) and known <= reached { return known }
+  if start.size == migration.mailboxes.size { return reached }
+
+  var best = best_so_far
+  for at in 0..migration.calendar.open.size { best = best_after(migration, start + [at], best) }
+  best
+}
