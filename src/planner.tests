@@ -134,3 +134,74 @@ test "a long chain is cut once between each pair of weekends" {
   expect broken_links(samples.migration([1; 200], links, weekends)).map(each => each.2)
     == List.filled(9, 7)
 }
+
+fn score_of(migration: Migration, plan: Plan) -> model.Score {
+  model.score(migration, weekends_in(plan, migration.mailboxes.size))
+}
+
+// The search isn't exact, so this counts its misses. Today, of 1,847 cases that have a plan, it
+// loses more uses than it has to in 19, by 1.5% of the total, and finishes later in 3 more.
+test "the search finds the best plan in nearly all small cases" {
+  set_time_limit(120s)
+  var solvable = 0, lost_more = 0, finished_later = 0, lost = 0, least_lost = 0
+  for seed in 0..4000 {
+    migration = Drawn.from_seed(seed).migration()
+    best = model.best_score(migration) else continue
+    found = score_of(migration, make_plan(migration))
+    expect best <= found
+    solvable += 1
+    lost += found.lost_uses
+    least_lost += best.lost_uses
+    if found.lost_uses > best.lost_uses {
+      lost_more += 1
+    } else if found.last_weekend > best.last_weekend {
+      finished_later += 1
+    }
+  }
+
+  expect solvable > 1800 and lost_more <= 25 and finished_later <= 6
+  expect 100 * lost <= 103 * least_lost
+}
+
+// A company that's built around a good plan, which is returned with it. Teams share an inbox, and
+// have weak links to teams on their own weekend or the one before. Limits have a tenth to spare.
+fn company_with_plan(seed: Int) -> (Migration, List<Size>) {
+  var rng = random.new(seed), links = List<Link>(), inboxes = List<Size>()
+  var sizes = List.filled(120, 0), weekend_of: List<Size> = List.filled(120, 0)
+  var people: List<Size> = List.filled_by(120, at => at)
+  rng.shuffle(edit people)
+  for team, members in people.chunks(5).list() {
+    for member in members {
+      (sizes[member], weekend_of[member]) = (rng.between(1, 9), team / 4)
+      if member != members[0] { links.push(link(member, members[0], rng.between(5, 30))) }
+    }
+
+    for _ in 0..2 {
+      inbox = rng.choice(inboxes.last_items(4)) else break
+      links.push(link(members[rng.below(5)], inbox, rng.between(1, 3)))
+    }
+
+    inboxes.push(members[0])
+  }
+
+  most = people.chunks(20).map(wave => wave.sum(member => sizes[member])).max() else 0
+  weekends = List.filled_by(8, week => weekend(week, most + most / 10, 22))
+  (samples.migration(sizes, links, weekends), weekend_of)
+}
+
+// These are too large to try every plan. Today the search loses 79% of what the known plans do.
+test "for 120 mailboxes, the search beats the plan that the company was built around" {
+  set_time_limit(120s)
+  var lost = 0, known_lost = 0
+  for seed in 0..6 {
+    (migration, known) = company_with_plan(seed)
+    expect model.keeps_rules(migration, known)
+
+    found = score_of(migration, make_plan(migration))
+    expect found <= model.score(migration, known)
+    lost += found.lost_uses
+    known_lost += model.lost_uses(migration, known)
+  }
+
+  expect 100 * lost <= 85 * known_lost
+}

@@ -1,4 +1,6 @@
 // Migrations for tests to use.
+import arrays
+import random
 import time { Date }
 import ./calendar { Blackout, Calendar, Period, Weekend }
 import ./links { Link }
@@ -106,4 +108,31 @@ pub fn Drawn.migration(self) -> Migration {
   })
 
   Migration { mailboxes, links: drawn_links, calendar: Calendar(@offered(), blackouts) }
+}
+
+// For tests that count how often something happens, and so need the same cases every time.
+pub fn Drawn.from_seed(seed: Int) -> Drawn {
+  var rng = random.new(seed)
+  Drawn {
+    mailboxes: arrays.map([0; 8], _ => DrawnMailbox { bytes: rng.below(6), tickets: rng.below(6) }),
+    mailbox_count: rng.below(4),
+    links: arrays.map([0; 12], _ => DrawnLink {
+      user: rng.below(8),
+      owner: rng.below(8),
+      uses: rng.below(9),
+      kind: rng.below(6),
+    }),
+    link_count: rng.below(9),
+    weekends: arrays.map([0; 4], _ => DrawnWeekend {
+      weeks_skipped: rng.below(3),
+      bytes: rng.below(9),
+      tickets: rng.below(9),
+    }),
+    weekend_count: rng.below(9),
+    blackouts: arrays.map([0; 2], _ => DrawnBlackout {
+      first: rng.below(42),
+      extra_days: rng.below(9),
+    }),
+    blackout_count: rng.below(6),
+  }
 }
