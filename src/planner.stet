@@ -1,5 +1,6 @@
 // Makes a plan, or says what stands in its way.
 import ./calendar { Calendar, shortfall }
+import ./exhausting
 import ./groups { Group, Partition }
 import ./load { Load }
 import ./migration { Migration }
@@ -19,10 +20,11 @@ pub type Obstacle =
 // This is a second or two of work.
 const max_packing_steps = 200_000_000
 
-pub fn make_plan(migration: Migration) -> Plan {
+// Tests pass 0 for `tries`, to see on a small company what the search does for a large one.
+pub fn make_plan(migration: Migration, tries: Int = exhausting.default_tries) -> Plan {
   // Links are only broken if no way is found to keep every group whole.
-  weekend_of = choose_weekends(migration, groups.by_any_link(migration)) catch Obstacle(_) {
-    choose_weekends(migration, groups.by_essential_link(migration))
+  weekend_of = choose_weekends(migration, groups.by_any_link(migration), tries) catch Obstacle(_) {
+    choose_weekends(migration, groups.by_essential_link(migration), tries)
   }
 
   Plan.checked(migration, weekend_of)
@@ -30,7 +32,7 @@ pub fn make_plan(migration: Migration) -> Plan {
 }
 
 // Returns a weekend for each mailbox. Each part of `bundles` moves whole.
-fn choose_weekends(migration: Migration, bundles: Partition) -> List<Size> {
+fn choose_weekends(migration: Migration, bundles: Partition, tries: Int) -> List<Size> {
   if bundles.count == 0 { return [] }
   if plain_obstacle(bundles.groups(migration), migration.calendar) is some(obstacle) {
     fail obstacle
@@ -40,6 +42,7 @@ fn choose_weekends(migration: Migration, bundles: Partition) -> List<Size> {
   var search = Search(network, migration.calendar)
   var placement = search.best_attempt() else pack(network, migration.calendar)
   search.refine(edit placement)
+  exhausting.improve(network, edit placement, tries)
   bundles.part_of.map(bundle => placement.weekend_of(bundle) else panic("every bundle is placed"))
 }
 

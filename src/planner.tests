@@ -12,20 +12,23 @@ fn weekends_in(plan: Plan, mailbox_count: Size) -> List<Size> {
   )
 }
 
+// Trying every placement would hide the search's faults on small cases, so most tests turn it off.
+fn search_plan(migration: Migration) -> Plan { make_plan(migration, tries: 0) }
+
 fn broken_links(migration: Migration) -> List<(Size, Size, Int)> {
-  make_plan(migration).outages.map(outage => (outage.link.user, outage.link.owner, outage.days))
+  search_plan(migration).outages.map(outage => (outage.link.user, outage.link.owner, outage.days))
 }
 
 test "groups that fit stay whole, on the earliest weekends" {
   links = [link(0, 3, 1), link(1, 4, 1), link(2, 5, 0)]
   weekends = List.filled_by(9, week => weekend(week, 100, 3))
-  plan = make_plan(samples.migration([1; 7], links, weekends))
+  plan = search_plan(samples.migration([1; 7], links, weekends))
   expect plan.outages.is_empty() and plan.waves[3..].all(wave => wave.members.is_empty())
 }
 
 test "a group waits for a weekend that can take all of it" {
   weekends = [weekend(0, 2, 9), weekend(1, 2, 9), weekend(5, 3, 9)]
-  plan = make_plan(samples.migration([1; 3], [link(0, 1, 1), link(1, 2, 1)], weekends))
+  plan = search_plan(samples.migration([1; 3], [link(0, 1, 1), link(1, 2, 1)], weekends))
   expect weekends_in(plan, 3) == [2, 2, 2]
 }
 
@@ -39,7 +42,7 @@ test "an oversized group is cut at its weakest link, unless that's essential" {
 
 test "there's a plan just when trying everything finds one" (drawn: Drawn) {
   migration = drawn.migration()
-  plan = make_plan(migration) catch obstacle {
+  plan = search_plan(migration) catch obstacle {
     expect model.best_score(migration) is none and obstacle is not :none_found
     return
   }
@@ -53,7 +56,7 @@ test "no single move would lose fewer uses, and no cut group had room to move wh
   migration = drawn.migration()
   if model.best_score(migration) is none { return }
 
-  chosen = weekends_in(make_plan(migration), migration.mailboxes.size)
+  chosen = weekends_in(search_plan(migration), migration.mailboxes.size)
   bundles = groups.by_essential_link(migration).groups(migration)
   for group in bundles + groups.by_any_link(migration).groups(migration) {
     for at in 0..migration.calendar.open.size {
@@ -87,25 +90,27 @@ fn chain_of_teams(team_count: Size, seed: u8, weekends: [Weekend]) -> Migration 
 
 test "a chain of teams is cut between teams, and neighbors move a week apart" {
   weekends = List.filled_by(4, week => weekend(week, 15, 15))
-  plan = make_plan(chain_of_teams(12, each(1, 2, 3), weekends))
+  plan = search_plan(chain_of_teams(12, each(1, 2, 3), weekends))
   expect plan.outages.map(outage => (outage.link.uses, outage.days)) == [(1, 7), (1, 7), (1, 7)]
 }
 
 test "a group isn't cut across a blackout that it can wait out" {
   weekends = [weekend(0, 5, 5), weekend(4, 5, 5), weekend(5, 5, 5), weekend(6, 5, 5)]
-  plan = make_plan(chain_of_teams(2, 1, weekends))
+  plan = search_plan(chain_of_teams(2, 1, weekends))
   expect plan.waves.map(wave => wave.members.size) == [0, 5, 5, 0]
 }
 
 test "with weekends to spare, the plan takes the first ones" {
   weekends = List.filled_by(20, week => weekend(week, 5, 5))
-  plan = make_plan(chain_of_teams(5, each(1, 2, 3), weekends))
+  plan = search_plan(chain_of_teams(5, each(1, 2, 3), weekends))
   expect plan.waves[5..].all(wave => wave.members.is_empty()) and plan.outages.size == 4
 }
 
 test "nobody loses access if there's any plan in which nobody does" (drawn: Drawn) {
   migration = drawn.migration()
-  if model.best_score(migration)?.lost_uses == 0 { expect make_plan(migration).outages.is_empty() }
+  if model.best_score(migration)?.lost_uses == 0 {
+    expect search_plan(migration).outages.is_empty()
+  }
 }
 
 test "groups stay whole even if they only fit one way" {
@@ -124,7 +129,7 @@ test "large and small mailboxes are mixed, so that the move ends sooner" {
   // Largest first, two weekends would run out of bytes, and four more would be needed for tickets.
   sizes = List.filled(4, 50) + List.filled(36, 1)
   weekends = List.filled_by(12, week => weekend(week, 100, 10))
-  plan = make_plan(samples.migration(sizes, [], weekends))
+  plan = search_plan(samples.migration(sizes, [], weekends))
   expect plan.waves[..4].all(wave => wave.load == Load { bytes: 59, tickets: 10 })
 }
 
@@ -139,6 +144,25 @@ fn score_of(migration: Migration, plan: Plan) -> model.Score {
   model.score(migration, weekends_in(plan, migration.mailboxes.size))
 }
 
+test "a small company's plan loses the fewest uses, and then finishes earliest" (drawn: Drawn) {
+  migration = drawn.migration()
+  best = model.best_score(migration) else return
+  expect score_of(migration, make_plan(migration)) == best
+}
+
+// The search alone finishes late on the first three, and loses up to 300 times too much on the
+// rest.
+test "a small company gets the best plan where the search misses it" {
+  migration = Drawn.from_seed(each(210, 2028, 5234, 212, 437, 3947, 4262, 7229)).migration()
+  expect model.best_score(migration) == score_of(migration, make_plan(migration))
+}
+
+test "trying every placement stops in time on a long calendar" {
+  links = List.filled_by(15, at => link(at, at + 1, 1))
+  weekends = List.filled_by(200, week => weekend(week, 2, 2))
+  expect make_plan(samples.migration([1; 16], links, weekends)).outages.size == 7
+}
+
 // The search isn't exact, so this counts its misses. Today, of 1,847 cases that have a plan, it
 // loses more uses than it has to in 19, by 1.5% of the total, and finishes later in 3 more.
 test "the search finds the best plan in nearly all small cases" {
@@ -147,7 +171,7 @@ test "the search finds the best plan in nearly all small cases" {
   for seed in 0..4000 {
     migration = Drawn.from_seed(seed).migration()
     best = model.best_score(migration) else continue
-    found = score_of(migration, make_plan(migration))
+    found = score_of(migration, search_plan(migration))
     expect best <= found
     solvable += 1
     lost += found.lost_uses
@@ -189,7 +213,7 @@ fn company_with_plan(seed: Int) -> (Migration, List<Size>) {
   (samples.migration(sizes, links, weekends), weekend_of)
 }
 
-// These are too large to try every plan. Today the search loses 79% of what the known plans do.
+// These are too large to try every plan. Today the search loses 78% of what the known plans do.
 test "for 120 mailboxes, the search beats the plan that the company was built around" {
   set_time_limit(120s)
   var lost = 0, known_lost = 0
@@ -197,7 +221,7 @@ test "for 120 mailboxes, the search beats the plan that the company was built ar
     (migration, known) = company_with_plan(seed)
     expect model.keeps_rules(migration, known)
 
-    found = score_of(migration, make_plan(migration))
+    found = score_of(migration, search_plan(migration))
     expect found <= model.score(migration, known)
     lost += found.lost_uses
     known_lost += model.lost_uses(migration, known)
