@@ -1,5 +1,7 @@
 // These tests run the real main on a simulated machine.
 import server/scenarios { CommandResult, read_file_bytes, run_command, write_file }
+import ./printouts
+import ./samples { Drawn }
 
 const files = "m.csv l.csv w.csv"
 
@@ -150,6 +152,81 @@ test "bad input exits with 2, and says where it is" with scenarios {
 test "a second file of blackouts is refused, so that it can't hide the first" with scenarios {
   with_tool(() => {
     expect run_command("{files} --blackouts b.csv --blackouts b.csv").exit_code == 2
+  })
+}
+
+// Writes the case's files, runs the command, and returns all that it printed, once that's checked.
+fn check_drawn(drawn: Drawn) -> Text {
+  migration = drawn.migration()
+  write_file(
+    "m.csv",
+    csv_of(
+      "mailbox,size,tickets",
+      migration.mailboxes.map(each => "{each.name},{each.load.bytes},{each.load.tickets}"),
+    ),
+  )
+  write_file(
+    "l.csv",
+    csv_of("user,mailbox,uses_per_week,essential,access", migration.links.map(link => {
+      (user, owner) = (migration.mailboxes[link.user].name, migration.mailboxes[link.owner].name)
+      "{user.upper_ascii()},{owner},{link.uses},{link.is_essential},\"{link.access}\""
+    })),
+  )
+  write_file(
+    "w.csv",
+    csv_of(
+      "from,transfer,help_desk",
+      drawn.offered()
+        .reversed()
+        .map(each => "{each.saturday},{each.limit.bytes},{each.limit.tickets}"),
+    ),
+  )
+  write_file(
+    "b.csv",
+    csv_of(
+      "from,to,reason",
+      migration.calendar.blackouts.map(
+        each => "{each.period.first},{each.period.last},{each.reason}"
+      ),
+    ),
+  )
+
+  outcome = run_command("{files} --blackouts b.csv")
+  if outcome.exit_code == 0 {
+    expect outcome.stderr == ""
+    printouts.check_plan(migration, drawn.offered(), outcome.stdout)
+  } else {
+    expect outcome.exit_code == 1 and outcome.stdout == ""
+    printouts.check_refusal(migration, outcome.stderr)
+  }
+
+  outcome.stdout + outcome.stderr
+}
+
+fn csv_of(header: Str, rows: [Text]) -> Text { "{header}\n{rows.join("\n")}" }
+
+test "every line that's printed is right for the files" (drawn: Drawn) with scenarios {
+  with_tool(() => { _ = check_drawn(drawn) })
+}
+
+test "every kind of line is read back, in cases that don't change" with scenarios {
+  set_time_limit(120s)
+  with_tool(() => {
+    var printed = ""
+    for seed in 0..400 { printed += check_drawn(Drawn.from_seed(seed)) }
+    for phrase in [
+      "Blacked out",
+      "Too big for any weekend",
+      "No weekend had enough room left",
+      "(send as)",
+      "Warnings: none",
+      "no weekend is offered",
+      "Essential:",
+      "together are short",
+      "no arrangement",
+    ] {
+      expect printed.contains(phrase)
+    }
   })
 }
 

@@ -1,6 +1,8 @@
 // The spec's rules, written out slowly and with nothing of the planner's. Each `weekend_of` has a
 // position in the open weekends for each mailbox, or for just the first few.
 import time
+import ./links { Link }
+import ./load { Load }
 import ./migration { Migration }
 
 pub fn keeps_rules(migration: Migration, weekend_of: [Size]) -> Bool {
@@ -61,4 +63,32 @@ fn best_after(migration: Migration, start: [Size], best_so_far: Score?) -> Score
   var best = best_so_far
   for at in 0..migration.calendar.open.size { best = best_after(migration, start + [at], best) }
   best
+}
+
+// The mailboxes that some chain of these links joins, in the order of each group's first mailbox.
+pub fn groups(mailbox_count: Size, links: [Link]) -> List<List<Size>> {
+  everyone: List<Size> = List.filled_by(mailbox_count, at => at)
+  var first_of = copy everyone
+  while links.first_where(link => first_of[link.user] != first_of[link.owner]) is some(link) {
+    first = min(first_of[link.user], first_of[link.owner])
+    (first_of[link.user], first_of[link.owner]) = (first, first)
+  }
+
+  everyone
+    .map(first => everyone.filter(member => first_of[member] == first))
+    .filter(members => not members.is_empty())
+}
+
+pub fn load_of(migration: Migration, members: [Size]) -> Load {
+  Load {
+    bytes: members.sum(member => migration.mailboxes[member].load.bytes),
+    tickets: members.sum(member => migration.mailboxes[member].load.tickets),
+  }
+}
+
+pub fn is_too_big(migration: Migration, members: [Size]) -> Bool {
+  load = load_of(migration, members)
+  migration.calendar.open.all(
+    open => load.bytes > open.limit.bytes or load.tickets > open.limit.tickets
+  )
 }

@@ -1,0 +1,232 @@
+// Reads back what the command printed for a drawn case, and checks each line against the model.
+// Drawn sizes are a few bytes, so they print exactly.
+import time { Date }
+import ./calendar { Weekend }
+import ./links { Link }
+import ./load { Load }
+import ./migration { Migration }
+import ./model
+
+// The waves say who moves when. All the rest of the text follows from that.
+pub fn check_plan(migration: Migration, offered: [Weekend], printed: Str) {
+  if migration.mailboxes.is_empty() {
+    expect printed == "There are no mailboxes to move.\n"
+    return
+  }
+
+  lines = unpadded_lines(printed)
+  weekend_of = read_waves(migration, lines)
+  expect model.keeps_rules(migration, weekend_of)
+  expect model.best_score(migration) == model.score(migration, weekend_of)
+
+  reading = Reading { migration, weekend_of, waves: Set.of(weekend_of).keys().sorted() }
+  expect lines
+    == reading.summary(offered) + reading.wave_lists() + reading.cuts() + reading.warnings()
+}
+
+// Drops blank lines and indents, and puts a bar between a table's cells.
+fn unpadded_lines(printed: Str) -> List<Text> {
+  printed.lines()
+    .filter(line => not line.is_empty())
+    .map(
+      line => line.split_text("  ")
+        .map(cell => cell.trim())
+        .filter(cell => not cell.is_empty())
+        .join("|")
+    )
+}
+
+fn read_waves(migration: Migration, lines: [Text]) -> List<Size> {
+  var found: List<Size?> = List.filled(migration.mailboxes.size, none), current: Size? = none
+  for line in lines {
+    if line == "Warnings" { break }
+    if line.starts_with("Wave ") {
+      current = migration.calendar.open.find_where(open => line.ends_with("{open.saturday}"))
+    }
+
+    mailbox = migration.mailboxes.find_where(each => line.starts_with("{each.name}|")) else continue
+    expect found[mailbox] is none
+    found[mailbox] = current
+  }
+
+  found.map(weekend => weekend else panic("every mailbox is listed under an open weekend"))
+}
+
+// `waves` has the positions of the weekends that are used.
+data Reading { migration: Migration, weekend_of: List<Size>, waves: List<Size> }
+
+fn Reading.date_of(self, mailbox: Size) -> Date {
+  @migration.calendar.open[@weekend_of[mailbox]].saturday
+}
+
+fn Reading.broken_links(self) -> List<Link> {
+  @migration.links.filter(link => @weekend_of[link.user] != @weekend_of[link.owner])
+}
+
+fn Reading.summary(self, offered: [Weekend]) -> List<Text> {
+  dates = @waves.map(at => @migration.calendar.open[at].saturday)
+  (first, last) = (dates[0], dates[dates.size - 1])
+  bytes = @migration.mailboxes.sum(mailbox => mailbox.load.bytes)
+  var lines: List<Text> = [
+    "Plan for {@weekend_of.size.with_noun("mailbox", "mailboxes")}, {bytes} B in all",
+    if dates.size == 1 { "Waves: 1 ({first})" } else { "Waves: {dates.size} ({first} to {last})" },
+    "Links that break for a time: {@broken_links().size} of {@migration.links.size}",
+  ]
+
+  for weekend in offered {
+    sunday = weekend.saturday.plus_days(1) else panic("that's a date")
+    closing = @migration.calendar.blackouts.filter(
+      blackout => blackout.period.first <= sunday and weekend.saturday <= blackout.period.last
+    )
+    expect closing.is_empty() or not dates.has(weekend.saturday)
+    if closing.is_empty() or last < weekend.saturday { continue }
+
+    reasons = closing.map(blackout => blackout.reason).filter(reason => not reason.is_empty())
+    why = if reasons.is_empty() { "" } else { " ({reasons.join("; ")})" }
+    lines.push("Blacked out: weekend of {weekend.saturday}{why}")
+  }
+
+  lines
+}
+
+fn Reading.wave_lists(self) -> List<Text> {
+  var lines = List<Text>()
+  for earlier, at in @waves {
+    Weekend { saturday, limit } = @migration.calendar.open[at]
+    everyone: List<Size> = List.filled_by(@weekend_of.size, each => each)
+    members = everyone.filter(each => @weekend_of[each] == at)
+    load = model.load_of(@migration, members)
+    lines.push("Wave {earlier + 1}: weekend of {saturday}")
+    lines.push(
+      "{members.size.with_noun("mailbox", "mailboxes")}, {load.bytes} B of {limit.bytes} B, "
+        + "{load.tickets} of {limit.tickets.with_noun("ticket")}"
+    )
+    rows = members.map(
+      each => "{@migration.mailboxes[each].name}|{@migration.mailboxes[each].load.bytes} B"
+    )
+    lines += rows.sorted_by(row => row.lower_ascii())
+  }
+
+  lines
+}
+
+fn Reading.cuts(self) -> List<Text> {
+  var lines = List<Text>()
+  for members in model.groups(@weekend_of.size, @migration.links) {
+    var numbers = List<Text>()
+    for earlier, at in @waves {
+      if members.any(member => @weekend_of[member] == at) { numbers.push("{earlier + 1}") }
+    }
+
+    is_too_big = model.is_too_big(@migration, members)
+    if numbers.size == 1 and not is_too_big { continue }
+
+    reason = if is_too_big { "Too big for any weekend" } else { "No weekend had enough room left" }
+    lines.push(title(@migration, members))
+    lines.push("{reason}, so it moves in waves {numbers.join(", ")}.")
+  }
+
+  if not lines.is_empty() { lines.insert(0, "Linked groups that were cut") }
+  lines
+}
+
+fn Reading.warnings(self) -> List<Text> {
+  if @broken_links().is_empty() { return ["Warnings: none. Nobody loses access."] }
+
+  var lines: List<Text> = ["Warnings", "Who|Loses access to|From|Until|Days|Uses a week"]
+  in_order = @broken_links().sorted_by(
+    link => (
+      min(@weekend_of[link.user], @weekend_of[link.owner]),
+      @migration.mailboxes[link.user].name.lower_ascii(),
+    )
+  )
+  for link in in_order {
+    (user, owner) = (@migration.mailboxes[link.user].name, @migration.mailboxes[link.owner].name)
+    access = if link.access.is_empty() { "" } else { " ({link.access})" }
+    dates = [@date_of(link.user), @date_of(link.owner)].sorted()
+    days = dates[1].day_number() - dates[0].day_number()
+    lines.push("{user}|{owner}{access}|{dates[0]}|{dates[1]}|{days}|{uses(link)}")
+  }
+
+  lines
+}
+
+fn title(migration: Migration, members: [Size]) -> Text {
+  largest = members.sorted_by(member => -migration.mailboxes[member].load.bytes)[0]
+  others = if members.size == 1 { "" } else { " and {(members.size - 1).with_noun("other")}" }
+  load = model.load_of(migration, members)
+  "{migration.mailboxes[largest].name}{others}: {load.bytes} B, {load.tickets.with_noun("ticket")}"
+}
+
+fn uses(link: Link) -> Text { "{F64(link.uses.units) / 100.0}" }
+
+pub fn check_refusal(migration: Migration, printed: Str) {
+  expect model.best_score(migration) is none
+
+  lines = unpadded_lines(printed)
+  open = migration.calendar.open
+  essential = migration.links.filter(link => link.is_essential and link.user != link.owner)
+  too_big = model.groups(migration.mailboxes.size, essential)
+    .filter(members => model.is_too_big(migration, members))
+  missing = Load {
+    bytes: migration.mailboxes.sum(each => each.load.bytes) - open.sum(each => each.limit.bytes),
+    tickets: migration.mailboxes.sum(each => each.load.tickets)
+      - open.sum(each => each.limit.tickets),
+  }
+
+  advice = "Offer another weekend, or raise a limit."
+  if open.is_empty() {
+    expect lines == ["No plan: no weekend is offered that isn't blacked out."]
+  } else if not too_big.is_empty() {
+    check_too_big(migration, too_big, essential, lines)
+  } else if missing.bytes > 0 or missing.tickets > 0 {
+    expect lines
+      == ["No plan: all the open weekends together are short by {amount(missing)}.", advice]
+  } else {
+    expect lines == ["No plan: no arrangement of the mailboxes fits the weekends' limits.", advice]
+  }
+}
+
+fn check_too_big(migration: Migration, bundles: [List<Size>], essential: [Link], lines: [Text]) {
+  var expected: List<Text> = ["No plan: these can't be split, and are too big for any weekend."]
+  for members in bundles {
+    expected.push(title(migration, members))
+
+    // Any weekend may be called the closest, unless another is short by less and by no more.
+    load = model.load_of(migration, members)
+    shortages = migration.calendar.open.map(open => Load {
+      bytes: max(load.bytes - open.limit.bytes, 0),
+      tickets: max(load.tickets - open.limit.tickets, 0),
+    })
+
+    named = migration.calendar.open.find_where(
+      open => lines[expected.size].contains("{open.saturday}")
+    ) else panic("the closest fit is an open weekend")
+    short = shortages[named]
+    expect shortages.all(
+      other => other == short or other.bytes > short.bytes or other.tickets > short.tickets
+    )
+    expected.push(
+      "The closest fit is {migration.calendar.open[named].saturday}, which is short by {amount(short)}."
+    )
+
+    for link in essential.filter(each => members.has(each.user)).sorted_by(each => each.uses) {
+      (user, owner) = (migration.mailboxes[link.user].name, migration.mailboxes[link.owner].name)
+      expected.push("Essential: {user} uses {owner} ({uses(link)} a week)")
+    }
+  }
+
+  expected.push("Raise a weekend's limits, shrink a mailbox, or mark fewer links as essential.")
+  expect lines == expected
+}
+
+fn amount(short: Load) -> Text {
+  (bytes, tickets) = ("{short.bytes} B", short.tickets.with_noun("ticket"))
+  if short.tickets <= 0 {
+    bytes
+  } else if short.bytes <= 0 {
+    tickets
+  } else {
+    "{bytes} and {tickets}"
+  }
+}
