@@ -4,6 +4,7 @@ import datetime
 import math
 import os
 import random
+import re
 import subprocess
 
 FIRST_SATURDAY = datetime.date(2027, 3, 6)
@@ -30,21 +31,50 @@ def chain(count, _rng):
     return [(user, user - 1, user, False) for user in range(1, count)]
 
 
+def departments(count, rng):
+    """Groups with no links between them, from a few people to several weekends' worth."""
+    links, first = [], 0
+    while first < count:
+        end = min(first + rng.choice([3, 40, count // 40, count // 25, count // 10]), count)
+        links += [(user, rng.randrange(first, user), rng.randint(0, 20), rng.random() < 0.05)
+                  for user in range(first + 1, end)]
+        first = end
+    return links
+
+
+def linked_groups(count, links):
+    neighbors = [[] for _ in range(count)]
+    for user, owner, *_ in links:
+        neighbors[user].append(owner)
+        neighbors[owner].append(user)
+    seen = set()
+    for first in range(count):
+        if first not in seen:
+            group = [first]
+            seen.add(first)
+            for member in group:
+                group += set(neighbors[member]) - seen
+                seen.update(neighbors[member])
+            yield sorted(group)
+
+
 def write(name, header, rows):
     with open(name, "w") as file:
         print(header, *(",".join(map(str, row)) for row in rows), sep="\n", file=file)
 
 
-def check(shape, count, weekend_count):
+def check(shape, count, weekend_count, ticket_choices=(1,), labels=("",)):
     """Returns the share of the links that break, when both limits have 2% to spare."""
     rng = random.Random(1)
     sizes = [int(rng.lognormvariate(21, 1)) for _ in range(count)]
     links = shape(count, rng)
+    tickets = rng.choices(ticket_choices, k=count)
+    access = rng.choices(labels, k=len(links))
     transfer = math.ceil(sum(sizes) / weekend_count * 1.02)
-    help_desk = math.ceil(count / weekend_count * 1.02)
+    help_desk = math.ceil(sum(tickets) / weekend_count * 1.02)
     last_saturday = FIRST_SATURDAY + datetime.timedelta(weeks=weekend_count)
-    write("m.csv", "mailbox,size", enumerate(sizes))
-    write("l.csv", "user,mailbox,uses_per_week,essential", links)
+    write("m.csv", "mailbox,size,tickets", zip(range(count), sizes, tickets))
+    write("l.csv", "user,mailbox,uses_per_week,essential,access", [(*link, label) for link, label in zip(links, access)])
     write("w.csv", "from,to,transfer,help_desk", [(FIRST_SATURDAY, last_saturday, transfer, help_desk)])
     write("b.csv", "from", [(BLACKED_OUT,)])
     command = [os.environ["PROGRAM"], "m.csv", "l.csv", "w.csv", "--blackouts", "b.csv"]
@@ -57,24 +87,41 @@ def check(shape, count, weekend_count):
         members = [int(row.split()[0]) for row in rows]
         assert date.weekday() == 5 and FIRST_SATURDAY <= date <= last_saturday and date != BLACKED_OUT
         assert date not in moves_on.values()
-        assert len(members) <= help_desk and sum(sizes[member] for member in members) <= transfer
+        assert sum(tickets[member] for member in members) <= help_desk
+        assert sum(sizes[member] for member in members) <= transfer
         for member in members:
             assert member not in moves_on
             moves_on[member] = date
     assert sorted(moves_on) == list(range(count))
 
     expected = []
-    for user, owner, uses, is_essential in links:
+    for (user, owner, uses, is_essential), label in zip(links, access):
         start, end = sorted([moves_on[user], moves_on[owner]])
         if start != end:
             assert not is_essential
-            expected.append([str(cell) for cell in (user, owner, start, end, (end - start).days, uses)])
-    assert sorted(row.split() for row in sections[-1][2:]) == sorted(expected)
+            lost = f"{owner} ({label})" if label else owner
+            expected.append([str(cell) for cell in (user, lost, start, end, (end - start).days, uses)])
+    assert sorted(re.split("  +", row.strip()) for row in sections[-1][2:]) == sorted(expected)
+
+    dates = sorted(set(moves_on.values()))
+    cuts = ["Linked groups that were cut"]
+    for group in linked_groups(count, links):
+        waves = sorted({dates.index(moves_on[member]) + 1 for member in group})
+        group_tickets = sum(tickets[member] for member in group)
+        is_too_big = sum(sizes[member] for member in group) > transfer or group_tickets > help_desk
+        if is_too_big or len(waves) > 1:
+            largest = max(group, key=sizes.__getitem__)
+            reason = "Too big for any weekend" if is_too_big else "No weekend had enough room left"
+            cuts.append(f"  {largest} and {len(group) - 1:,} other: {group_tickets:,} ticket")
+            cuts.append(f"    {reason}, so it moves in waves {', '.join(map(str, waves))}.")
+    # The rounded sizes and the plural endings aren't compared.
+    assert [re.sub(r"[0-9.]+ [kMGT]B, |(?<=other)s|(?<=ticket)s", "", line) for line in sections[-2]] == cuts
     assert "Too big for any weekend" in output
     return len(expected) / len(links)
 
 
 assert check(teams, 100_000, 30) < 0.01
+assert check(departments, 20_000, 20, [0, 1, 1, 2, 7], ["", "calendar", "send as"]) < 0.01
 
 # These two shapes once took quadratic time.
 check(one_inbox, 20_000, 20)
