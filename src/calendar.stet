@@ -21,6 +21,8 @@ pub type Calendar {
     every blackout in @blackouts { not falls_on(blackout.period, weekend) }
   }
 
+pub spec fn Calendar.limits(self) -> List<Load> { @open.map(weekend => weekend.limit) }
+
 spec fn is_in_order(weekends: [Weekend]) -> Bool {
   every later in 0..weekends.size {
     every earlier in 0..later {

@@ -36,3 +36,50 @@ fn share(part: Int, whole: Int) -> F64 {
 pub fn total(loads: [Load]) -> Load {
   Load { bytes: loads.sum(load => load.bytes), tickets: loads.sum(load => load.tickets) }
 }
+
+// The rest is for claims. They treat bytes and tickets alike, so that each is stated just once.
+pub type Measure = bytes | tickets
+
+pub spec fn amount(load: Load, measure: Measure) -> Int {
+  match measure {
+    :bytes => load.bytes
+    :tickets => load.tickets
+  }
+}
+
+// What the loads at one place add up to. `place_of` has a weekend, or a group, for each load.
+pub spec fn amount_at(loads: [Load], place_of: [Size], place: Int, measure: Measure) -> Int {
+  range_list(0, loads.size).sum(item => share_at(loads, place_of, place, measure, item))
+}
+
+pub spec fn share_at(
+  loads: [Load],
+  place_of: [Size],
+  place: Int,
+  measure: Measure,
+  item: Int,
+) -> Int {
+  if 0 <= item < loads.size and item < place_of.size and place_of[item] == place {
+    amount(loads[item], measure)
+  } else {
+    0
+  }
+}
+
+pub spec fn are_totals(totals: [Load], loads: [Load], place_of: [Size]) -> Bool {
+  every place, sum in totals {
+    every measure: Measure {
+      amount(sum, measure) == amount_at(loads, place_of, place, measure)
+    }
+  }
+}
+
+// Each load has a weekend, and no weekend goes over either of its limits.
+pub spec fn is_packing(loads: [Load], limits: [Load], weekend_of: [Size]) -> Bool {
+  weekend_of.size == loads.size
+    and every weekend in weekend_of { weekend < limits.size }
+    and every weekend, limit in limits {
+      amount_at(loads, weekend_of, weekend, :bytes) <= limit.bytes
+        and amount_at(loads, weekend_of, weekend, :tickets) <= limit.tickets
+    }
+}

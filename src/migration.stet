@@ -1,7 +1,17 @@
 // Everything that the IT team supplies.
 import ./calendar { Calendar }
 import ./links { Link }
+import ./load { Load, is_packing }
 import ./mailboxes { Mailbox }
 
 pub data Migration { mailboxes: List<Mailbox>, links: List<Link>, calendar: Calendar }
   where every link in links { link.user < mailboxes.size and link.owner < mailboxes.size }
+
+pub spec fn Migration.loads(self) -> List<Load> { @mailboxes.map(mailbox => mailbox.load) }
+
+// Rules 1 to 4, for a position in the open weekends for each mailbox.
+pub spec fn Migration.allows(self, weekend_of: [Size]) -> Bool {
+  is_packing(@loads(), @calendar.limits(), weekend_of) and every link in @links {
+    if link.is_essential { weekend_of[link.user] == weekend_of[link.owner] }
+  }
+}

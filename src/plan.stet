@@ -3,7 +3,7 @@
 import time { Date }
 import ./calendar { Weekend }
 import ./links { Link }
-import ./load { Load }
+import ./load { Load, Measure, amount, are_totals, share_at }
 import ./mailboxes { Mailbox }
 import ./migration { Migration }
 
@@ -21,6 +21,9 @@ pub type Plan { pub readonly waves: List<Wave>, pub readonly outages: List<Outag
 pub fn Plan.checked(migration: Migration, weekend_of: [Size]) -> Plan? {
   spec mailboxes = migration.mailboxes
   spec weekends = migration.calendar.open
+
+  // A proposal is only refused if it breaks a rule.
+  claim (result is not none) == migration.allows(weekend_of)
 
   // Every mailbox moves exactly once, on an open weekend.
   claim if result is some(plan) {
@@ -118,12 +121,25 @@ fn gather_waves(mailboxes: [Mailbox], weekends: [Weekend], weekend_of: [Size]) -
     }
   }
 
+  claim are_totals(
+    result.map(wave => wave.load),
+    mailboxes.map(mailbox => mailbox.load),
+    weekend_of,
+  )
+
   var waves = weekends.map(weekend => Wave { weekend, members: [], load: Load {} })
   for position, mailbox in mailboxes {
     invariant every at, wave in waves {
       every other in 0..mailboxes.size {
         wave.members.count(each => each == other)
           == if other < position and weekend_of[other] == at { 1 } else { 0 }
+      }
+    }
+
+    invariant every at, wave in waves {
+      every measure: Measure {
+        amount(wave.load, measure) == range_list(0, position)
+          .sum(item => share_at(mailboxes.map(each => each.load), weekend_of, at, measure, item))
       }
     }
 
