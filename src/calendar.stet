@@ -35,7 +35,7 @@ spec fn includes(period: Period, day: Int) -> Bool {
   period.first.day_number() <= day <= period.last.day_number()
 }
 
-spec fn falls_on(period: Period, weekend: Weekend) -> Bool {
+pub spec fn falls_on(period: Period, weekend: Weekend) -> Bool {
   includes(period, weekend.saturday.day_number())
     or includes(period, weekend.saturday.day_number() + 1)
 }

@@ -48,6 +48,11 @@ fn read_migration(options: Options) -> Migration {
 }
 
 fn main() -> u8 {
+  // Once there's a plan, exit code 0 means that all of its text was printed, and nothing else was.
+  claim if result == 0 {
+    every report.of_plan(_, _) returned text { io.printed() == text.bytes }
+  }
+
   options = cli.read<Options>("mailwaves", reject_repeats: true) catch e { return cli.report(e) }
   migration = read_migration(options) catch e {
     return io.report(2, "mailwaves: {system.unquoted_line(e.message)}")

@@ -96,13 +96,13 @@ pub fn Plan.checked(migration: Migration, weekend_of: [Size]) -> Plan? {
   Plan { waves, outages }
 }
 
-spec fn is_total(load: Load, members: [Size], mailboxes: [Mailbox]) -> Bool {
+pub spec fn is_total(load: Load, members: [Size], mailboxes: [Mailbox]) -> Bool {
   every member in members { member < mailboxes.size }
     and load.bytes == members.sum(member => (mailboxes.get(member)?.load.bytes else 0))
     and load.tickets == members.sum(member => (mailboxes.get(member)?.load.tickets else 0))
 }
 
-spec fn spans(outage: Outage, one: Date, other: Date) -> Bool {
+pub spec fn spans(outage: Outage, one: Date, other: Date) -> Bool {
   outage.from.day_number() == min(one.day_number(), other.day_number())
     and outage.until.day_number() == max(one.day_number(), other.day_number())
     and outage.days == (one.day_number() - other.day_number()).abs()

@@ -8,6 +8,7 @@ import ./network { Network }
 import ./packing
 import ./placement { Placement }
 import ./plan { Plan }
+import ./rules
 import ./search { Search }
 
 pub type Obstacle =
@@ -22,13 +23,21 @@ const max_packing_steps = 200_000_000
 
 // Tests pass 0 for `tries`, to see on a small company what the search does for a large one.
 pub fn make_plan(migration: Migration, tries: Int = exhausting.default_tries) -> Plan {
+  claim if succeeds { rules.moves_each_once(migration, result) }
+  claim if succeeds { rules.stays_within_limits(migration, result) }
+  claim if succeeds { rules.keeps_essential_links(migration, result) }
+  claim if succeeds { rules.avoids_blackouts(migration, result) }
+  claim if succeeds { rules.warns_of_each_loss(migration, result) }
+
   // Links are only broken if no way is found to keep every group whole.
   weekend_of = choose_weekends(migration, groups.by_any_link(migration), tries) catch Obstacle(_) {
     choose_weekends(migration, groups.by_essential_link(migration), tries)
   }
 
-  Plan.checked(migration, weekend_of)
+  checked = Plan.checked(migration, weekend_of)
     else panic("the search only proposes plans that keep the rules")
+  proof rules.follows_proposal(checked, weekend_of)
+  checked
 }
 
 // Returns a weekend for each mailbox. Each part of `bundles` moves whole.

@@ -8,8 +8,11 @@ import ./load { Load }
 import ./migration { Migration }
 import ./plan { Outage, Plan, Wave }
 import ./planner { Obstacle }
+import ./rules
 
 pub fn of_plan(migration: Migration, plan: Plan) -> Text {
+  proved require rules.are_kept(migration, plan)
+
   waves = plan.waves.filter(wave => not wave.members.is_empty())
   if waves.is_empty() { return "There are no mailboxes to move.\n" }
 

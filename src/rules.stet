@@ -1,0 +1,95 @@
+// What NOTES.md's rules say of a finished plan. They're worded by who is listed in which wave, as
+// the IT team sees it, and not by the proposal that the plan was made from.
+import ./calendar { falls_on }
+import ./migration { Migration }
+import ./plan { Plan, is_total, spans }
+
+pub spec fn are_kept(migration: Migration, plan: Plan) -> Bool {
+  moves_each_once(migration, plan)
+    and stays_within_limits(migration, plan)
+    and keeps_essential_links(migration, plan)
+    and avoids_blackouts(migration, plan)
+    and warns_of_each_loss(migration, plan)
+}
+
+// Rule 1.
+pub spec fn moves_each_once(migration: Migration, plan: Plan) -> Bool {
+  every mailbox in 0..migration.mailboxes.size {
+    any home in 0..plan.waves.size { is_only_in(plan, mailbox, home) }
+  }
+}
+
+pub spec fn is_only_in(plan: Plan, mailbox: Int, home: Int) -> Bool {
+  every at, wave in plan.waves {
+    wave.members.count(each => each == mailbox) == if at == home { 1 } else { 0 }
+  }
+}
+
+// Rule 2. No weekend has two waves, which would double its limits.
+pub spec fn stays_within_limits(migration: Migration, plan: Plan) -> Bool {
+  plan.waves.size == migration.calendar.open.size and every at, wave in plan.waves {
+    wave.weekend == migration.calendar.open[at]
+      and is_total(wave.load, wave.members, migration.mailboxes)
+      and wave.load.bytes <= wave.weekend.limit.bytes
+      and wave.load.tickets <= wave.weekend.limit.tickets
+  }
+}
+
+// Rule 3.
+pub spec fn keeps_essential_links(migration: Migration, plan: Plan) -> Bool {
+  every link in migration.links {
+    every wave in plan.waves {
+      if link.is_essential { wave.members.has(link.user) == wave.members.has(link.owner) }
+    }
+  }
+}
+
+// Rule 4.
+pub spec fn avoids_blackouts(migration: Migration, plan: Plan) -> Bool {
+  every wave in plan.waves {
+    every blackout in migration.calendar.blackouts { not falls_on(blackout.period, wave.weekend) }
+  }
+}
+
+// Rule 5.
+pub spec fn warns_of_each_loss(migration: Migration, plan: Plan) -> Bool {
+  plan.outages.map(outage => outage.link)
+      == migration.links.filter(link => are_apart(plan, link.user, link.owner))
+    and every outage in plan.outages {
+      every users in plan.waves {
+        every owners in plan.waves {
+          if users.members.has(outage.link.user) and owners.members.has(outage.link.owner) {
+            spans(outage, users.weekend.saturday, owners.weekend.saturday)
+          }
+        }
+      }
+    }
+}
+
+pub spec fn are_apart(plan: Plan, one: Size, other: Size) -> Bool {
+  any wave in plan.waves { wave.members.has(one) and not wave.members.has(other) }
+}
+
+// A plan that lists each mailbox under its proposed weekend has the same neighbors as the proposal.
+pub proof fn follows_proposal(plan: Plan, weekend_of: [Size]) {
+  require every at in weekend_of { at < plan.waves.size }
+  require every at, wave in plan.waves {
+    every mailbox in 0..weekend_of.size {
+      wave.members.count(each => each == mailbox) == if weekend_of[mailbox] == at { 1 } else { 0 }
+    }
+  }
+
+  claim every at, wave in plan.waves {
+    every mailbox in 0..weekend_of.size { wave.members.has(mailbox) == (weekend_of[mailbox] == at) }
+  }
+
+  claim every one in 0..weekend_of.size {
+    every other in 0..weekend_of.size {
+      are_apart(plan, one, other) == (weekend_of[one] != weekend_of[other])
+    }
+  }
+
+  claim every mailbox in 0..weekend_of.size { is_only_in(plan, mailbox, weekend_of[mailbox]) }
+
+  prove every mailbox in 0..weekend_of.size { plan.waves[weekend_of[mailbox]].members.has(mailbox) }
+}
