@@ -1,4 +1,5 @@
-import ./samples { essential, link }
+import ./model
+import ./samples { Drawn, essential, link }
 
 expect Partition.by_label([7, 3, 7, 9]).part_of == [0, 1, 0, 2]
 
@@ -15,4 +16,22 @@ test "links join mailboxes whichever way they point, and through others" {
   bundles = by_essential_link(migration).groups(migration)
   expect bundles.map(group => (group.members, group.load.tickets, group.links.size))
     == [([0, 2, 4], 3, 2), ([1], 1, 0), ([3], 1, 0), ([5], 1, 0)]
+}
+
+test "the groups, their loads and their links are the model's" (drawn: Drawn) {
+  migration = drawn.migration()
+  essential_links = migration.links.filter(each => each.is_essential)
+  for (partition, joins) in [
+    (by_any_link(migration), migration.links),
+    (by_essential_link(migration), essential_links),
+  ] {
+    expect partition.groups(migration)
+      == model.groups(migration.mailboxes.size, joins).map(members => Group {
+        members,
+        links: migration.links.filter(
+          each => each.user != each.owner and members.has(each.user) and members.has(each.owner)
+        ),
+        load: model.load_of(migration, members),
+      })
+  }
 }

@@ -42,6 +42,8 @@ pub fn make_plan(migration: Migration, tries: Int = exhausting.default_tries) ->
 
 // Returns a weekend for each mailbox. Each part of `bundles` moves whole.
 fn choose_weekends(migration: Migration, bundles: Partition, tries: Int) -> List<Size> {
+  proved require bundles.part_of.size == migration.mailboxes.size
+
   if bundles.count == 0 { return [] }
   if plain_obstacle(bundles.groups(migration), migration.calendar) is some(obstacle) {
     fail obstacle
