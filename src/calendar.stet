@@ -3,7 +3,7 @@ import time { Date }
 import ./load { Load }
 import ./sheet
 
-pub data Weekend { saturday: Date, limit: Load }
+pub data Weekend { saturday: Date, limit: Load } where limit.bytes >= 0 and limit.tickets >= 0
 
 // The first and the last day are both included.
 pub data Period { first: Date, last: Date } where first <= last
@@ -75,6 +75,14 @@ pub fn Calendar.has_room_for(self, load: Load) -> Bool {
 
 // How much of the load is more than these weekends offer between them.
 pub fn shortfall(load: Load, weekends: [Weekend]) -> Load {
+  claim if load.bytes >= 0 {
+    result.bytes == max(load.bytes - weekends.sum(weekend => weekend.limit.bytes), 0)
+  }
+
+  claim if load.tickets >= 0 {
+    result.tickets == max(load.tickets - weekends.sum(weekend => weekend.limit.tickets), 0)
+  }
+
   var left = load
   for weekend in weekends { left = left.beyond(weekend.limit) }
   left

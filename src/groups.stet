@@ -1,7 +1,7 @@
 // Finds the mailboxes that are linked to each other, directly or through others.
 import ./joining { are_joined, splits_none }
 import ./links { Link }
-import ./load { Load, Measure, amount, are_totals, share_at }
+import ./load { Load, Measure, amount, are_totals, has_no_negative, share_at }
 import ./migration { Migration }
 
 // Divides numbered items into parts, which are numbered in the order of their first items.
@@ -72,6 +72,7 @@ pub fn Partition.groups(self, migration: Migration) -> List<Group> {
   proved require @part_of.size == migration.mailboxes.size
   claim result.size == @count
     and are_totals(result.map(group => group.load), migration.loads(), @part_of)
+  claim has_no_negative(result.map(group => group.load))
   claim every part, group in result {
     group.members == range_list(0, @part_of.size).filter(mailbox => @part_of[mailbox] == part)
   }

@@ -83,3 +83,11 @@ pub spec fn is_packing(loads: [Load], limits: [Load], weekend_of: [Size]) -> Boo
         and amount_at(loads, weekend_of, weekend, :tickets) <= limit.tickets
     }
 }
+
+pub spec fn has_no_packing(loads: [Load], limits: [Load]) -> Bool {
+  every weekend_of: List<Size> { not is_packing(loads, limits, weekend_of) }
+}
+
+pub spec fn has_no_negative(loads: [Load]) -> Bool {
+  every load in loads { load.bytes >= 0 and load.tickets >= 0 }
+}

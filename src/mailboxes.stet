@@ -3,7 +3,7 @@ import unicode
 import ./load { Load }
 import ./sheet
 
-pub data Mailbox { name: Text, load: Load }
+pub data Mailbox { name: Text, load: Load } where load.bytes >= 0 and load.tickets >= 0
 
 pub type Directory { pub readonly mailboxes: List<Mailbox>, position_by_key: Map<Text, Size> }
 

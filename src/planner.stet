@@ -2,7 +2,8 @@
 import ./calendar { Calendar, shortfall }
 import ./exhausting
 import ./groups { Group, Partition }
-import ./load { Load }
+import ./impossibility { moves_whole }
+import ./load { Load, Measure, amount, has_no_negative, has_no_packing, is_packing }
 import ./migration { Migration }
 import ./network { Network }
 import ./packing
@@ -29,6 +30,16 @@ pub fn make_plan(migration: Migration, tries: Int = exhausting.default_tries) ->
   claim if succeeds { rules.avoids_blackouts(migration, result) }
   claim if succeeds { rules.warns_of_each_loss(migration, result) }
 
+  // It only says that there's no plan when there really is none.
+  claim if fails :no_weekends or fails :too_big(_) or fails :short_by(_) {
+    every weekend_of: List<Size> { not migration.allows(weekend_of) }
+  }
+
+  claim if fails :no_weekends { migration.calendar.open.is_empty() }
+  claim if fails :short_by(missing) {
+    is_missing(missing, migration.loads(), migration.calendar.limits())
+  }
+
   // Links are only broken if no way is found to keep every group whole.
   weekend_of = choose_weekends(migration, groups.by_any_link(migration), tries) catch Obstacle(_) {
     choose_weekends(migration, groups.by_essential_link(migration), tries)
@@ -40,14 +51,42 @@ pub fn make_plan(migration: Migration, tries: Int = exhausting.default_tries) ->
   checked
 }
 
+spec fn is_missing(missing: Load, loads: [Load], limits: [Load]) -> Bool {
+  every measure: Measure {
+    amount(missing, measure) == max(
+      loads.sum(load => amount(load, measure)) - limits.sum(limit => amount(limit, measure)),
+      0,
+    )
+  }
+}
+
 // Returns a weekend for each mailbox. Each part of `bundles` moves whole.
 fn choose_weekends(migration: Migration, bundles: Partition, tries: Int) -> List<Size> {
   proved require bundles.part_of.size == migration.mailboxes.size
+  claim if fails :no_weekends or fails :too_big(_) or fails :short_by(_) {
+    every weekend_of: List<Size> {
+      not (is_packing(migration.loads(), migration.calendar.limits(), weekend_of)
+        and moves_whole(bundles.part_of, weekend_of))
+    }
+  }
+
+  claim if fails :no_weekends { migration.calendar.open.is_empty() }
+  claim if fails :short_by(missing) {
+    is_missing(missing, migration.loads(), migration.calendar.limits())
+  }
 
   if bundles.count == 0 { return [] }
-  if plain_obstacle(bundles.groups(migration), migration.calendar) is some(obstacle) {
-    fail obstacle
-  }
+  parts = bundles.groups(migration)
+  spec totals = parts.map(part => part.load)
+  proof impossibility.parts_dont_fit(
+    totals,
+    migration.loads(),
+    bundles.part_of,
+    migration.calendar.limits(),
+  )
+  proof impossibility.totals_add_up(totals, migration.loads(), bundles.part_of, :bytes)
+  proof impossibility.totals_add_up(totals, migration.loads(), bundles.part_of, :tickets)
+  if plain_obstacle(parts, migration.calendar) is some(obstacle) { fail obstacle }
 
   network = Network.of(migration).merged(bundles)
   var search = Search(network, migration.calendar)
@@ -73,6 +112,12 @@ fn pack(network: Network, calendar: Calendar) -> Placement {
 
 // An obstacle that takes no search to find.
 fn plain_obstacle(bundles: [Group], calendar: Calendar) -> Obstacle? {
+  spec loads = bundles.map(bundle => bundle.load)
+  proved require not bundles.is_empty() and has_no_negative(loads)
+  claim if result is not none { has_no_packing(loads, calendar.limits()) }
+  claim (result is some(:no_weekends)) == calendar.open.is_empty()
+  claim if result is some(:short_by(missing)) { is_missing(missing, loads, calendar.limits()) }
+
   // Every bundle that's too big is reported, and no other is.
   claim (result is some(:too_big(_)))
     == (not calendar.open.is_empty()
@@ -81,6 +126,9 @@ fn plain_obstacle(bundles: [Group], calendar: Calendar) -> Obstacle? {
     reported == bundles.filter(bundle => not calendar.has_room_for(bundle.load))
   }
 
+  proof impossibility.one_is_too_big(loads, calendar.limits())
+  proof impossibility.total_is_too_big(loads, calendar.limits(), :bytes)
+  proof impossibility.total_is_too_big(loads, calendar.limits(), :tickets)
   if calendar.open.is_empty() { return :no_weekends }
 
   too_big = bundles.filter(bundle => not calendar.has_room_for(bundle.load))

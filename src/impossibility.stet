@@ -1,0 +1,236 @@
+// Lemmas that show that there's no plan, whatever the search does.
+import ./load {
+  Load, Measure, amount, amount_at, are_totals, has_no_negative, has_no_packing, is_packing,
+  share_at,
+}
+
+// A load that fits no weekend alone fits none with others.
+pub proof fn one_is_too_big(loads: [Load], limits: [Load]) {
+  require has_no_negative(loads)
+  claim if any load in loads {
+    every limit in limits { load.bytes > limit.bytes or load.tickets > limit.tickets }
+  } {
+    has_no_packing(loads, limits)
+  }
+
+  prove every weekend_of: List<Size> {
+    if is_packing(loads, limits, weekend_of) {
+      every item, load in loads {
+        load.bytes <= limits[weekend_of[item]].bytes
+          and load.tickets <= limits[weekend_of[item]].tickets
+      }
+    }
+  } by {
+    prove every item, load in loads {
+      load.bytes <= limits[weekend_of[item]].bytes
+        and load.tickets <= limits[weekend_of[item]].tickets
+    } by {
+      counts_at_its_place(loads, weekend_of, item, :bytes)
+      counts_at_its_place(loads, weekend_of, item, :tickets)
+    }
+  }
+}
+
+proof fn counts_at_its_place(loads: [Load], place_of: [Size], item: Int, measure: Measure) {
+  require has_no_negative(loads) and place_of.size == loads.size and 0 <= item < loads.size
+  claim amount(loads[item], measure) <= amount_at(loads, place_of, place_of[item], measure)
+
+  sum_without(
+    range_list(0, loads.size),
+    item,
+    each => share_at(loads, place_of, place_of[item], measure, each),
+  )
+}
+
+// No packing holds more than all the weekends offer between them.
+pub proof fn total_is_too_big(loads: [Load], limits: [Load], measure: Measure) {
+  claim if loads.sum(load => amount(load, measure)) > limits.sum(limit => amount(limit, measure)) {
+    has_no_packing(loads, limits)
+  }
+
+  prove every weekend_of: List<Size> {
+    if is_packing(loads, limits, weekend_of) {
+      loads.sum(load => amount(load, measure)) <= limits.sum(limit => amount(limit, measure))
+    }
+  } by {
+    places_add_up(loads, weekend_of, limits.size, measure)
+    sum_le(
+      range_list(0, limits.size),
+      at => amount_at(loads, weekend_of, at, measure),
+      at => amount_of(limits, at, measure),
+    )
+    by_position(limits, measure)
+  }
+}
+
+// Totals by group add up to the total of all the mailboxes.
+pub proof fn totals_add_up(totals: [Load], loads: [Load], part_of: [Size], measure: Measure) {
+  require are_totals(totals, loads, part_of) and part_of.size == loads.size
+  require every part in part_of { part < totals.size }
+  claim totals.sum(total => amount(total, measure)) == loads.sum(load => amount(load, measure))
+
+  places_add_up(loads, part_of, totals.size, measure)
+  sum_same(
+    range_list(0, totals.size),
+    at => amount_at(loads, part_of, at, measure),
+    at => amount_of(totals, at, measure),
+  )
+  by_position(totals, measure)
+}
+
+spec fn amount_of(loads: [Load], item: Int, measure: Measure) -> Int {
+  if 0 <= item < loads.size { amount(loads[item], measure) } else { 0 }
+}
+
+proof fn by_position(loads: [Load], measure: Measure) {
+  claim range_list(0, loads.size).sum(item => amount_of(loads, item, measure))
+    == loads.sum(load => amount(load, measure))
+
+  prove every done in 0..=loads.size {
+    range_list(0, done).sum(item => amount_of(loads, item, measure))
+      == loads[..done].sum(load => amount(load, measure))
+  }
+}
+
+proof fn only_one(count: Int, chosen: Int, value: Int) {
+  claim range_list(0, count).sum(at => if at == chosen { value } else { 0 })
+    == if 0 <= chosen < count { value } else { 0 }
+}
+
+proof fn places_add_up(loads: [Load], place_of: [Size], count: Int, measure: Measure) {
+  require place_of.size == loads.size and every place in place_of { place < count }
+  claim range_list(0, count).sum(place => amount_at(loads, place_of, place, measure))
+    == loads.sum(load => amount(load, measure))
+
+  prove every item in 0..loads.size {
+    amount_of(loads, item, measure)
+      == range_list(0, count).sum(place => share_at(loads, place_of, place, measure, item))
+  } by {
+    only_one(count, place_of[item], amount(loads[item], measure))
+    sum_same(
+      range_list(0, count),
+      place => share_at(loads, place_of, place, measure, item),
+      at => if at == place_of[item] { amount(loads[item], measure) } else { 0 },
+    )
+  }
+
+  sum_by_rows_or_columns(
+    range_list(0, count),
+    range_list(0, loads.size),
+    (place, item) => share_at(loads, place_of, place, measure, item),
+    place => amount_at(loads, place_of, place, measure),
+    item => amount_of(loads, item, measure),
+  )
+  by_position(loads, measure)
+}
+
+// If the parts can't be packed, then nor can the mailboxes, unless a part is divided.
+pub proof fn parts_dont_fit(totals: [Load], loads: [Load], part_of: [Size], limits: [Load]) {
+  require are_totals(totals, loads, part_of) and part_of.size == loads.size
+  require every part in part_of { part < totals.size }
+  require every part in 0..totals.size { part_of.has(part) }
+  claim if has_no_packing(totals, limits) {
+    every weekend_of: List<Size> {
+      not (is_packing(loads, limits, weekend_of) and moves_whole(part_of, weekend_of))
+    }
+  }
+
+  prove every weekend_of: List<Size> {
+    if is_packing(loads, limits, weekend_of) and moves_whole(part_of, weekend_of) {
+      not has_no_packing(totals, limits)
+    }
+  } by {
+    part_weekends = weekends_of_parts(part_of, weekend_of, totals.size)
+    prove every item, part in part_of { weekend_of[item] == part_weekends[part] }
+    prove every at in 0..limits.size {
+      every measure: Measure {
+        amount_at(totals, part_weekends, at, measure) == amount_at(loads, weekend_of, at, measure)
+      }
+    } by {
+      regrouping(totals, loads, part_of, part_weekends, weekend_of, at, :bytes)
+      regrouping(totals, loads, part_of, part_weekends, weekend_of, at, :tickets)
+    }
+
+    prove is_packing(totals, limits, part_weekends)
+  }
+}
+
+pub spec fn moves_whole(part_of: [Size], weekend_of: [Size]) -> Bool {
+  every one, ones in part_of {
+    every other, others in part_of {
+      if ones == others { weekend_of.get(one) == weekend_of.get(other) }
+    }
+  }
+}
+
+spec fn weekends_of_parts(part_of: [Size], weekend_of: [Size], count: Int) -> List<Size> {
+  range_list(0, count)
+    .map(part => (weekend_of.get(part_of.find_where(each => each == part) else 0) else 0))
+}
+
+proof fn regrouping(
+  totals: [Load],
+  loads: [Load],
+  part_of: [Size],
+  part_weekends: [Size],
+  weekend_of: [Size],
+  at: Int,
+  measure: Measure,
+) {
+  require are_totals(totals, loads, part_of)
+  require part_of.size == loads.size
+    and weekend_of.size == loads.size
+    and part_weekends.size == totals.size
+  require every item, part in part_of {
+    part < totals.size and weekend_of[item] == part_weekends[part]
+  }
+
+  claim amount_at(totals, part_weekends, at, measure) == amount_at(loads, weekend_of, at, measure)
+
+  prove every item in 0..loads.size {
+    share_at(loads, weekend_of, at, measure, item)
+      == range_list(0, totals.size).sum(part => if part_weekends.get(part) == at {
+        share_at(loads, part_of, part, measure, item)
+      } else {
+        0
+      })
+  } by {
+    only_one(totals.size, part_of[item], share_at(loads, weekend_of, at, measure, item))
+    sum_same(
+      range_list(0, totals.size),
+      part => if part_weekends.get(part) == at {
+        share_at(loads, part_of, part, measure, item)
+      } else {
+        0
+      },
+      part => if part == part_of[item] {
+        share_at(loads, weekend_of, at, measure, item)
+      } else {
+        0
+      },
+    )
+  }
+
+  prove every part in 0..totals.size {
+    share_at(totals, part_weekends, at, measure, part)
+      == range_list(0, loads.size).sum(item => if part_weekends.get(part) == at {
+        share_at(loads, part_of, part, measure, item)
+      } else {
+        0
+      })
+  } by {
+    cases part_weekends[part] == at
+  }
+
+  sum_by_rows_or_columns(
+    range_list(0, totals.size),
+    range_list(0, loads.size),
+    (part, item) => if part_weekends.get(part) == at {
+      share_at(loads, part_of, part, measure, item)
+    } else {
+      0
+    },
+    part => share_at(totals, part_weekends, at, measure, part),
+    item => share_at(loads, weekend_of, at, measure, item),
+  )
+}
