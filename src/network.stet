@@ -3,7 +3,7 @@
 import graph
 import random
 import ./groups { Partition }
-import ./load { Load }
+import ./load { Load, Measure, amount, are_totals, has_no_negative, share_at }
 import ./migration { Migration }
 
 // Strength is in hundredths of a use a week.
@@ -14,6 +14,8 @@ pub type Network { pub readonly loads: List<Load>, pub readonly ties: List<List<
 
 // Has a node for each mailbox.
 pub fn Network.of(migration: Migration) -> Network {
+  claim result.loads == migration.loads()
+
   var ties = List.filled(migration.mailboxes.size, List<Tie>())
   for link in migration.links {
     if link.user == link.owner { continue }
@@ -43,9 +45,21 @@ pub fn Network.components(self) -> Partition {
 
 // Has a node for each part.
 pub fn Network.merged(self, partition: Partition) -> Network {
+  claim result.loads.size == partition.count
+  claim if partition.part_of.size == @loads.size {
+    are_totals(result.loads, @loads, partition.part_of)
+  }
+
   var loads = List.filled(partition.count, Load {})
   var ties = List.filled(partition.count, List<Tie>())
   for node, part in partition.part_of {
+    invariant every at, sum in loads {
+      every measure: Measure {
+        amount(sum, measure)
+          == range_list(0, node).sum(item => share_at(@loads, partition.part_of, at, measure, item))
+      }
+    }
+
     loads[part] = loads[part].plus(@loads[node])
     for tie in @ties[node] {
       other = partition.part_of[tie.other]

@@ -31,7 +31,7 @@ pub fn make_plan(migration: Migration, tries: Int = exhausting.default_tries) ->
   claim if succeeds { rules.warns_of_each_loss(migration, result) }
 
   // It only says that there's no plan when there really is none.
-  claim if fails :no_weekends or fails :too_big(_) or fails :short_by(_) {
+  claim if fails and not fails :none_found {
     every weekend_of: List<Size> { not migration.allows(weekend_of) }
   }
 
@@ -63,7 +63,7 @@ spec fn is_missing(missing: Load, loads: [Load], limits: [Load]) -> Bool {
 // Returns a weekend for each mailbox. Each part of `bundles` moves whole.
 fn choose_weekends(migration: Migration, bundles: Partition, tries: Int) -> List<Size> {
   proved require bundles.part_of.size == migration.mailboxes.size
-  claim if fails :no_weekends or fails :too_big(_) or fails :short_by(_) {
+  claim if fails and not fails :none_found {
     every weekend_of: List<Size> {
       not (is_packing(migration.loads(), migration.calendar.limits(), weekend_of)
         and moves_whole(bundles.part_of, weekend_of))
@@ -89,6 +89,7 @@ fn choose_weekends(migration: Migration, bundles: Partition, tries: Int) -> List
   if plain_obstacle(parts, migration.calendar) is some(obstacle) { fail obstacle }
 
   network = Network.of(migration).merged(bundles)
+  prove network.loads == totals
   var search = Search(network, migration.calendar)
   var placement = search.best_attempt() else pack(network, migration.calendar)
   search.refine(edit placement)
@@ -98,6 +99,10 @@ fn choose_weekends(migration: Migration, bundles: Partition, tries: Int) -> List
 
 // The last resort, for limits so tight that following the links finds no fit.
 fn pack(network: Network, calendar: Calendar) -> Placement {
+  proved require has_no_negative(network.loads)
+  claim if fails { fails :no_fit or fails :none_found }
+  claim if fails :no_fit { has_no_packing(network.loads, calendar.limits()) }
+
   limits = calendar.open.map(weekend => weekend.limit)
   weekend_of = match packing.pack(network.loads, limits, max_packing_steps) {
     :packed(weekends) => weekends
