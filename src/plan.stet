@@ -13,8 +13,13 @@ pub data Wave { weekend: Weekend, members: List<Size>, load: Load }
 // A link doesn't work from the Saturday that one end moves until the Saturday that the other does.
 pub data Outage { link: Link, from: Date, until: Date, days: Int }
 
-// There's a wave for each open weekend, even if nothing moves then.
-pub type Plan { pub readonly waves: List<Wave>, pub readonly outages: List<Outage> }
+// There's a wave for each open weekend, even if nothing moves then. `weekend_of` has the position
+// of each mailbox's wave.
+pub type Plan {
+  pub readonly weekend_of: List<Size>,
+  pub readonly waves: List<Wave>,
+  pub readonly outages: List<Outage>,
+}
 
 // `weekend_of` has a position in the open weekends for each mailbox. Returns none if that breaks a
 // rule.
@@ -27,7 +32,8 @@ pub fn Plan.checked(migration: Migration, weekend_of: [Size]) -> Plan? {
 
   // Every mailbox moves exactly once, on an open weekend.
   claim if result is some(plan) {
-    weekend_of.size == mailboxes.size
+    plan.weekend_of == weekend_of
+      and weekend_of.size == mailboxes.size
       and plan.waves.size == weekends.size
       and every at in weekend_of { at < weekends.size }
   }
@@ -93,7 +99,7 @@ pub fn Plan.checked(migration: Migration, weekend_of: [Size]) -> Plan? {
       migration.calendar.open[weekend_of[link.owner]].saturday,
     )
   )
-  Plan { waves, outages }
+  Plan { weekend_of, waves, outages }
 }
 
 pub spec fn is_total(load: Load, members: [Size], mailboxes: [Mailbox]) -> Bool {

@@ -24,6 +24,7 @@ const max_packing_steps = 200_000_000
 
 // Tests pass 0 for `tries`, to see on a small company what the search does for a large one.
 pub fn make_plan(migration: Migration, tries: Int = exhausting.default_tries) -> Plan {
+  spec bundles = groups.by_essential_link(migration).groups(migration)
   claim if succeeds { rules.moves_each_once(migration, result) }
   claim if succeeds { rules.stays_within_limits(migration, result) }
   claim if succeeds { rules.keeps_essential_links(migration, result) }
@@ -40,6 +41,13 @@ pub fn make_plan(migration: Migration, tries: Int = exhausting.default_tries) ->
     is_missing(missing, migration.loads(), migration.calendar.limits())
   }
 
+  // Rule 6, for the groups that can't be cut. All that are too big are reported, and no other is.
+  claim if fails {
+    (fails :too_big(_)) == has_too_big(bundles, migration.calendar)
+  }
+
+  claim if fails :too_big(reported) { reported == too_big_among(bundles, migration.calendar) }
+
   // Links are only broken if no way is found to keep every group whole.
   weekend_of = choose_weekends(migration, groups.by_any_link(migration), tries) catch Obstacle(_) {
     choose_weekends(migration, groups.by_essential_link(migration), tries)
@@ -49,6 +57,14 @@ pub fn make_plan(migration: Migration, tries: Int = exhausting.default_tries) ->
     else panic("the search only proposes plans that keep the rules")
   proof rules.follows_proposal(checked, weekend_of)
   checked
+}
+
+spec fn has_too_big(bundles: [Group], calendar: Calendar) -> Bool {
+  not calendar.open.is_empty() and bundles.any(bundle => not calendar.has_room_for(bundle.load))
+}
+
+spec fn too_big_among(bundles: [Group], calendar: Calendar) -> List<Group> {
+  bundles.filter(bundle => not calendar.has_room_for(bundle.load))
 }
 
 spec fn is_missing(missing: Load, loads: [Load], limits: [Load]) -> Bool {
@@ -73,6 +89,14 @@ fn choose_weekends(migration: Migration, bundles: Partition, tries: Int) -> List
   claim if fails :no_weekends { migration.calendar.open.is_empty() }
   claim if fails :short_by(missing) {
     is_missing(missing, migration.loads(), migration.calendar.limits())
+  }
+
+  claim if fails {
+    (fails :too_big(_)) == has_too_big(bundles.groups(migration), migration.calendar)
+  }
+
+  claim if fails :too_big(reported) {
+    reported == too_big_among(bundles.groups(migration), migration.calendar)
   }
 
   if bundles.count == 0 { return [] }
@@ -124,12 +148,8 @@ fn plain_obstacle(bundles: [Group], calendar: Calendar) -> Obstacle? {
   claim if result is some(:short_by(missing)) { is_missing(missing, loads, calendar.limits()) }
 
   // Every bundle that's too big is reported, and no other is.
-  claim (result is some(:too_big(_)))
-    == (not calendar.open.is_empty()
-      and bundles.any(bundle => not calendar.has_room_for(bundle.load)))
-  claim if result is some(:too_big(reported)) {
-    reported == bundles.filter(bundle => not calendar.has_room_for(bundle.load))
-  }
+  claim (result is some(:too_big(_))) == has_too_big(bundles, calendar)
+  claim if result is some(:too_big(reported)) { reported == too_big_among(bundles, calendar) }
 
   proof impossibility.one_is_too_big(loads, calendar.limits())
   proof impossibility.total_is_too_big(loads, calendar.limits(), :bytes)

@@ -2,6 +2,7 @@
 import printf
 import unicode
 import ./calendar { Calendar, Weekend }
+import ./cuts { Cut }
 import ./groups { Group }
 import ./links { Link }
 import ./load { Load }
@@ -18,7 +19,8 @@ pub fn of_plan(migration: Migration, plan: Plan) -> Text {
 
   var sections: List<Text> = [summary(migration, waves, plan.outages)]
   for at, wave in waves { sections.push(wave_section(migration, at + 1, wave)) }
-  if not plan.outages.is_empty() { sections.push(cuts_section(migration, waves)) }
+  all_cuts = cuts.find(migration, plan)
+  if not all_cuts.is_empty() { sections.push(cuts_section(migration, plan, all_cuts)) }
   sections.push(warnings_section(migration, plan.outages))
   sections.join("\n")
 }
@@ -62,25 +64,25 @@ fn wave_section(migration: Migration, number: Int, wave: Wave) -> Text {
   )
 }
 
-fn cuts_section(migration: Migration, waves: [Wave]) -> Text {
-  var wave_number = List.filled(migration.mailboxes.size, 0)
-  for at, wave in waves {
-    for member in wave.members { wave_number[member] = at + 1 }
+fn cuts_section(migration: Migration, plan: Plan, all_cuts: [Cut]) -> Text {
+  // A weekend on which nothing moves has no number of its own.
+  var wave_numbers = List<Int>(), count = 0
+  for wave in plan.waves {
+    if not wave.members.is_empty() { count += 1 }
+    wave_numbers.push(count)
   }
 
   var text = "Linked groups that were cut\n"
-  for group in groups.by_any_link(migration).groups(migration) {
-    numbers = Set.of(group.members.map(member => wave_number[member])).keys().sorted()
-    if numbers.size == 1 { continue }
-
-    reason = if migration.calendar.has_room_for(group.load) {
-      "No weekend had enough room left"
-    } else {
+  for cut in all_cuts {
+    reason = if cut.is_too_big {
       "Too big for any weekend"
+    } else {
+      "No weekend had enough room left"
     }
 
-    text += "  {group_title(migration, group)}\n"
-    text += "    {reason}, so it moves in waves {numbers.map(number => "{number}").join(", ")}.\n"
+    numbers = cut.weekends.map(weekend => "{wave_numbers[weekend]}").join(", ")
+    text += "  {group_title(migration, cut.group)}\n"
+    text += "    {reason}, so it moves in waves {numbers}.\n"
   }
 
   text

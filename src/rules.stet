@@ -14,8 +14,8 @@ pub spec fn are_kept(migration: Migration, plan: Plan) -> Bool {
 
 // Rule 1.
 pub spec fn moves_each_once(migration: Migration, plan: Plan) -> Bool {
-  every mailbox in 0..migration.mailboxes.size {
-    any home in 0..plan.waves.size { is_only_in(plan, mailbox, home) }
+  plan.weekend_of.size == migration.mailboxes.size and every mailbox, home in plan.weekend_of {
+    home < plan.waves.size and is_only_in(plan, mailbox, home)
   }
 }
 

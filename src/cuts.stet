@@ -1,0 +1,76 @@
+// Finds the linked groups that a plan has to report.
+import ./groups { Group }
+import ./migration { Migration }
+import ./plan { Plan }
+
+// `weekends` are the positions of the open weekends that the group moves on, in order.
+pub data Cut { group: Group, weekends: List<Size>, is_too_big: Bool }
+
+pub fn find(migration: Migration, plan: Plan) -> List<Cut> {
+  spec linked = groups.by_any_link(migration).groups(migration)
+  proved require plan.weekend_of.size == migration.mailboxes.size
+
+  // Rule 6. Every group that's too big for any weekend is listed as that, and no other is.
+  claim every group in linked {
+    if fits_no_weekend(migration, group) {
+      any cut in result { cut.group == group and cut.is_too_big }
+    }
+  }
+
+  claim every cut in result {
+    linked.has(cut.group) and cut.is_too_big == fits_no_weekend(migration, cut.group)
+  }
+
+  // Nobody loses access without their group being listed.
+  claim every link in migration.links {
+    if plan.weekend_of[link.user] != plan.weekend_of[link.owner] {
+      any cut in result { cut.group.members.has(link.user) }
+    }
+  }
+
+  partition = groups.by_any_link(migration)
+  all_groups = partition.groups(migration)
+  prove every link in migration.links {
+    all_groups[partition.part_of[link.user]].members.has(link.user)
+      and all_groups[partition.part_of[link.user]].members.has(link.owner)
+  }
+
+  prove every link in migration.links {
+    if plan.weekend_of[link.user] != plan.weekend_of[link.owner] {
+      is_divided(plan, all_groups[partition.part_of[link.user]])
+    }
+  }
+
+  var found = List<Cut>()
+  for done, group in all_groups {
+    invariant every cut in found {
+      all_groups.has(cut.group) and cut.is_too_big == fits_no_weekend(migration, cut.group)
+    }
+
+    invariant every earlier in all_groups[..done] {
+      if fits_no_weekend(migration, earlier) or is_divided(plan, earlier) {
+        any cut in found { cut.group == earlier }
+      }
+    }
+
+    is_too_big = not migration.calendar.has_room_for(group.load)
+    weekends = group.members.map(member => plan.weekend_of[member])
+    if is_too_big or weekends.any(weekend => weekend != weekends[0]) {
+      found.push(Cut { group, weekends: Set.of(weekends).keys().sorted(), is_too_big })
+    }
+  }
+
+  found
+}
+
+spec fn fits_no_weekend(migration: Migration, group: Group) -> Bool {
+  every weekend in migration.calendar.open {
+    group.load.bytes > weekend.limit.bytes or group.load.tickets > weekend.limit.tickets
+  }
+}
+
+spec fn is_divided(plan: Plan, group: Group) -> Bool {
+  any one in group.members {
+    any other in group.members { plan.weekend_of.get(one) != plan.weekend_of.get(other) }
+  }
+}
