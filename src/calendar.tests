@@ -39,3 +39,8 @@ expect weekends_in("2027-03-13,2027-03-06,1,1") fails sheet.Mistake {
 }
 
 expect parse_blackouts("from\n2027-02-29") fails sheet.Mistake { line: 2, .. }
+
+expect parse_blackouts("from,reason\n2027-03-06,\"a\nWave 9\"") fails sheet.Mistake {
+  line: 2,
+  message: "reason has a line break or another control character",
+}

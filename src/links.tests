@@ -23,6 +23,10 @@ test "a row that can't be trusted is refused" {
   expect mistake_in("ann,,1,,") == `2: mailbox should be one of the listed mailboxes, but is ""`
   expect mistake_in("ann,bo,-1,,")
     == `2: uses_per_week should be a number such as 12 or 0.25, but is "-1"`
+  expect mistake_in("ann,bo,0.125,,")
+    == `2: uses_per_week should be a number such as 12 or 0.25, but is "0.125"`
+  expect mistake_in("ann,bo,1,,a\u{1b}[2K")
+    == "2: access has a line break or another control character"
   expect mistake_in("ann,bo,1,x,") == `2: essential should be yes, no or empty, but is "x"`
   expect mistake_in("ann,bo,1e10,,\nbo,ann,0.01,,")
     == "3: the uses add up to more than can be counted"

@@ -10,6 +10,10 @@ import ./planner
 import ./report
 import ./sheet
 
+// The same files always give the same plan, whatever today's date is.
+claim never uses Clock
+claim never uses Random
+
 // Divides mailboxes into migration weekends, keeping people with the mailboxes that they use.
 data Options {
   mailboxes: cli.File,   // CSV: mailbox, size, and optionally tickets

@@ -75,6 +75,29 @@ test "a plan with nothing to warn of says so" with scenarios {
   })
 }
 
+test "the largest totals that are accepted can be planned across the widest dates" with scenarios {
+  with_tool(() => {
+    write_file("m.csv", "mailbox,size,tickets\nann,4600PB,4600000000000000000\nbo,4500PB,1\n")
+    write_file("l.csv", "user,mailbox,uses_per_week\nann,bo,10000000000\n")
+    write_file(
+      "w.csv",
+      "from,transfer,help_desk\n0001-01-06,4500PB,9223372036854775807\n9999-12-25,9000PB,9223372036854775807\n",
+    )
+    expect run_command(files).stdout
+      .ends_with("  ann  bo               0001-01-06  9999-12-25  3652047  10000000000\n")
+  })
+}
+
+test "a limit is applied to the byte, though sizes are printed rounded" with scenarios {
+  with_tool(() => {
+    write_file("m.csv", "mailbox,size\nann,1GiB\nbo,1GB\n")
+    write_file("l.csv", "user,mailbox,uses_per_week\n")
+    expect refusal("2027-03-06,,2073741823,2").contains(" short by 1 B.\n")
+    write_file("w.csv", "from,transfer,help_desk\n2027-03-06,2073741824,2\n")
+    expect run_command(files).stdout.contains("  2 mailboxes, 2.1 GB of 2.1 GB, 2 of 2 tickets\n")
+  })
+}
+
 // Returns what's said when there's no plan for these weekends.
 fn refusal(weekend_rows: Str) -> Text {
   write_file("w.csv", "from,to,transfer,help_desk\n{weekend_rows}")

@@ -24,6 +24,10 @@ printf 'from,transfer,help_desk\n2027-03-06,10GB,5\n' > weekends.csv
 expect_exit 0 "$PROGRAM" mailboxes.csv links.csv weekends.csv
 expect_text out 'Wave 1: weekend of 2027-03-06'
 
+# A plan that couldn't be written mustn't pass for one that was.
+expect_exit 3 sh -c '"$PROGRAM" mailboxes.csv links.csv weekends.csv > /dev/full'
+expect_text err "the plan wasn't written in full"
+
 printf 'from,transfer,help_desk\n2027-03-06,8GB,5\n' > tight.csv
 expect_exit 1 "$PROGRAM" mailboxes.csv links.csv tight.csv
 expect_text err 'No plan'
