@@ -34,8 +34,6 @@ pub fn Partition.by_label<Label: Key + Copy + Owned>(labels: [Label]) -> Partiti
       every other, others in numbers { ones != others or one == other }
     }
 
-    invariant every part in 0..numbers.size { part_of.has(part) }
-
     next = numbers.size
     part_of.push(numbers.get_or_insert(label, next))
   }

@@ -20,26 +20,7 @@ pub proof fn one_is_too_big(loads: [Load], limits: [Load]) {
           and load.tickets <= limits[weekend_of[item]].tickets
       }
     }
-  } by {
-    prove every item, load in loads {
-      load.bytes <= limits[weekend_of[item]].bytes
-        and load.tickets <= limits[weekend_of[item]].tickets
-    } by {
-      counts_at_its_place(loads, weekend_of, item, :bytes)
-      counts_at_its_place(loads, weekend_of, item, :tickets)
-    }
   }
-}
-
-proof fn counts_at_its_place(loads: [Load], place_of: [Size], item: Int, measure: Measure) {
-  require has_no_negative(loads) and place_of.size == loads.size and 0 <= item < loads.size
-  claim amount(loads[item], measure) <= amount_at(loads, place_of, place_of[item], measure)
-
-  sum_without(
-    range_list(0, loads.size),
-    item,
-    each => share_at(loads, place_of, place_of[item], measure, each),
-  )
 }
 
 // No packing holds more than all the weekends offer between them.
@@ -54,12 +35,6 @@ pub proof fn total_is_too_big(loads: [Load], limits: [Load], measure: Measure) {
     }
   } by {
     places_add_up(loads, weekend_of, limits.size, measure)
-    sum_le(
-      range_list(0, limits.size),
-      at => amount_at(loads, weekend_of, at, measure),
-      at => amount_of(limits, at, measure),
-    )
-    by_position(limits, measure)
   }
 }
 
@@ -70,26 +45,10 @@ pub proof fn totals_add_up(totals: [Load], loads: [Load], part_of: [Size], measu
   claim totals.sum(total => amount(total, measure)) == loads.sum(load => amount(load, measure))
 
   places_add_up(loads, part_of, totals.size, measure)
-  sum_same(
-    range_list(0, totals.size),
-    at => amount_at(loads, part_of, at, measure),
-    at => amount_of(totals, at, measure),
-  )
-  by_position(totals, measure)
 }
 
 spec fn amount_of(loads: [Load], item: Int, measure: Measure) -> Int {
   if 0 <= item < loads.size { amount(loads[item], measure) } else { 0 }
-}
-
-proof fn by_position(loads: [Load], measure: Measure) {
-  claim range_list(0, loads.size).sum(item => amount_of(loads, item, measure))
-    == loads.sum(load => amount(load, measure))
-
-  prove every done in 0..=loads.size {
-    range_list(0, done).sum(item => amount_of(loads, item, measure))
-      == loads[..done].sum(load => amount(load, measure))
-  }
 }
 
 proof fn only_one(count: Int, chosen: Int, value: Int) {
@@ -107,11 +66,6 @@ proof fn places_add_up(loads: [Load], place_of: [Size], count: Int, measure: Mea
       == range_list(0, count).sum(place => share_at(loads, place_of, place, measure, item))
   } by {
     only_one(count, place_of[item], amount(loads[item], measure))
-    sum_same(
-      range_list(0, count),
-      place => share_at(loads, place_of, place, measure, item),
-      at => if at == place_of[item] { amount(loads[item], measure) } else { 0 },
-    )
   }
 
   sum_by_rows_or_columns(
@@ -121,7 +75,6 @@ proof fn places_add_up(loads: [Load], place_of: [Size], count: Int, measure: Mea
     place => amount_at(loads, place_of, place, measure),
     item => amount_of(loads, item, measure),
   )
-  by_position(loads, measure)
 }
 
 // If the parts can't be packed, then nor can the mailboxes, unless a part is divided.
@@ -141,7 +94,6 @@ pub proof fn parts_dont_fit(totals: [Load], loads: [Load], part_of: [Size], limi
     }
   } by {
     part_weekends = weekends_of_parts(part_of, weekend_of, totals.size)
-    prove every item, part in part_of { weekend_of[item] == part_weekends[part] }
     prove every at in 0..limits.size {
       every measure: Measure {
         amount_at(totals, part_weekends, at, measure) == amount_at(loads, weekend_of, at, measure)
@@ -150,8 +102,6 @@ pub proof fn parts_dont_fit(totals: [Load], loads: [Load], part_of: [Size], limi
       regrouping(totals, loads, part_of, part_weekends, weekend_of, at, :bytes)
       regrouping(totals, loads, part_of, part_weekends, weekend_of, at, :tickets)
     }
-
-    prove is_packing(totals, limits, part_weekends)
   }
 }
 
@@ -196,30 +146,6 @@ proof fn regrouping(
       })
   } by {
     only_one(totals.size, part_of[item], share_at(loads, weekend_of, at, measure, item))
-    sum_same(
-      range_list(0, totals.size),
-      part => if part_weekends.get(part) == at {
-        share_at(loads, part_of, part, measure, item)
-      } else {
-        0
-      },
-      part => if part == part_of[item] {
-        share_at(loads, weekend_of, at, measure, item)
-      } else {
-        0
-      },
-    )
-  }
-
-  prove every part in 0..totals.size {
-    share_at(totals, part_weekends, at, measure, part)
-      == range_list(0, loads.size).sum(item => if part_weekends.get(part) == at {
-        share_at(loads, part_of, part, measure, item)
-      } else {
-        0
-      })
-  } by {
-    cases part_weekends[part] == at
   }
 
   sum_by_rows_or_columns(

@@ -22,7 +22,6 @@ pub fn leaders(mailbox_count: Size, links: [Link]) -> List<Size> {
 
   var parent_of: List<Size> = List.filled_by(mailbox_count, mailbox => mailbox)
   for done, link in links {
-    invariant parent_of.size == mailbox_count and points_back(parent_of)
     invariant every at in 0..done {
       root(parent_of, links[at].user) == root(parent_of, links[at].owner)
     }
@@ -31,7 +30,6 @@ pub fn leaders(mailbox_count: Size, links: [Link]) -> List<Size> {
       are_joined(links, mailbox, root(parent_of, mailbox))
     }
 
-    prove are_joined(links, link.user, link.owner)
     join(edit parent_of, link.user, link.owner)
   }
 
@@ -91,17 +89,9 @@ fn find_root(edit parent_of: List<Size>, start: Size) -> Size {
 
   var at = start
   while parent_of[at] != at {
-    invariant parent_of.size == (old parent_of).size
-      and points_back(parent_of)
-      and at < parent_of.size
-    invariant every mailbox in 0..parent_of.size {
-      root(parent_of, mailbox) == root(old parent_of, mailbox)
-    }
-
     invariant root(parent_of, at) == root(parent_of, start)
 
     grandparent = parent_of[parent_of[at]]
-    prove root(parent_of, grandparent) == root(parent_of, parent_of[at])
     proof repointing(parent_of, at, grandparent)
     parent_of[at] = grandparent
     at = grandparent

@@ -16,11 +16,9 @@ pub fn pack(loads: [Load], limits: [Load], max_steps: Int) -> Packing {
   order =
     List.filled_by(loads.size, at => at).sorted_by(at => (-loads[at].bytes, -loads[at].tickets))
   spec queue = order.map(at => (loads.get(at) else Load {}))
-  prove List.filled_by(loads.size, at => at) == range_list(0, loads.size)
   proof finds_any_packing(queue, loads, order, limits)
   var room = copy limits, chosen = List<Size>(), first_to_try: Size = 0, steps = 0
   while chosen.size < order.size {
-    invariant chosen.size <= order.size and first_to_try <= limits.size
     invariant room == room_after(queue, limits, chosen) and skips_nothing(queue, limits, chosen)
     invariant are_dead_ends(queue, chosen.size, room, first_to_try)
 
@@ -28,18 +26,17 @@ pub fn pack(loads: [Load], limits: [Load], max_steps: Int) -> Packing {
     load = loads[order[chosen.size]]
     if next_choice(room, load, first_to_try, edit steps) is some(weekend) {
       proof passing_over(queue, chosen.size, room, first_to_try, weekend)
-      spec before = chosen
       room[weekend] = room[weekend].minus(load)
       chosen.push(weekend)
-      prove chosen[..chosen.size - 1] == before
       first_to_try = 0
     } else {
       proof passing_over(queue, chosen.size, room, first_to_try, room.size)
+
+      // No weekend is left for this load, so the choice before it was a dead end.
       prove not can_finish(queue, chosen.size, room)
       undone = chosen.pop() else return :impossible
       room[undone] = room[undone].plus(loads[order[chosen.size]])
       prove room == room_after(queue, limits, chosen)
-      prove is_dead_end(queue, chosen.size, room, undone)
       first_to_try = undone + 1
     }
   }

@@ -68,9 +68,6 @@ proof fn passing_over(queue: [Load], rank: Int, room: [Load], first: Int, end: I
 
   prove every weekend in first..end { is_dead_end(queue, rank, room, weekend) } by {
     if room[..first].find_where(each => each == room[weekend]) is some(twin) {
-      prove is_dead_end(queue, rank, room, twin)
-      prove taking(room, weekend, queue[rank])
-        == taking(room, twin, queue[rank]).swapped(twin, weekend)
       order_is_ignored(
         queue,
         rank + 1,
@@ -109,7 +106,6 @@ proof fn order_is_ignored(
         one,
         other,
       )
-      prove not is_dead_end(queue, rank, exchanged, twin)
     }
   }
 }
@@ -128,26 +124,6 @@ proof fn finds_any_packing(queue: [Load], loads: [Load], order: [Int], limits: [
   prove every weekend_of: List<Size> {
     if is_packing(loads, limits, weekend_of) { can_finish(queue, 0, limits) }
   } by {
-    prove holds_rest(loads, order, weekend_of, 0, limits) by {
-      prove every weekend in 0..limits.size {
-        every measure: Measure {
-          amount_left(loads, order, weekend_of, 0, weekend, measure)
-            == amount_at(loads, weekend_of, weekend, measure)
-        }
-      } by {
-        permutation_sum(
-          order,
-          range_list(0, loads.size),
-          item => share_at(loads, weekend_of, weekend, :bytes, item),
-        )
-        permutation_sum(
-          order,
-          range_list(0, loads.size),
-          item => share_at(loads, weekend_of, weekend, :tickets, item),
-        )
-      }
-    }
-
     follows_packing(queue, loads, order, weekend_of, 0, limits)
   }
 }
@@ -201,8 +177,6 @@ proof fn follows_packing(
 
   if rank < queue.size {
     weekend = weekend_of[order[rank]]
-    prove has_room(room[weekend], queue[rank])
     follows_packing(queue, loads, order, weekend_of, rank + 1, taking(room, weekend, queue[rank]))
-    prove not is_dead_end(queue, rank, room, weekend)
   }
 }

@@ -108,6 +108,8 @@ fn choose_weekends(migration: Migration, bundles: Partition, tries: Int) -> List
     bundles.part_of,
     migration.calendar.limits(),
   )
+
+  // What the bundles are short by is what the mailboxes are, in either measure.
   proof impossibility.totals_add_up(totals, migration.loads(), bundles.part_of, :bytes)
   proof impossibility.totals_add_up(totals, migration.loads(), bundles.part_of, :tickets)
   if plain_obstacle(parts, migration.calendar) is some(obstacle) { fail obstacle }
