@@ -11,6 +11,8 @@
   plan uses a later weekend if that saves lost access. To set a deadline, offer no weekends after it.
 - **Does a blackout on a weekday matter?** No. Only one on the Saturday or the Sunday closes a
   weekend, so to protect a Monday, black out the Sunday before it too.
+- **Is a group reported as too big when there's no plan for some other reason?** Not if ordinary
+  links hold it together. It could be cut, so the refusal only names what stands in the way.
 
 ## Rules that must always hold
 1. Every mailbox moves exactly once.
@@ -21,6 +23,7 @@
 6. A linked group that's too big for any weekend is reported.
 7. People stay with the mailboxes that they use wherever the planner finds room, and it's the weakest
    links that are cut.
+8. It only says that there's no plan when there is none. If it gives up, it says that instead.
 
 ## Other rules
 - Mailbox names are matched whatever their case. A mailbox or a weekend that's listed twice is refused,
@@ -31,7 +34,8 @@
 - `essential` may be yes, true, no, false or empty. `uses_per_week` may have two decimals.
 - A link has a direction only in its warning: it's the user who loses access. Each row is its own
   link, so two rows for one pair add up, and each gets a warning. A link to oneself never breaks.
-- A link with no uses is still kept whole if that costs nothing, and is warned of if it breaks.
+- A link with no uses counts as 0.01 a week, so it's still kept whole if that costs nothing else. It's
+  warned of if it breaks.
 - Days without access run from the Saturday that one end moves to the Saturday that the other does.
 - Today's date plays no part, so a weekend in the past is used if it's offered.
 - Names and labels with control characters are refused, and so are totals too large to add up: over
