@@ -1,5 +1,4 @@
 // Migrations for tests to use.
-import arrays
 import random
 import time { Date }
 import ./calendar { Blackout, Calendar, Period, Weekend }
@@ -113,26 +112,45 @@ pub fn Drawn.migration(self) -> Migration {
 // For tests that count how often something happens, and so need the same cases every time.
 pub fn Drawn.from_seed(seed: Int) -> Drawn {
   var rng = random.new(seed)
-  Drawn {
-    mailboxes: arrays.map([0; 8], _ => DrawnMailbox { bytes: rng.below(6), tickets: rng.below(6) }),
-    mailbox_count: rng.below(4),
-    links: arrays.map([0; 12], _ => DrawnLink {
+  var mailboxes = [DrawnMailbox { bytes: 0, tickets: 0 }; 8]
+  for edit each in mailboxes {
+    each = DrawnMailbox { bytes: rng.below(6), tickets: rng.below(6) }
+  }
+
+  mailbox_count = rng.below(4)
+
+  var drawn_links = [DrawnLink { user: 0, owner: 0, uses: 0, kind: 0 }; 12]
+  for edit each in drawn_links {
+    each = DrawnLink {
       user: rng.below(8),
       owner: rng.below(8),
       uses: rng.below(9),
       kind: rng.below(6),
-    }),
-    link_count: rng.below(9),
-    weekends: arrays.map([0; 4], _ => DrawnWeekend {
-      weeks_skipped: rng.below(3),
-      bytes: rng.below(9),
-      tickets: rng.below(9),
-    }),
-    weekend_count: rng.below(9),
-    blackouts: arrays.map([0; 2], _ => DrawnBlackout {
-      first: rng.below(42),
-      extra_days: rng.below(9),
-    }),
+    }
+  }
+
+  link_count = rng.below(9)
+
+  var weekends = [DrawnWeekend { weeks_skipped: 0, bytes: 0, tickets: 0 }; 4]
+  for edit each in weekends {
+    each = DrawnWeekend { weeks_skipped: rng.below(3), bytes: rng.below(9), tickets: rng.below(9) }
+  }
+
+  weekend_count = rng.below(9)
+
+  var blackouts = [DrawnBlackout { first: 0, extra_days: 0 }; 2]
+  for edit each in blackouts {
+    each = DrawnBlackout { first: rng.below(42), extra_days: rng.below(9) }
+  }
+
+  Drawn {
+    mailboxes,
+    mailbox_count,
+    links: drawn_links,
+    link_count,
+    weekends,
+    weekend_count,
+    blackouts,
     blackout_count: rng.below(6),
   }
 }
