@@ -130,6 +130,25 @@ test "a group that would fit an empty weekend isn't called too big" with scenari
   })
 }
 
+test "a pair isn't cut for want of room while weekends stand empty" with scenarios {
+  with_tool(() => {
+    // There are too many placements to try them all. The pair is a and i.
+    write_file(
+      "m.csv",
+      "mailbox,size,tickets\na,8,2\nb,7,1\nc,16,1\nd,21,1\ne,9,1\nf,17,2\ng,18,1\nh,10,2\ni,12,1\n"
+        + "j,26,1\nk,4,1\nl,18,1\nm,1,1\n",
+    )
+    write_file(
+      "l.csv",
+      "user,mailbox,uses_per_week\nf,d,5\nh,m,40\nm,g,1\nc,g,10\nh,f,2\nf,k,40\ni,a,1\nl,g,10\n",
+    )
+    write_file("w.csv", "from,to,transfer,help_desk\n2027-03-06,2027-05-01,31,4\n")
+    write_file("b.csv", "from\n2027-04-10\n")
+    outcome = run_command("{files} --blackouts b.csv")
+    expect outcome.exit_code == 0 and not outcome.stdout.contains("No weekend had enough room left")
+  })
+}
+
 test "everything that can't be split and fits no weekend is reported" with scenarios {
   with_tool(() => {
     expect refusal("2027-03-06,,4GB,9\n2027-03-13,,4.5GB,9") == """
