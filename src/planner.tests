@@ -50,13 +50,10 @@ test "there's a plan just when trying everything finds one" (drawn: Drawn) {
   expect model.keeps_rules(migration, weekends_in(plan, migration.mailboxes.size))
 }
 
-test "no single move would lose fewer uses, and no cut group had room to move whole" (
-  drawn: Drawn,
-) {
-  migration = drawn.migration()
-  if model.best_score(migration) is none { return }
-
-  chosen = weekends_in(search_plan(migration), migration.mailboxes.size)
+// Rule 7, as far as anyone could check it by hand. It's also what makes "No weekend had enough room
+// left" true.
+fn expect_no_better_move(migration: Migration, plan: Plan) {
+  chosen = weekends_in(plan, migration.mailboxes.size)
   bundles = groups.by_essential_link(migration).groups(migration)
   for group in bundles + groups.by_any_link(migration).groups(migration) {
     for at in 0..migration.calendar.open.size {
@@ -65,6 +62,30 @@ test "no single move would lose fewer uses, and no cut group had room to move wh
       if model.keeps_rules(migration, moved) {
         expect model.lost_uses(migration, moved) >= model.lost_uses(migration, chosen)
       }
+    }
+  }
+}
+
+test "no single move would lose fewer uses, and no cut group had room to move whole" (
+  drawn: Drawn,
+) {
+  migration = drawn.migration()
+  if model.best_score(migration) is none { return }
+
+  expect_no_better_move(migration, search_plan(migration))
+}
+
+// A larger company runs out of tries at some point that nobody chose, so this stops at many. That
+// only matters where the search has missed the best plan, which drawn cases seldom show.
+test "no single move is better, wherever trying every placement stops" {
+  set_time_limit(120s)
+  for seed in 0..4000 {
+    migration = Drawn.from_seed(seed).migration()
+    best = model.best_score(migration) else continue
+    for tries in 0..exhausting.default_tries by 10 {
+      plan = make_plan(migration, tries)
+      expect_no_better_move(migration, plan)
+      if score_of(migration, plan) == best { break }
     }
   }
 }
