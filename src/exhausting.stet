@@ -9,14 +9,16 @@ pub const default_tries = 500_000
 // With more nodes, the tries would all be spent on the last few.
 const max_nodes = 16
 
-// Replaces a placement that has every node on a weekend with the best that `tries` can find. Each
-// try is one look at a weekend for a node. If none is better, it's left as it is.
-pub fn improve(network: Network, edit placement: Placement, tries: Int) {
-  if network.size() > max_nodes { return }
+// Returns the best placement that `tries` can find, if that beats `known`, which has every node on
+// a weekend. Each try is one look at a weekend for a node. If they run out, even a single move may
+// improve the result.
+pub fn find_better(network: Network, known: Placement, tries: Int) -> Placement? {
+  if network.size() > max_nodes { return none }
 
-  var trial = copy placement, tries_left = tries
+  var trial = copy known, best = copy known, tries_left = tries
   for node in network.nodes() { _ = trial.lift(network, node) }
-  place_from(network, 0, edit trial, edit placement, edit tries_left)
+  place_from(network, 0, edit trial, edit best, edit tries_left)
+  if best.score() < known.score() { best } else { none }
 }
 
 // `trial` has the nodes before `node` placed, and is left that way.

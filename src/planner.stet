@@ -118,8 +118,7 @@ fn choose_weekends(migration: Migration, bundles: Partition, tries: Int) -> List
   prove network.loads == totals
   var search = Search(network, migration.calendar)
   var placement = search.best_attempt() else pack(network, migration.calendar)
-  search.refine(edit placement)
-  exhausting.improve(network, edit placement, tries)
+  search.refine(edit placement, tries)
   bundles.part_of.map(bundle => placement.weekend_of(bundle) else panic("every bundle is placed"))
 }
 

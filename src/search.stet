@@ -3,6 +3,7 @@
 // don't fit are cut, and at the ties that were the last to be merged, which are the weakest.
 import random
 import ./calendar { Calendar, shortfall }
+import ./exhausting
 import ./filling
 import ./groups { Partition }
 import ./improving
@@ -39,11 +40,16 @@ pub fn Search.best_attempt(edit self) -> Placement? {
   best
 }
 
-// Improves a placement that has every node on a weekend with room for it.
-pub fn Search.refine(edit self, edit placement: Placement) {
+// Improves a placement that has every node on a weekend with room for it. What it leaves is always
+// polished, since the report says of each group that's cut that no weekend had room for it.
+pub fn Search.refine(edit self, edit placement: Placement, tries: Int) {
   for _ in 0..@rounds() { @refine_once(edit placement) }
   @finish_sooner(edit placement)
   improving.polish(@network, edit placement, @linked)
+  if exhausting.find_better(@network, placement, tries) is some(better) {
+    placement = better
+    improving.polish(@network, edit placement, @linked)
+  }
 }
 
 // Bisects for the fewest weekends that lose no more uses.
