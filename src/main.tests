@@ -179,6 +179,19 @@ test "too few weekends are reported, with what's missing" with scenarios {
   })
 }
 
+test "a linked group that's too big is reported even when there's no plan" with scenarios {
+  with_tool(() => {
+    expect refusal("2027-03-06,,10GB,9") == """
+      No plan: all the open weekends together are short by 8.0 GB.
+      Offer another weekend, or raise a limit.
+
+      Linked groups that would have to be cut, as they're too big for any weekend
+        ann and 3 others: 18.0 GB, 4 tickets
+
+      """
+  })
+}
+
 test "bad input exits with 2, and says where it is" with scenarios {
   with_tool(() => {
     expect run_command("{files} --blackouts x.csv")
