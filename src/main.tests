@@ -279,6 +279,7 @@ test "every kind of line is read back, in cases that don't change" with scenario
       "Essential:",
       "together are short",
       "no arrangement",
+      "would have to be cut",
     ] {
       expect printed.contains(phrase)
     }

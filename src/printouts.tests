@@ -163,7 +163,6 @@ fn uses(link: Link) -> Text { "{F64(link.uses.units) / 100.0}" }
 pub fn check_refusal(migration: Migration, printed: Str) {
   expect model.best_score(migration) is none
 
-  lines = unpadded_lines(printed)
   open = migration.calendar.open
   essential = migration.links.filter(link => link.is_essential and link.user != link.owner)
   too_big = model.groups(migration.mailboxes.size, essential)
@@ -173,6 +172,22 @@ pub fn check_refusal(migration: Migration, printed: Str) {
     tickets: migration.mailboxes.sum(each => each.load.tickets)
       - open.sum(each => each.limit.tickets),
   }
+
+  // Rule 6 holds whatever the reason. A group that's too big is named in the reason, or after it.
+  (reason, rest) = printed.cut_text("\n\n")
+  lines = unpadded_lines(reason)
+  var to_cut = model.groups(migration.mailboxes.size, migration.links)
+    .filter(
+      members => not open.is_empty()
+        and model.is_too_big(migration, members)
+        and not too_big.has(members)
+    )
+    .map(members => title(migration, members))
+  if not to_cut.is_empty() {
+    to_cut.insert(0, "Linked groups that would have to be cut, as they're too big for any weekend")
+  }
+
+  expect unpadded_lines(rest else "") == to_cut
 
   advice = "Offer another weekend, or raise a limit."
   if open.is_empty() {
