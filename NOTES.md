@@ -11,8 +11,6 @@
   plan uses a later weekend if that saves lost access. To set a deadline, offer no weekends after it.
 - **Does a blackout on a weekday matter?** No. Only one on the Saturday or the Sunday closes a
   weekend, so to protect a Monday, black out the Sunday before it too.
-- **Is a group reported as too big when there's no plan for some other reason?** Not if ordinary
-  links hold it together. It could be cut, so the refusal only names what stands in the way.
 
 ## Rules that must always hold
 1. Every mailbox moves exactly once.
@@ -20,7 +18,8 @@
 3. The two ends of an essential link move on the same weekend.
 4. Nothing moves on a weekend that's blacked out.
 5. Everyone who will lose access is warned, with the right number of days, and nobody else is.
-6. A linked group that's too big for any weekend is reported.
+6. A linked group that's too big for any weekend is reported, whether or not there's a plan. With no
+   open weekend at all, only that is said.
 7. People stay with the mailboxes that they use wherever the planner finds room, and it's the weakest
    links that are cut.
 8. It only says that there's no plan when there is none. If it gives up, it says that instead.

@@ -1,4 +1,4 @@
-// Finds the linked groups that a plan has to report.
+// Finds the linked groups that a plan, or a refusal, has to report.
 import ./groups { Group }
 import ./migration { Migration }
 import ./plan { Plan }
@@ -61,6 +61,35 @@ pub fn find(migration: Migration, plan: Plan) -> List<Cut> {
   }
 
   found
+}
+
+// Rule 6, for when there's no plan: the groups that are too big for any weekend, but could be cut.
+// One that's a single bundle is left out, since the reason for the refusal names it.
+pub fn foreseen(migration: Migration) -> List<Group> {
+  spec linked = groups.by_any_link(migration).groups(migration)
+  claim every group in result { linked.has(group) and fits_no_weekend(migration, group) }
+  claim every group in linked {
+    if not migration.calendar.open.is_empty() and fits_no_weekend(migration, group) {
+      result.has(group) or is_one_bundle(migration, group)
+    }
+  }
+
+  if migration.calendar.open.is_empty() { return [] }
+
+  bundle_of = groups.by_essential_link(migration).part_of
+  groups.by_any_link(migration)
+    .groups(migration)
+    .filter(
+      group => not migration.calendar.has_room_for(group.load)
+        and group.members.any(member => bundle_of[member] != bundle_of[group.members[0]])
+    )
+}
+
+spec fn is_one_bundle(migration: Migration, group: Group) -> Bool {
+  bundle_of = groups.by_essential_link(migration).part_of
+  every one in group.members {
+    every other in group.members { bundle_of.get(one) == bundle_of.get(other) }
+  }
 }
 
 spec fn fits_no_weekend(migration: Migration, group: Group) -> Bool {

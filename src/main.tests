@@ -112,6 +112,9 @@ test "there's no plan if the mailboxes can't be arranged to fit" with scenarios 
       No plan: no arrangement of the mailboxes fits the weekends' limits.
       Offer another weekend, or raise a limit.
 
+      Linked groups that would have to be cut, as they're too big for any weekend
+        ann and 3 others: 18.0 GB, 4 tickets
+
       """
   })
 }
@@ -160,6 +163,9 @@ test "everything that can't be split and fits no weekend is reported" with scena
           The closest fit is 2027-03-13, which is short by 500.0 MB.
       Raise a weekend's limits, shrink a mailbox, or mark fewer links as essential.
 
+      Linked groups that would have to be cut, as they're too big for any weekend
+        ann and 3 others: 18.0 GB, 4 tickets
+
       """
 
     // One weekend has the bytes and another the tickets, but none has both.
@@ -174,6 +180,9 @@ test "too few weekends are reported, with what's missing" with scenarios {
     expect refusal("2027-03-06,,10GB,3") == """
       No plan: all the open weekends together are short by 8.0 GB and 1 ticket.
       Offer another weekend, or raise a limit.
+
+      Linked groups that would have to be cut, as they're too big for any weekend
+        ann and 3 others: 18.0 GB, 4 tickets
 
       """
   })

@@ -126,6 +126,17 @@ fn warnings_section(migration: Migration, outages: [Outage]) -> Text {
 }
 
 pub fn of_obstacle(migration: Migration, obstacle: Obstacle) -> Text {
+  var text = obstacle_section(migration, obstacle)
+  to_cut = cuts.foreseen(migration)
+  if not to_cut.is_empty() {
+    text += "\n\nLinked groups that would have to be cut, as they're too big for any weekend"
+    for group in to_cut { text += "\n  {group_title(migration, group)}" }
+  }
+
+  text
+}
+
+fn obstacle_section(migration: Migration, obstacle: Obstacle) -> Text {
   match obstacle {
     :no_weekends => "No plan: no weekend is offered that isn't blacked out."
     :too_big(bundles) => "No plan: these can't be split, and are too big for any weekend.\n"
