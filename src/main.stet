@@ -57,6 +57,10 @@ fn main() -> u8 {
     every report.of_plan(_, _) returned text { io.printed() == text.bytes }
   }
 
+  claim if result == 0 {
+    after planner.make_plan(_, _) returned _ { report.of_plan returned _ }
+  }
+
   options = cli.read<Options>("mailwaves", reject_repeats: true) catch e { return cli.report(e) }
   migration = read_migration(options) catch e {
     return io.report(2, "mailwaves: {system.unquoted_line(e.message)}")
