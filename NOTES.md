@@ -11,6 +11,15 @@
   plan uses a later weekend if that saves lost access. To set a deadline, offer no weekends after it.
 - **Does a blackout on a weekday matter?** No. Only one on the Saturday or the Sunday closes a
   weekend, so to protect a Monday, black out the Sunday before it too.
+- **Should many unused links outweigh one that's used?** They can, since each counts as 0.01 uses a
+  week. So 26 stale permissions are kept at the cost of a link that's used monthly. The alternative is
+  to let unused links only settle ties.
+- **Should a size with no unit be refused?** It's read as bytes. So a column of gigabytes with no unit
+  gives a plan that's far over the real limit, and the only sign is sizes such as "38 B".
+- **Should a weekend in the past be refused?** It's used if it's offered, with no warning, since
+  today's date plays no part. So a mistyped year, or an old file, gives a plan that starts in the past.
+- **Should a shortage be rounded up?** It's rounded to the nearest, like every size. So 1,049 GB is
+  printed as "short by 1.0 TB", and adding just that much brings a second refusal.
 
 ## Rules that must always hold
 1. Every mailbox moves exactly once.
@@ -28,14 +37,11 @@
 - Mailbox names are matched whatever their case. A mailbox or a weekend that's listed twice is refused,
   and so is a link to a mailbox that isn't listed.
 - A column with an unknown name is refused, so that a misspelled `essential` can't be ignored.
-- GB means 10^9 bytes and GiB 2^30. A size with no unit is in bytes. Sizes are printed rounded, but
-  limits are applied to the byte.
+- Sizes are printed rounded, but limits are applied to the byte.
 - `essential` may be yes, true, no, false or empty. `uses_per_week` may have two decimals.
 - A link has a direction only in its warning: it's the user who loses access. Each row is its own
   link, so two rows for one pair add up, and each gets a warning. A link to oneself never breaks.
-- A link with no uses counts as 0.01 a week, so it's still kept whole if that costs nothing else. It's
-  warned of if it breaks.
+- A link with no uses is still kept whole where there's room, and is warned of if it breaks.
 - Days without access run from the Saturday that one end moves to the Saturday that the other does.
-- Today's date plays no part, so a weekend in the past is used if it's offered.
 - Names and labels with control characters are refused, and so are totals too large to add up: over
   9 EB of mail, or 10 billion uses a week.
