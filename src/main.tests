@@ -213,6 +213,51 @@ test "bad input exits with 2, and says where it is" with scenarios {
   })
 }
 
+test "a size or a transfer limit with no unit is bad input" with scenarios {
+  with_tool(() => {
+    write_file("m.csv", "mailbox,size\nana,38\nben,45\n")
+    write_file("l.csv", "user,mailbox,uses_per_week\n")
+    write_file("w.csv", "from,to,transfer,help_desk\n2027-03-06,2027-03-13,50GB,5\n")
+    expect run_command(files) == CommandResult {
+      exit_code: 2,
+      stderr: "mailwaves: m.csv:2: size needs a unit such as GB, or B for bytes, but is \"38\"\n",
+    }
+
+    write_file("m.csv", "mailbox,size\nana,38GB\nben,45GB\n")
+    write_file("w.csv", "from,to,transfer,help_desk\n2027-03-06,2027-03-13,50,5\n")
+    expect run_command(files) == CommandResult {
+      exit_code: 2,
+      stderr: "mailwaves: w.csv:2: transfer needs a unit such as GB, or B for bytes, but is \"50\"\n",
+    }
+  })
+}
+
+test "B is the unit for bytes, and a plain 0 needs none" with scenarios {
+  with_tool(() => {
+    write_file("m.csv", "mailbox,size\nana,1500B\nben,0\n")
+    write_file("l.csv", "user,mailbox,uses_per_week\nana,ben,0\n")
+    write_file(
+      "w.csv",
+      "from,transfer,help_desk\n2027-03-06,2kB,1\n2027-03-13,0,1\n2027-03-20,2000B,2\n",
+    )
+    expect run_command(files) == CommandResult {
+      stdout: """
+        Plan for 2 mailboxes, 1.5 kB in all
+          Waves: 1 (2027-03-20)
+          Links that break for a time: 0 of 1
+
+        Wave 1: weekend of 2027-03-20
+          2 mailboxes, 1.5 kB of 2.0 kB, 2 of 2 tickets
+            ana  1.5 kB
+            ben     0 B
+
+        Warnings: none. Nobody loses access.
+
+        """,
+    }
+  })
+}
+
 test "a second file of blackouts is refused, so that it can't hide the first" with scenarios {
   with_tool(() => {
     expect run_command("{files} --blackouts b.csv --blackouts b.csv").exit_code == 2
