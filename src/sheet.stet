@@ -66,9 +66,14 @@ pub fn Row.label(self, column: Str) -> Str {
 }
 
 pub fn Row.bytes(self, column: Str) -> Int {
+  // No size is read in a unit that wasn't written.
+  claim if succeeds { @text(column) == "0" or ends_in_letter(@text(column)) }
+
   settings.SizeBase.decimal.parse_size(@text(column))
     else fail @expected(column, "a size such as 750MB or 1.5GB")
 }
+
+spec fn ends_in_letter(text: [u8]) -> Bool { text.last() is some('a'..='z' | 'A'..='Z') }
 
 pub fn Row.count(self, column: Str) -> Int {
   if @text(column).to_int() is some(number) and number >= 0 { return number }

@@ -24,3 +24,39 @@ test "a cell that isn't a size or a count is refused" {
   expect row.bytes("size") fails Mistake { line: 2, .. }
   expect row.count("size") fails Mistake { line: 2, .. }
 }
+
+fn size_row(cell: Str) -> Row { read_sample("name,size\nann,\"{cell}\"")[0] }
+
+const units: [(Str, Int)] = [
+  ("B", 1),
+  ("kB", 1_000),
+  ("MB", 1_000_000),
+  ("G", 1_000_000_000),
+  ("gb", 1_000_000_000),
+  ("TB", 1_000_000_000_000),
+  ("KiB", 1_024),
+  ("GiB", 1_073_741_824),
+]
+
+test "a size is read in the unit that's written" (number: u16) {
+  for (unit, bytes) in units {
+    for space in ["", " "] {
+      expect size_row("{number}{space}{unit}").bytes("size") == bytes * number
+    }
+  }
+}
+
+test "any number but a plain 0 needs a unit, however it's written" (whole: u64, digits: u8) {
+  for start in ["", "0", "-", "+", ".", "1,", "1 "] {
+    for end in ["", ".", ".0", ".{digits}", "e{digits}", "E+{digits}", ".5e-{digits}"] {
+      cell = "{start}{whole}{end}"
+      if cell == "0" { continue }
+      expect size_row(cell).bytes("size") fails Mistake {
+        line: 2,
+        message: "size needs a unit such as GB, or B for bytes, but is \"{cell}\"",
+      }
+    }
+  }
+}
+
+expect size_row("0").bytes("size") == 0
