@@ -14,8 +14,6 @@
 - **Should many unused links outweigh one that's used?** They can, since each counts as 0.01 uses a
   week. So 26 stale permissions are kept at the cost of a link that's used monthly. The alternative is
   to let unused links only settle ties.
-- **Should a size with no unit be refused?** It's read as bytes. So a column of gigabytes with no unit
-  gives a plan that's far over the real limit, and the only sign is sizes such as "38 B".
 - **Should a weekend in the past be refused?** It's used if it's offered, with no warning, since
   today's date plays no part. So a mistyped year, or an old file, gives a plan that starts in the past.
 - **Should a shortage be rounded up?** It's rounded to the nearest, like every size. So 1,049 GB is
@@ -32,6 +30,8 @@
 7. People stay with the mailboxes that they use wherever the planner finds room, and it's the weakest
    links that are cut.
 8. It only says that there's no plan when there is none. If it gives up, it says that instead.
+9. No size is read in a unit that wasn't written. Any number with no unit but a plain `0` is bad
+   input, even `0.0` or `1e9`.
 
 ## Other rules
 - Mailbox names are matched whatever their case. A mailbox or a weekend that's listed twice is refused,

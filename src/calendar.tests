@@ -3,7 +3,7 @@ fn weekends_in(rows: Str) -> List<Weekend> { parse_weekends("from,to,transfer,he
 // The days of the month whose weekends are open in March 2027, when Saturdays are 6, 13, 20 and 27.
 fn open_in_march(blackout_rows: Str) -> List<Int> {
   blackouts = parse_blackouts("from,to\n{blackout_rows}")
-  Calendar(weekends_in("2027-03-01,2027-03-31,1,1"), blackouts).open
+  Calendar(weekends_in("2027-03-01,2027-03-31,1B,1"), blackouts).open
     .map(weekend => Int(weekend.saturday.day))
 }
 
@@ -21,19 +21,19 @@ test "a blackout on either day closes a weekend, and one on weekdays doesn't" {
   expect open_in_march("2027-03-27,9999-12-31\n2027-03-07,2027-03-13") == [20]
 }
 
-expect weekends_in("9999-12-20,9999-12-31,1,1").size == 1
+expect weekends_in("9999-12-20,9999-12-31,1B,1").size == 1
 
-expect weekends_in("2027-03-07,2027-03-12,1,1") fails sheet.Mistake {
+expect weekends_in("2027-03-07,2027-03-12,1B,1") fails sheet.Mistake {
   line: 2,
   message: "these dates don't include a Saturday",
 }
 
-expect weekends_in("2027-03-01,2027-03-31,1,1\n2027-03-13,,2,2") fails sheet.Mistake {
+expect weekends_in("2027-03-01,2027-03-31,1B,1\n2027-03-13,,2B,2") fails sheet.Mistake {
   line: 3,
   message: "the weekend of 2027-03-13 is already on line 2",
 }
 
-expect weekends_in("2027-03-13,2027-03-06,1,1") fails sheet.Mistake {
+expect weekends_in("2027-03-13,2027-03-06,1B,1") fails sheet.Mistake {
   line: 2,
   message: "to is before from",
 }

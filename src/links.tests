@@ -1,7 +1,7 @@
 import ./mailboxes
 
 fn parse_rows(rows: Str) -> List<Link> {
-  directory = mailboxes.parse("mailbox,size\nann,1\nbo,1")
+  directory = mailboxes.parse("mailbox,size\nann,1B\nbo,1B")
   parse("user,mailbox,uses_per_week,essential,access\n{rows}", directory)
 }
 

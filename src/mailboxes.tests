@@ -7,21 +7,21 @@ test "a mailbox raises one ticket unless its row says otherwise" {
 }
 
 test "names are matched whatever their case" {
-  directory = parse("mailbox,size\nann,1\nÉva@a.example,1")
+  directory = parse("mailbox,size\nann,1B\nÉva@a.example,1B")
   expect directory.find("éVA@A.example") == 1 and directory.find("eva@a.example") is none
 }
 
-expect parse("mailbox,size\nann,1\nbo,1\nANN,2") fails sheet.Mistake {
+expect parse("mailbox,size\nann,1B\nbo,1B\nANN,2B") fails sheet.Mistake {
   line: 4,
   message: "\"ANN\" is already on line 2",
 }
 
-expect parse("mailbox,size\n ,1") fails sheet.Mistake {
+expect parse("mailbox,size\n ,1B") fails sheet.Mistake {
   line: 2,
   message: "the mailbox has no name",
 }
 
-expect parse("mailbox,size\n\"a\nb\",1") fails sheet.Mistake {
+expect parse("mailbox,size\n\"a\nb\",1B") fails sheet.Mistake {
   line: 2,
   message: "mailbox has a line break or another control character",
 }

@@ -92,8 +92,8 @@ test "a limit is applied to the byte, though sizes are printed rounded" with sce
   with_tool(() => {
     write_file("m.csv", "mailbox,size\nann,1GiB\nbo,1GB\n")
     write_file("l.csv", "user,mailbox,uses_per_week\n")
-    expect refusal("2027-03-06,,2073741823,2").contains(" short by 1 B.\n")
-    write_file("w.csv", "from,transfer,help_desk\n2027-03-06,2073741824,2\n")
+    expect refusal("2027-03-06,,2073741823B,2").contains(" short by 1 B.\n")
+    write_file("w.csv", "from,transfer,help_desk\n2027-03-06,2073741824B,2\n")
     expect run_command(files).stdout.contains("  2 mailboxes, 2.1 GB of 2.1 GB, 2 of 2 tickets\n")
   })
 }
@@ -138,14 +138,14 @@ test "a pair isn't cut for want of room while weekends stand empty" with scenari
     // There are too many placements to try them all. The pair is a and i.
     write_file(
       "m.csv",
-      "mailbox,size,tickets\na,8,2\nb,7,1\nc,16,1\nd,21,1\ne,9,1\nf,17,2\ng,18,1\nh,10,2\ni,12,1\n"
-        + "j,26,1\nk,4,1\nl,18,1\nm,1,1\n",
+      "mailbox,size,tickets\na,8B,2\nb,7B,1\nc,16B,1\nd,21B,1\ne,9B,1\nf,17B,2\ng,18B,1\n"
+        + "h,10B,2\ni,12B,1\nj,26B,1\nk,4B,1\nl,18B,1\nm,1B,1\n",
     )
     write_file(
       "l.csv",
       "user,mailbox,uses_per_week\nf,d,5\nh,m,40\nm,g,1\nc,g,10\nh,f,2\nf,k,40\ni,a,1\nl,g,10\n",
     )
-    write_file("w.csv", "from,to,transfer,help_desk\n2027-03-06,2027-05-01,31,4\n")
+    write_file("w.csv", "from,to,transfer,help_desk\n2027-03-06,2027-05-01,31B,4\n")
     write_file("b.csv", "from\n2027-04-10\n")
     outcome = run_command("{files} --blackouts b.csv")
     expect outcome.exit_code == 0 and not outcome.stdout.contains("No weekend had enough room left")
@@ -271,7 +271,7 @@ fn check_drawn(drawn: Drawn) -> Text {
     "m.csv",
     csv_of(
       "mailbox,size,tickets",
-      migration.mailboxes.map(each => "{each.name},{each.load.bytes},{each.load.tickets}"),
+      migration.mailboxes.map(each => "{each.name},{each.load.bytes}B,{each.load.tickets}"),
     ),
   )
   write_file(
@@ -287,7 +287,7 @@ fn check_drawn(drawn: Drawn) -> Text {
       "from,transfer,help_desk",
       drawn.offered()
         .reversed()
-        .map(each => "{each.saturday},{each.limit.bytes},{each.limit.tickets}"),
+        .map(each => "{each.saturday},{each.limit.bytes}B,{each.limit.tickets}"),
     ),
   )
   write_file(

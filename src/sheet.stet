@@ -69,7 +69,13 @@ pub fn Row.bytes(self, column: Str) -> Int {
   // No size is read in a unit that wasn't written.
   claim if succeeds { @text(column) == "0" or ends_in_letter(@text(column)) }
 
-  settings.SizeBase.decimal.parse_size(@text(column))
+  text = @text(column)
+  has_unit = text.bytes.last() is some(last) and last.is_letter()
+  if not has_unit and text != "0" and text.bytes.any(byte => byte.is_digit()) {
+    fail @mistake("{column} needs a unit such as GB, or B for bytes, but is \"{text}\"")
+  }
+
+  settings.SizeBase.decimal.parse_size(text)
     else fail @expected(column, "a size such as 750MB or 1.5GB")
 }
 

@@ -20,7 +20,9 @@ expect read_sample("name,Name") fails Mistake { line: 1, .. }
 expect read_sample("name\nann\nbo,1") fails Mistake { line: 3, .. }
 
 test "a cell that isn't a size or a count is refused" {
-  row = read_sample("name,size\nann,{each("", "-1", "big", "0.5", "99999999999999999999")}")[0]
+  row = read_sample(
+    "name,size\nann,{each("", "-1", "big", "0.5", "0.5B", "99999999999999999999", "99999999999999999999B")}"
+  )[0]
   expect row.bytes("size") fails Mistake { line: 2, .. }
   expect row.count("size") fails Mistake { line: 2, .. }
 }

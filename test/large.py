@@ -73,9 +73,9 @@ def check(shape, count, weekend_count, ticket_choices=(1,), labels=("",)):
     transfer = math.ceil(sum(sizes) / weekend_count * 1.02)
     help_desk = math.ceil(sum(tickets) / weekend_count * 1.02)
     last_saturday = FIRST_SATURDAY + datetime.timedelta(weeks=weekend_count)
-    write("m.csv", "mailbox,size,tickets", zip(range(count), sizes, tickets))
+    write("m.csv", "mailbox,size,tickets", zip(range(count), (f"{size}B" for size in sizes), tickets))
     write("l.csv", "user,mailbox,uses_per_week,essential,access", [(*link, label) for link, label in zip(links, access)])
-    write("w.csv", "from,to,transfer,help_desk", [(FIRST_SATURDAY, last_saturday, transfer, help_desk)])
+    write("w.csv", "from,to,transfer,help_desk", [(FIRST_SATURDAY, last_saturday, f"{transfer}B", help_desk)])
     write("b.csv", "from", [(BLACKED_OUT,)])
     command = [os.environ["PROGRAM"], "m.csv", "l.csv", "w.csv", "--blackouts", "b.csv"]
     output = subprocess.run(command, stdout=subprocess.PIPE, text=True, check=True, timeout=120).stdout

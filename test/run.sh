@@ -33,10 +33,10 @@ expect_exit 1 "$PROGRAM" mailboxes.csv links.csv tight.csv
 expect_text err 'No plan'
 
 # No two of these 21 mailboxes fit one of the 20 weekends, but there are too many orders to try.
-{ echo mailbox,size; seq 600 620 | sed 's/.*/user&,&/'; } > puzzle.csv
+{ echo mailbox,size; seq 600 620 | sed 's/.*/user&,&B/'; } > puzzle.csv
 echo user,mailbox,uses_per_week > no_links.csv
 { echo from,transfer,help_desk; for week in $(seq 0 19); do
-  echo "$(date -u -d "2027-03-06 +$week weeks" +%F),$((1000 + week)),5"
+  echo "$(date -u -d "2027-03-06 +$week weeks" +%F),$((1000 + week))B,5"
 done; } > uneven.csv
 expect_exit 1 "$PROGRAM" puzzle.csv no_links.csv uneven.csv
 expect_text err 'the search gave up, though a plan may exist'
