@@ -152,6 +152,80 @@ test "a pair isn't cut for want of room while weekends stand empty" with scenari
   })
 }
 
+test "26 unused links don't take an inbox from someone who uses it monthly" with scenarios {
+  with_tool(() => {
+    others = List.filled_by(26, at => "p{(at + 1).zero_pad(2)}")
+    write_file("m.csv", csv_of("mailbox,size\nana,26GB\ninbox,1GB", others.map(p => "{p},1GB")))
+    write_file(
+      "l.csv",
+      csv_of("user,mailbox,uses_per_week\nana,inbox,0.25", others.map(p => "{p},inbox,0")),
+    )
+    write_file("w.csv", "from,transfer,help_desk\n2027-03-06,27GB,30\n2027-03-13,26GB,30\n")
+    members = others.map(p => "    {p}  1.0 GB\n").join("")
+    warnings =
+      others.map(p => "  {p}  inbox            2027-03-06  2027-03-13     7            0\n")
+    expect run_command(files) == CommandResult {
+      stdout: """
+        Plan for 28 mailboxes, 53.0 GB in all
+          Waves: 2 (2027-03-06 to 2027-03-13)
+          Links that break for a time: 26 of 27
+
+        Wave 1: weekend of 2027-03-06
+          2 mailboxes, 27.0 GB of 27.0 GB, 2 of 30 tickets
+            ana    26.0 GB
+            inbox   1.0 GB
+
+        Wave 2: weekend of 2027-03-13
+          26 mailboxes, 26.0 GB of 26.0 GB, 26 of 30 tickets
+        {members}
+        Linked groups that were cut
+          ana and 27 others: 53.0 GB, 28 tickets
+            Too big for any weekend, so it moves in waves 1, 2.
+
+        Warnings
+          Who  Loses access to  From        Until       Days  Uses a week
+        {warnings.join("")}
+        """,
+    }
+  })
+}
+
+test "an unused link settles a tie between plans that lose the same uses" with scenarios {
+  with_tool(() => {
+    write_file("m.csv", "mailbox,size\nana,5GB\nben,5GB\ninbox,1GB\n")
+    write_file(
+      "l.csv",
+      "user,mailbox,uses_per_week,access\nana,inbox,2,\nben,inbox,2,\nben,inbox,0,send as\n",
+    )
+    write_file("w.csv", "from,transfer,help_desk\n2027-03-06,6GB,5\n2027-03-13,5GB,5\n")
+    expect run_command(files) == CommandResult {
+      stdout: """
+        Plan for 3 mailboxes, 11.0 GB in all
+          Waves: 2 (2027-03-06 to 2027-03-13)
+          Links that break for a time: 1 of 3
+
+        Wave 1: weekend of 2027-03-06
+          2 mailboxes, 6.0 GB of 6.0 GB, 2 of 5 tickets
+            ben    5.0 GB
+            inbox  1.0 GB
+
+        Wave 2: weekend of 2027-03-13
+          1 mailbox, 5.0 GB of 5.0 GB, 1 of 5 tickets
+            ana  5.0 GB
+
+        Linked groups that were cut
+          ana and 2 others: 11.0 GB, 3 tickets
+            Too big for any weekend, so it moves in waves 1, 2.
+
+        Warnings
+          Who  Loses access to  From        Until       Days  Uses a week
+          ana  inbox            2027-03-06  2027-03-13     7            2
+
+        """,
+    }
+  })
+}
+
 test "everything that can't be split and fits no weekend is reported" with scenarios {
   with_tool(() => {
     expect refusal("2027-03-06,,4GB,9\n2027-03-13,,4.5GB,9") == """
