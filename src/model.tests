@@ -24,29 +24,38 @@ pub fn keeps_rules(migration: Migration, weekend_of: [Size]) -> Bool {
   )
 }
 
-// The uses that are lost, in hundredths, with an unused link counted as one hundredth a week.
-pub fn lost_uses(migration: Migration, weekend_of: [Size]) -> Int {
-  weekends = migration.calendar.open
-  var lost = 0
-  for link in migration.links {
-    if max(link.user, link.owner) >= weekend_of.size { continue }
-    days = time.days_between(
-      weekends[weekend_of[link.user]].saturday,
-      weekends[weekend_of[link.owner]].saturday,
-    )
-    lost += max(link.uses.units, 1) * days.abs() / 7
-  }
+// A link with an end that isn't placed yet isn't broken.
+fn weeks_broken(migration: Migration, weekend_of: [Size], link: Link) -> Int {
+  if max(link.user, link.owner) >= weekend_of.size { return 0 }
 
-  lost
+  weekends = migration.calendar.open
+  days = time.days_between(
+    weekends[weekend_of[link.user]].saturday,
+    weekends[weekend_of[link.owner]].saturday,
+  )
+  days.abs() / 7
 }
 
-// Lower is better. `last_weekend` only settles a tie.
-pub data Score { lost_uses: Int, last_weekend: Int }
+// Lower is better, and each field only settles a tie in those before it. Uses are in hundredths.
+pub data Score { lost_uses: Int, unused_weeks: Int, last_weekend: Int }
 
 Score is Ordered
 
 pub fn score(migration: Migration, weekend_of: [Size]) -> Score {
-  Score { lost_uses: lost_uses(migration, weekend_of), last_weekend: weekend_of.max() else 0 }
+  var lost_uses = 0, unused_weeks = 0
+  for link in migration.links {
+    weeks = weeks_broken(migration, weekend_of, link)
+    lost_uses += link.uses.units * weeks
+    if link.uses == 0 { unused_weeks += weeks }
+  }
+
+  Score { lost_uses, unused_weeks, last_weekend: weekend_of.max() else 0 }
+}
+
+// The part of the score that broken links make.
+pub fn loss(migration: Migration, weekend_of: [Size]) -> (Int, Int) {
+  Score { lost_uses, unused_weeks, .. } = score(migration, weekend_of)
+  (lost_uses, unused_weeks)
 }
 
 // Tries every weekend for every mailbox. Returns none if no plan keeps the rules.

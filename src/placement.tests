@@ -19,14 +19,14 @@ test "the cost, the room and the best weekend are as if worked out afresh" (
     (node, target) = (position % network.size(), weekend_position % migration.calendar.open.size)
     expect placement.lift(network, node) == weekend_of[node]
 
-    var choices = List<(Int, Size)>()
+    var choices = List<((Int, Int), Size)>()
     for at, weekend in migration.calendar.open {
       weekend_of[node] = at
       there = network.nodes().filter(each => weekend_of[each] == at)
       bytes = there.sum(each => migration.mailboxes[each].load.bytes)
       tickets = there.sum(each => migration.mailboxes[each].load.tickets)
       if bytes <= weekend.limit.bytes and tickets <= weekend.limit.tickets {
-        choices.push((model.lost_uses(migration, weekend_of), at))
+        choices.push((model.loss(migration, weekend_of), at))
       }
     }
 
@@ -34,7 +34,7 @@ test "the cost, the room and the best weekend are as if worked out afresh" (
 
     placement.put(network, node, target)
     weekend_of[node] = target
-    expect placement.cost == model.lost_uses(migration, weekend_of)
+    expect placement.cost == model.score(migration, weekend_of).lost_uses
   }
 }
 

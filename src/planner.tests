@@ -2,7 +2,7 @@ import random
 import ./calendar { Weekend }
 import ./links { Link }
 import ./model
-import ./samples { Drawn, essential, link, weekend }
+import ./samples { Amount, Drawn, Position, essential, link, weekend }
 
 // For each mailbox, the position of its weekend.
 fn weekends_in(plan: Plan, mailbox_count: Size) -> List<Size> {
@@ -60,7 +60,7 @@ fn expect_no_better_move(migration: Migration, plan: Plan) {
       var moved = copy chosen
       for member in group.members { moved[member] = at }
       if model.keeps_rules(migration, moved) {
-        expect model.lost_uses(migration, moved) >= model.lost_uses(migration, chosen)
+        expect model.loss(migration, moved) >= model.loss(migration, chosen)
       }
     }
   }
@@ -129,9 +129,12 @@ test "with weekends to spare, the plan takes the first ones" {
 
 test "nobody loses access if there's any plan in which nobody does" (drawn: Drawn) {
   migration = drawn.migration()
-  if model.best_score(migration)?.lost_uses == 0 {
-    expect search_plan(migration).outages.is_empty()
-  }
+  best = model.best_score(migration) else return
+  if best.lost_uses > 0 { return }
+
+  outages = search_plan(migration).outages
+  expect outages.all(outage => outage.link.uses == 0)
+  if best.unused_weeks == 0 { expect outages.is_empty() }
 }
 
 test "groups stay whole even if they only fit one way" {
@@ -165,10 +168,38 @@ fn score_of(migration: Migration, plan: Plan) -> model.Score {
   model.score(migration, weekends_in(plan, migration.mailboxes.size))
 }
 
-test "a small company's plan loses the fewest uses, and then finishes earliest" (drawn: Drawn) {
+test "a small company gets the best plan" (drawn: Drawn) {
   migration = drawn.migration()
   best = model.best_score(migration) else return
   expect score_of(migration, make_plan(migration)) == best
+}
+
+// The drawn links are as weak as a used link can be, and the unused ones come in crowds.
+test "no number of unused links outweighs a used one" (
+  drawn: Drawn,
+  crowds: [(Position, Position, Amount); 4],
+) {
+  usual = drawn.migration()
+  count = usual.mailboxes.size
+  if count == 0 { return }
+
+  faint = usual.links.map(each => Link { ..each, uses: 0.01 })
+  unused = crowds.flat_map(
+    ((user, owner, size)) => List.filled(1 + size, link(user % count, owner % count, 0))
+  )
+  migration = Migration { ..usual, links: faint + unused }
+  best = model.best_score(migration) else return
+  expect score_of(migration, make_plan(migration)) == best
+}
+
+test "unused links never lead the search to lose more uses" (drawn: Drawn) {
+  migration = drawn.migration()
+  if model.best_score(migration) is none { return }
+
+  links = migration.links.filter(each => each.is_essential or each.uses > 0)
+  tidied = Migration { ..migration, links }
+  expect score_of(migration, search_plan(migration)).lost_uses
+    <= score_of(tidied, search_plan(tidied)).lost_uses
 }
 
 // The search alone finishes late on the first three, and loses up to 300 times too much on the
@@ -197,7 +228,7 @@ test "the search finds the best plan in nearly all small cases" {
     solvable += 1
     lost += found.lost_uses
     least_lost += best.lost_uses
-    if found.lost_uses > best.lost_uses {
+    if (found.lost_uses, found.unused_weeks) > (best.lost_uses, best.unused_weeks) {
       lost_more += 1
     } else if found.last_weekend > best.last_weekend {
       finished_later += 1
@@ -245,7 +276,7 @@ test "for 120 mailboxes, the search beats the plan that the company was built ar
     found = score_of(migration, search_plan(migration))
     expect found <= model.score(migration, known)
     lost += found.lost_uses
-    known_lost += model.lost_uses(migration, known)
+    known_lost += model.score(migration, known).lost_uses
   }
 
   expect 100 * lost <= 85 * known_lost

@@ -1,5 +1,6 @@
 #!/usr/bin/env python3
 """Plans large companies with the built program, and checks what it prints against the spec."""
+import collections
 import datetime
 import math
 import os
@@ -9,6 +10,8 @@ import subprocess
 
 FIRST_SATURDAY = datetime.date(2027, 3, 6)
 BLACKED_OUT = FIRST_SATURDAY + datetime.timedelta(weeks=3)
+
+Loss = collections.namedtuple("Loss", "share_of_links uses")
 
 
 def teams(count, rng):
@@ -21,6 +24,10 @@ def teams(count, rng):
         links += [(member, team[-1], rng.randint(5, 30), False) for member in team[:-1]]
         links += [(rng.choice(team), rng.choice(people[-60:]), 1, False) for _ in range(2)]
     return links
+
+
+def teams_with_unused_links(count, rng):
+    return teams(count, rng) + [(user, rng.randrange(count), 0, False) for user in range(count) for _ in range(5)]
 
 
 def one_inbox(count, rng):
@@ -64,7 +71,7 @@ def write(name, header, rows):
 
 
 def check(shape, count, weekend_count, ticket_choices=(1,), labels=("",)):
-    """Returns the share of the links that break, when both limits have 2% to spare."""
+    """Returns the share of the links that break and the uses that are lost, when both limits have 2% to spare."""
     rng = random.Random(1)
     sizes = [int(rng.lognormvariate(21, 1)) for _ in range(count)]
     links = shape(count, rng)
@@ -117,12 +124,15 @@ def check(shape, count, weekend_count, ticket_choices=(1,), labels=("",)):
     # The rounded sizes and the plural endings aren't compared.
     assert [re.sub(r"[0-9.]+ [kMGT]B, |(?<=other)s|(?<=ticket)s", "", line) for line in sections[-2]] == cuts
     assert "Too big for any weekend" in output
-    return len(expected) / len(links)
+    return Loss(len(expected) / len(links), sum(int(days) // 7 * int(uses) for *_, days, uses in expected))
 
 
-assert check(teams, 100_000, 30) < 0.01
-assert check(departments, 20_000, 20, [0, 1, 1, 2, 7], ["", "calendar", "send as"]) < 0.01
+assert check(teams, 100_000, 30).share_of_links < 0.01
+assert check(departments, 20_000, 20, [0, 1, 1, 2, 7], ["", "calendar", "send as"]).share_of_links < 0.01
+
+with_unused, without = check(teams_with_unused_links, 20_000, 20), check(teams, 20_000, 20)
+assert with_unused.uses <= without.uses, (with_unused, without)
 
 # These two shapes once took quadratic time.
 check(one_inbox, 20_000, 20)
-assert check(chain, 50_000, 20) < 0.0005
+assert check(chain, 50_000, 20).share_of_links < 0.0005
