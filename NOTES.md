@@ -11,9 +11,6 @@
   plan uses a later weekend if that saves lost access. To set a deadline, offer no weekends after it.
 - **Does a blackout on a weekday matter?** No. Only one on the Saturday or the Sunday closes a
   weekend, so to protect a Monday, black out the Sunday before it too.
-- **Should many unused links outweigh one that's used?** They can, since each counts as 0.01 uses a
-  week. So 26 stale permissions are kept at the cost of a link that's used monthly. The alternative is
-  to let unused links only settle ties.
 - **Should a weekend in the past be refused?** It's used if it's offered, with no warning, since
   today's date plays no part. So a mistyped year, or an old file, gives a plan that starts in the past.
 - **Should a shortage be rounded up?** It's rounded to the nearest, like every size. So 1,049 GB is
@@ -32,6 +29,8 @@
 8. It only says that there's no plan when there is none. If it gives up, it says that instead.
 9. No size is read in a unit that wasn't written. Any number with no unit but a plain `0` is bad
    input, even `0.0` or `1e9`.
+10. Plans are compared by the fewest lost uses, then the fewest weeks that links with 0 uses are
+    broken, added up, and then the earliest finish. Up to 8 mailboxes and 4 weekends get the best.
 
 ## Other rules
 - Mailbox names are matched whatever their case. A mailbox or a weekend that's listed twice is refused,
@@ -41,7 +40,8 @@
 - `essential` may be yes, true, no, false or empty. `uses_per_week` may have two decimals.
 - A link has a direction only in its warning: it's the user who loses access. Each row is its own
   link, so two rows for one pair add up, and each gets a warning. A link to oneself never breaks.
-- A link with no uses is still kept whole where there's room, and is warned of if it breaks.
+- A link with 0 uses still joins a group, is kept whole where that loses no uses, and is warned of if
+  it breaks. If it's essential, it's never split.
 - Days without access run from the Saturday that one end moves to the Saturday that the other does.
 - Names and labels with control characters are refused, and so are totals too large to add up: over
   9 EB of mail, or 10 billion uses a week.

@@ -12,9 +12,9 @@ fn goes_first(a: Candidate, b: Candidate) -> Bool { (a.pull, a.rank) > (b.pull, 
 // Places each waiting node that fits somewhere. The one that's most tied to what's already placed
 // goes next, so a group spreads outward and its close parts land on close weekends.
 pub fn fill(network: Network, edit placement: Placement, scale: Load, edit rng: random.Rng) {
-  totals = network.ties.map(ties => ties.sum(tie => tie.strength))
+  totals = network.ties.map(ties => ties.sum(tie => tie.strength.rough()))
   var to_placed = network.ties.map(ties => ties.sum(tie => if placement.spots[tie.other] is :on(_) {
-    tie.strength
+    tie.strength.rough()
   } else {
     0
   }))
@@ -48,7 +48,7 @@ pub fn fill(network: Network, edit placement: Placement, scale: Load, edit rng: 
     placement.put(network, node, weekend)
     for Tie { other, strength } in network.ties[node] {
       if has_had_turn[other] or placement.spots[other] is not :waiting { continue }
-      to_placed[other] += strength
+      to_placed[other] += strength.rough()
       queue.push(
         Candidate { node: other, pull: F64(to_placed[other]) / F64(totals[other]), rank: 0.0 },
         goes_first,

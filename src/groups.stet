@@ -41,6 +41,14 @@ pub fn Partition.by_label<Label: Key + Copy + Owned>(labels: [Label]) -> Partiti
   Partition { part_of, count: numbers.size }
 }
 
+// Takes a value for each item, which the items of a part have to share, and gives one for each
+// part.
+pub fn Partition.per_part(self, values: [Size]) -> List<Size> {
+  var shared: List<Size> = List.filled(@count, 0)
+  for item, part in @part_of { shared[part] = values[item] }
+  shared
+}
+
 // Its parts are the linked groups.
 pub fn by_any_link(migration: Migration) -> Partition {
   claim result.part_of.size == migration.mailboxes.size and result.follows(migration.links)

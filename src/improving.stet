@@ -1,4 +1,4 @@
-// Moves placed nodes to lose fewer uses. No move overloads a weekend or raises the cost.
+// Moves placed nodes to lower the cost. No move overloads a weekend or raises the cost.
 import random
 import ./groups { Partition }
 import ./load { Load }
@@ -26,7 +26,9 @@ pub fn improve(network: Network, edit placement: Placement, edit rng: random.Rng
       push_closer(network, edit placement, node, roster, edit rng)
     }
 
-    if before - placement.cost <= before / 100 { return }  // Another pass would gain little.
+    // Another pass would gain little.
+    gain = before.minus(placement.cost)
+    if gain.uses <= before.uses / 100 and gain.unused_weeks <= before.unused_weeks / 100 { return }
   }
 }
 

@@ -2,12 +2,13 @@
 // tie stands for all the links between two nodes.
 import graph
 import random
+import ./cost { Cost }
 import ./groups { Partition }
 import ./load { Load, Measure, amount, are_totals, has_no_negative, share_at }
 import ./migration { Migration }
 
-// Strength is in hundredths of a use a week.
-pub data Tie { other: Size, strength: Int }
+// Strength is what it costs for each week that it's broken.
+pub data Tie { other: Size, strength: Cost }
 
 // Each tie is listed at both of its ends, and no node is tied to itself.
 pub type Network { pub readonly loads: List<Load>, pub readonly ties: List<List<Tie>> }
@@ -20,8 +21,7 @@ pub fn Network.of(migration: Migration) -> Network {
   for link in migration.links {
     if link.user == link.owner { continue }
 
-    // Even a link that's never used is kept whole if that costs nothing.
-    strength = max(link.uses.units, 1)
+    strength = Cost.of_a_week_without(link)
     ties[link.user].push(Tie { other: link.owner, strength })
     ties[link.owner].push(Tie { other: link.user, strength })
   }
@@ -67,18 +67,18 @@ pub fn Network.merged(self, partition: Partition) -> Network {
     }
   }
 
-  var totals = List.filled(partition.count, 0)
+  var totals = List.filled(partition.count, Cost {})
   Network { loads, ties: ties.map(each => combined(each, edit totals)) }
 }
 
 // Adds up the ties that lead to the same node. `totals` is scratch space, which is left all zero.
-fn combined(ties: [Tie], edit totals: [Int]) -> List<Tie> {
-  for tie in ties { totals[tie.other] += tie.strength }
+fn combined(ties: [Tie], edit totals: [Cost]) -> List<Tie> {
+  for tie in ties { totals[tie.other] = totals[tie.other].plus(tie.strength) }
 
   var result = List<Tie>()
   for tie in ties {
-    strength = replace(edit totals[tie.other], 0)
-    if strength > 0 { result.push(Tie { other: tie.other, strength }) }
+    strength = replace(edit totals[tie.other], Cost {})
+    if strength != Cost {} { result.push(Tie { other: tie.other, strength }) }
   }
 
   result
@@ -105,7 +105,7 @@ pub fn Network.clusters(
       if not together.fits(cap) or not may_join(node, tie.other) { continue }
 
       // A large cluster has strong ties just by being large, so it mustn't win for that alone.
-      closeness = F64(tie.strength) / (together.share_of(cap) + F64.epsilon()).sqrt()
+      closeness = F64(tie.strength.rough()) / (together.share_of(cap) + F64.epsilon()).sqrt()
       if closeness > best_closeness { (closest, best_closeness) = (leader, closeness) }
     }
 

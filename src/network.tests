@@ -9,7 +9,8 @@ fn two_pairs() -> Network {
 test "merging adds up loads and ties, and drops the ties inside a part" {
   merged = two_pairs().merged(Partition.by_label([0, 0, 1, 1]))
   expect merged.loads == [Load { bytes: 3, tickets: 2 }, Load { bytes: 7, tickets: 2 }]
-  expect merged.ties == [[Tie { other: 1, strength: 301 }], [Tie { other: 0, strength: 301 }]]
+  strength = Cost { uses: 300, unused_weeks: 1 }
+  expect merged.ties == [[Tie { other: 1, strength }], [Tie { other: 0, strength }]]
 }
 
 test "clusters follow the strong ties, as far as they're allowed" (seed: u8) {

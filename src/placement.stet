@@ -1,6 +1,7 @@
 // Where a network's nodes are while the search runs, with the room left and the cost so far.
 import time
 import ./calendar { Weekend }
+import ./cost { Cost }
 import ./groups { Partition }
 import ./load { Load }
 import ./network { Network }
@@ -13,9 +14,8 @@ pub type Placement {
   pub readonly spots: List<Spot>,
   // For each weekend. It's negative if the weekend is overloaded.
   pub readonly room: List<Load>,
-  // Each tie's strength times the weeks between its ends, which measures the uses that are lost.
-  // A tie only counts once both ends are placed.
-  pub readonly cost: Int,
+  // Each tie's strength times the weeks between its ends. A tie only counts once both are placed.
+  pub readonly cost: Cost,
   // For each weekend, the number of weeks since the first.
   weeks: List<Int>,
 }
@@ -25,7 +25,7 @@ pub fn Placement.new(network: Network, weekends: [Weekend]) -> Placement {
   Placement {
     spots: List.filled(network.size(), Spot.held),
     room: weekends.map(weekend => weekend.limit),
-    cost: 0,
+    cost: Cost {},
     weeks: weekends.map(weekend => time.days_between(weekends[0].saturday, weekend.saturday) / 7),
   }
 }
@@ -34,8 +34,8 @@ pub fn Placement.weekend_of(self, node: Size) -> Size? {
   if @spots[node] is :on(weekend) { weekend } else { none }
 }
 
-// Lower is better: fewer lost uses first, and then an earlier finish.
-pub fn Placement.score(self) -> (Int, Int) { (@cost, @weekends_needed()) }
+// Lower is better: a lower cost first, and then an earlier finish.
+pub fn Placement.score(self) -> (Cost, Int) { (@cost, @weekends_needed()) }
 
 // The number of weekends up to the last one that has a node.
 pub fn Placement.weekends_needed(self) -> Int {
@@ -58,7 +58,7 @@ pub fn Placement.put(edit self, network: Network, node: Size, weekend: Size) {
 
   @spots[node] = :on(weekend)
   @room[weekend] = @room[weekend].minus(network.loads[node])
-  @cost += @cost_on(network, node, weekend)
+  @cost = @cost.plus(@cost_on(network, node, weekend))
 }
 
 // Takes a node off its weekend, and returns that weekend.
@@ -66,7 +66,7 @@ pub fn Placement.lift(edit self, network: Network, node: Size) -> Size {
   weekend = @weekend_of(node) else panic("only a placed node is lifted")
   @spots[node] = :waiting
   @room[weekend] = @room[weekend].plus(network.loads[node])
-  @cost -= @cost_on(network, node, weekend)
+  @cost = @cost.minus(@cost_on(network, node, weekend))
   weekend
 }
 
@@ -77,11 +77,11 @@ pub fn Placement.move(edit self, network: Network, node: Size, weekend: Size) {
 }
 
 // What the node's ties would cost if it were on this weekend.
-pub fn Placement.cost_on(self, network: Network, node: Size, weekend: Size) -> Int {
-  var cost = 0
+pub fn Placement.cost_on(self, network: Network, node: Size, weekend: Size) -> Cost {
+  var cost = Cost {}
   for tie in network.ties[node] {
     if @spots[tie.other] is :on(theirs) {
-      cost += tie.strength * (@weeks[weekend] - @weeks[theirs]).abs()
+      cost = cost.plus(tie.strength.times((@weeks[weekend] - @weeks[theirs]).abs()))
     }
   }
 
@@ -91,19 +91,23 @@ pub fn Placement.cost_on(self, network: Network, node: Size, weekend: Size) -> I
 // The earliest of the weekends that would cost the node least, if room were no object. That's the
 // weighted median of its neighbors' weekends, and the cost only rises on either side of it.
 pub fn Placement.ideal_weekend(self, network: Network, node: Size) -> Size {
-  var low: Size = @weeks.size, high: Size = 0, total = 0
+  var low: Size = @weeks.size, high: Size = 0, total = Cost {}
   for tie in network.ties[node] {
     theirs = @weekend_of(tie.other) else continue
     (low, high) = (min(low, theirs), max(high, theirs))
-    total += tie.strength
+    total = total.plus(tie.strength)
   }
 
   while low < high {
     middle = (low + high) / 2
-    so_far = network.ties[node].sum(
-      tie => if @spots[tie.other] is :on(theirs) and theirs <= middle { tie.strength } else { 0 }
-    )
-    if 2 * so_far >= total { high = middle } else { low = middle + 1 }
+    var so_far = Cost {}
+    for tie in network.ties[node] {
+      if @spots[tie.other] is :on(theirs) and theirs <= middle {
+        so_far = so_far.plus(tie.strength)
+      }
+    }
+
+    if so_far.times(2) >= total { high = middle } else { low = middle + 1 }
   }
 
   high

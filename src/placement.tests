@@ -34,7 +34,7 @@ test "the cost, the room and the best weekend are as if worked out afresh" (
 
     placement.put(network, node, target)
     weekend_of[node] = target
-    expect placement.cost == model.score(migration, weekend_of).lost_uses
+    expect (placement.cost.uses, placement.cost.unused_weeks) == model.loss(migration, weekend_of)
   }
 }
 
@@ -49,6 +49,6 @@ test "moving a merged node moves all that's in it" {
   coarse.put(network.merged(pair), 1, 0)
 
   fine = coarse.unmerged(pair)
-  expect fine.spots == [:on(1), :on(1), :on(0)] and fine.cost == 300
+  expect fine.spots == [:on(1), :on(1), :on(0)] and fine.cost == Cost { uses: 300 }
   expect fine.room.map(room => room.bytes) == [5, 6]
 }

@@ -49,14 +49,25 @@ pub fn make_plan(migration: Migration, tries: Int = exhausting.default_tries) ->
   claim if fails :too_big(reported) { reported == too_big_among(bundles, migration.calendar) }
 
   // Links are only broken if no way is found to keep every group whole.
-  weekend_of = choose_weekends(migration, groups.by_any_link(migration), tries) catch Obstacle(_) {
-    choose_weekends(migration, groups.by_essential_link(migration), tries)
+  linked = groups.by_any_link(migration)
+  weekend_of = choose_weekends(migration, linked, none, tries) catch Obstacle(_) {
+    known = without_unused_links(migration, tries)
+    choose_weekends(migration, groups.by_essential_link(migration), known, tries)
   }
 
   checked = Plan.checked(migration, weekend_of)
     else panic("the search only proposes plans that keep the rules")
   proof rules.follows_proposal(checked, weekend_of)
   checked
+}
+
+// Unused links can lead the search astray, so it's given the plan without them to beat. Returns
+// none if there are no such links, or no plan.
+fn without_unused_links(migration: Migration, tries: Int) -> Plan? {
+  links = migration.links.filter(link => link.is_essential or link.uses > 0)
+  if links.size == migration.links.size { return none }
+
+  make_plan(Migration { ..migration, links }, tries) catch Obstacle(_) { none }
 }
 
 spec fn has_too_big(bundles: [Group], calendar: Calendar) -> Bool {
@@ -76,8 +87,14 @@ spec fn is_missing(missing: Load, loads: [Load], limits: [Load]) -> Bool {
   }
 }
 
-// Returns a weekend for each mailbox. Each part of `bundles` moves whole.
-fn choose_weekends(migration: Migration, bundles: Partition, tries: Int) -> List<Size> {
+// Returns a weekend for each mailbox. Each part of `bundles` moves whole, and has to in `known`.
+// The result is no worse than that plan.
+fn choose_weekends(
+  migration: Migration,
+  bundles: Partition,
+  known: Plan?,
+  tries: Int,
+) -> List<Size> {
   proved require bundles.part_of.size == migration.mailboxes.size
   claim if fails and not fails :none_found {
     every weekend_of: List<Size> {
@@ -117,7 +134,8 @@ fn choose_weekends(migration: Migration, bundles: Partition, tries: Int) -> List
   network = Network.of(migration).merged(bundles)
   prove network.loads == totals
   var search = Search(network, migration.calendar)
-  var placement = search.best_attempt() else pack(network, migration.calendar)
+  start = known.map(plan => placed(network, migration.calendar, bundles.per_part(plan.weekend_of)))
+  var placement = search.best_attempt(start) else pack(network, migration.calendar)
   search.refine(edit placement, tries)
   bundles.part_of.map(bundle => placement.weekend_of(bundle) else panic("every bundle is placed"))
 }
@@ -135,6 +153,10 @@ fn pack(network: Network, calendar: Calendar) -> Placement {
     :gave_up => fail Obstacle.none_found
   }
 
+  placed(network, calendar, weekend_of)
+}
+
+fn placed(network: Network, calendar: Calendar, weekend_of: [Size]) -> Placement {
   var placement = Placement(network, calendar.open)
   for node, weekend in weekend_of { placement.put(network, node, weekend) }
   placement

@@ -13,9 +13,9 @@ pub fn Roster.of(network: Network, placement: Placement) -> Roster {
     :on(weekend) = spot else continue
     nodes_on[weekend].push(node)
     looseness[node] = network.ties[node].sum(tie => if placement.spots[tie.other] == spot {
-      -tie.strength
+      -tie.strength.rough()
     } else {
-      tie.strength
+      tie.strength.rough()
     })
   }
 

@@ -1,4 +1,4 @@
-// Looks for the placement that loses the fewest uses. It merges tightly linked nodes into ever
+// Looks for the placement with the lowest cost. It merges tightly linked nodes into ever
 // larger clusters, places those, and then takes them apart again, so that only the clusters that
 // don't fit are cut, and at the ties that were the last to be merged, which are the weakest.
 import random
@@ -28,9 +28,10 @@ pub fn Search.new(take network: Network, take calendar: Calendar) -> Search {
   Search { linked: network.components(), network, calendar, total, rng: random.new(1) }
 }
 
-// Returns the best of several attempts, or none if they all leave something without room.
-pub fn Search.best_attempt(edit self) -> Placement? {
-  var best: Placement? = none
+// Returns the best of `known` and several attempts. An attempt that leaves something without room
+// doesn't count.
+pub fn Search.best_attempt(edit self, take known: Placement?) -> Placement? {
+  var best = known
   for round in 0..@rounds() {
     placement = @attempt(round) else continue
     if best is some(so_far) and so_far.score() <= placement.score() { continue }
@@ -52,7 +53,7 @@ pub fn Search.refine(edit self, edit placement: Placement, tries: Int) {
   }
 }
 
-// Bisects for the fewest weekends that lose no more uses.
+// Bisects for the fewest weekends that cost no more.
 fn Search.finish_sooner(edit self, edit placement: Placement) {
   var too_few = 0, enough = placement.weekends_needed()
   while too_few + 1 < enough {

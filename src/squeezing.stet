@@ -2,6 +2,7 @@
 // tickets, and then nothing more fits until large mailboxes are traded for small ones.
 import random
 import ./calendar { Weekend }
+import ./cost { Cost }
 import ./load { Load }
 import ./network { Network }
 import ./placement { Placement }
@@ -84,7 +85,7 @@ fn best_trade(
     relief = trade.relief(network, placement, total)
     if relief < 0.0 { continue }
 
-    added_cost = F64(trade.added_cost(network, edit placement) + 1)
+    added_cost = F64(trade.added_cost(network, edit placement).rough() + 1)
     price = if relief > 0.0 { (false, added_cost / relief) } else { (true, added_cost) }
     if price < best_price { (best, best_price) = (trade, price) }
   }
@@ -102,10 +103,10 @@ fn Trade.relief(self, network: Network, placement: Placement, total: Load) -> F6
 }
 
 // Tries the trade, and takes it back.
-fn Trade.added_cost(self, network: Network, edit placement: Placement) -> Int {
+fn Trade.added_cost(self, network: Network, edit placement: Placement) -> Cost {
   before = placement.cost
   @apply(network, edit placement)
-  added = placement.cost - before
+  added = placement.cost.minus(before)
   Trade { ..self, from: @to, to: @from }.apply(network, edit placement)
   added
 }

@@ -14,7 +14,7 @@ fn squeezed(last_size: Int, seed: u8) -> Placement? {
 
 test "a large mailbox is traded for a small one, with no link broken" (seed: u8) {
   placement = squeezed(2, seed) else panic("5, 2 and 2 fit each weekend")
-  expect placement.room == [Load { bytes: 1 }, Load { bytes: 1 }] and placement.cost == 0
+  expect placement.room == [Load { bytes: 1 }, Load { bytes: 1 }] and placement.cost == Cost {}
 }
 
 test "it gives up if no trade can help" (seed: u8) { expect squeezed(4, seed) is none }

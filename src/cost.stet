@@ -1,0 +1,28 @@
+// What broken links cost. Lower is better, and `unused_weeks` only settles a tie, so no number of
+// unused links outweighs one that's used.
+import ./links { Link }
+
+// `uses` are the lost uses, in hundredths. `unused_weeks` adds up the weeks that each link with no
+// uses is broken.
+pub data Cost { uses: Int = 0, unused_weeks: Int = 0 }
+
+Cost is Ordered
+
+pub fn Cost.of_a_week_without(link: Link) -> Cost {
+  Cost { uses: link.uses.units, unused_weeks: if link.uses == 0 { 1 } else { 0 } }
+}
+
+pub fn Cost.plus(self, other: Cost) -> Cost {
+  Cost { uses: @uses + other.uses, unused_weeks: @unused_weeks + other.unused_weeks }
+}
+
+pub fn Cost.minus(self, other: Cost) -> Cost {
+  Cost { uses: @uses - other.uses, unused_weeks: @unused_weeks - other.unused_weeks }
+}
+
+pub fn Cost.times(self, factor: Int) -> Cost {
+  Cost { uses: @uses * factor, unused_weeks: @unused_weeks * factor }
+}
+
+// One number, for guessing what to try first. It mustn't decide which of two placements is better.
+pub fn Cost.rough(self) -> Int { @uses + @unused_weeks }
