@@ -41,6 +41,13 @@ pub fn Partition.by_label<Label: Key + Copy + Owned>(labels: [Label]) -> Partiti
   Partition { part_of, count: numbers.size }
 }
 
+// The items of each part.
+pub fn Partition.members(self) -> List<List<Size>> {
+  var members = List.filled(@count, List<Size>())
+  for item, part in @part_of { members[part].push(item) }
+  members
+}
+
 // Takes a value for each item, which the items of a part have to share, and gives one for each
 // part.
 pub fn Partition.per_part(self, values: [Size]) -> List<Size> {

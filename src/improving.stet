@@ -49,8 +49,9 @@ fn push_closer(
   edit rng: random.Rng,
 ) {
   from = placement.weekend_of(node) else panic("only placed nodes are improved")
-  ideal = placement.ideal_weekend(network, node)
-  if placement.cost_on(network, node, ideal) == placement.cost_on(network, node, from) { return }
+  ties = network.ties[node]
+  ideal = placement.ideal_weekend(ties)
+  if placement.cost_on(ties, ideal) == placement.cost_on(ties, from) { return }
 
   for _ in 0..tries_per_node {
     target = if ideal < from { rng.between(ideal, from - 1) } else { rng.between(from + 1, ideal) }
@@ -121,8 +122,10 @@ pub fn close_up(waves: Network, edit placement: Placement) {
 // Goes on until no node can move to a cheaper or an earlier weekend, and no group that's cut has
 // room to move whole. Every node has to be placed, and `linked` divides them into groups.
 pub fn polish(network: Network, edit placement: Placement, linked: Partition) {
-  var members = List.filled(linked.count, List<Size>())
-  for node, group in linked.part_of { members[group].push(node) }
+  // Where unused links hold a group together, what its used links join may also move by itself.
+  var members = linked.members()
+  used = network.used_components()
+  if used.count > linked.count { members += used.members() }
 
   var has_changed = true
   while has_changed {
@@ -141,7 +144,7 @@ pub fn polish(network: Network, edit placement: Placement, linked: Partition) {
   }
 }
 
-// Moves a group to the earliest weekend with room for all of it. Returns whether anything moved.
+// Moves a group to the best weekend with room for all of it. Returns whether anything moved.
 fn move_whole(network: Network, edit placement: Placement, nodes: [Size]) -> Bool {
   var load = Load {}, origins = List<Size>()
   for node in nodes {
@@ -149,7 +152,7 @@ fn move_whole(network: Network, edit placement: Placement, nodes: [Size]) -> Boo
     origins.push(placement.lift(network, node))
   }
 
-  target = placement.room.find_where(room => load.fits(room))
+  target = placement.best_weekend_for(load, nodes.flat_map(node => copy network.ties[node]))
   for at, node in nodes { placement.put(network, node, target else origins[at]) }
   target is some(weekend) and origins.any(origin => origin != weekend)
 }

@@ -34,10 +34,17 @@ pub fn Network.size(self) -> Size { @loads.size }
 pub fn Network.nodes(self) -> List<Size> { List.filled_by(@size(), node => node) }
 
 // Nodes share a part if any chain of ties joins them.
-pub fn Network.components(self) -> Partition {
+pub fn Network.components(self) -> Partition { @joined_by(_ => true) }
+
+// The same, for just the ties that are used.
+pub fn Network.used_components(self) -> Partition { @joined_by(tie => tie.strength.uses > 0) }
+
+fn Network.joined_by(self, joins: fn(Tie) -> Bool) -> Partition {
   var sets = graph.UnionFind.new()
   for node, ties in @ties {
-    for tie in ties { _ = sets.union(node, tie.other) }
+    for tie in ties {
+      if joins(tie) { _ = sets.union(node, tie.other) }
+    }
   }
 
   Partition.by_label(sets.labels(@size()))

@@ -4,7 +4,7 @@ import ./calendar { Weekend }
 import ./cost { Cost }
 import ./groups { Partition }
 import ./load { Load }
-import ./network { Network }
+import ./network { Network, Tie }
 
 // A node that's waiting is to be placed as soon as it fits, and one that's held is to be placed
 // later.
@@ -58,7 +58,7 @@ pub fn Placement.put(edit self, network: Network, node: Size, weekend: Size) {
 
   @spots[node] = :on(weekend)
   @room[weekend] = @room[weekend].minus(network.loads[node])
-  @cost = @cost.plus(@cost_on(network, node, weekend))
+  @cost = @cost.plus(@cost_on(network.ties[node], weekend))
 }
 
 // Takes a node off its weekend, and returns that weekend.
@@ -66,7 +66,7 @@ pub fn Placement.lift(edit self, network: Network, node: Size) -> Size {
   weekend = @weekend_of(node) else panic("only a placed node is lifted")
   @spots[node] = :waiting
   @room[weekend] = @room[weekend].plus(network.loads[node])
-  @cost = @cost.minus(@cost_on(network, node, weekend))
+  @cost = @cost.minus(@cost_on(network.ties[node], weekend))
   weekend
 }
 
@@ -76,10 +76,10 @@ pub fn Placement.move(edit self, network: Network, node: Size, weekend: Size) {
   @put(network, node, weekend)
 }
 
-// What the node's ties would cost if it were on this weekend.
-pub fn Placement.cost_on(self, network: Network, node: Size, weekend: Size) -> Cost {
+// What a node's ties would cost if it were on this weekend.
+pub fn Placement.cost_on(self, ties: [Tie], weekend: Size) -> Cost {
   var cost = Cost {}
-  for tie in network.ties[node] {
+  for tie in ties {
     if @spots[tie.other] is :on(theirs) {
       cost = cost.plus(tie.strength.times((@weeks[weekend] - @weeks[theirs]).abs()))
     }
@@ -88,11 +88,11 @@ pub fn Placement.cost_on(self, network: Network, node: Size, weekend: Size) -> C
   cost
 }
 
-// The earliest of the weekends that would cost the node least, if room were no object. That's the
+// The earliest of the weekends that would cost a node least, if room were no object. That's the
 // weighted median of its neighbors' weekends, and the cost only rises on either side of it.
-pub fn Placement.ideal_weekend(self, network: Network, node: Size) -> Size {
+pub fn Placement.ideal_weekend(self, ties: [Tie]) -> Size {
   var low: Size = @weeks.size, high: Size = 0, total = Cost {}
-  for tie in network.ties[node] {
+  for tie in ties {
     theirs = @weekend_of(tie.other) else continue
     (low, high) = (min(low, theirs), max(high, theirs))
     total = total.plus(tie.strength)
@@ -101,7 +101,7 @@ pub fn Placement.ideal_weekend(self, network: Network, node: Size) -> Size {
   while low < high {
     middle = (low + high) / 2
     var so_far = Cost {}
-    for tie in network.ties[node] {
+    for tie in ties {
       if @spots[tie.other] is :on(theirs) and theirs <= middle {
         so_far = so_far.plus(tie.strength)
       }
@@ -113,16 +113,18 @@ pub fn Placement.ideal_weekend(self, network: Network, node: Size) -> Size {
   high
 }
 
-// The cheapest weekend that has room for a node that isn't placed. The earliest wins a tie.
 pub fn Placement.best_weekend(self, network: Network, node: Size) -> Size? {
-  load = network.loads[node]
-  ideal = @ideal_weekend(network, node)
+  @best_weekend_for(network.loads[node], network.ties[node])
+}
+
+// The cheapest weekend that has room for nodes that aren't placed. The earliest wins a tie.
+pub fn Placement.best_weekend_for(self, load: Load, ties: [Tie]) -> Size? {
+  ideal = @ideal_weekend(ties)
   if load.fits(@room[ideal]) { return ideal }
 
   earlier = @room[..ideal].find_last_where(room => load.fits(room))
   later = ideal + (@room[ideal..].find_where(room => load.fits(room)) else return earlier)
-  if earlier is some(weekend)
-      and @cost_on(network, node, weekend) <= @cost_on(network, node, later) {
+  if earlier is some(weekend) and @cost_on(ties, weekend) <= @cost_on(ties, later) {
     return weekend
   }
 

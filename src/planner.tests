@@ -54,11 +54,13 @@ test "there's a plan just when trying everything finds one" (drawn: Drawn) {
 // left" true.
 fn expect_no_better_move(migration: Migration, plan: Plan) {
   chosen = weekends_in(plan, migration.mailboxes.size)
-  bundles = groups.by_essential_link(migration).groups(migration)
-  for group in bundles + groups.by_any_link(migration).groups(migration) {
+  essential_links = migration.links.filter(each => each.is_essential)
+  used_links = migration.links.filter(each => each.is_essential or each.uses > 0)
+  joins = [essential_links, used_links, migration.links]
+  for members in joins.flat_map(links => model.groups(chosen.size, links)) {
     for at in 0..migration.calendar.open.size {
       var moved = copy chosen
-      for member in group.members { moved[member] = at }
+      for member in members { moved[member] = at }
       if model.keeps_rules(migration, moved) {
         expect model.loss(migration, moved) >= model.loss(migration, chosen)
       }
