@@ -41,6 +41,12 @@ done; } > uneven.csv
 expect_exit 1 "$PROGRAM" puzzle.csv no_links.csv uneven.csv
 expect_text err 'the search gave up, though a plan may exist'
 
+# Following this company's ordinary links finds no fit, though there's one without them.
+tight=$(dirname "$0")/tight
+grep -e '^user,' -e ',yes$' "$tight/links.csv" > essential.csv
+expect_exit 0 "$PROGRAM" "$tight/mailboxes.csv" essential.csv "$tight/weekends.csv"
+expect_exit 0 "$PROGRAM" "$tight/mailboxes.csv" "$tight/links.csv" "$tight/weekends.csv"
+
 expect_exit 2 "$PROGRAM" missing links.csv weekends.csv
 expect_text err 'no such file or folder'
 
