@@ -61,6 +61,13 @@ pub fn make_plan(migration: Migration, tries: Int = exhausting.default_tries) ->
   checked
 }
 
+// Rule 11. Files that get a plan without their ordinary links get one with them.
+pub proof fn ordinary_links_never_cost_the_plan(full: Migration, bare: Migration, tries: Int) {
+  require bare.mailboxes == full.mailboxes and identical(bare.calendar, full.calendar)
+  require bare.links == full.links.filter(link => link.is_essential)
+  claim if make_plan(bare, tries) succeeds { make_plan(full, tries) succeeds }
+}
+
 // Unused links can lead the search astray, so it's given the plan without them to beat. Returns
 // none if there are no such links, or no plan.
 fn without_unused_links(migration: Migration, tries: Int) -> Plan? {
