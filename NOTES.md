@@ -31,6 +31,7 @@
    input, even `0.0` or `1e9`.
 10. Plans are compared by the fewest lost uses, then the fewest weeks that links with 0 uses are
     broken, added up, and then the earliest finish. Up to 8 mailboxes and 4 weekends get the best.
+11. Files that get a plan without their ordinary links get one with them.
 
 ## Other rules
 - Mailbox names are matched whatever their case. A mailbox or a weekend that's listed twice is refused,

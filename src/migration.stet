@@ -7,6 +7,10 @@ import ./mailboxes { Mailbox }
 pub data Migration { mailboxes: List<Mailbox>, links: List<Link>, calendar: Calendar }
   where every link in links { link.user < mailboxes.size and link.owner < mailboxes.size }
 
+pub fn Migration.with_only_essential_links(self) -> Migration {
+  Migration { ..self, links: @links.filter(link => link.is_essential) }
+}
+
 pub spec fn Migration.loads(self) -> List<Load> { @mailboxes.map(mailbox => mailbox.load) }
 
 // Rules 1 to 4, for a position in the open weekends for each mailbox.

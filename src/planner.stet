@@ -48,11 +48,29 @@ pub fn make_plan(migration: Migration, tries: Int = exhausting.default_tries) ->
 
   claim if fails :too_big(reported) { reported == too_big_among(bundles, migration.calendar) }
 
+  // Rule 11 follows from these.
+  claim if succeeds { migration.allows(result.weekend_of) }
+  claim if fails :none_found { without_ordinary_links(migration, tries) is none }
+  claim if succeeds and migration.links.all(link => link.is_essential) {
+    without_ordinary_links(migration, tries) is not none
+  }
+
   // Links are only broken if no way is found to keep every group whole.
   linked = groups.by_any_link(migration)
+  prove if migration.links.all(link => link.is_essential) {
+    identical(migration.with_only_essential_links(), migration)
+      and identical(linked, groups.by_essential_link(migration))
+      and without_unused_links(migration, tries) is none
+  }
+
   weekend_of = choose_weekends(migration, linked, none, tries) catch Obstacle(_) {
     known = without_unused_links(migration, tries)
-    choose_weekends(migration, groups.by_essential_link(migration), known, tries)
+    bundled = groups.by_essential_link(migration)
+    choose_weekends(migration, bundled, known, tries) catch :none_found {
+      if migration.links.all(link => link.is_essential) { fail Obstacle.none_found }
+      start = without_ordinary_links(migration, tries) else fail Obstacle.none_found
+      refined(migration, start, tries)
+    }
   }
 
   checked = Plan.checked(migration, weekend_of)
@@ -65,7 +83,16 @@ pub fn make_plan(migration: Migration, tries: Int = exhausting.default_tries) ->
 pub proof fn ordinary_links_never_cost_the_plan(full: Migration, bare: Migration, tries: Int) {
   require bare.mailboxes == full.mailboxes and identical(bare.calendar, full.calendar)
   require bare.links == full.links.filter(link => link.is_essential)
-  claim if make_plan(bare, tries) succeeds { make_plan(full, tries) succeeds }
+  claim if make_plan(bare, tries) succeeds { make_plan(full, tries) never fails }
+
+  // Any other refusal means that no dates keep the rules, and those of the bare plan would.
+  prove if make_plan(bare, tries) returns plan { full.allows(plan.weekend_of) }
+
+  prove bare.links.all(link => link.is_essential)
+  prove identical(full.with_only_essential_links(), bare.with_only_essential_links())
+  prove without_ordinary_links(full, tries) == without_ordinary_links(bare, tries)
+  prove if make_plan(bare, tries) succeeds { without_ordinary_links(bare, tries) is not none }
+  prove if make_plan(full, tries) fails :none_found { without_ordinary_links(full, tries) is none }
 }
 
 // Unused links can lead the search astray, so it's given the plan without them to beat. Returns
@@ -75,6 +102,23 @@ fn without_unused_links(migration: Migration, tries: Int) -> Plan? {
   if links.size == migration.links.size { return none }
 
   make_plan(Migration { ..migration, links }, tries) catch Obstacle(_) { none }
+}
+
+// Ordinary links can lead the search away from every fit, though they rule none out. This returns
+// the weekends that it would choose without them.
+fn without_ordinary_links(migration: Migration, tries: Int) -> List<Size>? {
+  bare = migration.with_only_essential_links()
+  choose_weekends(bare, groups.by_essential_link(bare), none, tries) catch Obstacle(_) { none }
+}
+
+// Takes a weekend for each mailbox that keeps the rules, and brings linked mailboxes together.
+fn refined(migration: Migration, weekend_of: [Size], tries: Int) -> List<Size> {
+  bundles = groups.by_essential_link(migration)
+  network = Network.of(migration).merged(bundles)
+  var search = Search(network, migration.calendar)
+  var placement = placed(network, migration.calendar, bundles.per_part(weekend_of))
+  search.refine(edit placement, tries)
+  mailbox_weekends(bundles, placement)
 }
 
 spec fn has_too_big(bundles: [Group], calendar: Calendar) -> Bool {
@@ -144,6 +188,10 @@ fn choose_weekends(
   start = known.map(plan => placed(network, migration.calendar, bundles.per_part(plan.weekend_of)))
   var placement = search.best_attempt(start) else pack(network, migration.calendar)
   search.refine(edit placement, tries)
+  mailbox_weekends(bundles, placement)
+}
+
+fn mailbox_weekends(bundles: Partition, placement: Placement) -> List<Size> {
   bundles.part_of.map(bundle => placement.weekend_of(bundle) else panic("every bundle is placed"))
 }
 

@@ -47,6 +47,11 @@ grep -e '^user,' -e ',yes$' "$tight/links.csv" > essential.csv
 expect_exit 0 "$PROGRAM" "$tight/mailboxes.csv" essential.csv "$tight/weekends.csv"
 expect_exit 0 "$PROGRAM" "$tight/mailboxes.csv" "$tight/links.csv" "$tight/weekends.csv"
 
+# It still keeps people together. Today it breaks 38 of the 168 links, and warns of each.
+broken=$(sed -n 's/^  Links that break for a time: \([0-9]*\) of 168$/\1/p' out)
+[ "$broken" -le 45 ] || { echo "$broken links break"; exit 1; }
+[ "$(sed '1,/^  Who /d' out | wc -l)" -eq "$broken" ] || { echo "a warning is missing"; exit 1; }
+
 expect_exit 2 "$PROGRAM" missing links.csv weekends.csv
 expect_text err 'no such file or folder'
 
