@@ -262,6 +262,30 @@ test "too few weekends are reported, with what's missing" with scenarios {
   })
 }
 
+test "a shortage is rounded up, so that adding that much is enough" with scenarios {
+  with_tool(() => {
+    write_file("l.csv", "user,mailbox,uses_per_week\n")
+    write_file("m.csv", "mailbox,size\nana,1TB\nben,1TB\ncy,1TB\ndee,49GB\n")
+    expect refusal("2027-03-06,,2TB,5") == """
+      No plan: all the open weekends together are short by 1.1 TB.
+      Offer another weekend, or raise a limit.
+
+      """
+    expect refusal("2027-03-06,,2049.09GB,5").contains(" short by 1.0 TB.\n")
+    expect refusal("2027-03-06,,2049GB,5").contains(" short by 1.0 TB.\n")
+
+    // The mailbox's own size is still rounded to the nearest.
+    write_file("m.csv", "mailbox,size\nana,51.04GB\n")
+    expect refusal("2027-03-06,,50GB,5") == """
+      No plan: these can't be split, and are too big for any weekend.
+        ana: 51.0 GB, 1 ticket
+          The closest fit is 2027-03-06, which is short by 1.1 GB.
+      Raise a weekend's limits, shrink a mailbox, or mark fewer links as essential.
+
+      """
+  })
+}
+
 test "a linked group that's too big is reported even when there's no plan" with scenarios {
   with_tool(() => {
     expect refusal("2027-03-06,,10GB,9") == """
