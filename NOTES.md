@@ -13,8 +13,6 @@
   weekend, so to protect a Monday, black out the Sunday before it too.
 - **Should a weekend in the past be refused?** It's used if it's offered, with no warning, since
   today's date plays no part. So a mistyped year, or an old file, gives a plan that starts in the past.
-- **Should a shortage be rounded up?** It's rounded to the nearest, like every size. So 1,049 GB is
-  printed as "short by 1.0 TB", and adding just that much brings a second refusal.
 
 ## Rules that must always hold
 1. Every mailbox moves exactly once.
@@ -32,12 +30,14 @@
 10. Plans are compared by the fewest lost uses, then the fewest weeks that links with 0 uses are
     broken, added up, and then the earliest finish. Up to 8 mailboxes and 4 weekends get the best.
 11. Files that get a plan without their ordinary links get one with them.
+12. A printed shortage is never less than the real one.
 
 ## Other rules
 - Mailbox names are matched whatever their case. A mailbox or a weekend that's listed twice is refused,
   and so is a link to a mailbox that isn't listed.
 - A column with an unknown name is refused, so that a misspelled `essential` can't be ignored.
-- Sizes are printed rounded, but limits are applied to the byte.
+- Limits are applied to the byte. A shortage is printed rounded up, so 1,049 GB is "1.1 TB" and
+  999.91 GB is "1.0 TB". Other sizes are rounded to the nearest.
 - `essential` may be yes, true, no, false or empty. `uses_per_week` may have two decimals.
 - A link has a direction only in its warning: it's the user who loses access. Each row is its own
   link, so two rows for one pair add up, and each gets a warning. A link to oneself never breaks.

@@ -175,7 +175,7 @@ fn too_big_lines(migration: Migration, bundle: Group) -> Text {
 
 fn excess_text(excess: Load) -> Text {
   var parts = List<Text>()
-  if excess.bytes > 0 { parts.push(size_text(excess.bytes)) }
+  if excess.bytes > 0 { parts.push(shortage_text(excess.bytes)) }
   if excess.tickets > 0 { parts.push(count_tickets(excess.tickets)) }
   parts.join(" and ")
 }
@@ -183,6 +183,34 @@ fn excess_text(excess: Load) -> Text {
 fn uses_text(link: Link) -> Text { link.uses.text().without_trailing_zeros() }
 
 fn size_text(bytes: Int) -> Text { printf.format_size(bytes, :decimal) }
+
+// `tenth` is in bytes.
+table SizeUnit | symbol: Str | tenth: Int {
+  kilo         | "kB"        | 100
+  mega         | "MB"        | 100_000
+  giga         | "GB"        | 100_000_000
+  tera         | "TB"        | 100_000_000_000
+  peta         | "PB"        | 100_000_000_000_000
+  exa          | "EB"        | 100_000_000_000_000_000
+}
+
+// Like `size_text`, but rounded up, so that adding this much is enough. It doesn't round the bytes
+// and pass them on, since 9.3 EB is more than an Int holds.
+fn shortage_text(bytes: Int) -> Text {
+  if bytes < 1000 { return size_text(bytes) }
+
+  (tenths, unit) = rounded_up(bytes)
+  "{tenths / 10}.{tenths % 10} {unit.symbol}"
+}
+
+// Returns a number of tenths, of the smallest unit that keeps the size under 1,000.
+fn rounded_up(bytes: Int) -> (Int, SizeUnit) {
+  claim (result.0 - 1) * result.1.tenth < bytes <= result.0 * result.1.tenth
+
+  unit = SizeUnit.all.first_where(each => bytes.ceil_div(each.tenth) < 10_000)
+    else panic("an Int is under 1,000 EB")
+  (bytes.ceil_div(unit.tenth), unit)
+}
 
 fn count_mailboxes(count: Int) -> Text { count.with_noun("mailbox", "mailboxes") }
 
