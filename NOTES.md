@@ -1,18 +1,7 @@
 # Notes
 
 ## Open questions about the spec
-- **What does the help desk limit count?** We count tickets. A mailbox is expected to raise one,
-  unless its row gives another number, so by default the limit is a number of mailboxes. A broken
-  link adds no ticket.
-- **What happens to "a linked group too big for any weekend"?** If ordinary links hold it together,
-  it's cut, and the plan says so. If essential links do, every plan would break a rule, so the group
-  is reported and no plan is printed, not even for the other mailboxes.
-- **Which matters more, keeping people together or finishing early?** Keeping them together. The
-  plan uses a later weekend if that saves lost access. To set a deadline, offer no weekends after it.
-- **Does a blackout on a weekday matter?** No. Only one on the Saturday or the Sunday closes a
-  weekend, so to protect a Monday, black out the Sunday before it too.
-- **Should a weekend in the past be refused?** It's used if it's offered, with no warning, since
-  today's date plays no part. So a mistyped year, or an old file, gives a plan that starts in the past.
+None.
 
 ## Rules that must always hold
 1. Every mailbox moves exactly once.
@@ -33,6 +22,14 @@
 12. A printed shortage is never less than the real one.
 
 ## Other rules
+- The help desk limit counts tickets. A mailbox raises one, unless its row gives another number, and a
+  broken link adds none.
+- A group that's too big for any weekend is cut if ordinary links hold it together. If essential links
+  do, it's reported and no plan is printed, not even for the other mailboxes.
+- Keeping people together outranks finishing early, so the plan uses a later weekend if that saves lost
+  access. To set a deadline, offer no weekends after it.
+- A blackout on a weekday closes nothing. To protect a Monday, black out the Sunday before it too.
+- A weekend in the past may be used, with no warning, since today's date plays no part.
 - Mailbox names are matched whatever their case. A mailbox or a weekend that's listed twice is refused,
   and so is a link to a mailbox that isn't listed.
 - A column with an unknown name is refused, so that a misspelled `essential` can't be ignored.
