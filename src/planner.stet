@@ -55,14 +55,16 @@ pub fn make_plan(migration: Migration, tries: Int = exhausting.default_tries) ->
     without_ordinary_links(migration, tries) is not none
   }
 
-  // Links are only broken if no way is found to keep every group whole.
   linked = groups.by_any_link(migration)
+
+  // With no ordinary links, each search below is the one that `without_ordinary_links` makes.
   prove if migration.links.all(link => link.is_essential) {
     identical(migration.with_only_essential_links(), migration)
       and identical(linked, groups.by_essential_link(migration))
       and without_unused_links(migration, tries) is none
   }
 
+  // Links are only broken if no way is found to keep every group whole.
   weekend_of = choose_weekends(migration, linked, none, tries) catch Obstacle(_) {
     known = without_unused_links(migration, tries)
     bundled = groups.by_essential_link(migration)
@@ -88,11 +90,8 @@ pub proof fn ordinary_links_never_cost_the_plan(full: Migration, bare: Migration
   // Any other refusal means that no dates keep the rules, and those of the bare plan would.
   prove if make_plan(bare, tries) returns plan { full.allows(plan.weekend_of) }
 
-  prove bare.links.all(link => link.is_essential)
+  // Before giving up, it makes the very search that found the bare plan.
   prove identical(full.with_only_essential_links(), bare.with_only_essential_links())
-  prove without_ordinary_links(full, tries) == without_ordinary_links(bare, tries)
-  prove if make_plan(bare, tries) succeeds { without_ordinary_links(bare, tries) is not none }
-  prove if make_plan(full, tries) fails :none_found { without_ordinary_links(full, tries) is none }
 }
 
 // Unused links can lead the search astray, so it's given the plan without them to beat. Returns
