@@ -218,7 +218,7 @@ test "trying every placement stops in time on a long calendar" {
 }
 
 // The search isn't exact, so this counts its misses. Today, of 1,847 cases that have a plan, it
-// breaks more than it has to in 18, losing 1.6% more uses in all, and finishes later in 3 more.
+// breaks more than it has to in 17, losing 1.5% more uses in all, and finishes later in 3 more.
 test "the search finds the best plan in nearly all small cases" {
   set_time_limit(120s)
   var solvable = 0, lost_more = 0, finished_later = 0, lost = 0, least_lost = 0

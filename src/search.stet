@@ -44,6 +44,7 @@ pub fn Search.best_attempt(edit self, take known: Placement?) -> Placement? {
 // Improves a placement that has every node on a weekend with room for it. What it leaves is always
 // polished, since the report says of each group that's cut that no weekend had room for it.
 pub fn Search.refine(edit self, edit placement: Placement, tries: Int) {
+  @mend_unused_ties(edit placement)
   for _ in 0..@rounds() { @refine_once(edit placement) }
   @finish_sooner(edit placement)
   improving.polish(@network, edit placement, @linked)
@@ -51,6 +52,30 @@ pub fn Search.refine(edit self, edit placement: Placement, tries: Int) {
     placement = better
     improving.polish(@network, edit placement, @linked)
   }
+}
+
+// A team is what used ties join. Those that aren't cut can go anywhere with no use lost, so this
+// places them afresh, following the unused ties. With tight limits, moving one at a time gets
+// stuck.
+fn Search.mend_unused_ties(edit self, edit placement: Placement) {
+  if placement.cost.unused_weeks == 0 { return }
+
+  teams = @network.used_components()
+  pieces =
+    Partition.by_label(@network.nodes().map(node => (teams.part_of[node], placement.spots[node])))
+  network = @network.merged(pieces)
+  uncut = network.nodes().filter(piece => network.ties[piece].all(tie => tie.strength.uses == 0))
+  var best = placement.merged(pieces)
+  for _ in 0..@rounds() {
+    var trial = copy best
+    for piece in uncut { _ = trial.lift(network, piece) }
+    settle(network, edit trial, @total, @total, edit @rng)
+    if not squeezing.squeeze_in(network, edit trial, @calendar.open, @total, edit @rng) { continue }
+    settle(network, edit trial, @total, @total, edit @rng)
+    if trial.score() < best.score() { best = trial }
+  }
+
+  placement = best.unmerged(pieces)
 }
 
 // Bisects for the fewest weekends that cost no more.
