@@ -1,25 +1,37 @@
 # Notes
 
 ## Open questions about the spec
-None.
+- Should `--save` keep a plan that couldn't be printed? For now it doesn't. If it replaced the
+  `--earlier` file, the next run would list no changes, and nobody would hear of their new date.
+- Should `--save` overwrite the mailboxes, links, weekends or blackouts, if it names that file? For
+  now that's refused as bad input.
 
 ## Rules that must always hold
 1. Every mailbox moves exactly once.
-2. No weekend goes over its byte limit or its help desk limit.
-3. The two ends of an essential link move on the same weekend.
-4. Nothing moves on a weekend that's blacked out.
-5. Everyone who will lose access is warned, with the right number of days, and nobody else is.
-6. A linked group that's too big for any weekend is reported, whether or not there's a plan. With no
-   open weekend at all, only that is said.
-7. People stay with the mailboxes that they use wherever the planner finds room, and it's the weakest
-   links that are cut.
+2. No open weekend goes over its byte limit or its help desk limit.
+3. The two ends of an essential link move on the same weekend, unless both have already moved. If
+   just one has, there's no plan, and both ends of each such link are named.
+4. Nothing that's left to move is put on a weekend that's blacked out.
+5. Everyone who will lose access is warned, with the right number of days, and nobody else is. A link
+   with one moved end is broken from that end's date, and one with two loses nothing.
+6. A linked group is too big if all of it, moved or not, fits no open weekend. It's reported, whether
+   or not there's a plan, unless it has wholly moved. With no open weekend at all, no group is.
+7. People stay with the mailboxes that they use wherever the planner finds room, unless rule 10 puts
+   their announced dates first, and it's the weakest links that are cut.
 8. It only says that there's no plan when there is none. If it gives up, it says that instead.
 9. No size is read in a unit that wasn't written. Any number with no unit but a plain `0` is bad
    input, even `0.0` or `1e9`.
-10. Plans are compared by the fewest lost uses, then the fewest weeks that links with 0 uses are
-    broken, added up, and then the earliest finish. Up to 8 mailboxes and 4 weekends get the best.
+10. If no mailbox is new, and the announced dates keep rules 1 to 4 and 13, they are the plan.
+    Otherwise plans are compared by the fewest lost uses, where each changed date counts as 10 more,
+    then the fewest changed dates, then the fewest weeks that links with 0 uses are broken, added up,
+    and then the earliest finish. Up to 8 mailboxes left to move and 4 open weekends get the best.
 11. Files that get a plan without their ordinary links get one with them.
-12. A printed shortage is never less than the real one.
+12. A printed shortage is never less than the real one. It counts only what's left to move.
+13. A mailbox that has moved never moves again, and nothing more is put on or before its weekend.
+14. Replanning from a saved plan, with the same files, changes no date.
+15. Every changed date is listed under "Changes", and no date that stayed is.
+16. Files that get a plan without their announced dates get one with them.
+17. The `--save` file is replaced whole or not at all, and never when there's no plan.
 
 ## Other rules
 - The help desk limit counts tickets. A mailbox raises one, unless its row gives another number, and a
@@ -29,13 +41,14 @@ None.
 - Keeping people together outranks finishing early, so the plan uses a later weekend if that saves lost
   access. To set a deadline, offer no weekends after it.
 - A blackout on a weekday closes nothing. To protect a Monday, black out the Sunday before it too.
-- A weekend in the past may be used, with no warning, since today's date plays no part.
+- A weekend in the past may be used, with no warning, since today's date plays no part. Only a moved
+  mailbox closes the weekends up to its own.
 - Mailbox names are matched whatever their case. A mailbox or a weekend that's listed twice is refused,
   and so is a link to a mailbox that isn't listed.
 - A column with an unknown name is refused, so that a misspelled `essential` can't be ignored.
 - Limits are applied to the byte. A shortage is printed rounded up, so 1,049 GB is "1.1 TB" and
   999.91 GB is "1.0 TB". Other sizes are rounded to the nearest.
-- `essential` may be yes, true, no, false or empty. `uses_per_week` may have two decimals.
+- `essential` and `moved` may be yes, true, no, false or empty. `uses_per_week` may have two decimals.
 - A link has a direction only in its warning: it's the user who loses access. Each row is its own
   link, so two rows for one pair add up, and each gets a warning. A link to oneself never breaks.
 - A link with 0 uses still joins a group, is kept whole where that loses no uses, and is warned of if
@@ -43,3 +56,8 @@ None.
 - Days without access run from the Saturday that one end moves to the Saturday that the other does.
 - Names and labels with control characters are refused, and so are totals too large to add up: over
   9 EB of mail, or 10 billion uses a week.
+- An essential link with one moved end is given as the reason for a refusal before any other. Every
+  group that's too big is then listed after it, even one that only essential links hold together.
+- A row of the earlier plan is checked even if it's dropped, so it can't be given twice or have a
+  date that isn't a Saturday.
+- "Changes" is printed even if there are no mailboxes left in the list, so that the dropped ones show.
