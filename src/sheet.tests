@@ -35,6 +35,7 @@ const units: [(Str, Int)] = [
   ("MB", 1_000_000),
   ("G", 1_000_000_000),
   ("gb", 1_000_000_000),
+  ("Gb", 1_000_000_000),
   ("TB", 1_000_000_000_000),
   ("KiB", 1_024),
   ("GiB", 1_073_741_824),
