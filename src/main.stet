@@ -6,6 +6,7 @@ import ./calendar { Calendar }
 import ./links
 import ./mailboxes
 import ./migration { Migration }
+import ./plan_file
 import ./planner
 import ./report
 import ./sheet
@@ -20,6 +21,7 @@ data Options {
   links: cli.File,       // CSV: user, mailbox, uses_per_week, and optionally essential and access
   weekends: cli.File,    // CSV: from, transfer, help_desk, and optionally to
   blackouts: cli.File?,  // CSV: from, and optionally to and reason
+  save: cli.File?,       // also write the plan there, as CSV
 }
 
 Options is cli.Cli {
@@ -51,6 +53,24 @@ fn read_migration(options: Options) -> Migration {
   }
 }
 
+// A file that can't be looked at is reported when it's read or written.
+fn would_overwrite_input(options: Options) -> Bool {
+  save = options.save else return false
+  inputs: List<cli.File?> = [options.mailboxes, options.links, options.weekends, options.blackouts]
+  inputs.any(
+    input => input is some(file) and (io.is_same_file(file.path(), save.path()) catch _ { false })
+  )
+}
+
+// The file is opened before the plan is printed, but only replaced afterward. If it were replaced
+// and the printout lost, the next run would start from dates that nobody had seen.
+fn print_and_save(printout: Str, file: cli.File, rows: Str) {
+  io.save_with(file.path(), add => {
+    add(rows)
+    io.write_stdout(printout)
+  })
+}
+
 fn main() -> u8 {
   // Once there's a plan, exit code 0 means that all of its text was printed, and nothing else was.
   claim if result == 0 {
@@ -62,6 +82,10 @@ fn main() -> u8 {
   }
 
   options = cli.read<Options>("mailwaves", reject_repeats: true) catch e { return cli.report(e) }
+  if would_overwrite_input(options) {
+    return cli.report(cli.invalid("mailwaves", "--save would overwrite one of the inputs"))
+  }
+
   migration = read_migration(options) catch e {
     return io.report(2, "mailwaves: {system.unquoted_line(e.message)}")
   }
@@ -71,7 +95,14 @@ fn main() -> u8 {
     return 1
   }
 
-  io.with_stdout(add => add(report.of_plan(migration, plan))) catch e {
+  printout = report.of_plan(migration, plan)
+  {
+    if options.save is some(file) {
+      print_and_save(printout, file, plan_file.text(migration, plan))
+    } else {
+      io.with_stdout(add => add(printout))
+    }
+  } catch e {
     return io.report(3, "mailwaves: the plan wasn't written in full: {e}")
   }
 

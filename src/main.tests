@@ -1,5 +1,7 @@
 // These tests run the real main on a simulated machine.
-import server/scenarios { CommandResult, read_file_bytes, run_command, write_file }
+import server/scenarios {
+  CommandResult, check_all_or_nothing, read_file_bytes, run_command, set_disk_fault, write_file,
+}
 import ./printouts
 import ./samples { Drawn }
 
@@ -359,6 +361,55 @@ test "B is the unit for bytes, and a plain 0 needs none" with scenarios {
 test "a second file of blackouts is refused, so that it can't hide the first" with scenarios {
   with_tool(() => {
     expect run_command("{files} --blackouts b.csv --blackouts b.csv").exit_code == 2
+  })
+}
+
+test "a plan is saved in the order that it's printed" with scenarios {
+  with_tool(() => {
+    write_file("m.csv", "mailbox,size\n\"lee, jo\",6GB\nBo,1GB\nann,2GB\n=cy,5GB\n")
+    write_file("l.csv", "user,mailbox,uses_per_week\nbo,ann,1\nbo,\"lee, jo\",1\n")
+    write_file("w.csv", "from,transfer,help_desk\n2027-03-06,9GB,3\n2027-03-13,5GB,3\n")
+    outcome = run_command("{files} --save plan.csv")
+    expect outcome.exit_code == 0 and outcome == run_command(files)
+    expect scenarios.read_file("plan.csv") == """
+      mailbox,weekend,moved
+      ann,2027-03-06,
+      Bo,2027-03-06,
+      "lee, jo",2027-03-06,
+      =cy,2027-03-13,
+
+      """
+  })
+}
+
+test "the saved file is left alone if there's no plan, or it can't be written" with scenarios {
+  with_tool(() => {
+    write_file("plan.csv", "as it was")
+    write_file("none.csv", "from,transfer,help_desk\n")
+    expect run_command("m.csv l.csv none.csv --save plan.csv").exit_code == 1
+    expect run_command("m.csv l.csv missing.csv --save plan.csv").exit_code == 2
+
+    set_disk_fault(:full)
+    outcome = run_command("{files} --save plan.csv")
+    expect outcome.exit_code == 3 and outcome.stderr.contains("plan.csv")
+    expect scenarios.read_file("plan.csv") == "as it was"
+  })
+}
+
+test "a plan is saved whole or not at all" with scenarios {
+  with_tool(() => {
+    write_file("plan.csv", "as it was")
+    check_all_or_nothing("{files} --save plan.csv")
+  })
+}
+
+test "a plan isn't saved over an input" with scenarios {
+  with_tool(() => {
+    path = each(Input.all).path
+    before = read_file_bytes(path)
+    outcome = run_command("{files} --blackouts b.csv --save ./{path}")
+    expect outcome.exit_code == 2 and outcome.stderr.contains("would overwrite")
+    expect read_file_bytes(path) == before
   })
 }
 

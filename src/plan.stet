@@ -10,6 +10,12 @@ import ./migration { Migration }
 // `members` are positions in the list of mailboxes.
 pub data Wave { weekend: Weekend, members: List<Size>, load: Load }
 
+pub fn Wave.by_name(self, migration: Migration) -> List<Mailbox> {
+  @members
+    .map(member => migration.mailboxes[member])
+    .sorted_by(mailbox => mailbox.name.lower_ascii())
+}
+
 // A link doesn't work from the Saturday that one end moves until the Saturday that the other does.
 pub data Outage { link: Link, from: Date, until: Date, days: Int }
 

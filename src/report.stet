@@ -54,11 +54,8 @@ fn wave_section(migration: Migration, number: Int, wave: Wave) -> Text {
   text += "  {count_mailboxes(wave.members.size)}, "
   text += "{size_text(wave.load.bytes)} of {size_text(limit.bytes)}, "
   text += "{wave.load.tickets.with_commas()} of {count_tickets(limit.tickets)}\n"
-  members = wave.members
-    .map(member => migration.mailboxes[member])
-    .sorted_by(mailbox => mailbox.name.lower_ascii())
   text + indented_table(
-    members.map(mailbox => [mailbox.name, size_text(mailbox.load.bytes)]),
+    wave.by_name(migration).map(mailbox => [mailbox.name, size_text(mailbox.load.bytes)]),
     [:left, :right],
     4,
   )

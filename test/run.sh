@@ -28,6 +28,15 @@ expect_text out 'Wave 1: weekend of 2027-03-06'
 expect_exit 3 sh -c '"$PROGRAM" mailboxes.csv links.csv weekends.csv > /dev/full'
 expect_text err "the plan wasn't written in full"
 
+# Nor is it saved then. A file that can't be opened is noticed before anything is printed.
+echo 'as it was' > plan.csv
+expect_exit 3 sh -c '"$PROGRAM" mailboxes.csv links.csv weekends.csv --save plan.csv > /dev/full'
+expect_text plan.csv 'as it was'
+expect_exit 3 "$PROGRAM" mailboxes.csv links.csv weekends.csv --save missing/plan.csv
+[ ! -s out ] || { echo "a plan was printed that couldn't be saved"; exit 1; }
+expect_exit 0 "$PROGRAM" mailboxes.csv links.csv weekends.csv --save plan.csv
+expect_text plan.csv 'bo,2027-03-06,'
+
 printf 'from,transfer,help_desk\n2027-03-06,8GB,5\n' > tight.csv
 expect_exit 1 "$PROGRAM" mailboxes.csv links.csv tight.csv
 expect_text err 'No plan'
