@@ -30,7 +30,7 @@ pub fn parse(text: Str, directory: Directory) -> List<Link> {
       user: parse_position(row, "user", directory),
       owner: parse_position(row, "mailbox", directory),
       uses: parse_uses(row),
-      is_essential: parse_essential(row),
+      is_essential: row.flag("essential"),
       access: row.label("access"),
     }
 
@@ -52,13 +52,4 @@ fn parse_position(row: sheet.Row, column: Str, directory: Directory) -> Size {
 fn parse_uses(row: sheet.Row) -> UsesPerWeek {
   if UsesPerWeek.read(row.text("uses_per_week")) is some(uses) and uses >= 0 { return uses }
   fail row.expected("uses_per_week", "a number such as 12 or 0.25")
-}
-
-// Any other word is refused, since taking it for "no" could split an essential link.
-fn parse_essential(row: sheet.Row) -> Bool {
-  match row.text("essential").lower_ascii() {
-    "yes" | "true" => true
-    "no" | "false" | "" => false
-    else => fail row.expected("essential", "yes, no or empty")
-  }
 }

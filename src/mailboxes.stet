@@ -1,9 +1,14 @@
 // The mailboxes that have to move. Other modules refer to one by its position in the file.
+import time { Date }
 import unicode
 import ./load { Load }
 import ./sheet
 
-pub data Mailbox { name: Text, load: Load } where load.bytes >= 0 and load.tickets >= 0
+// What the earlier plan says of a mailbox. Each date is a Saturday.
+pub type Status = new | announced(Date) | moved(Date)
+
+pub data Mailbox { name: Text, load: Load, status: Status = :new }
+  where load.bytes >= 0 and load.tickets >= 0
 
 pub type Directory { pub readonly mailboxes: List<Mailbox>, position_by_key: Map<Text, Size> }
 
@@ -31,8 +36,13 @@ pub fn parse(text: Str) -> Directory {
 }
 
 fn parse_mailbox(row: sheet.Row) -> Mailbox {
-  name = row.label("mailbox")
-  if name.is_empty() { fail row.mistake("the mailbox has no name") }
+  name = parse_name(row)
   tickets = if row.text("tickets").is_empty() { 1 } else { row.count("tickets") }
   Mailbox { name, load: Load { bytes: row.bytes("size"), tickets } }
+}
+
+pub fn parse_name(row: sheet.Row) -> Str {
+  name = row.label("mailbox")
+  if name.is_empty() { fail row.mistake("the mailbox has no name") }
+  name
 }

@@ -1,8 +1,12 @@
 // Everything that the IT team supplies.
+import time { Date }
 import ./calendar { Calendar }
 import ./links { Link }
 import ./load { Load, is_packing }
 import ./mailboxes { Mailbox }
+
+// A row of the earlier plan for a mailbox that's no longer listed.
+pub data Dropped { name: Text, saturday: Date }
 
 pub data Migration { mailboxes: List<Mailbox>, links: List<Link>, calendar: Calendar }
   where every link in links { link.user < mailboxes.size and link.owner < mailboxes.size }

@@ -8,7 +8,7 @@ import ./mailboxes { Mailbox }
 import ./migration { Migration }
 
 // Day 0 is Saturday 2027-03-06.
-fn day(number: Int) -> Date {
+pub fn day(number: Int) -> Date {
   Date.read("2027-03-06")?.plus_days(number) else panic("that's a date")
 }
 

@@ -89,3 +89,13 @@ pub fn Row.count(self, column: Str) -> Int {
 pub fn Row.date(self, column: Str) -> time.Date {
   time.Date.read(@text(column)) else fail @expected(column, "a date such as 2027-03-06")
 }
+
+// Any other word is refused, since taking it for "no" could split an essential link, or move a
+// mailbox twice.
+pub fn Row.flag(self, column: Str) -> Bool {
+  match @text(column).lower_ascii() {
+    "yes" | "true" => true
+    "no" | "false" | "" => false
+    else => fail @expected(column, "yes, no or empty")
+  }
+}
