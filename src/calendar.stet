@@ -1,6 +1,7 @@
 // The weekends that mailboxes may move on, with their limits.
 import time { Date }
 import ./load { Load }
+import ./mailboxes { Mailbox }
 import ./sheet
 
 pub data Weekend { saturday: Date, limit: Load } where limit.bytes >= 0 and limit.tickets >= 0
@@ -10,24 +11,29 @@ pub data Period { first: Date, last: Date } where first <= last
 
 pub data Blackout { period: Period, reason: Text = "" }
 
+// `saturdays` are the dates that a plan can have. The first `past` of them are those that mailboxes
+// have already moved on, and the rest are the open weekends'. `closed` weekends are blacked out.
 pub type Calendar {
+  pub readonly saturdays: List<Date>,
+  pub readonly past: Size,
   pub readonly open: List<Weekend>,
   pub readonly closed: List<Weekend>,
   pub readonly blackouts: List<Blackout>,
 }
-  // No weekend is there twice, which would double its limits.
-  claim is_in_order(@open)
+  claim @saturdays.size == @past + @open.size
+    and every at, weekend in @open { @saturdays[@past + at] == weekend.saturday }
+
+  // No weekend is there twice, which would double its limits, and none is open before a past one.
+  claim is_in_order(@saturdays)
   claim every weekend in @open {
     every blackout in @blackouts { not falls_on(blackout.period, weekend) }
   }
 
 pub spec fn Calendar.limits(self) -> List<Load> { @open.map(weekend => weekend.limit) }
 
-spec fn is_in_order(weekends: [Weekend]) -> Bool {
-  every later in 0..weekends.size {
-    every earlier in 0..later {
-      weekends[earlier].saturday.day_number() < weekends[later].saturday.day_number()
-    }
+spec fn is_in_order(dates: [Date]) -> Bool {
+  every later in 0..dates.size {
+    every earlier in 0..later { dates[earlier].day_number() < dates[later].day_number() }
   }
 }
 
@@ -40,29 +46,66 @@ pub spec fn falls_on(period: Period, weekend: Weekend) -> Bool {
     or includes(period, weekend.saturday.day_number() + 1)
 }
 
-pub fn Calendar.new(offered: [Weekend], take blackouts: List<Blackout>) -> Calendar {
-  // Only a blackout closes a weekend, and no weekend is made up.
+// `moved` are the Saturdays that mailboxes have already moved on.
+pub fn Calendar.new(
+  offered: [Weekend],
+  take blackouts: List<Blackout>,
+  moved: [Date] = [],
+) -> Calendar {
+  // Only a blackout or a finished move closes a weekend, and no weekend is made up.
   claim result.blackouts == old blackouts
+  claim result.past == moved.size and every at, date in moved { result.saturdays[at] == date }
   claim every weekend in result.open { offered.has(weekend) }
   claim every weekend in offered {
-    result.open.has(weekend) or any blackout in old blackouts { falls_on(blackout.period, weekend) }
+    result.open.has(weekend)
+      or any blackout in old blackouts { falls_on(blackout.period, weekend) }
+      or any date in moved { weekend.saturday.day_number() <= date.day_number() }
   }
 
-  var open = List<Weekend>(), closed = List<Weekend>()
+  var saturdays = List<Date>(), open = List<Weekend>(), closed = List<Weekend>()
+  for date in moved { push_later(edit saturdays, date) }
   for weekend in offered {
     if blackouts.any(blackout => blackout.closes(weekend)) {
       closed.push(weekend)
       continue
     }
 
-    if open.last() is some(last) and last.saturday.day_number() >= weekend.saturday.day_number() {
-      panic("the offered weekends are in order, and each is there once")
+    if moved.last() is some(last) and weekend.saturday.day_number() <= last.day_number() {
+      continue
     }
 
+    push_later(edit saturdays, weekend.saturday)
     open.push(weekend)
   }
 
-  Calendar { open, closed, blackouts }
+  Calendar { saturdays, past: moved.size, open, closed, blackouts }
+}
+
+fn push_later(edit dates: List<Date>, date: Date) {
+  if dates.last() is some(last) and last.day_number() >= date.day_number() {
+    panic("the weekends are in order, and each is there once")
+  }
+
+  dates.push(date)
+}
+
+// Where a date is among the Saturdays.
+pub fn Calendar.position_of(self, date: Date) -> Size? {
+  claim every at, saturday in @saturdays { (result == at) == (saturday == date) }
+  claim if result is some(at) { at < @saturdays.size }
+
+  at = @saturdays.partition_point(saturday => saturday.day_number() < date.day_number())
+  if @saturdays.get(at) == date { at } else { none }
+}
+
+// Whether a mailbox can be on the Saturday at this position, if room and links are no object.
+pub fn Calendar.admits(self, mailbox: Mailbox, at: Size) -> Bool {
+  at < @saturdays.size
+    and if mailbox.status is :moved(saturday) {
+      at < @past and @saturdays[at] == saturday
+    } else {
+      at >= @past
+    }
 }
 
 pub fn Calendar.has_room_for(self, load: Load) -> Bool {

@@ -1,3 +1,5 @@
+import ./samples
+
 fn weekends_in(rows: Str) -> List<Weekend> { parse_weekends("from,to,transfer,help_desk\n{rows}") }
 
 // The days of the month whose weekends are open in March 2027, when Saturdays are 6, 13, 20 and 27.
@@ -19,6 +21,14 @@ test "a blackout on either day closes a weekend, and one on weekdays doesn't" {
   expect open_in_march("2027-03-14,") == [6, 20, 27]
   expect open_in_march("2027-03-15,2027-03-19") == [6, 13, 20, 27]
   expect open_in_march("2027-03-27,9999-12-31\n2027-03-07,2027-03-13") == [20]
+}
+
+test "every weekend up to the last move is closed, whether or not that was on offer" {
+  moved = [samples.day(-14), samples.day(7)]
+  calendar = Calendar(weekends_in("2027-03-01,2027-03-31,1B,1"), [], moved)
+  expect calendar.open.map(weekend => Int(weekend.saturday.day)) == [20, 27]
+  expect calendar.saturdays.map(saturday => Int(saturday.day)) == [20, 13, 20, 27]
+  expect [0, 7, 14, 28].map(day => calendar.position_of(samples.day(day))) == [none, 1, 2, none]
 }
 
 expect weekends_in("9999-12-20,9999-12-31,1B,1").size == 1

@@ -4,7 +4,8 @@ import ./load { Load }
 import ./network { Network, Tie }
 import ./placement { Placement }
 
-// `pull` is the share of the node's ties, by strength, that lead to placed nodes.
+// `pull` is the share of the node's ties, by strength, that lead to placed nodes or to moved
+// mailboxes.
 data Candidate { node: Size, pull: F64, rank: F64 }
 
 fn goes_first(a: Candidate, b: Candidate) -> Bool { (a.pull, a.rank) > (b.pull, b.rank) }
@@ -12,12 +13,13 @@ fn goes_first(a: Candidate, b: Candidate) -> Bool { (a.pull, a.rank) > (b.pull, 
 // Places each waiting node that fits somewhere. The one that's most tied to what's already placed
 // goes next, so a group spreads outward and its close parts land on close weekends.
 pub fn fill(network: Network, edit placement: Placement, scale: Load, edit rng: random.Rng) {
-  totals = network.ties.map(ties => ties.sum(tie => tie.strength.rough()))
-  var to_placed = network.ties.map(ties => ties.sum(tie => if placement.spots[tie.other] is :on(_) {
-    tie.strength.rough()
-  } else {
-    0
-  }))
+  var totals = network.anchors.map(anchor => anchor.pull.rough()), to_placed = copy totals
+  for node, ties in network.ties {
+    for tie in ties {
+      totals[node] += tie.strength.rough()
+      if placement.spots[tie.other] is :on(_) { to_placed[node] += tie.strength.rough() }
+    }
+  }
 
   hops = hops_from_random_start(network, edit rng)
   var queue = Heap<Candidate>()

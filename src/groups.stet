@@ -79,13 +79,25 @@ fn joined_by(mailbox_count: Size, links: [Link]) -> Partition {
 }
 
 // `members` are positions in the list of mailboxes, and `links` are all those between two of them.
-pub data Group { members: List<Size> = [], links: List<Link> = [], load: Load = Load {} }
+// `left` is the part of the load that hasn't moved.
+pub data Group {
+  members: List<Size> = [],
+  links: List<Link> = [],
+  load: Load = Load {},
+  left: Load = Load {},
+}
+
+pub fn Group.has_moved(self, migration: Migration) -> Bool {
+  @members.all(member => migration.mailboxes[member].has_moved())
+}
 
 pub fn Partition.groups(self, migration: Migration) -> List<Group> {
   proved require @part_of.size == migration.mailboxes.size
   claim result.size == @count
     and are_totals(result.map(group => group.load), migration.loads(), @part_of)
+  claim are_totals(result.map(group => group.left), migration.loads_left(), @part_of)
   claim has_no_negative(result.map(group => group.load))
+  claim has_no_negative(result.map(group => group.left))
   claim every part, group in result {
     group.members == range_list(0, @part_of.size).filter(mailbox => @part_of[mailbox] == part)
   }
@@ -103,9 +115,17 @@ pub fn Partition.groups(self, migration: Migration) -> List<Group> {
       }
     }
 
+    invariant every part, group in groups {
+      every measure: Measure {
+        amount(group.left, measure) == range_list(0, position)
+          .sum(item => share_at(migration.loads_left(), @part_of, part, measure, item))
+      }
+    }
+
     edit group = groups[@part_of[position]]
     group.members.push(position)
     group.load = group.load.plus(mailbox.load)
+    group.left = group.left.plus(mailbox.load_left())
   }
 
   for link in migration.links {

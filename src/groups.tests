@@ -1,5 +1,5 @@
 import ./model
-import ./samples { Drawn, essential, link }
+import ./samples { Drawn, DrawnEarlier, essential, link }
 
 expect Partition.by_label([7, 3, 7, 9]).part_of == [0, 1, 0, 2]
 
@@ -18,8 +18,11 @@ test "links join mailboxes whichever way they point, and through others" {
     == [([0, 2, 4], 3, 2), ([1], 1, 0), ([3], 1, 0), ([5], 1, 0)]
 }
 
-test "the groups, their loads and their links are the model's" (drawn: Drawn) {
-  migration = drawn.migration()
+test "the groups, their loads and their links are the model's" (
+  drawn: Drawn,
+  earlier: DrawnEarlier?,
+) {
+  migration = if earlier is some(rows) { drawn.replan(rows) } else { drawn.migration() }
   essential_links = migration.links.filter(each => each.is_essential)
   for (partition, joins) in [
     (by_any_link(migration), migration.links),
@@ -32,6 +35,10 @@ test "the groups, their loads and their links are the model's" (drawn: Drawn) {
           each => each.user != each.owner and members.has(each.user) and members.has(each.owner)
         ),
         load: model.load_of(migration, members),
+        left: model.load_of(
+          migration,
+          members.filter(each => not model.has_moved(migration, each)),
+        ),
       })
   }
 }

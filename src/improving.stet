@@ -1,5 +1,6 @@
 // Moves placed nodes to lower the cost. No move overloads a weekend or raises the cost.
 import random
+import ./anchor { Anchor }
 import ./groups { Partition }
 import ./load { Load }
 import ./network { Network }
@@ -50,8 +51,9 @@ fn push_closer(
 ) {
   from = placement.weekend_of(node) else panic("only placed nodes are improved")
   ties = network.ties[node]
-  ideal = placement.ideal_weekend(ties)
-  if placement.cost_on(ties, ideal) == placement.cost_on(ties, from) { return }
+  anchor = network.anchors[node]
+  ideal = placement.ideal_weekend(ties, anchor)
+  if placement.cost_on(ties, anchor, ideal) == placement.cost_on(ties, anchor, from) { return }
 
   for _ in 0..tries_per_node {
     target = if ideal < from { rng.between(ideal, from - 1) } else { rng.between(from + 1, ideal) }
@@ -119,8 +121,8 @@ pub fn close_up(waves: Network, edit placement: Placement) {
   if closed_up.cost <= placement.cost { placement = closed_up }
 }
 
-// Goes on until no node can move to a cheaper or an earlier weekend, and no group that's cut has
-// room to move whole. Every node has to be placed, and `linked` divides them into groups.
+// Goes on until no node can move to a cheaper or an earlier weekend, and no group that's cut would
+// do better to move whole. Every node has to be placed, and `linked` divides them into groups.
 pub fn polish(network: Network, edit placement: Placement, linked: Partition) {
   // Where unused links hold a group together, what its used links join may also move by itself.
   var members = linked.members()
@@ -144,15 +146,26 @@ pub fn polish(network: Network, edit placement: Placement, linked: Partition) {
   }
 }
 
-// Moves a group to the best weekend with room for all of it. Returns whether anything moved.
+// Moves a group to the best weekend with room for all of it, if that's cheaper or earlier. It may
+// be neither, if the group's parts are anchored. Returns whether anything moved.
 fn move_whole(network: Network, edit placement: Placement, nodes: [Size]) -> Bool {
-  var load = Load {}, origins = List<Size>()
+  before = placement.cost
+  var load = Load {}, anchor = Anchor {}, origins = List<Size>()
   for node in nodes {
     load = load.plus(network.loads[node])
+    anchor.add(network.anchors[node])
     origins.push(placement.lift(network, node))
   }
 
-  target = placement.best_weekend_for(load, nodes.flat_map(node => copy network.ties[node]))
-  for at, node in nodes { placement.put(network, node, target else origins[at]) }
-  target is some(weekend) and origins.any(origin => origin != weekend)
+  ties = nodes.flat_map(node => copy network.ties[node])
+  if placement.best_weekend_for(load, ties, anchor) is some(target) {
+    for node in nodes { placement.put(network, node, target) }
+    if placement.cost < before { return true }
+    if placement.cost == before and origins.all(origin => target <= origin) {
+      return origins.any(origin => origin != target)
+    }
+  }
+
+  for at, node in nodes { placement.move(network, node, origins[at]) }
+  false
 }

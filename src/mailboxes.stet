@@ -10,6 +10,27 @@ pub type Status = new | announced(Date) | moved(Date)
 pub data Mailbox { name: Text, load: Load, status: Status = :new }
   where load.bytes >= 0 and load.tickets >= 0
 
+pub fn Mailbox.has_moved(self) -> Bool { @status is :moved(_) }
+
+// The date that it was announced for, or that it moved on.
+pub fn Mailbox.earlier_date(self) -> Date? {
+  match @status {
+    :new => none
+    :announced(saturday) | :moved(saturday) => saturday
+  }
+}
+
+// What it still asks of a weekend.
+pub fn Mailbox.load_left(self) -> Load {
+  if @has_moved() { Load {} } else { @load }
+}
+
+// The Saturdays that any of these moved on, in order.
+pub fn moved_dates(mailboxes: [Mailbox]) -> List<Date> {
+  moved = mailboxes.filter(mailbox => mailbox.has_moved())
+  Set.of(moved.filter_map(mailbox => mailbox.earlier_date())).keys().sorted()
+}
+
 pub type Directory { pub readonly mailboxes: List<Mailbox>, position_by_key: Map<Text, Size> }
 
 // Mail systems ignore case, so "Ann" and "ann" are one mailbox.

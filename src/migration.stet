@@ -2,7 +2,7 @@
 import time { Date }
 import ./calendar { Calendar }
 import ./links { Link }
-import ./load { Load, is_packing }
+import ./load { Load, amount_at }
 import ./mailboxes { Mailbox }
 
 // A row of the earlier plan for a mailbox that's no longer listed.
@@ -15,11 +15,47 @@ pub fn Migration.with_only_essential_links(self) -> Migration {
   Migration { ..self, links: @links.filter(link => link.is_essential) }
 }
 
+// The positions of the mailboxes that haven't moved.
+pub fn Migration.left_to_move(self) -> List<Size> {
+  everyone: List<Size> = List.filled_by(@mailboxes.size, at => at)
+  everyone.filter(at => not @mailboxes[at].has_moved())
+}
+
+// For each mailbox, the position of its earlier date among the calendar's Saturdays, if it's there.
+pub fn Migration.earlier_weekends(self) -> List<Size?> {
+  @mailboxes.map(mailbox => @calendar.position_of(try mailbox.earlier_date()))
+}
+
+pub fn Migration.has_both_ends_moved(self, link: Link) -> Bool {
+  @mailboxes[link.user].has_moved() and @mailboxes[link.owner].has_moved()
+}
+
+pub fn Migration.has_one_end_moved(self, link: Link) -> Bool {
+  @mailboxes[link.user].has_moved() != @mailboxes[link.owner].has_moved()
+}
+
+// The essential links that a finished move has already split.
+pub fn Migration.stranded_links(self) -> List<Link> {
+  @links.filter(link => link.is_essential and @has_one_end_moved(link))
+}
+
 pub spec fn Migration.loads(self) -> List<Load> { @mailboxes.map(mailbox => mailbox.load) }
 
-// Rules 1 to 4, for a position in the open weekends for each mailbox.
+pub spec fn Migration.loads_left(self) -> List<Load> {
+  @mailboxes.map(mailbox => mailbox.load_left())
+}
+
+// Rules 1 to 4 and 13, for a position in the calendar's Saturdays for each mailbox.
 pub spec fn Migration.allows(self, weekend_of: [Size]) -> Bool {
-  is_packing(@loads(), @calendar.limits(), weekend_of) and every link in @links {
-    if link.is_essential { weekend_of[link.user] == weekend_of[link.owner] }
-  }
+  weekend_of.size == @mailboxes.size
+    and every position, mailbox in @mailboxes { @calendar.admits(mailbox, weekend_of[position]) }
+    and every at, weekend in @calendar.open {
+      amount_at(@loads(), weekend_of, @calendar.past + at, :bytes) <= weekend.limit.bytes
+        and amount_at(@loads(), weekend_of, @calendar.past + at, :tickets) <= weekend.limit.tickets
+    }
+    and every link in @links {
+      if link.is_essential and not @has_both_ends_moved(link) {
+        weekend_of[link.user] == weekend_of[link.owner]
+      }
+    }
 }

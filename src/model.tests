@@ -1,15 +1,35 @@
 // The spec's rules, written out slowly and with nothing of the planner's. Each `weekend_of` has a
-// position in the open weekends for each mailbox, or for just the first few.
+// position in the calendar's Saturdays for each mailbox, or for just the first few.
 import time
 import ./links { Link }
 import ./load { Load }
 import ./migration { Migration }
 
+pub fn has_moved(migration: Migration, mailbox: Size) -> Bool {
+  migration.mailboxes[mailbox].status is :moved(_)
+}
+
+pub fn is_between_moved(migration: Migration, link: Link) -> Bool {
+  has_moved(migration, link.user) and has_moved(migration, link.owner)
+}
+
+fn may_move_on(migration: Migration, mailbox: Size, date: time.Date) -> Bool {
+  if migration.mailboxes[mailbox].status is :moved(saturday) { return date == saturday }
+
+  migration.calendar.open.any(open => open.saturday == date)
+    and not migration.mailboxes.any(other => other.status is :moved(saturday) and date <= saturday)
+}
+
 pub fn keeps_rules(migration: Migration, weekend_of: [Size]) -> Bool {
-  for at, open in migration.calendar.open {
+  saturdays = migration.calendar.saturdays
+  for position, chosen in weekend_of {
+    if not may_move_on(migration, position, saturdays[chosen]) { return false }
+  }
+
+  for open in migration.calendar.open {
     var bytes = 0, tickets = 0
     for position, chosen in weekend_of {
-      if chosen != at { continue }
+      if saturdays[chosen] != open.saturday { continue }
       bytes += migration.mailboxes[position].load.bytes
       tickets += migration.mailboxes[position].load.tickets
     }
@@ -19,6 +39,7 @@ pub fn keeps_rules(migration: Migration, weekend_of: [Size]) -> Bool {
 
   migration.links.all(
     link => not link.is_essential
+      or is_between_moved(migration, link)
       or max(link.user, link.owner) >= weekend_of.size
       or weekend_of[link.user] == weekend_of[link.owner]
   )
@@ -27,12 +48,10 @@ pub fn keeps_rules(migration: Migration, weekend_of: [Size]) -> Bool {
 // A link with an end that isn't placed yet isn't broken.
 fn weeks_broken(migration: Migration, weekend_of: [Size], link: Link) -> Int {
   if max(link.user, link.owner) >= weekend_of.size { return 0 }
+  if is_between_moved(migration, link) { return 0 }
 
-  weekends = migration.calendar.open
-  days = time.days_between(
-    weekends[weekend_of[link.user]].saturday,
-    weekends[weekend_of[link.owner]].saturday,
-  )
+  saturdays = migration.calendar.saturdays
+  days = time.days_between(saturdays[weekend_of[link.user]], saturdays[weekend_of[link.owner]])
   days.abs() / 7
 }
 
@@ -70,7 +89,10 @@ fn best_after(migration: Migration, start: [Size], best_so_far: Score?) -> Score
   if start.size == migration.mailboxes.size { return reached }
 
   var best = best_so_far
-  for at in 0..migration.calendar.open.size { best = best_after(migration, start + [at], best) }
+  for at in 0..migration.calendar.saturdays.size {
+    best = best_after(migration, start + [at], best)
+  }
+
   best
 }
 

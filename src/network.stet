@@ -2,6 +2,7 @@
 // tie stands for all the links between two nodes.
 import graph
 import random
+import ./anchor { Anchor }
 import ./cost { Cost }
 import ./groups { Partition }
 import ./load { Load, Measure, amount, are_totals, has_no_negative, share_at }
@@ -11,22 +12,39 @@ import ./migration { Migration }
 pub data Tie { other: Size, strength: Cost }
 
 // Each tie is listed at both of its ends, and no node is tied to itself.
-pub type Network { pub readonly loads: List<Load>, pub readonly ties: List<List<Tie>> }
+pub type Network {
+  pub readonly loads: List<Load>,
+  pub readonly ties: List<List<Tie>>,
+  pub readonly anchors: List<Anchor>,
+}
 
-// Has a node for each mailbox.
+// Has a node for each mailbox that's left to move.
 pub fn Network.of(migration: Migration) -> Network {
-  claim result.loads == migration.loads()
+  claim result.loads
+    == migration.mailboxes.filter(mailbox => not mailbox.has_moved()).map(mailbox => mailbox.load)
 
-  var ties = List.filled(migration.mailboxes.size, List<Tie>())
+  left = migration.left_to_move()
+  var node_of: List<Size?> = List.filled(migration.mailboxes.size, none)
+  for node, mailbox in left { node_of[mailbox] = node }
+
+  var ties = List.filled(left.size, List<Tie>()), anchors = List.filled(left.size, Anchor {})
   for link in migration.links {
     if link.user == link.owner { continue }
 
     strength = Cost.of_a_week_without(link)
-    ties[link.user].push(Tie { other: link.owner, strength })
-    ties[link.owner].push(Tie { other: link.user, strength })
+    match (node_of[link.user], node_of[link.owner]) {
+      (some(user), some(owner)) => {
+        ties[user].push(Tie { other: owner, strength })
+        ties[owner].push(Tie { other: user, strength })
+      }
+      (some(node), none) | (none, some(node)) => anchors[node].add(Anchor { pull: strength })
+      (none, none) => {}
+    }
   }
 
-  Network { loads: migration.mailboxes.map(mailbox => mailbox.load), ties }
+  loads =
+    migration.mailboxes.filter(mailbox => not mailbox.has_moved()).map(mailbox => mailbox.load)
+  Network { loads, ties, anchors }
 }
 
 pub fn Network.size(self) -> Size { @loads.size }
@@ -59,6 +77,7 @@ pub fn Network.merged(self, partition: Partition) -> Network {
 
   var loads = List.filled(partition.count, Load {})
   var ties = List.filled(partition.count, List<Tie>())
+  var anchors = List.filled(partition.count, Anchor {})
   for node, part in partition.part_of {
     invariant every at, sum in loads {
       every measure: Measure {
@@ -68,6 +87,7 @@ pub fn Network.merged(self, partition: Partition) -> Network {
     }
 
     loads[part] = loads[part].plus(@loads[node])
+    anchors[part].add(@anchors[node])
     for tie in @ties[node] {
       other = partition.part_of[tie.other]
       if other != part { ties[part].push(Tie { other, strength: tie.strength }) }
@@ -75,7 +95,7 @@ pub fn Network.merged(self, partition: Partition) -> Network {
   }
 
   var totals = List.filled(partition.count, Cost {})
-  Network { loads, ties: ties.map(each => combined(each, edit totals)) }
+  Network { loads, ties: ties.map(each => combined(each, edit totals)), anchors }
 }
 
 // Adds up the ties that lead to the same node. `totals` is scratch space, which is left all zero.

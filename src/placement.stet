@@ -1,5 +1,6 @@
 // Where a network's nodes are while the search runs, with the room left and the cost so far.
 import time
+import ./anchor { Anchor }
 import ./calendar { Weekend }
 import ./cost { Cost }
 import ./groups { Partition }
@@ -14,7 +15,8 @@ pub type Placement {
   pub readonly spots: List<Spot>,
   // For each weekend. It's negative if the weekend is overloaded.
   pub readonly room: List<Load>,
-  // Each tie's strength times the weeks between its ends. A tie only counts once both are placed.
+  // Each tie's strength times the weeks between its ends, and what each node's anchor costs. A tie
+  // only counts once both ends are placed. What every placement would lose anyway is left out.
   pub readonly cost: Cost,
   // For each weekend, the number of weeks since the first.
   weeks: List<Int>,
@@ -58,7 +60,7 @@ pub fn Placement.put(edit self, network: Network, node: Size, weekend: Size) {
 
   @spots[node] = :on(weekend)
   @room[weekend] = @room[weekend].minus(network.loads[node])
-  @cost = @cost.plus(@cost_on(network.ties[node], weekend))
+  @cost = @cost.plus(@cost_on(network.ties[node], network.anchors[node], weekend))
 }
 
 // Takes a node off its weekend, and returns that weekend.
@@ -66,7 +68,7 @@ pub fn Placement.lift(edit self, network: Network, node: Size) -> Size {
   weekend = @weekend_of(node) else panic("only a placed node is lifted")
   @spots[node] = :waiting
   @room[weekend] = @room[weekend].plus(network.loads[node])
-  @cost = @cost.minus(@cost_on(network.ties[node], weekend))
+  @cost = @cost.minus(@cost_on(network.ties[node], network.anchors[node], weekend))
   weekend
 }
 
@@ -76,9 +78,9 @@ pub fn Placement.move(edit self, network: Network, node: Size, weekend: Size) {
   @put(network, node, weekend)
 }
 
-// What a node's ties would cost if it were on this weekend.
-pub fn Placement.cost_on(self, ties: [Tie], weekend: Size) -> Cost {
-  var cost = Cost {}
+// What a node's ties and anchor would cost if it were on this weekend.
+pub fn Placement.cost_on(self, ties: [Tie], anchor: Anchor, weekend: Size) -> Cost {
+  var cost = anchor.pull.times(@weeks[weekend])
   for tie in ties {
     if @spots[tie.other] is :on(theirs) {
       cost = cost.plus(tie.strength.times((@weeks[weekend] - @weeks[theirs]).abs()))
@@ -89,9 +91,11 @@ pub fn Placement.cost_on(self, ties: [Tie], weekend: Size) -> Cost {
 }
 
 // The earliest of the weekends that would cost a node least, if room were no object. That's the
-// weighted median of its neighbors' weekends, and the cost only rises on either side of it.
-pub fn Placement.ideal_weekend(self, ties: [Tie]) -> Size {
-  var low: Size = @weeks.size, high: Size = 0, total = Cost {}
+// weighted median of its neighbors' weekends, and the cost only rises on either side of it. The
+// pull of moved mailboxes counts as a neighbor on the first weekend.
+pub fn Placement.ideal_weekend(self, ties: [Tie], anchor: Anchor) -> Size {
+  var low: Size = if anchor.pull == Cost {} { @weeks.size } else { 0 }
+  var high: Size = 0, total = anchor.pull
   for tie in ties {
     theirs = @weekend_of(tie.other) else continue
     (low, high) = (min(low, theirs), max(high, theirs))
@@ -100,7 +104,7 @@ pub fn Placement.ideal_weekend(self, ties: [Tie]) -> Size {
 
   while low < high {
     middle = (low + high) / 2
-    var so_far = Cost {}
+    var so_far = anchor.pull
     for tie in ties {
       if @spots[tie.other] is :on(theirs) and theirs <= middle {
         so_far = so_far.plus(tie.strength)
@@ -114,17 +118,17 @@ pub fn Placement.ideal_weekend(self, ties: [Tie]) -> Size {
 }
 
 pub fn Placement.best_weekend(self, network: Network, node: Size) -> Size? {
-  @best_weekend_for(network.loads[node], network.ties[node])
+  @best_weekend_for(network.loads[node], network.ties[node], network.anchors[node])
 }
 
 // The cheapest weekend that has room for nodes that aren't placed. The earliest wins a tie.
-pub fn Placement.best_weekend_for(self, load: Load, ties: [Tie]) -> Size? {
-  ideal = @ideal_weekend(ties)
+pub fn Placement.best_weekend_for(self, load: Load, ties: [Tie], anchor: Anchor) -> Size? {
+  ideal = @ideal_weekend(ties, anchor)
   if load.fits(@room[ideal]) { return ideal }
 
   earlier = @room[..ideal].find_last_where(room => load.fits(room))
   later = ideal + (@room[ideal..].find_where(room => load.fits(room)) else return earlier)
-  if earlier is some(weekend) and @cost_on(ties, weekend) <= @cost_on(ties, later) {
+  if earlier is some(weekend) and @cost_on(ties, anchor, weekend) <= @cost_on(ties, anchor, later) {
     return weekend
   }
 

@@ -1,14 +1,14 @@
 // A plan that keeps the rules. The planner only proposes a weekend for each mailbox: this module
 // checks the proposal, and works out the waves and the warnings from it.
 import time { Date }
-import ./calendar { Weekend }
+import ./calendar { Calendar }
 import ./links { Link }
 import ./load { Load, Measure, amount, are_totals, share_at }
 import ./mailboxes { Mailbox }
 import ./migration { Migration }
 
-// `members` are positions in the list of mailboxes.
-pub data Wave { weekend: Weekend, members: List<Size>, load: Load }
+// `members` are positions in the list of mailboxes. A wave that has moved has no limit.
+pub data Wave { saturday: Date, limit: Load?, members: List<Size>, load: Load }
 
 pub fn Wave.by_name(self, migration: Migration) -> List<Mailbox> {
   @members
@@ -19,34 +19,34 @@ pub fn Wave.by_name(self, migration: Migration) -> List<Mailbox> {
 // A link doesn't work from the Saturday that one end moves until the Saturday that the other does.
 pub data Outage { link: Link, from: Date, until: Date, days: Int }
 
-// There's a wave for each open weekend, even if nothing moves then. `weekend_of` has the position
-// of each mailbox's wave.
+// There's a wave for each of the calendar's Saturdays, even if nothing moves then.
+// `weekend_of` has the position of each mailbox's wave.
 pub type Plan {
   pub readonly weekend_of: List<Size>,
   pub readonly waves: List<Wave>,
   pub readonly outages: List<Outage>,
 }
 
-// `weekend_of` has a position in the open weekends for each mailbox. Returns none if that breaks a
-// rule.
+// `weekend_of` has a position in the calendar's Saturdays for each mailbox. Returns none if that
+// breaks a rule.
 pub fn Plan.checked(migration: Migration, weekend_of: [Size]) -> Plan? {
   spec mailboxes = migration.mailboxes
-  spec weekends = migration.calendar.open
+  spec saturdays = migration.calendar.saturdays
 
   // A proposal is only refused if it breaks a rule.
   claim (result is not none) == migration.allows(weekend_of)
 
-  // Every mailbox moves exactly once, on an open weekend.
+  // Every mailbox moves exactly once, on an open weekend unless it has moved already.
   claim if result is some(plan) {
     plan.weekend_of == weekend_of
       and weekend_of.size == mailboxes.size
-      and plan.waves.size == weekends.size
-      and every at in weekend_of { at < weekends.size }
+      and plan.waves.size == saturdays.size
+      and every at in weekend_of { at < saturdays.size }
   }
 
   claim if result is some(plan) {
     every at, wave in plan.waves {
-      wave.weekend == weekends[at] and every mailbox in 0..mailboxes.size {
+      is_dated(wave, migration.calendar, at) and every mailbox in 0..mailboxes.size {
         wave.members.count(each => each == mailbox) == if weekend_of[mailbox] == at { 1 } else { 0 }
       }
     }
@@ -56,30 +56,36 @@ pub fn Plan.checked(migration: Migration, weekend_of: [Size]) -> Plan? {
   claim if result is some(plan) {
     every wave in plan.waves {
       is_total(wave.load, wave.members, mailboxes)
-        and wave.load.bytes <= wave.weekend.limit.bytes
-        and wave.load.tickets <= wave.weekend.limit.tickets
+        and if wave.limit is some(limit) {
+          wave.load.bytes <= limit.bytes and wave.load.tickets <= limit.tickets
+        }
     }
   }
 
-  // No essential link is split.
+  // No essential link is split, unless it's too late to help that.
   claim if result is not none {
     every link in migration.links {
-      if link.is_essential { weekend_of[link.user] == weekend_of[link.owner] }
+      if link.is_essential and not migration.has_both_ends_moved(link) {
+        weekend_of[link.user] == weekend_of[link.owner]
+      }
     }
   }
 
-  // There's one warning for each split link and for no other, with the dates that its ends move.
+  // There's one warning for each split link with an end that's left to move, and for no other, with
+  // the dates that its ends move.
   claim if result is some(plan) {
-    plan.outages.map(outage => outage.link)
-      == migration.links.filter(link => weekend_of[link.user] != weekend_of[link.owner])
+    plan.outages.map(outage => outage.link) == migration.links.filter(
+      link => weekend_of[link.user] != weekend_of[link.owner]
+        and not migration.has_both_ends_moved(link)
+    )
   }
 
   claim if result is some(plan) {
     every outage in plan.outages {
       spans(
         outage,
-        weekends[weekend_of[outage.link.user]].saturday,
-        weekends[weekend_of[outage.link.owner]].saturday,
+        saturdays[weekend_of[outage.link.user]],
+        saturdays[weekend_of[outage.link.owner]],
       )
     }
   }
@@ -90,22 +96,33 @@ pub fn Plan.checked(migration: Migration, weekend_of: [Size]) -> Plan? {
   }
 
   if weekend_of.size != migration.mailboxes.size { return none }
-  if weekend_of.any(at => at >= migration.calendar.open.size) { return none }
+  for position, mailbox in migration.mailboxes {
+    if not migration.calendar.admits(mailbox, weekend_of[position]) { return none }
+  }
 
-  waves = gather_waves(migration.mailboxes, migration.calendar.open, weekend_of)
-  if not waves.all(wave => wave.load.fits(wave.weekend.limit)) { return none }
+  waves = gather_waves(migration.mailboxes, migration.calendar, weekend_of)
+  if waves.any(wave => wave.limit is some(limit) and not wave.load.fits(limit)) { return none }
 
-  split = migration.links.filter(link => weekend_of[link.user] != weekend_of[link.owner])
+  split = migration.links.filter(
+    link => weekend_of[link.user] != weekend_of[link.owner]
+      and not migration.has_both_ends_moved(link)
+  )
   if split.any(link => link.is_essential) { return none }
 
   outages = split.map(
     link => outage_between(
       link,
-      migration.calendar.open[weekend_of[link.user]].saturday,
-      migration.calendar.open[weekend_of[link.owner]].saturday,
+      migration.calendar.saturdays[weekend_of[link.user]],
+      migration.calendar.saturdays[weekend_of[link.owner]],
     )
   )
   Plan { weekend_of, waves, outages }
+}
+
+// The wave has the date and any limits of the calendar's Saturday at this position.
+pub spec fn is_dated(wave: Wave, calendar: Calendar, at: Int) -> Bool {
+  calendar.saturdays.get(at) == wave.saturday
+    and wave.limit == calendar.open.get(at - calendar.past)?.limit
 }
 
 pub spec fn is_total(load: Load, members: [Size], mailboxes: [Mailbox]) -> Bool {
@@ -120,11 +137,11 @@ pub spec fn spans(outage: Outage, one: Date, other: Date) -> Bool {
     and outage.days == (one.day_number() - other.day_number()).abs()
 }
 
-fn gather_waves(mailboxes: [Mailbox], weekends: [Weekend], weekend_of: [Size]) -> List<Wave> {
+fn gather_waves(mailboxes: [Mailbox], calendar: Calendar, weekend_of: [Size]) -> List<Wave> {
   require weekend_of.size == mailboxes.size
-  claim result.size == weekends.size
+  claim result.size == calendar.saturdays.size
   claim every at, wave in result {
-    wave.weekend == weekends[at] and is_total(wave.load, wave.members, mailboxes)
+    is_dated(wave, calendar, at) and is_total(wave.load, wave.members, mailboxes)
   }
 
   claim every at, wave in result {
@@ -139,7 +156,13 @@ fn gather_waves(mailboxes: [Mailbox], weekends: [Weekend], weekend_of: [Size]) -
     weekend_of,
   )
 
-  var waves = weekends.map(weekend => Wave { weekend, members: [], load: Load {} })
+  var waves = List.filled_by(calendar.saturdays.size, at => Wave {
+    saturday: calendar.saturdays[at],
+    limit: calendar.open.get(at - calendar.past)?.limit,
+    members: [],
+    load: Load {},
+  })
+
   for position, mailbox in mailboxes {
     invariant every at, wave in waves {
       every other in 0..mailboxes.size {

@@ -1,4 +1,4 @@
-import ./samples { essential, link, weekend }
+import ./samples { day, essential, link, weekend }
 
 // There's no weekend in week 1.
 fn sample() -> Migration {
@@ -22,4 +22,13 @@ test "a proposal that breaks a rule is refused" {
   expect Plan.checked(sample(), [0, 0, 0, 1]) is none  // Too many bytes.
   expect Plan.checked(sample(), [1, 1, 1, 1]) is none  // Too many tickets.
   expect Plan.checked(sample(), [0, 1, 1, 0]) is none  // An essential link is split.
+}
+
+test "a proposal is refused if it moves a mailbox again, or puts one with those that have moved" {
+  migration = samples.replan(sample(), sample().calendar.open, [:new, :new, :moved(day(0)), :new])
+  expect Plan.checked(migration, [1, 1, 0, 1]) is not none
+  expect Plan.checked(migration, [1, 1, 0, 0]) is none
+
+  roomy = samples.replan(sample(), [weekend(2, 99, 9)], [:new, :new, :moved(day(0)), :new])
+  expect Plan.checked(roomy, [1, 1, 1, 1]) is none
 }

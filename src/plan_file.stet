@@ -11,7 +11,8 @@ pub fn text(migration: Migration, plan: Plan) -> Text {
   var lines = "mailbox,weekend,moved\n"
   for wave in plan.waves {
     for mailbox in wave.by_name(migration) {
-      csv.add_exact_row(edit lines, [mailbox.name, "{wave.weekend.saturday}", ""], ',', :lf)
+      moved = if mailbox.has_moved() { "yes" } else { "" }
+      csv.add_exact_row(edit lines, [mailbox.name, "{wave.saturday}", moved], ',', :lf)
     }
   }
 

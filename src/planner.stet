@@ -1,18 +1,19 @@
 // Makes a plan, or says what stands in its way.
+import ./backlog { Backlog }
 import ./calendar { Calendar, shortfall }
 import ./exhausting
 import ./groups { Group, Partition }
 import ./impossibility { moves_whole }
+import ./links { Link }
 import ./load { Load, Measure, amount, has_no_negative, has_no_packing, is_packing }
 import ./migration { Migration }
-import ./network { Network }
 import ./packing
-import ./placement { Placement }
 import ./plan { Plan }
 import ./rules
 import ./search { Search }
 
 pub type Obstacle =
+  | stranded(List<Link>)  // Only one end of each of these essential links has moved.
   | no_weekends
   | too_big(List<Group>)  // These bundles fit no weekend.
   | short_by(Load)        // All the weekends together offer this much too little.
@@ -30,6 +31,7 @@ pub fn make_plan(migration: Migration, tries: Int = exhausting.default_tries) ->
   claim if succeeds { rules.keeps_essential_links(migration, result) }
   claim if succeeds { rules.avoids_blackouts(migration, result) }
   claim if succeeds { rules.warns_of_each_loss(migration, result) }
+  claim if succeeds { rules.leaves_the_moved_alone(migration, result) }
 
   // It only says that there's no plan when there really is none.
   claim if fails and not fails :none_found {
@@ -38,11 +40,15 @@ pub fn make_plan(migration: Migration, tries: Int = exhausting.default_tries) ->
 
   claim if fails :no_weekends { migration.calendar.open.is_empty() }
   claim if fails :short_by(missing) {
-    is_missing(missing, migration.loads(), migration.calendar.limits())
+    is_missing(missing, migration.loads_left(), migration.calendar.limits())
   }
 
+  // Rule 3. Every essential link with one moved end is named, before anything else is said.
+  claim (fails :stranded(_)) == not migration.stranded_links().is_empty()
+  claim if fails :stranded(reported) { reported == migration.stranded_links() }
+
   // Rule 6, for the groups that can't be cut. All that are too big are reported, and no other is.
-  claim if fails {
+  claim if fails and not fails :stranded(_) {
     (fails :too_big(_)) == has_too_big(bundles, migration.calendar)
   }
 
@@ -55,30 +61,31 @@ pub fn make_plan(migration: Migration, tries: Int = exhausting.default_tries) ->
     without_ordinary_links(migration, tries) is not none
   }
 
-  linked = groups.by_any_link(migration)
+  stranded = migration.stranded_links()
+  if not stranded.is_empty() { fail Obstacle.stranded(stranded) }
 
-  // With no ordinary links, each search below is the one that `without_ordinary_links` makes.
-  prove if migration.links.all(link => link.is_essential) {
-    identical(migration.with_only_essential_links(), migration)
-      and identical(linked, groups.by_essential_link(migration))
-      and without_unused_links(migration, tries) is none
-  }
-
-  // Links are only broken if no way is found to keep every group whole.
-  weekend_of = choose_weekends(migration, linked, none, tries) catch Obstacle(_) {
-    known = without_unused_links(migration, tries)
-    bundled = groups.by_essential_link(migration)
-    choose_weekends(migration, bundled, known, tries) catch :none_found {
-      if migration.links.all(link => link.is_essential) { fail Obstacle.none_found }
-      start = without_ordinary_links(migration, tries) else fail Obstacle.none_found
-      refined(migration, start, tries)
-    }
-  }
-
+  weekend_of = with_groups_whole(migration, tries) else with_groups_cut(migration, tries)
   checked = Plan.checked(migration, weekend_of)
     else panic("the search only proposes plans that keep the rules")
   proof rules.follows_proposal(checked, weekend_of)
   checked
+}
+
+// Links are only broken if no way is found to keep every group whole. But a link to a moved mailbox
+// loses more each week, so it can be better to cut a group than to have it wait for room.
+fn with_groups_whole(migration: Migration, tries: Int) -> List<Size>? {
+  if migration.links.any(link => migration.has_one_end_moved(link)) { return none }
+
+  choose_weekends(migration, groups.by_any_link(migration), none, tries) catch Obstacle(_) { none }
+}
+
+fn with_groups_cut(migration: Migration, tries: Int) -> List<Size> {
+  known = without_unused_links(migration, tries)
+  choose_weekends(migration, groups.by_essential_link(migration), known, tries) catch :none_found {
+    if migration.links.all(link => link.is_essential) { fail Obstacle.none_found }
+    start = without_ordinary_links(migration, tries) else fail Obstacle.none_found
+    refined(migration, start, tries)
+  }
 }
 
 // Rule 11. Files that get a plan without their ordinary links get one with them.
@@ -112,20 +119,19 @@ fn without_ordinary_links(migration: Migration, tries: Int) -> List<Size>? {
 
 // Takes a weekend for each mailbox that keeps the rules, and brings linked mailboxes together.
 fn refined(migration: Migration, weekend_of: [Size], tries: Int) -> List<Size> {
-  bundles = groups.by_essential_link(migration)
-  network = Network.of(migration).merged(bundles)
-  var search = Search(network, migration.calendar)
-  var placement = placed(network, migration.calendar, bundles.per_part(weekend_of))
+  backlog = Backlog(migration, groups.by_essential_link(migration))
+  var search = Search(backlog.network, migration.calendar)
+  var placement = backlog.placed(migration, weekend_of)
   search.refine(edit placement, tries)
-  mailbox_weekends(bundles, placement)
+  backlog.weekends(migration, placement)
 }
 
 spec fn has_too_big(bundles: [Group], calendar: Calendar) -> Bool {
-  not calendar.open.is_empty() and bundles.any(bundle => not calendar.has_room_for(bundle.load))
+  not calendar.open.is_empty() and bundles.any(bundle => not calendar.has_room_for(bundle.left))
 }
 
 spec fn too_big_among(bundles: [Group], calendar: Calendar) -> List<Group> {
-  bundles.filter(bundle => not calendar.has_room_for(bundle.load))
+  bundles.filter(bundle => not calendar.has_room_for(bundle.left))
 }
 
 spec fn is_missing(missing: Load, loads: [Load], limits: [Load]) -> Bool {
@@ -148,14 +154,14 @@ fn choose_weekends(
   proved require bundles.part_of.size == migration.mailboxes.size
   claim if fails and not fails :none_found {
     every weekend_of: List<Size> {
-      not (is_packing(migration.loads(), migration.calendar.limits(), weekend_of)
+      not (is_packing(migration.loads_left(), migration.calendar.limits(), weekend_of)
         and moves_whole(bundles.part_of, weekend_of))
     }
   }
 
   claim if fails :no_weekends { migration.calendar.open.is_empty() }
   claim if fails :short_by(missing) {
-    is_missing(missing, migration.loads(), migration.calendar.limits())
+    is_missing(missing, migration.loads_left(), migration.calendar.limits())
   }
 
   claim if fails {
@@ -166,59 +172,54 @@ fn choose_weekends(
     reported == too_big_among(bundles.groups(migration), migration.calendar)
   }
 
-  if bundles.count == 0 { return [] }
+  if migration.mailboxes.all(mailbox => mailbox.has_moved()) {
+    return migration.earlier_weekends().map(at => at else panic("the calendar has its date"))
+  }
+
   parts = bundles.groups(migration)
-  spec totals = parts.map(part => part.load)
+  spec totals = parts.map(part => part.left)
   proof impossibility.parts_dont_fit(
     totals,
-    migration.loads(),
+    migration.loads_left(),
     bundles.part_of,
     migration.calendar.limits(),
   )
 
   // What the bundles are short by is what the mailboxes are, in either measure.
-  proof impossibility.totals_add_up(totals, migration.loads(), bundles.part_of, :bytes)
-  proof impossibility.totals_add_up(totals, migration.loads(), bundles.part_of, :tickets)
+  proof impossibility.totals_add_up(totals, migration.loads_left(), bundles.part_of, :bytes)
+  proof impossibility.totals_add_up(totals, migration.loads_left(), bundles.part_of, :tickets)
   if plain_obstacle(parts, migration.calendar) is some(obstacle) { fail obstacle }
 
-  network = Network.of(migration).merged(bundles)
-  prove network.loads == totals
-  var search = Search(network, migration.calendar)
-  start = known.map(plan => placed(network, migration.calendar, bundles.per_part(plan.weekend_of)))
-  var placement = search.best_attempt(start) else pack(network, migration.calendar)
+  backlog = Backlog(migration, bundles)
+  var search = Search(backlog.network, migration.calendar)
+  start = known.map(plan => backlog.placed(migration, plan.weekend_of))
+  var placement = search.best_attempt(start) else {
+    packed = pack(parts.map(part => part.left), migration.calendar)
+    backlog.placed(migration, bundles.part_of.map(part => migration.calendar.past + packed[part]))
+  }
+
   search.refine(edit placement, tries)
-  mailbox_weekends(bundles, placement)
+  backlog.weekends(migration, placement)
 }
 
-fn mailbox_weekends(bundles: Partition, placement: Placement) -> List<Size> {
-  bundles.part_of.map(bundle => placement.weekend_of(bundle) else panic("every bundle is placed"))
-}
-
-// The last resort, for limits so tight that following the links finds no fit.
-fn pack(network: Network, calendar: Calendar) -> Placement {
-  proved require has_no_negative(network.loads)
+// The last resort, for limits so tight that following the links finds no fit. Returns an open
+// weekend for each load.
+fn pack(loads: [Load], calendar: Calendar) -> List<Size> {
+  proved require has_no_negative(loads)
   claim if fails { fails :no_fit or fails :none_found }
-  claim if fails :no_fit { has_no_packing(network.loads, calendar.limits()) }
+  claim if fails :no_fit { has_no_packing(loads, calendar.limits()) }
 
   limits = calendar.open.map(weekend => weekend.limit)
-  weekend_of = match packing.pack(network.loads, limits, max_packing_steps) {
+  match packing.pack(loads, limits, max_packing_steps) {
     :packed(weekends) => weekends
     :impossible => fail Obstacle.no_fit
     :gave_up => fail Obstacle.none_found
   }
-
-  placed(network, calendar, weekend_of)
-}
-
-fn placed(network: Network, calendar: Calendar, weekend_of: [Size]) -> Placement {
-  var placement = Placement(network, calendar.open)
-  for node, weekend in weekend_of { placement.put(network, node, weekend) }
-  placement
 }
 
 // An obstacle that takes no search to find.
 fn plain_obstacle(bundles: [Group], calendar: Calendar) -> Obstacle? {
-  spec loads = bundles.map(bundle => bundle.load)
+  spec loads = bundles.map(bundle => bundle.left)
   proved require not bundles.is_empty() and has_no_negative(loads)
   claim if result is not none { has_no_packing(loads, calendar.limits()) }
   claim (result is some(:no_weekends)) == calendar.open.is_empty()
@@ -233,9 +234,9 @@ fn plain_obstacle(bundles: [Group], calendar: Calendar) -> Obstacle? {
   proof impossibility.total_is_too_big(loads, calendar.limits(), :tickets)
   if calendar.open.is_empty() { return :no_weekends }
 
-  too_big = bundles.filter(bundle => not calendar.has_room_for(bundle.load))
+  too_big = bundles.filter(bundle => not calendar.has_room_for(bundle.left))
   if not too_big.is_empty() { return :too_big(too_big) }
 
-  left = shortfall(load.total(bundles.map(bundle => bundle.load)), calendar.open)
+  left = shortfall(load.total(bundles.map(bundle => bundle.left)), calendar.open)
   if left == Load {} { none } else { :short_by(left) }
 }

@@ -1,8 +1,9 @@
 import random
 import ./calendar { Weekend }
 import ./links { Link }
+import ./mailboxes
 import ./model
-import ./samples { Amount, Drawn, Position, essential, link, weekend }
+import ./samples { Amount, Drawn, DrawnEarlier, Position, day, essential, link, weekend }
 
 // For each mailbox, the position of its weekend.
 fn weekends_in(plan: Plan, mailbox_count: Size) -> List<Size> {
@@ -282,4 +283,53 @@ test "for 120 mailboxes, the search beats the plan that the company was built ar
   }
 
   expect 100 * lost <= 85 * known_lost
+}
+
+// A replan gets the best plan, or a refusal if there's none. The search alone finds a plan too.
+fn check_replan(migration: Migration) {
+  best = model.best_score(migration) else {
+    expect make_plan(migration) fails Obstacle(obstacle) and obstacle is not :none_found
+    return
+  }
+
+  plan = make_plan(migration)
+  expect model.keeps_rules(migration, plan.weekend_of) and score_of(migration, plan) == best
+  expect model.keeps_rules(migration, search_plan(migration).weekend_of)
+}
+
+test "what's left of a small company gets the best plan" (drawn: Drawn, earlier: DrawnEarlier) {
+  check_replan(drawn.replan(earlier))
+}
+
+test "what's left of a small company gets the best plan, in cases that don't change" {
+  set_time_limit(120s)
+  for seed in 0..3000 {
+    check_replan(Drawn.from_seed(seed).replan(DrawnEarlier.from_seed(seed)))
+  }
+}
+
+test "8 mailboxes get the best plan, however many have moved" (drawn: Drawn, uses: [Amount; 20]) {
+  usual = drawn.migration()
+  count = usual.mailboxes.size
+  if count == 0 { return }
+
+  moved = samples.migration([9; 20], [], []).mailboxes
+  links = usual.links + List.filled_by(20, at => link(at % count, count + at, uses[at] / 4))
+  first = Migration { ..usual, mailboxes: usual.mailboxes + moved, links }
+  statuses: List<mailboxes.Status> =
+    List.filled_by(count + 20, at => if at < count { :new } else { :moved(day(-7 - 7 * (at % 2))) })
+  check_replan(samples.replan(first, drawn.offered(), statuses))
+}
+
+test "a group is cut sooner than have it wait, if part of it uses a moved mailbox" {
+  weekends = [weekend(1, 1, 9), weekend(2, 2, 9)]
+  first = samples.migration([1; 3], [link(1, 0, 9), link(2, 1, 1)], weekends)
+  plan = search_plan(samples.replan(first, weekends, [:moved(day(0)), :new, :new]))
+  expect plan.weekend_of == [0, 1, 2]
+}
+
+test "no weekend is needed if everything has moved, whatever the links now say" {
+  first = samples.migration([5, 5], [essential(0, 1)], [])
+  plan = make_plan(samples.replan(first, [], [:moved(day(7)), :moved(day(0))]))
+  expect plan.weekend_of == [1, 0] and plan.outages.is_empty()
 }

@@ -26,8 +26,8 @@ pub fn of_plan(migration: Migration, plan: Plan) -> Text {
 }
 
 fn summary(migration: Migration, waves: [Wave], outages: [Outage]) -> Text {
-  first = waves[0].weekend.saturday
-  last = waves[waves.size - 1].weekend.saturday
+  first = waves[0].saturday
+  last = waves[waves.size - 1].saturday
   dates = if first == last { "{first}" } else { "{first} to {last}" }
   var text = "Plan for {count_mailboxes(migration.mailboxes.size)}, "
   text += "{size_text(waves.sum(wave => wave.load.bytes))} in all\n"
@@ -49,11 +49,15 @@ fn blackout_line(calendar: Calendar, weekend: Weekend) -> Text {
 }
 
 fn wave_section(migration: Migration, number: Int, wave: Wave) -> Text {
-  limit = wave.weekend.limit
-  var text = "Wave {number}: weekend of {wave.weekend.saturday}\n"
-  text += "  {count_mailboxes(wave.members.size)}, "
-  text += "{size_text(wave.load.bytes)} of {size_text(limit.bytes)}, "
-  text += "{wave.load.tickets.with_commas()} of {count_tickets(limit.tickets)}\n"
+  var text = "Wave {number}: weekend of {wave.saturday}"
+  totals = "{count_mailboxes(wave.members.size)}, {size_text(wave.load.bytes)}"
+  if wave.limit is some(limit) {
+    text += "\n  {totals} of {size_text(limit.bytes)}, "
+    text += "{wave.load.tickets.with_commas()} of {count_tickets(limit.tickets)}\n"
+  } else {
+    text += " (moved)\n  {totals}\n"
+  }
+
   text + indented_table(
     wave.by_name(migration).map(mailbox => [mailbox.name, size_text(mailbox.load.bytes)]),
     [:left, :right],
@@ -135,7 +139,14 @@ pub fn of_obstacle(migration: Migration, obstacle: Obstacle) -> Text {
 
 fn obstacle_section(migration: Migration, obstacle: Obstacle) -> Text {
   match obstacle {
-    :no_weekends => "No plan: no weekend is offered that isn't blacked out."
+    :stranded(links) => "No plan: only one end of these essential links has moved.\n"
+      + links.map(link => stranded_line(migration, link)).join("")
+      + "Mark these links as not essential, or correct which mailboxes have moved."
+    :no_weekends => if migration.calendar.saturdays.last() is some(last) {
+      "No plan: after the last move, on {last}, no weekend is offered that isn't blacked out."
+    } else {
+      "No plan: no weekend is offered that isn't blacked out."
+    }
     :too_big(bundles) => "No plan: these can't be split, and are too big for any weekend.\n"
       + bundles.map(bundle => too_big_lines(migration, bundle)).join("")
       + "Raise a weekend's limits, shrink a mailbox, or mark fewer links as essential."
@@ -152,6 +163,12 @@ fn obstacle_section(migration: Migration, obstacle: Obstacle) -> Text {
       Offer another weekend, or raise a limit.
       """
   }
+}
+
+fn stranded_line(migration: Migration, link: Link) -> Text {
+  (user, owner) = (migration.mailboxes[link.user], migration.mailboxes[link.owner])
+  moved = if user.has_moved() { user.name } else { owner.name }
+  "  {user.name} uses {owner.name} ({uses_text(link)} a week), and only {moved} has moved\n"
 }
 
 // The essential links are listed least used first, as those are the likeliest to be given up.

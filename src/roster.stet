@@ -17,6 +17,8 @@ pub fn Roster.of(network: Network, placement: Placement) -> Roster {
     } else {
       tie.strength.rough()
     })
+
+    looseness[node] -= network.anchors[node].pull.rough()
   }
 
   // Trying a move takes time for each tie, so an inbox that everyone uses is seldom worth picking.

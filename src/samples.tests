@@ -4,7 +4,7 @@ import time { Date }
 import ./calendar { Blackout, Calendar, Period, Weekend }
 import ./links { Link }
 import ./load { Load }
-import ./mailboxes { Mailbox }
+import ./mailboxes { Mailbox, Status }
 import ./migration { Migration }
 
 // Day 0 is Saturday 2027-03-06.
@@ -24,6 +24,14 @@ pub fn migration(sizes: [Int], links: [Link], weekends: [Weekend]) -> Migration 
   })
 
   Migration { mailboxes, links, calendar: Calendar(weekends, []) }
+}
+
+// The same files, with a status for each mailbox. `offered` are the weekends before any is closed.
+pub fn replan(first: Migration, offered: [Weekend], statuses: [Status]) -> Migration {
+  var listed = copy first.mailboxes
+  for at, edit mailbox in listed { mailbox.status = statuses[at] }
+  calendar = Calendar(offered, first.calendar.blackouts, mailboxes.moved_dates(listed))
+  Migration { ..first, mailboxes: listed, calendar }
 }
 
 pub fn link(user: Size, owner: Size, uses: Int) -> Link {
@@ -153,4 +161,33 @@ pub fn Drawn.from_seed(seed: Int) -> Drawn {
     blackouts,
     blackout_count: rng.below(6),
   }
+}
+
+pub data DrawnRow { kind: Small, date: Amount }
+
+// A row for each drawn mailbox. `mix` picks how common each kind of row is.
+pub data DrawnEarlier { rows: [DrawnRow; 8], mix: Small }
+
+// Each letter is a kind: announced, moved or new.
+const mixes: [Str; 6] = ["aamana", "aaaaaa", "aaaaan", "aaaaam", "nnmnnn", "mmamnm"]
+
+// Most moves are before the first weekend, so that some weekends stay open.
+const moved_weeks = [-1, -1, -2, 0, -1, 0, -3, -1, 2]
+
+pub fn Drawn.replan(self, earlier: DrawnEarlier) -> Migration {
+  offered = @offered()
+  statuses: List<Status> = earlier.rows.map(row => match mixes[earlier.mix][row.kind] {
+    'm' => :moved(day(7 * moved_weeks[row.date]))
+    'a' if row.date == 8 => :announced(day(-7))
+    'a' => :announced(offered[row.date % offered.size].saturday)
+    else => :new
+  })
+
+  replan(@migration(), offered, statuses)
+}
+
+pub fn DrawnEarlier.from_seed(seed: Int) -> DrawnEarlier {
+  var rng = random.new(seed + 1_000_000), rows = [DrawnRow { kind: 0, date: 0 }; 8]
+  for edit row in rows { row = DrawnRow { kind: rng.below(6), date: rng.below(9) } }
+  DrawnEarlier { rows, mix: rng.below(6) }
 }
