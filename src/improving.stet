@@ -41,7 +41,8 @@ fn move_to_best(network: Network, edit placement: Placement, node: Size) -> Bool
   to != from
 }
 
-// Tries the weekends between the node's own and its ideal one.
+// Tries the weekends between the node's own and its ideal one, or just that one if it was
+// announced.
 fn push_closer(
   network: Network,
   edit placement: Placement,
@@ -56,7 +57,14 @@ fn push_closer(
   if placement.cost_on(ties, anchor, ideal) == placement.cost_on(ties, anchor, from) { return }
 
   for _ in 0..tries_per_node {
-    target = if ideal < from { rng.between(ideal, from - 1) } else { rng.between(from + 1, ideal) }
+    target = if anchor.is_announced_for(ideal) {
+      ideal
+    } else if ideal < from {
+      rng.between(ideal, from - 1)
+    } else {
+      rng.between(from + 1, ideal)
+    }
+
     if displace(network, edit placement, node, target, roster, edit rng) { return }
   }
 }

@@ -12,6 +12,8 @@ pub data Mailbox { name: Text, load: Load, status: Status = :new }
 
 pub fn Mailbox.has_moved(self) -> Bool { @status is :moved(_) }
 
+pub fn Mailbox.is_announced(self) -> Bool { @status is :announced(_) }
+
 // The date that it was announced for, or that it moved on.
 pub fn Mailbox.earlier_date(self) -> Date? {
   match @status {

@@ -55,8 +55,9 @@ fn weeks_broken(migration: Migration, weekend_of: [Size], link: Link) -> Int {
   days.abs() / 7
 }
 
-// Lower is better, and each field only settles a tie in those before it. Uses are in hundredths.
-pub data Score { lost_uses: Int, unused_weeks: Int, last_weekend: Int }
+// Lower is better, and each field only settles a tie in those before it. Uses are in hundredths,
+// and each changed date counts as 10 whole ones.
+pub data Score { lost_uses: Int, changed_dates: Int, unused_weeks: Int, last_weekend: Int }
 
 Score is Ordered
 
@@ -68,7 +69,14 @@ pub fn score(migration: Migration, weekend_of: [Size]) -> Score {
     if link.uses == 0 { unused_weeks += weeks }
   }
 
-  Score { lost_uses, unused_weeks, last_weekend: weekend_of.max() else 0 }
+  var changed_dates = 0
+  for position, chosen in weekend_of {
+    :announced(saturday) = migration.mailboxes[position].status else continue
+    if saturday != migration.calendar.saturdays[chosen] { changed_dates += 1 }
+  }
+
+  lost_uses += 1000 * changed_dates
+  Score { lost_uses, changed_dates, unused_weeks, last_weekend: weekend_of.max() else 0 }
 }
 
 // The part of the score that broken links make.
@@ -78,7 +86,22 @@ pub fn loss(migration: Migration, weekend_of: [Size]) -> (Int, Int) {
 }
 
 // Tries every weekend for every mailbox. Returns none if no plan keeps the rules.
-pub fn best_score(migration: Migration) -> Score? { best_after(migration, [], none) }
+pub fn best_score(migration: Migration) -> Score? {
+  if announced_plan(migration) is some(weekend_of) { return score(migration, weekend_of) }
+
+  best_after(migration, [], none)
+}
+
+// If no mailbox is new, and the announced dates keep every rule, they are the plan.
+pub fn announced_plan(migration: Migration) -> List<Size>? {
+  var weekend_of = List<Size>()
+  for mailbox in migration.mailboxes {
+    (:announced(saturday) | :moved(saturday)) = mailbox.status else return none
+    weekend_of.push(try migration.calendar.saturdays.find(saturday))
+  }
+
+  if keeps_rules(migration, weekend_of) { weekend_of } else { none }
+}
 
 // Placing more mailboxes can't mend a rule or lower a score, so a start that's no good is dropped.
 fn best_after(migration: Migration, start: [Size], best_so_far: Score?) -> Score? {

@@ -2,7 +2,7 @@
 // tie stands for all the links between two nodes.
 import graph
 import random
-import ./anchor { Anchor }
+import ./anchor { Anchor, Announced }
 import ./cost { Cost }
 import ./groups { Partition }
 import ./load { Load, Measure, amount, are_totals, has_no_negative, share_at }
@@ -28,6 +28,12 @@ pub fn Network.of(migration: Migration) -> Network {
   for node, mailbox in left { node_of[mailbox] = node }
 
   var ties = List.filled(left.size, List<Tie>()), anchors = List.filled(left.size, Anchor {})
+  earlier = migration.earlier_weekends()
+  for node, mailbox in left {
+    weekend = Size.of((earlier[mailbox] else continue) - migration.calendar.past) else continue
+    anchors[node].announced.push(Announced { weekend, count: 1 })
+  }
+
   for link in migration.links {
     if link.user == link.owner { continue }
 

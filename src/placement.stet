@@ -1,6 +1,6 @@
 // Where a network's nodes are while the search runs, with the room left and the cost so far.
 import time
-import ./anchor { Anchor }
+import ./anchor { Anchor, Announced }
 import ./calendar { Weekend }
 import ./cost { Cost }
 import ./groups { Partition }
@@ -80,7 +80,7 @@ pub fn Placement.move(edit self, network: Network, node: Size, weekend: Size) {
 
 // What a node's ties and anchor would cost if it were on this weekend.
 pub fn Placement.cost_on(self, ties: [Tie], anchor: Anchor, weekend: Size) -> Cost {
-  var cost = anchor.pull.times(@weeks[weekend])
+  var cost = anchor.pull.times(@weeks[weekend]).plus(anchor.changes_on(weekend))
   for tie in ties {
     if @spots[tie.other] is :on(theirs) {
       cost = cost.plus(tie.strength.times((@weeks[weekend] - @weeks[theirs]).abs()))
@@ -90,10 +90,34 @@ pub fn Placement.cost_on(self, ties: [Tie], anchor: Anchor, weekend: Size) -> Co
   cost
 }
 
-// The earliest of the weekends that would cost a node least, if room were no object. That's the
-// weighted median of its neighbors' weekends, and the cost only rises on either side of it. The
-// pull of moved mailboxes counts as a neighbor on the first weekend.
+// The earliest of the weekends that would cost a node least, if room were no object.
 pub fn Placement.ideal_weekend(self, ties: [Tie], anchor: Anchor) -> Size {
+  @or_announced(@median_weekend(ties, anchor), ties, anchor, _ => true)
+}
+
+// Every weekend but the announced ones changes the same dates, so only those can beat the one
+// that's best for the links.
+fn Placement.or_announced(
+  self,
+  best_for_links: Size,
+  ties: [Tie],
+  anchor: Anchor,
+  has_room: fn(Load) -> Bool,
+) -> Size {
+  var best = best_for_links
+  for Announced { weekend, .. } in anchor.announced {
+    if weekend == best or weekend >= @room.size or not has_room(@room[weekend]) { continue }
+    if (@cost_on(ties, anchor, weekend), weekend) < (@cost_on(ties, anchor, best), best) {
+      best = weekend
+    }
+  }
+
+  best
+}
+
+// The weighted median of a node's neighbors' weekends. What its links lose only rises on either
+// side of that. The pull of moved mailboxes counts as a neighbor on the first weekend.
+fn Placement.median_weekend(self, ties: [Tie], anchor: Anchor) -> Size {
   var low: Size = if anchor.pull == Cost {} { @weeks.size } else { 0 }
   var high: Size = 0, total = anchor.pull
   for tie in ties {
@@ -123,7 +147,12 @@ pub fn Placement.best_weekend(self, network: Network, node: Size) -> Size? {
 
 // The cheapest weekend that has room for nodes that aren't placed. The earliest wins a tie.
 pub fn Placement.best_weekend_for(self, load: Load, ties: [Tie], anchor: Anchor) -> Size? {
-  ideal = @ideal_weekend(ties, anchor)
+  @or_announced(try @nearest_room(load, ties, anchor), ties, anchor, room => load.fits(room))
+}
+
+// The cheaper of the weekends with room that are nearest to the median, on either side of it.
+fn Placement.nearest_room(self, load: Load, ties: [Tie], anchor: Anchor) -> Size? {
+  ideal = @median_weekend(ties, anchor)
   if load.fits(@room[ideal]) { return ideal }
 
   earlier = @room[..ideal].find_last_where(room => load.fits(room))

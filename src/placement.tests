@@ -1,5 +1,5 @@
 import ./model
-import ./samples { Drawn, Position }
+import ./samples { Drawn, DrawnEarlier, Position }
 
 type WeekendPosition = Int where 0 <= it < 4
 
@@ -35,6 +35,53 @@ test "the cost, the room and the best weekend are as if worked out afresh" (
     placement.put(network, node, target)
     weekend_of[node] = target
     expect (placement.cost.uses, placement.cost.unused_weeks) == model.loss(migration, weekend_of)
+  }
+}
+
+test "the cost and the best weekend count changed dates, and links to moved mailboxes" (
+  drawn: Drawn,
+  earlier: DrawnEarlier,
+  moves: List<(Position, WeekendPosition)>,
+) {
+  migration = drawn.replan(earlier)
+  (left, calendar) = (migration.left_to_move(), migration.calendar)
+  if left.is_empty() or calendar.open.is_empty() { return }
+
+  network = Network.of(migration)
+  var placement = Placement(network, calendar.open)
+  var weekend_of = migration.earlier_weekends().map(at => at else 0)
+  for node, mailbox in left {
+    placement.put(network, node, 0)
+    weekend_of[mailbox] = calendar.past
+  }
+
+  unavoidable = cost_of(model.score(migration, weekend_of)).minus(placement.cost)
+  for (position, weekend_position) in moves {
+    (node, target) = (position % network.size(), weekend_position % calendar.open.size)
+    _ = placement.lift(network, node)
+
+    var choices = List<(Cost, Size)>()
+    for at in 0..calendar.open.size {
+      weekend_of[left[node]] = calendar.past + at
+      choices.push((cost_of(model.score(migration, weekend_of)), at))
+    }
+
+    choices.sort()
+    expect placement.ideal_weekend(network.ties[node], network.anchors[node]) == choices[0].1
+    expect placement.best_weekend(network, node)
+      == choices.map(each => each.1).first_where(at => network.loads[node].fits(placement.room[at]))
+
+    placement.put(network, node, target)
+    weekend_of[left[node]] = calendar.past + target
+    expect placement.cost.plus(unavoidable) == cost_of(model.score(migration, weekend_of))
+  }
+}
+
+fn cost_of(score: model.Score) -> Cost {
+  Cost {
+    uses: score.lost_uses,
+    changed_dates: score.changed_dates,
+    unused_weeks: score.unused_weeks,
   }
 }
 

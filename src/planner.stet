@@ -64,6 +64,8 @@ pub fn make_plan(migration: Migration, tries: Int = exhausting.default_tries) ->
   stranded = migration.stranded_links()
   if not stranded.is_empty() { fail Obstacle.stranded(stranded) }
 
+  if as_announced(migration) is some(plan) { return plan }
+
   weekend_of = with_groups_whole(migration, tries) else with_groups_cut(migration, tries)
   checked = Plan.checked(migration, weekend_of)
     else panic("the search only proposes plans that keep the rules")
@@ -71,9 +73,18 @@ pub fn make_plan(migration: Migration, tries: Int = exhausting.default_tries) ->
   checked
 }
 
-// Links are only broken if no way is found to keep every group whole. But a link to a moved mailbox
-// loses more each week, so it can be better to cut a group than to have it wait for room.
+// The earlier plan, if no mailbox is new and it still keeps the rules.
+fn as_announced(migration: Migration) -> Plan? {
+  earlier = migration.earlier_weekends()
+  if earlier.has(none) { return none }
+
+  Plan.checked(migration, earlier.map(at => at else panic("each mailbox has a weekend")))
+}
+
+// Links are only broken if no way is found to keep every group whole. But it can be better to cut a
+// group than to change its dates, or to have it wait for room while it loses a moved mailbox.
 fn with_groups_whole(migration: Migration, tries: Int) -> List<Size>? {
+  if migration.mailboxes.any(mailbox => mailbox.is_announced()) { return none }
   if migration.links.any(link => migration.has_one_end_moved(link)) { return none }
 
   choose_weekends(migration, groups.by_any_link(migration), none, tries) catch Obstacle(_) { none }
@@ -151,7 +162,7 @@ fn choose_weekends(
   known: Plan?,
   tries: Int,
 ) -> List<Size> {
-  proved require bundles.part_of.size == migration.mailboxes.size
+  proved require bundles.part_of.size == migration.mailboxes.size and bundles.count > 0
   claim if fails and not fails :none_found {
     every weekend_of: List<Size> {
       not (is_packing(migration.loads_left(), migration.calendar.limits(), weekend_of)
@@ -170,10 +181,6 @@ fn choose_weekends(
 
   claim if fails :too_big(reported) {
     reported == too_big_among(bundles.groups(migration), migration.calendar)
-  }
-
-  if migration.mailboxes.all(mailbox => mailbox.has_moved()) {
-    return migration.earlier_weekends().map(at => at else panic("the calendar has its date"))
   }
 
   parts = bundles.groups(migration)

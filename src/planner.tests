@@ -294,6 +294,7 @@ fn check_replan(migration: Migration) {
 
   plan = make_plan(migration)
   expect model.keeps_rules(migration, plan.weekend_of) and score_of(migration, plan) == best
+  if model.announced_plan(migration) is some(announced) { expect plan.weekend_of == announced }
   expect model.keeps_rules(migration, search_plan(migration).weekend_of)
 }
 
@@ -332,4 +333,14 @@ test "no weekend is needed if everything has moved, whatever the links now say" 
   first = samples.migration([5, 5], [essential(0, 1)], [])
   plan = make_plan(samples.replan(first, [], [:moved(day(7)), :moved(day(0))]))
   expect plan.weekend_of == [1, 0] and plan.outages.is_empty()
+}
+
+// Mailbox 2 is new, so the announced dates may change. Mailbox 0 only fits the first weekend.
+test "a date is changed to save more than 10 uses, and not to save 10 or an unused link" {
+  weekends = [weekend(0, 9, 9), weekend(1, 1, 9)]
+  (uses, expected) = each((1000, 1), (1001, 0))
+  used = Link { user: 1, owner: 0, uses: links.UsesPerWeek.units(uses) }
+  first = samples.migration([5, 1, 1], [used, link(1, 0, 0)], weekends)
+  migration = samples.replan(first, weekends, [:announced(day(0)), :announced(day(7)), :new])
+  expect search_plan(migration).weekend_of == [0, expected, 0]
 }

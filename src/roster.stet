@@ -1,5 +1,6 @@
 // The nodes on each weekend, for picking ones that could leave it without breaking much.
 import random
+import ./cost { Cost }
 import ./network { Network }
 import ./placement { Placement }
 
@@ -18,7 +19,12 @@ pub fn Roster.of(network: Network, placement: Placement) -> Roster {
       tie.strength.rough()
     })
 
-    looseness[node] -= network.anchors[node].pull.rough()
+    anchor = network.anchors[node]
+    looseness[node] -= anchor.pull.rough()
+    for each in anchor.announced {
+      stake = Cost.of_changed_dates(each.count).rough()
+      looseness[node] += if each.weekend == weekend { -stake } else { stake }
+    }
   }
 
   // Trying a move takes time for each tie, so an inbox that everyone uses is seldom worth picking.
