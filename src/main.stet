@@ -21,7 +21,8 @@ data Options {
   links: cli.File,       // CSV: user, mailbox, uses_per_week, and optionally essential and access
   weekends: cli.File,    // CSV: from, transfer, help_desk, and optionally to
   blackouts: cli.File?,  // CSV: from, and optionally to and reason
-  save: cli.File?,       // also write the plan there, as CSV
+  earlier: cli.File?,    // CSV: mailbox, weekend, and optionally moved
+  save: cli.File?,       // also write the plan there, as CSV that --earlier can read
 }
 
 Options is cli.Cli {
@@ -46,14 +47,23 @@ fn read_migration(options: Options) -> Migration {
     blackouts = read_file(file, text => calendar.parse_blackouts(text))
   }
 
+  earlier = if options.earlier is some(file) {
+    read_file(file, text => plan_file.parse(text, directory))
+  } else {
+    plan_file.Earlier { mailboxes: directory.mailboxes }
+  }
+
   Migration {
-    mailboxes: directory.mailboxes,
+    calendar: Calendar(offered, blackouts, mailboxes.moved_dates(earlier.mailboxes)),
+    mailboxes: earlier.mailboxes,
     links: all_links,
-    calendar: Calendar(offered, blackouts),
+    is_replan: options.earlier is not none,
+    dropped: earlier.dropped,
   }
 }
 
-// A file that can't be looked at is reported when it's read or written.
+// Only the earlier plan may be replaced. A file that can't be looked at is reported when it's read
+// or written.
 fn would_overwrite_input(options: Options) -> Bool {
   save = options.save else return false
   inputs: List<cli.File?> = [options.mailboxes, options.links, options.weekends, options.blackouts]

@@ -8,8 +8,14 @@ import ./mailboxes { Mailbox }
 // A row of the earlier plan for a mailbox that's no longer listed.
 pub data Dropped { name: Text, saturday: Date }
 
-pub data Migration { mailboxes: List<Mailbox>, links: List<Link>, calendar: Calendar }
-  where every link in links { link.user < mailboxes.size and link.owner < mailboxes.size }
+// `is_replan` says whether there's an earlier plan, even one with no rows.
+pub data Migration {
+  mailboxes: List<Mailbox>,
+  links: List<Link>,
+  calendar: Calendar,
+  is_replan: Bool = false,
+  dropped: List<Dropped> = [],
+} where every link in links { link.user < mailboxes.size and link.owner < mailboxes.size }
 
 pub fn Migration.with_only_essential_links(self) -> Migration {
   Migration { ..self, links: @links.filter(link => link.is_essential) }

@@ -2,6 +2,7 @@
 import printf
 import unicode
 import ./calendar { Calendar, Weekend }
+import ./changes { Change }
 import ./cuts { Cut }
 import ./groups { Group }
 import ./links { Link }
@@ -14,10 +15,20 @@ import ./rules
 pub fn of_plan(migration: Migration, plan: Plan) -> Text {
   proved require rules.are_kept(migration, plan)
 
+  if not migration.is_replan { return plan_sections(migration, plan, none) }
+
+  all_changes = changes.find(migration, plan)
+  dates_changed = all_changes.count(change => change.is_changed_date())
+  "{plan_sections(migration, plan, dates_changed)}\n{changes_section(all_changes)}"
+}
+
+fn plan_sections(migration: Migration, plan: Plan, dates_changed: Int?) -> Text {
+  proved require plan.weekend_of.size == migration.mailboxes.size
+
   waves = plan.waves.filter(wave => not wave.members.is_empty())
   if waves.is_empty() { return "There are no mailboxes to move.\n" }
 
-  var sections: List<Text> = [summary(migration, waves, plan.outages)]
+  var sections: List<Text> = [summary(migration, waves, plan.outages, dates_changed)]
   for at, wave in waves { sections.push(wave_section(migration, at + 1, wave)) }
   all_cuts = cuts.find(migration, plan)
   if not all_cuts.is_empty() { sections.push(cuts_section(migration, plan, all_cuts)) }
@@ -25,7 +36,7 @@ pub fn of_plan(migration: Migration, plan: Plan) -> Text {
   sections.join("\n")
 }
 
-fn summary(migration: Migration, waves: [Wave], outages: [Outage]) -> Text {
+fn summary(migration: Migration, waves: [Wave], outages: [Outage], dates_changed: Int?) -> Text {
   first = waves[0].saturday
   last = waves[waves.size - 1].saturday
   dates = if first == last { "{first}" } else { "{first} to {last}" }
@@ -33,6 +44,7 @@ fn summary(migration: Migration, waves: [Wave], outages: [Outage]) -> Text {
   text += "{size_text(waves.sum(wave => wave.load.bytes))} in all\n"
   text += "  Waves: {waves.size} ({dates})\n"
   text += "  Links that break for a time: {outages.size.with_commas()} of {migration.links.size.with_commas()}\n"
+  if dates_changed is some(count) { text += "  Dates changed: {count.with_commas()}\n" }
   for weekend in migration.calendar.closed {
     if weekend.saturday < last { text += blackout_line(migration.calendar, weekend) }
   }
@@ -77,6 +89,8 @@ fn cuts_section(migration: Migration, plan: Plan, all_cuts: [Cut]) -> Text {
   for cut in all_cuts {
     reason = if cut.is_too_big {
       "Too big for any weekend"
+    } else if migration.is_replan {
+      "Earlier dates or a lack of room split it"
     } else {
       "No weekend had enough room left"
     }
@@ -124,6 +138,21 @@ fn warnings_section(migration: Migration, outages: [Outage]) -> Text {
   }
 
   "Warnings\n" + indented_table(rows, [:left, :left, :left, :left, :right, :right], 2)
+}
+
+fn changes_section(all_changes: [Change]) -> Text {
+  if all_changes.is_empty() { return "Changes: none.\n" }
+
+  var rows: List<List<Text>> = [["Mailbox", "Was", "Now"]]
+  for change in all_changes.sorted_by(each => each.name.lower_ascii()) {
+    rows.push([
+      change.name,
+      if change.was is some(date) { "{date}" } else { "new" },
+      if change.now is some(date) { "{date}" } else { "dropped" },
+    ])
+  }
+
+  "Changes\n" + indented_table(rows, [:left, :left, :left], 2)
 }
 
 pub fn of_obstacle(migration: Migration, obstacle: Obstacle) -> Text {
