@@ -3,7 +3,7 @@ import server/scenarios {
   CommandResult, check_all_or_nothing, read_file_bytes, run_command, set_disk_fault, write_file,
 }
 import ./printouts
-import ./samples { Drawn }
+import ./samples { Drawn, DrawnEarlier }
 
 const files = "m.csv l.csv w.csv"
 
@@ -732,8 +732,8 @@ test "a moved mailbox that isn't listed is bad input" with scenarios {
 }
 
 // Writes the case's files, runs the command, and returns all that it printed, once that's checked.
-fn check_drawn(drawn: Drawn) -> Text {
-  migration = drawn.migration()
+fn check_drawn(drawn: Drawn, earlier: DrawnEarlier? = none) -> Text {
+  migration = if earlier is some(rows) { drawn.replan(rows) } else { drawn.migration() }
   write_file(
     "m.csv",
     csv_of(
@@ -767,16 +767,39 @@ fn check_drawn(drawn: Drawn) -> Text {
     ),
   )
 
-  outcome = run_command("{files} --blackouts b.csv")
+  rows = earlier_rows(migration)
+  write_file("plan.csv", rows)
+
+  command = "{files} --blackouts b.csv --save plan.csv"
+  replan = "{command} --earlier plan.csv"
+  outcome = run_command(if migration.is_replan { replan } else { command })
+  saved = scenarios.read_file("plan.csv") else panic("it's never removed")
   if outcome.exit_code == 0 {
     expect outcome.stderr == ""
-    printouts.check_plan(migration, drawn.offered(), outcome.stdout)
+    printouts.check_plan(migration, drawn.offered(), outcome.stdout, saved)
+
+    // Rule 14.
+    expect run_command(replan).stdout.ends_with("\n\nChanges: none.\n")
+    expect scenarios.read_file("plan.csv") == saved
   } else {
-    expect outcome.exit_code == 1 and outcome.stdout == ""
+    expect outcome.exit_code == 1 and outcome.stdout == "" and saved == rows
     printouts.check_refusal(migration, outcome.stderr)
   }
 
   outcome.stdout + outcome.stderr
+}
+
+fn earlier_rows(migration: Migration) -> Text {
+  listed = migration.mailboxes.reversed().filter_map(each => match each.status {
+    :new => none
+    :announced(saturday) => "{each.name.upper_ascii()},{saturday},"
+    :moved(saturday) => "{each.name},{saturday},Yes"
+  })
+
+  csv_of(
+    "mailbox,weekend,moved",
+    listed + migration.dropped.map(row => "{row.name},{row.saturday},no"),
+  )
 }
 
 fn csv_of(header: Str, rows: [Text]) -> Text { "{header}\n{rows.join("\n")}" }
@@ -807,6 +830,53 @@ test "every kind of line is read back, in cases that don't change" with scenario
   })
 }
 
+test "every line of a replan is right for the files" (drawn: Drawn, earlier: DrawnEarlier)
+    with scenarios {
+  with_tool(() => { _ = check_drawn(drawn, earlier) })
+}
+
+test "every kind of line in a replan is read back, in cases that don't change" with scenarios {
+  set_time_limit(120s)
+  with_tool(() => {
+    var printed = ""
+    for seed in 0..400 {
+      printed += check_drawn(Drawn.from_seed(seed), DrawnEarlier.from_seed(seed))
+    }
+
+    for phrase in [
+      "(moved)",
+      "Dates changed: 2",
+      "Earlier dates or a lack of room",
+      "Too big for any weekend",
+      "  new  ",
+      "dropped",
+      "only one end",
+      "after the last move",
+      "Essential:",
+      "together are short",
+      "would have to be cut",
+    ] {
+      expect printed.contains(phrase)
+    }
+  })
+}
+
+test "the last mailbox to be dropped is still listed" with scenarios {
+  with_tool(() => {
+    write_file("m.csv", "mailbox,size\n")
+    write_file("l.csv", "user,mailbox,uses_per_week\n")
+    write_file("plan.csv", "mailbox,weekend\nleo,2027-03-13\n")
+    expect run_command("{files} --earlier plan.csv").stdout == """
+      There are no mailboxes to move.
+
+      Changes
+        Mailbox  Was         Now
+        leo      2027-03-13  dropped
+
+      """
+  })
+}
+
 table Input | path: Str {
   mailboxes | "m.csv"
   links     | "l.csv"
@@ -814,27 +884,47 @@ table Input | path: Str {
   blackouts | "b.csv"
 }
 
-// Changes one byte of a file, or cuts the file off there.
 test "damaged input gives a plan or a reason, and never a crash" (
   input: Input,
   position: u16,
   new_byte: u8?,
 ) with scenarios {
   with_tool(() => {
-    var bytes = read_file_bytes(input.path) else panic("with_tool wrote it")
-    at = Int(position) % bytes.size
-    if new_byte is some(byte) { bytes[at] = byte } else { bytes.truncate(at) }
-    write_file(input.path, bytes)
-
-    outcome = run_command("{files} --blackouts b.csv")
-    match outcome.exit_code {
-      0 => expect outcome.stdout.starts_with("Plan for ") and outcome.stderr == ""
-      1 => expect outcome.stderr.starts_with("No plan: ") and outcome.stdout == ""
-      else => expect outcome.exit_code == 2
-        and outcome.stderr.starts_with("mailwaves: ")
-        and outcome.stdout == ""
-    }
+    damage(input.path, position, new_byte)
+    expect_plan_or_reason(run_command("{files} --blackouts b.csv"))
   })
+}
+
+test "a damaged earlier plan gives a plan or a reason, and never a crash" (
+  position: u16,
+  new_byte: u8?,
+) with scenarios {
+  with_tool(() => {
+    write_file(
+      "plan.csv",
+      "mailbox,weekend,moved\nann,2027-03-06,yes\nbo,2027-03-06,yes\ncy,2027-03-13,\nleo,2027-03-20,\n",
+    )
+    damage("plan.csv", position, new_byte)
+    expect_plan_or_reason(run_command("{files} --earlier plan.csv"))
+  })
+}
+
+// Changes one byte of a file, or cuts the file off there.
+fn damage(path: Str, position: u16, new_byte: u8?) {
+  var bytes = read_file_bytes(path) else panic("it was written")
+  at = Int(position) % bytes.size
+  if new_byte is some(byte) { bytes[at] = byte } else { bytes.truncate(at) }
+  write_file(path, bytes)
+}
+
+fn expect_plan_or_reason(outcome: CommandResult) {
+  match outcome.exit_code {
+    0 => expect outcome.stdout.starts_with("Plan for ") and outcome.stderr == ""
+    1 => expect outcome.stderr.starts_with("No plan: ") and outcome.stdout == ""
+    else => expect outcome.exit_code == 2
+      and outcome.stderr.starts_with("mailwaves: ")
+      and outcome.stdout == ""
+  }
 }
 
 const example: [(Str, [u8])] = embed "../example/"

@@ -9,6 +9,10 @@ pub fn has_moved(migration: Migration, mailbox: Size) -> Bool {
   migration.mailboxes[mailbox].status is :moved(_)
 }
 
+pub fn have_moved(migration: Migration, members: [Size]) -> Bool {
+  members.all(member => has_moved(migration, member))
+}
+
 pub fn is_between_moved(migration: Migration, link: Link) -> Bool {
   has_moved(migration, link.user) and has_moved(migration, link.owner)
 }

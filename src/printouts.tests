@@ -7,21 +7,28 @@ import ./load { Load }
 import ./migration { Migration }
 import ./model
 
-// The waves say who moves when. All the rest of the text follows from that.
-pub fn check_plan(migration: Migration, offered: [Weekend], printed: Str) {
-  if migration.mailboxes.is_empty() {
-    expect printed == "There are no mailboxes to move.\n"
-    return
-  }
-
+// The waves say who moves when. All the rest of the text follows from that, and so does the file
+// that was saved.
+pub fn check_plan(migration: Migration, offered: [Weekend], printed: Str, saved: Str) {
   lines = unpadded_lines(printed)
   weekend_of = read_waves(migration, lines)
   expect model.keeps_rules(migration, weekend_of)
   expect model.best_score(migration) == model.score(migration, weekend_of)
 
   reading = Reading { migration, weekend_of, waves: Set.of(weekend_of).keys().sorted() }
+  expect saved == reading.saved_rows().join("\n") + "\n"
+  if migration.mailboxes.is_empty() {
+    expect migration.is_replan or printed == "There are no mailboxes to move.\n"
+    expect lines == ["There are no mailboxes to move."] + reading.changes()
+    return
+  }
+
   expect lines
-    == reading.summary(offered) + reading.wave_lists() + reading.cuts() + reading.warnings()
+    == reading.summary(offered)
+      + reading.wave_lists()
+      + reading.cuts()
+      + reading.warnings()
+      + reading.changes()
 }
 
 // Drops blank lines and indents, and puts a bar between a table's cells.
@@ -39,9 +46,9 @@ fn unpadded_lines(printed: Str) -> List<Text> {
 fn read_waves(migration: Migration, lines: [Text]) -> List<Size> {
   var found: List<Size?> = List.filled(migration.mailboxes.size, none), current: Size? = none
   for line in lines {
-    if line == "Warnings" { break }
+    if line.starts_with("Warnings") { break }
     if line.starts_with("Wave ") {
-      current = migration.calendar.open.find_where(open => line.ends_with("{open.saturday}"))
+      current = migration.calendar.saturdays.find_where(saturday => line.contains("{saturday}"))
     }
 
     mailbox = migration.mailboxes.find_where(each => line.starts_with("{each.name}|")) else continue
@@ -49,22 +56,30 @@ fn read_waves(migration: Migration, lines: [Text]) -> List<Size> {
     found[mailbox] = current
   }
 
-  found.map(weekend => weekend else panic("every mailbox is listed under an open weekend"))
+  found.map(weekend => weekend else panic("every mailbox is listed under one of the Saturdays"))
 }
 
 // `waves` has the positions of the weekends that are used.
 data Reading { migration: Migration, weekend_of: List<Size>, waves: List<Size> }
 
 fn Reading.date_of(self, mailbox: Size) -> Date {
-  @migration.calendar.open[@weekend_of[mailbox]].saturday
+  @migration.calendar.saturdays[@weekend_of[mailbox]]
+}
+
+fn Reading.members_on(self, saturday: Date) -> List<Size> {
+  everyone: List<Size> = List.filled_by(@weekend_of.size, each => each)
+  everyone.filter(each => @date_of(each) == saturday)
 }
 
 fn Reading.broken_links(self) -> List<Link> {
-  @migration.links.filter(link => @weekend_of[link.user] != @weekend_of[link.owner])
+  @migration.links.filter(
+    link => @weekend_of[link.user] != @weekend_of[link.owner]
+      and not model.is_between_moved(@migration, link)
+  )
 }
 
 fn Reading.summary(self, offered: [Weekend]) -> List<Text> {
-  dates = @waves.map(at => @migration.calendar.open[at].saturday)
+  dates = @waves.map(at => @migration.calendar.saturdays[at])
   (first, last) = (dates[0], dates[dates.size - 1])
   bytes = @migration.mailboxes.sum(mailbox => mailbox.load.bytes)
   var lines: List<Text> = [
@@ -73,12 +88,17 @@ fn Reading.summary(self, offered: [Weekend]) -> List<Text> {
     "Links that break for a time: {@broken_links().size} of {@migration.links.size}",
   ]
 
+  if @migration.is_replan {
+    lines.push("Dates changed: {model.score(@migration, @weekend_of).changed_dates}")
+  }
+
   for weekend in offered {
     sunday = weekend.saturday.plus_days(1) else panic("that's a date")
     closing = @migration.calendar.blackouts.filter(
       blackout => blackout.period.first <= sunday and weekend.saturday <= blackout.period.last
     )
-    expect closing.is_empty() or not dates.has(weekend.saturday)
+    expect closing.is_empty()
+      or @members_on(weekend.saturday).all(each => model.has_moved(@migration, each))
     if closing.is_empty() or last < weekend.saturday { continue }
 
     reasons = closing.map(blackout => blackout.reason).filter(reason => not reason.is_empty())
@@ -92,15 +112,22 @@ fn Reading.summary(self, offered: [Weekend]) -> List<Text> {
 fn Reading.wave_lists(self) -> List<Text> {
   var lines = List<Text>()
   for earlier, at in @waves {
-    Weekend { saturday, limit } = @migration.calendar.open[at]
-    everyone: List<Size> = List.filled_by(@weekend_of.size, each => each)
-    members = everyone.filter(each => @weekend_of[each] == at)
+    saturday = @migration.calendar.saturdays[at]
+    members = @members_on(saturday)
     load = model.load_of(@migration, members)
-    lines.push("Wave {earlier + 1}: weekend of {saturday}")
-    lines.push(
-      "{members.size.with_noun("mailbox", "mailboxes")}, {load.bytes} B of {limit.bytes} B, "
-        + "{load.tickets} of {limit.tickets.with_noun("ticket")}"
-    )
+    totals = "{members.size.with_noun("mailbox", "mailboxes")}, {load.bytes} B"
+    if model.has_moved(@migration, members[0]) {
+      lines += ["Wave {earlier + 1}: weekend of {saturday} (moved)", totals]
+    } else {
+      Weekend { limit, .. } = @migration.calendar.open.first_where(
+        open => open.saturday == saturday
+      ) else panic("it's open")
+      lines.push("Wave {earlier + 1}: weekend of {saturday}")
+      lines.push(
+        "{totals} of {limit.bytes} B, {load.tickets} of {limit.tickets.with_noun("ticket")}"
+      )
+    }
+
     rows = members.map(
       each => "{@migration.mailboxes[each].name}|{@migration.mailboxes[each].load.bytes} B"
     )
@@ -113,6 +140,8 @@ fn Reading.wave_lists(self) -> List<Text> {
 fn Reading.cuts(self) -> List<Text> {
   var lines = List<Text>()
   for members in model.groups(@weekend_of.size, @migration.links) {
+    if model.have_moved(@migration, members) { continue }
+
     var numbers = List<Text>()
     for earlier, at in @waves {
       if members.any(member => @weekend_of[member] == at) { numbers.push("{earlier + 1}") }
@@ -121,7 +150,14 @@ fn Reading.cuts(self) -> List<Text> {
     is_too_big = model.is_too_big(@migration, members)
     if numbers.size == 1 and not is_too_big { continue }
 
-    reason = if is_too_big { "Too big for any weekend" } else { "No weekend had enough room left" }
+    reason = if is_too_big {
+      "Too big for any weekend"
+    } else if @migration.is_replan {
+      "Earlier dates or a lack of room split it"
+    } else {
+      "No weekend had enough room left"
+    }
+
     lines.push(title(@migration, members))
     lines.push("{reason}, so it moves in waves {numbers.join(", ")}.")
   }
@@ -151,6 +187,34 @@ fn Reading.warnings(self) -> List<Text> {
   lines
 }
 
+fn Reading.changes(self) -> List<Text> {
+  if not @migration.is_replan { return [] }
+
+  var rows = @migration.dropped.map(row => "{row.name}|{row.saturday}|dropped")
+  for position, mailbox in @migration.mailboxes {
+    now = @date_of(position)
+    if mailbox.status is :new { rows.push("{mailbox.name}|new|{now}") }
+    if mailbox.status is :announced(was) and was != now { rows.push("{mailbox.name}|{was}|{now}") }
+  }
+
+  if rows.is_empty() { return ["Changes: none."] }
+  ["Changes", "Mailbox|Was|Now"] + rows.sorted_by(row => row.lower_ascii())
+}
+
+fn Reading.saved_rows(self) -> List<Text> {
+  var lines: List<Text> = ["mailbox,weekend,moved"]
+  for saturday in @migration.calendar.saturdays {
+    rows = @members_on(saturday).map(each => {
+      moved = if model.has_moved(@migration, each) { "yes" } else { "" }
+      "{@migration.mailboxes[each].name},{saturday},{moved}"
+    })
+
+    lines += rows.sorted_by(row => row.lower_ascii())
+  }
+
+  lines
+}
+
 fn title(migration: Migration, members: [Size]) -> Text {
   largest = members.sorted_by(member => -migration.mailboxes[member].load.bytes)[0]
   others = if members.size == 1 { "" } else { " and {(members.size - 1).with_noun("other")}" }
@@ -165,12 +229,18 @@ pub fn check_refusal(migration: Migration, printed: Str) {
 
   open = migration.calendar.open
   essential = migration.links.filter(link => link.is_essential and link.user != link.owner)
-  too_big = model.groups(migration.mailboxes.size, essential)
-    .filter(members => model.is_too_big(migration, members))
+  stranded = essential.filter(
+    link => model.has_moved(migration, link.user) != model.has_moved(migration, link.owner)
+  )
+  too_big = model.groups(migration.mailboxes.size, essential).filter(
+    members => stranded.is_empty()
+      and model.is_too_big(migration, members)
+      and not model.have_moved(migration, members)
+  )
+  left = migration.mailboxes.filter(each => each.status is not :moved(_))
   missing = Load {
-    bytes: migration.mailboxes.sum(each => each.load.bytes) - open.sum(each => each.limit.bytes),
-    tickets: migration.mailboxes.sum(each => each.load.tickets)
-      - open.sum(each => each.limit.tickets),
+    bytes: left.sum(each => each.load.bytes) - open.sum(each => each.limit.bytes),
+    tickets: left.sum(each => each.load.tickets) - open.sum(each => each.limit.tickets),
   }
 
   // Rule 6 holds whatever the reason. A group that's too big is named in the reason, or after it.
@@ -180,6 +250,7 @@ pub fn check_refusal(migration: Migration, printed: Str) {
     .filter(
       members => not open.is_empty()
         and model.is_too_big(migration, members)
+        and not model.have_moved(migration, members)
         and not too_big.has(members)
     )
     .map(members => title(migration, members))
@@ -190,8 +261,14 @@ pub fn check_refusal(migration: Migration, printed: Str) {
   expect unpadded_lines(rest else "") == to_cut
 
   advice = "Offer another weekend, or raise a limit."
-  if open.is_empty() {
-    expect lines == ["No plan: no weekend is offered that isn't blacked out."]
+  if not stranded.is_empty() {
+    check_stranded(migration, stranded, lines)
+  } else if open.is_empty() {
+    last_move = migration.mailboxes
+      .filter_map(each => if each.status is :moved(saturday) { saturday } else { none })
+      .max()
+    when = if last_move is some(date) { "after the last move, on {date}, " } else { "" }
+    expect lines == ["No plan: {when}no weekend is offered that isn't blacked out."]
   } else if not too_big.is_empty() {
     check_too_big(migration, too_big, essential, lines)
   } else if missing.bytes > 0 or missing.tickets > 0 {
@@ -200,6 +277,18 @@ pub fn check_refusal(migration: Migration, printed: Str) {
   } else {
     expect lines == ["No plan: no arrangement of the mailboxes fits the weekends' limits.", advice]
   }
+}
+
+fn check_stranded(migration: Migration, stranded: [Link], lines: [Text]) {
+  var expected: List<Text> = ["No plan: only one end of these essential links has moved."]
+  for link in stranded {
+    (user, owner) = (migration.mailboxes[link.user].name, migration.mailboxes[link.owner].name)
+    moved = if model.has_moved(migration, link.owner) { owner } else { user }
+    expected.push("{user} uses {owner} ({uses(link)} a week), and only {moved} has moved")
+  }
+
+  expected.push("Mark these links as not essential, or correct which mailboxes have moved.")
+  expect lines == expected
 }
 
 fn check_too_big(migration: Migration, bundles: [List<Size>], essential: [Link], lines: [Text]) {

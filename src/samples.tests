@@ -5,7 +5,7 @@ import ./calendar { Blackout, Calendar, Period, Weekend }
 import ./links { Link }
 import ./load { Load }
 import ./mailboxes { Mailbox, Status }
-import ./migration { Migration }
+import ./migration { Dropped, Migration }
 
 // Day 0 is Saturday 2027-03-06.
 pub fn day(number: Int) -> Date {
@@ -31,7 +31,7 @@ pub fn replan(first: Migration, offered: [Weekend], statuses: [Status]) -> Migra
   var listed = copy first.mailboxes
   for at, edit mailbox in listed { mailbox.status = statuses[at] }
   calendar = Calendar(offered, first.calendar.blackouts, mailboxes.moved_dates(listed))
-  Migration { ..first, mailboxes: listed, calendar }
+  Migration { ..first, mailboxes: listed, calendar, is_replan: true }
 }
 
 pub fn link(user: Size, owner: Size, uses: Int) -> Link {
@@ -166,7 +166,7 @@ pub fn Drawn.from_seed(seed: Int) -> Drawn {
 pub data DrawnRow { kind: Small, date: Amount }
 
 // A row for each drawn mailbox. `mix` picks how common each kind of row is.
-pub data DrawnEarlier { rows: [DrawnRow; 8], mix: Small }
+pub data DrawnEarlier { rows: [DrawnRow; 8], mix: Small, has_leaver: Bool }
 
 // Each letter is a kind: announced, moved or new.
 const mixes: [Str; 6] = ["aamana", "aaaaaa", "aaaaan", "aaaaam", "nnmnnn", "mmamnm"]
@@ -183,11 +183,17 @@ pub fn Drawn.replan(self, earlier: DrawnEarlier) -> Migration {
     else => :new
   })
 
-  replan(@migration(), offered, statuses)
+  dropped: List<Dropped> = if earlier.has_leaver {
+    [Dropped { name: "Dot", saturday: day(7) }]
+  } else {
+    []
+  }
+
+  Migration { ..replan(@migration(), offered, statuses), dropped }
 }
 
 pub fn DrawnEarlier.from_seed(seed: Int) -> DrawnEarlier {
   var rng = random.new(seed + 1_000_000), rows = [DrawnRow { kind: 0, date: 0 }; 8]
   for edit row in rows { row = DrawnRow { kind: rng.below(6), date: rng.below(9) } }
-  DrawnEarlier { rows, mix: rng.below(6) }
+  DrawnEarlier { rows, mix: rng.below(6), has_leaver: rng.chance(0.3) }
 }
