@@ -13,7 +13,8 @@ fn goes_first(a: Candidate, b: Candidate) -> Bool { (a.pull, a.rank) > (b.pull, 
 // Places each waiting node that fits somewhere. The one that's most tied to what's already placed
 // goes next, so a group spreads outward and its close parts land on close weekends.
 pub fn fill(network: Network, edit placement: Placement, scale: Load, edit rng: random.Rng) {
-  var totals = network.anchors.map(anchor => anchor.pull.rough()), to_placed = copy totals
+  var totals = network.nodes().map(node => network.anchor(node).pull.rough())
+  var to_placed = copy totals
   for node, ties in network.ties {
     for tie in ties {
       totals[node] += tie.strength.rough()

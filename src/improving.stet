@@ -51,13 +51,9 @@ fn push_closer(
   edit rng: random.Rng,
 ) {
   from = placement.weekend_of(node) else panic("only placed nodes are improved")
-  ties = network.ties[node]
-  anchor = network.anchors[node]
-  ideal = placement.ideal_weekend(ties, anchor)
-  if placement.cost_on(ties, anchor, ideal) == placement.cost_on(ties, anchor, from) { return }
-
+  ideal = placement.cheaper_weekend(network, node) else return
   for _ in 0..tries_per_node {
-    target = if anchor.is_announced_for(ideal) {
+    target = if network.anchor(node).is_announced_for(ideal) {
       ideal
     } else if ideal < from {
       rng.between(ideal, from - 1)
@@ -161,7 +157,7 @@ fn move_whole(network: Network, edit placement: Placement, nodes: [Size]) -> Boo
   var load = Load {}, anchor = Anchor {}, origins = List<Size>()
   for node in nodes {
     load = load.plus(network.loads[node])
-    anchor.add(network.anchors[node])
+    anchor.add(network.anchor(node))
     origins.push(placement.lift(network, node))
   }
 

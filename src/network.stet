@@ -11,12 +11,15 @@ import ./migration { Migration }
 // Strength is what it costs for each week that it's broken.
 pub data Tie { other: Size, strength: Cost }
 
-// Each tie is listed at both of its ends, and no node is tied to itself.
+// Each tie is listed at both of its ends, and no node is tied to itself. `anchors` is empty if no
+// node has one, since looking them up would double the time that some first plans take.
 pub type Network {
   pub readonly loads: List<Load>,
   pub readonly ties: List<List<Tie>>,
-  pub readonly anchors: List<Anchor>,
+  anchors: List<Anchor>,
 }
+
+const no_anchor = Anchor {}
 
 // Has a node for each mailbox that's left to move.
 pub fn Network.of(migration: Migration) -> Network {
@@ -50,12 +53,21 @@ pub fn Network.of(migration: Migration) -> Network {
 
   loads =
     migration.mailboxes.filter(mailbox => not mailbox.has_moved()).map(mailbox => mailbox.load)
+  if anchors.all(anchor => anchor == no_anchor) { anchors = [] }
   Network { loads, ties, anchors }
 }
 
 pub fn Network.size(self) -> Size { @loads.size }
 
 pub fn Network.nodes(self) -> List<Size> { List.filled_by(@size(), node => node) }
+
+pub fn Network.anchor(self, node: Size) -> read Anchor {
+  if @anchors.is_empty() { no_anchor } else { @anchors[node] }
+}
+
+pub fn Network.has_announced_dates(self) -> Bool {
+  @anchors.any(anchor => not anchor.announced.is_empty())
+}
 
 // Nodes share a part if any chain of ties joins them.
 pub fn Network.components(self) -> Partition { @joined_by(_ => true) }
@@ -83,7 +95,6 @@ pub fn Network.merged(self, partition: Partition) -> Network {
 
   var loads = List.filled(partition.count, Load {})
   var ties = List.filled(partition.count, List<Tie>())
-  var anchors = List.filled(partition.count, Anchor {})
   for node, part in partition.part_of {
     invariant every at, sum in loads {
       every measure: Measure {
@@ -93,12 +104,14 @@ pub fn Network.merged(self, partition: Partition) -> Network {
     }
 
     loads[part] = loads[part].plus(@loads[node])
-    anchors[part].add(@anchors[node])
     for tie in @ties[node] {
       other = partition.part_of[tie.other]
       if other != part { ties[part].push(Tie { other, strength: tie.strength }) }
     }
   }
+
+  var anchors = List.filled(if @anchors.is_empty() { 0 } else { partition.count }, Anchor {})
+  for node, anchor in @anchors { anchors[partition.part_of[node]].add(anchor) }
 
   var totals = List.filled(partition.count, Cost {})
   Network { loads, ties: ties.map(each => combined(each, edit totals)), anchors }

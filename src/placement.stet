@@ -49,6 +49,11 @@ pub fn Placement.weekends_needed(self) -> Int {
   needed
 }
 
+// How far a weekend is over its limits.
+pub fn Placement.overload(self, weekend: Size) -> Load { Load {}.beyond(@room[weekend]) }
+
+pub fn Placement.is_overloaded(self, weekend: Size) -> Bool { not Load {}.fits(@room[weekend]) }
+
 pub fn Placement.release(edit self, node: Size) {
   require @spots[node] is :held
 
@@ -60,7 +65,7 @@ pub fn Placement.put(edit self, network: Network, node: Size, weekend: Size) {
 
   @spots[node] = :on(weekend)
   @room[weekend] = @room[weekend].minus(network.loads[node])
-  @cost = @cost.plus(@cost_on(network.ties[node], network.anchors[node], weekend))
+  @cost = @cost.plus(@cost_on(network.ties[node], network.anchor(node), weekend))
 }
 
 // Takes a node off its weekend, and returns that weekend.
@@ -68,7 +73,7 @@ pub fn Placement.lift(edit self, network: Network, node: Size) -> Size {
   weekend = @weekend_of(node) else panic("only a placed node is lifted")
   @spots[node] = :waiting
   @room[weekend] = @room[weekend].plus(network.loads[node])
-  @cost = @cost.minus(@cost_on(network.ties[node], network.anchors[node], weekend))
+  @cost = @cost.minus(@cost_on(network.ties[node], network.anchor(node), weekend))
   weekend
 }
 
@@ -80,7 +85,8 @@ pub fn Placement.move(edit self, network: Network, node: Size, weekend: Size) {
 
 // What a node's ties and anchor would cost if it were on this weekend.
 pub fn Placement.cost_on(self, ties: [Tie], anchor: Anchor, weekend: Size) -> Cost {
-  var cost = anchor.pull.times(@weeks[weekend]).plus(anchor.changes_on(weekend))
+  var cost = anchor.pull.times(@weeks[weekend])
+  if not anchor.announced.is_empty() { cost = cost.plus(anchor.changes_on(weekend)) }
   for tie in ties {
     if @spots[tie.other] is :on(theirs) {
       cost = cost.plus(tie.strength.times((@weeks[weekend] - @weeks[theirs]).abs()))
@@ -93,6 +99,14 @@ pub fn Placement.cost_on(self, ties: [Tie], anchor: Anchor, weekend: Size) -> Co
 // The earliest of the weekends that would cost a node least, if room were no object.
 pub fn Placement.ideal_weekend(self, ties: [Tie], anchor: Anchor) -> Size {
   @or_announced(@median_weekend(ties, anchor), ties, anchor, _ => true)
+}
+
+// A placed node's ideal weekend, if that would cost less than where it is.
+pub fn Placement.cheaper_weekend(self, network: Network, node: Size) -> Size? {
+  (ties, anchor) = (network.ties[node], network.anchor(node))
+  from = @weekend_of(node) else panic("only a placed node has a cost")
+  ideal = @ideal_weekend(ties, anchor)
+  if @cost_on(ties, anchor, ideal) < @cost_on(ties, anchor, from) { ideal } else { none }
 }
 
 // Every weekend but the announced ones changes the same dates, so only those can beat the one
@@ -142,7 +156,7 @@ fn Placement.median_weekend(self, ties: [Tie], anchor: Anchor) -> Size {
 }
 
 pub fn Placement.best_weekend(self, network: Network, node: Size) -> Size? {
-  @best_weekend_for(network.loads[node], network.ties[node], network.anchors[node])
+  @best_weekend_for(network.loads[node], network.ties[node], network.anchor(node))
 }
 
 // The cheapest weekend that has room for nodes that aren't placed. The earliest wins a tie.

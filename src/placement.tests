@@ -67,7 +67,7 @@ test "the cost and the best weekend count changed dates, and links to moved mail
     }
 
     choices.sort()
-    expect placement.ideal_weekend(network.ties[node], network.anchors[node]) == choices[0].1
+    expect placement.ideal_weekend(network.ties[node], network.anchor(node)) == choices[0].1
     expect placement.best_weekend(network, node)
       == choices.map(each => each.1).first_where(at => network.loads[node].fits(placement.room[at]))
 

@@ -344,3 +344,17 @@ test "a date is changed to save more than 10 uses, and not to save 10 or an unus
   migration = samples.replan(first, weekends, [:announced(day(0)), :announced(day(7)), :new])
   expect search_plan(migration).weekend_of == [0, expected, 0]
 }
+
+// As for first plans, this counts the search's misses. Today there are 8, in 1,753 cases.
+test "the search finds the best replan in nearly all small cases" {
+  set_time_limit(120s)
+  var solvable = 0, missed = 0
+  for seed in 0..4000 {
+    migration = Drawn.from_seed(seed).replan(DrawnEarlier.from_seed(seed))
+    best = model.best_score(migration) else continue
+    solvable += 1
+    if score_of(migration, search_plan(migration)) != best { missed += 1 }
+  }
+
+  expect solvable > 1700 and missed <= 12
+}

@@ -19,7 +19,7 @@ pub fn Roster.of(network: Network, placement: Placement) -> Roster {
       tie.strength.rough()
     })
 
-    anchor = network.anchors[node]
+    anchor = network.anchor(node)
     looseness[node] -= anchor.pull.rough()
     for each in anchor.announced {
       stake = Cost.of_changed_dates(each.count).rough()

@@ -10,32 +10,45 @@ import ./improving
 import ./load { Load }
 import ./network { Network }
 import ./placement { Placement }
+import ./repairing
 import ./squeezing
 
+// A replan starts close to its best plan, so it stops after this many that gain nothing. It
+// also makes just half of the attempts, which pays for reworking.
+const max_fruitless_attempts = 16
+const max_fruitless_refinements = 128
+
 // `network` has a node for each bundle, and `linked` divides those into the linked groups.
+// `has_dates` says whether any was announced for a weekend that's open.
 pub type Search {
   network: Network,
   linked: Partition,
   calendar: Calendar,
   total: Load,
+  has_dates: Bool,
   rng: random.Rng,
 }
 
 pub fn Search.new(take network: Network, take calendar: Calendar) -> Search {
   total = load.total(network.loads)
+  has_dates = network.has_announced_dates()
 
   // The seed is fixed, so that the same files always give the same plan.
-  Search { linked: network.components(), network, calendar, total, rng: random.new(1) }
+  Search { linked: network.components(), network, calendar, total, has_dates, rng: random.new(1) }
 }
 
 // Returns the best of `known` and several attempts. An attempt that leaves something without room
 // doesn't count.
 pub fn Search.best_attempt(edit self, take known: Placement?) -> Placement? {
-  var best = known
-  for round in 0..@rounds() {
+  rounds = @rounds()
+  var best = known, last_gain = 0
+  for round in 0..rounds {
+    has_tried_enough = round - last_gain > max_fruitless_attempts or round >= rounds / 2
+    if @has_dates and best is not none and has_tried_enough { break }
+
     placement = @attempt(round) else continue
     if best is some(so_far) and so_far.score() <= placement.score() { continue }
-    best = placement
+    (best, last_gain) = (placement, round)
   }
 
   best
@@ -45,7 +58,19 @@ pub fn Search.best_attempt(edit self, take known: Placement?) -> Placement? {
 // polished, since the report says of each group that's cut that no weekend had room for it.
 pub fn Search.refine(edit self, edit placement: Placement, tries: Int) {
   @mend_unused_ties(edit placement)
-  for _ in 0..@rounds() { @refine_once(edit placement) }
+  var last_gain = 0
+  for round in 0..@rounds() {
+    if @has_dates and round - last_gain > max_fruitless_refinements { break }
+
+    before = placement.cost
+    @refine_once(edit placement)
+    if @has_dates {
+      repairing.rework(@network, edit placement, @total, edit @rng)
+    }
+
+    if placement.cost < before { last_gain = round }
+  }
+
   @finish_sooner(edit placement)
   improving.polish(@network, edit placement, @linked)
   if exhausting.find_better(@network, placement, tries) is some(better) {
@@ -150,10 +175,21 @@ fn Search.attempt(edit self, round: Int) -> Placement? {
   })
 
   var placement = Placement(@network, @calendar.open)
+
+  // Every other attempt starts from the announced dates, and each size of cluster gets both kinds.
+  if @has_dates and (round + round / 4) % 2 == 0 {
+    repairing.restore(@network, edit placement, @total, edit @rng)
+    if not squeezing.squeeze_in(@network, edit placement, @calendar.open, @total, edit @rng) {
+      return none
+    }
+  }
+
   for turn in Turn.all {
     for node, group in @linked.part_of {
-      if turns[group] == turn { placement.release(node) }
+      if turns[group] == turn and placement.spots[node] is :held { placement.release(node) }
     }
+
+    if @has_dates and not placement.spots.has(:waiting) { continue }
 
     settle(
       @network,

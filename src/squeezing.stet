@@ -23,7 +23,9 @@ pub fn squeeze_in(
   total: Load,
   edit rng: random.Rng,
 ) -> Bool {
-  if not placement.spots.has(:waiting) { return true }
+  if not placement.spots.has(:waiting) and placement.room.all(room => Load {}.fits(room)) {
+    return true
+  }
 
   for node in network.nodes() {
     if placement.spots[node] is not :waiting { continue }
@@ -33,8 +35,7 @@ pub fn squeeze_in(
 
   var roster = Roster.of(network, placement), fruitless = 0, least = F64.infinity()
   while fruitless < max_fruitless_trades {
-    overloaded =
-      List.filled_by(weekends.size, at => at).filter(at => not Load {}.fits(placement.room[at]))
+    overloaded = List.filled_by(weekends.size, at => at).filter(at => placement.is_overloaded(at))
     from = rng.choice(overloaded) else return true
     if best_trade(network, edit placement, roster, from, total, edit rng) is some(trade) {
       trade.apply(network, edit placement)

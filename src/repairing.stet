@@ -1,0 +1,160 @@
+// Keeps as many announced dates as it can. It lets a weekend be overloaded by those who belong
+// there, and then sends away whoever frees the most room for the least cost.
+import random
+import ./anchor { Anchor }
+import ./load { Load }
+import ./network { Network }
+import ./placement { Placement }
+
+// A piece is one node, or a cluster of them on one weekend. For each weekend, `on` has the pieces
+// that are there, and `drawn_to` those that would cost less there than anywhere else.
+data Pieces { on: List<List<List<Size>>>, drawn_to: List<List<List<Size>>> }
+
+// Each node that has moved, with the weekend that it came from.
+type Trail = List<(Size, Size)>
+
+// Puts each announced node on its weekend, or on another if that's too full. A weekend stays
+// overloaded if no other has room for its nodes. Those with no date on offer stay held.
+pub fn restore(network: Network, edit placement: Placement, total: Load, edit rng: random.Rng) {
+  for node in network.nodes() {
+    usual = network.anchor(node).announced.max_by(each => each.count) else continue
+    placement.put(network, node, usual.weekend)
+  }
+
+  pieces = Pieces.of(network, placement, total, edit rng)
+  var trail = Trail()
+  for weekend, present in pieces.on {
+    relieve(network, edit placement, weekend, present, total, edit trail, edit rng)
+  }
+}
+
+// For each weekend, brings in some of those who'd do better there, and makes room for them. It
+// keeps each result that costs no more, since a tie may open the way for a gain.
+pub fn rework(network: Network, edit placement: Placement, total: Load, edit rng: random.Rng) {
+  pieces = Pieces.of(network, placement, total, edit rng)
+  for weekend, drawn in pieces.drawn_to {
+    if drawn.is_empty() { continue }
+
+    before = placement.cost
+    var trail = Trail(), present = copy pieces.on[weekend]
+    for _ in 0..=rng.below(2 * drawn.size) / (1 << rng.below(4)) {
+      piece = drawn[rng.below(drawn.size)]
+      present.push(piece)
+      present += piece.map(node => [node])
+      move(network, edit placement, piece, weekend, edit trail)
+    }
+
+    relieve(network, edit placement, weekend, present, total, edit trail, edit rng)
+    if placement.is_overloaded(weekend) or placement.cost > before {
+      for _, (node, origin) in reverse trail { placement.move(network, node, origin) }
+    }
+  }
+}
+
+fn Pieces.of(network: Network, placement: Placement, total: Load, edit rng: random.Rng) -> Pieces {
+  empty = List.filled(placement.room.size, List<List<Size>>())
+  var pieces = Pieces { on: empty, drawn_to: empty }
+  members: List<List<Size>> = network.nodes().map(node => [node])
+  pieces.gather(network, placement, members, network.nodes(), total, edit rng)
+  pieces
+}
+
+// Adds the `fresh` nodes of a merged network, and then ever larger clusters of its nodes.
+fn Pieces.gather(
+  edit self,
+  network: Network,
+  placement: Placement,
+  members: [List<Size>],
+  fresh: [Size],
+  total: Load,
+  edit rng: random.Rng,
+) {
+  for node in fresh {
+    weekend = placement.weekend_of(node) else continue
+    @on[weekend].push(members[node])
+    if placement.cheaper_weekend(network, node) is some(ideal) {
+      @drawn_to[ideal].push(members[node])
+    }
+  }
+
+  clusters = network.clusters(total, edit rng, (a, b) => placement.spots[a] == placement.spots[b])
+  if clusters.count == network.size() { return }
+
+  parts = clusters.members()
+  coarse = network.merged(clusters)
+  @gather(
+    coarse,
+    placement.merged(clusters),
+    parts.map(part => part.flat_map(node => copy members[node])),
+    coarse.nodes().filter(node => parts[node].size > 1),
+    total,
+    edit rng,
+  )
+}
+
+// `price` is what it costs to send the nodes to `target`, for the overload that this removes.
+data Eviction { nodes: List<Size>, target: Size, price: F64 }
+
+// Sends pieces away until the weekend is within its limits, or none that would help has room.
+fn relieve(
+  network: Network,
+  edit placement: Placement,
+  weekend: Size,
+  pieces: [List<Size>],
+  total: Load,
+  edit trail: Trail,
+  edit rng: random.Rng,
+) {
+  if not placement.is_overloaded(weekend) { return }
+
+  // The lowest price isn't always best in the end, so each is off by a little.
+  spread = rng.float()
+  bias = pieces.map(_ => 1.0 + spread * rng.float())
+  var queue = Heap.of(List.filled_by(pieces.size, at => (-F64.infinity(), at)), (a, b) => a < b)
+  while placement.is_overloaded(weekend) and queue.pop((a, b) => a < b) is some((queued, at)) {
+    eviction = Eviction.of(network, edit placement, weekend, pieces[at], total) else continue
+
+    // Prices rise as the overload shrinks and other weekends fill up.
+    price = eviction.price * bias[at]
+    if price > queued {
+      queue.push((price, at), (a, b) => a < b)
+    } else {
+      move(network, edit placement, eviction.nodes, eviction.target, edit trail)
+    }
+  }
+}
+
+// Tries sending away those of a piece's nodes that are still on the weekend, and takes that back.
+fn Eviction.of(
+  network: Network,
+  edit placement: Placement,
+  weekend: Size,
+  piece: [Size],
+  total: Load,
+) -> Eviction? {
+  nodes = piece.filter(node => placement.spots[node] == :on(weekend))
+  (cost, overload) = (placement.cost, placement.overload(weekend))
+  var load = Load {}, anchor = Anchor {}
+  for node in nodes {
+    load = load.plus(network.loads[node])
+    anchor.add(network.anchor(node))
+  }
+
+  relief = overload.minus(overload.beyond(load)).share_of(total)
+  if relief == 0.0 { return none }
+
+  for node in nodes { _ = placement.lift(network, node) }
+  ties = nodes.flat_map(node => copy network.ties[node])
+  target = placement.best_weekend_for(load, ties, anchor)
+  for node in nodes { placement.put(network, node, target else weekend) }
+  added = placement.cost.minus(cost)
+  for node in nodes { placement.move(network, node, weekend) }
+  Eviction { nodes, target: try target, price: F64(added.rough() + 1) / relief }
+}
+
+fn move(network: Network, edit placement: Placement, nodes: [Size], to: Size, edit trail: Trail) {
+  for node in nodes {
+    trail.push((node, placement.lift(network, node)))
+    placement.put(network, node, to)
+  }
+}

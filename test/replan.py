@@ -1,0 +1,112 @@
+#!/usr/bin/env python3
+"""Replans large companies with the built program, and checks the saved dates and what's printed."""
+import collections
+import csv
+import datetime
+import math
+import os
+import random
+import re
+import subprocess
+
+FIRST_SATURDAY = datetime.date(2027, 3, 6)
+WAVES = 20
+
+
+def saturday(week):
+    return FIRST_SATURDAY + datetime.timedelta(weeks=week)
+
+
+def write(name, header, rows):
+    with open(name, "w") as file:
+        print(header, *(",".join(map(str, row)) for row in rows), sep="\n", file=file)
+
+
+class Company:
+    """Teams with weak links between them, and some people with no team. It starts with a first plan."""
+
+    def __init__(self, count):
+        rng = random.Random(1)
+        self.sizes = [int(rng.lognormvariate(21, 1)) for _ in range(count)]
+        self.links, self.moved, self.dates = [], set(), {}
+        people = rng.sample(range(count), count - count // 8)
+        while len(people) > 20:
+            team = [people.pop() for _ in range(rng.randint(3, 12))]
+            self.links.append((team[1], team[0], 50, True))
+            self.links += [(member, team[-1], rng.randint(5, 30), False) for member in team[:-1]]
+            self.links.append((rng.choice(team), rng.choice(people[-60:]), 1, False))
+        self.transfer = math.ceil(sum(self.sizes) / WAVES * 1.02)
+        self.help_desk = math.ceil(count / WAVES * 1.02)
+        self.run()
+
+    def run(self, *options):
+        write("m.csv", "mailbox,size", enumerate(f"{size}B" for size in self.sizes))
+        write("l.csv", "user,mailbox,uses_per_week,essential", self.links)
+        limits = (FIRST_SATURDAY, saturday(WAVES + 1), f"{self.transfer}B", self.help_desk)
+        write("w.csv", "from,to,transfer,help_desk", [limits])
+        command = [os.environ["PROGRAM"], "m.csv", "l.csv", "w.csv", "--save", "plan.csv", *options]
+        output = subprocess.run(command, stdout=subprocess.PIPE, text=True, check=True, timeout=120).stdout
+        with open("plan.csv") as file:
+            rows = list(csv.DictReader(file))
+        assert sorted(int(row["mailbox"]) for row in rows) == list(range(len(self.sizes)))
+        assert {int(row["mailbox"]) for row in rows if row["moved"] == "yes"} == self.moved
+        self.dates = {int(row["mailbox"]): datetime.date.fromisoformat(row["weekend"]) for row in rows}
+        return output
+
+    def replan(self):
+        """Returns the number of dates that change."""
+        was = self.dates
+        write("plan.csv", "mailbox,weekend,moved", [(each, was[each], each in self.moved) for each in was])
+        output = self.run("--earlier", "plan.csv")
+        now = self.dates
+
+        assert all(now[each] == was[each] for each in self.moved)
+        last_move = max((was[each] for each in self.moved), default=datetime.date.min)
+        waves = collections.defaultdict(list)
+        for each in set(now) - self.moved:
+            waves[now[each]].append(self.sizes[each])
+        for date, sizes in waves.items():
+            assert last_move < date and date in map(saturday, range(WAVES + 2))
+            assert sum(sizes) <= self.transfer and len(sizes) <= self.help_desk
+
+        broken = [link for link in self.links if now[link[0]] != now[link[1]] and not self.moved >= set(link[:2])]
+        assert not any(is_essential for *_, is_essential in broken)
+        assert f"  Links that break for a time: {len(broken):,} of " in output
+
+        listed = [re.split("  +", row.strip()) for row in output.split("\n\n")[-1].splitlines()[2:]]
+        assert listed == sorted([str(each), str(was.get(each, "new")), str(now[each])]
+                                for each in now if was.get(each) != now[each])
+        changed = sum(was[each] != now[each] for each in was)
+        assert f"  Dates changed: {changed:,}\n" in output
+        return changed
+
+
+def at_most(limit, changed):
+    print(changed, "dates changed")
+    assert changed <= limit, (changed, limit)
+
+
+def follow(count):
+    """Takes one company through a new hire, growth and failed moves."""
+    company = Company(count)
+    at_most(0, company.replan())
+
+    company.links.append((count, company.links[0][1], 25, False))
+    company.sizes.append(2_000_000_000)
+    at_most(3, company.replan())
+
+    # This overloads most weekends, and each of those has to lose somebody.
+    company.sizes = [size * 103 // 100 for size in company.sizes]
+    at_most(WAVES + count // 100, company.replan())
+
+    # Each failed move needs a later date, and may push one other mailbox aside.
+    essential = {end for *ends, _, is_essential in company.links if is_essential for end in ends}
+    due = {each for each, date in company.dates.items() if date <= saturday(2)}
+    failed = set(sorted(due - essential)[::20])
+    company.moved = due - failed
+    at_most(2 * len(failed), company.replan())
+    at_most(0, company.replan())
+
+
+follow(2_000)
+follow(50_000)
