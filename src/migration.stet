@@ -21,6 +21,21 @@ pub fn Migration.with_only_essential_links(self) -> Migration {
   Migration { ..self, links: @links.filter(link => link.is_essential) }
 }
 
+// The mailboxes that have moved keep their dates.
+pub fn Migration.without_announced_dates(self) -> Migration {
+  mailboxes = @mailboxes.map(mailbox => if mailbox.is_announced() {
+    Mailbox { ..mailbox, status: :new }
+  } else {
+    mailbox
+  })
+
+  Migration { ..self, mailboxes }
+}
+
+pub fn Migration.has_announced_dates(self) -> Bool {
+  @mailboxes.any(mailbox => mailbox.is_announced())
+}
+
 // The positions of the mailboxes that haven't moved.
 pub fn Migration.left_to_move(self) -> List<Size> {
   everyone: List<Size> = List.filled_by(@mailboxes.size, at => at)

@@ -66,7 +66,12 @@ pub fn make_plan(migration: Migration, tries: Int = exhausting.default_tries) ->
 
   if as_announced(migration) is some(plan) { return plan }
 
-  weekend_of = with_groups_whole(migration, tries) else with_groups_cut(migration, tries)
+  // Announced dates can lead the search away from every fit, though they rule none out.
+  weekend_of = propose(migration, tries) catch :none_found {
+    if not migration.has_announced_dates() { fail Obstacle.none_found }
+    refined(migration, propose(migration.without_announced_dates(), tries), tries)
+  }
+
   checked = Plan.checked(migration, weekend_of)
     else panic("the search only proposes plans that keep the rules")
   proof rules.follows_proposal(checked, weekend_of)
@@ -84,13 +89,16 @@ fn as_announced(migration: Migration) -> Plan? {
 // Links are only broken if no way is found to keep every group whole. But it can be better to cut a
 // group than to change its dates, or to have it wait for room while it loses a moved mailbox.
 fn with_groups_whole(migration: Migration, tries: Int) -> List<Size>? {
-  if migration.mailboxes.any(mailbox => mailbox.is_announced()) { return none }
+  if migration.has_announced_dates() { return none }
   if migration.links.any(link => migration.has_one_end_moved(link)) { return none }
 
   choose_weekends(migration, groups.by_any_link(migration), none, tries) catch Obstacle(_) { none }
 }
 
-fn with_groups_cut(migration: Migration, tries: Int) -> List<Size> {
+// Returns a weekend for each mailbox.
+fn propose(migration: Migration, tries: Int) -> List<Size> {
+  if with_groups_whole(migration, tries) is some(weekend_of) { return weekend_of }
+
   known = without_unused_links(migration, tries)
   choose_weekends(migration, groups.by_essential_link(migration), known, tries) catch :none_found {
     if migration.links.all(link => link.is_essential) { fail Obstacle.none_found }

@@ -358,3 +358,21 @@ test "the search finds the best replan in nearly all small cases" {
 
   expect solvable > 1700 and missed <= 12
 }
+
+// Every ticket is needed, and nearly every byte. Starting from these dates, the search gives up.
+test "announced dates don't cost a tight company its plan" {
+  set_time_limit(120s)
+  sizes = [
+    16, 53, 15, 54, 36, 17, 60, 56, 26, 36, 30, 47, 45, 36, 34, 41, 22, 38, 43, 24, 25, 18, 26, 45,
+  ]
+  tickets = [1, 1, 1, 3, 1, 4, 2, 3, 3, 3, 4, 2, 1, 4, 2, 4, 1, 1, 1, 1, 2, 4, 1, 4]
+  limits = [(165, 5), (169, 9), (101, 8), (149, 14), (115, 7), (147, 11)]
+  weekends = List.filled_by(limits.size, week => weekend(week, limits[week].0, limits[week].1))
+  var first = samples.migration(sizes, [], weekends)
+  for at, edit mailbox in first.mailboxes { mailbox.load.tickets = tickets[at] }
+  expect model.keeps_rules(first, make_plan(first).weekend_of)
+
+  statuses = List.filled(sizes.size, mailboxes.Status.announced(day(0)))
+  migration = samples.replan(first, weekends, statuses)
+  expect model.keeps_rules(migration, make_plan(migration).weekend_of)
+}
