@@ -100,6 +100,14 @@ pub fn Calendar.position_of(self, date: Date) -> Size? {
 
 // Whether a mailbox can be on the Saturday at this position, if room and links are no object.
 pub fn Calendar.admits(self, mailbox: Mailbox, at: Size) -> Bool {
+  claim if mailbox.status is not :moved(_) {
+    result == any weekend in @open { @saturdays.get(at) == weekend.saturday }
+  }
+
+  claim if mailbox.status is :moved(saturday) {
+    result == (@saturdays[..@past].get(at) == saturday)
+  }
+
   at < @saturdays.size
     and if mailbox.status is :moved(saturday) {
       at < @past and @saturdays[at] == saturday

@@ -1,8 +1,11 @@
 // Lemmas that show that there's no plan, whatever the search does.
+import ./groups { Partition }
+import ./joining { splits_none }
 import ./load {
   Load, Measure, amount, amount_at, are_totals, has_no_negative, has_no_packing, is_packing,
   share_at,
 }
+import ./migration { Migration }
 
 // A load that fits no weekend alone fits none with others.
 pub proof fn one_is_too_big(loads: [Load], limits: [Load]) {
@@ -159,4 +162,52 @@ proof fn regrouping(
     part => share_at(totals, part_weekends, at, measure, part),
     item => share_at(loads, weekend_of, at, measure, item),
   )
+}
+
+// If what's left to move can't be packed into the open weekends, then no dates keep the rules.
+pub proof fn rest_doesnt_fit(migration: Migration, bundles: Partition) {
+  require bundles.part_of.size == migration.mailboxes.size
+  require bundles.follows(migration.links.filter(link => link.is_essential))
+  claim if every open_of: List<Size> {
+    not (is_packing(migration.loads_left(), migration.calendar.limits(), open_of)
+      and moves_whole(bundles.part_of, open_of))
+  } {
+    every weekend_of: List<Size> {
+      if migration.allows(weekend_of) { migration.is_unchanged_by(weekend_of) }
+    }
+  }
+
+  prove every weekend_of: List<Size> {
+    if migration.allows(weekend_of) and not migration.is_unchanged_by(weekend_of) {
+      is_packing(
+        migration.loads_left(),
+        migration.calendar.limits(),
+        among_open(migration, weekend_of),
+      ) and moves_whole(bundles.part_of, among_open(migration, weekend_of))
+    }
+  } by {
+    packs_the_rest(migration, weekend_of)
+  }
+}
+
+// Numbers the weekends from the first open one. A moved mailbox has no load left, so it can go
+// there.
+spec fn among_open(migration: Migration, weekend_of: [Size]) -> List<Size> {
+  weekend_of.map(at => max(at - migration.calendar.past, 0))
+}
+
+proof fn packs_the_rest(migration: Migration, weekend_of: [Size]) {
+  spec open_of = among_open(migration, weekend_of)
+
+  require migration.allows(weekend_of) and not migration.is_unchanged_by(weekend_of)
+
+  claim is_packing(migration.loads_left(), migration.calendar.limits(), open_of)
+  claim splits_none(migration.links.filter(link => link.is_essential), open_of)
+
+  prove every at in 0..migration.calendar.open.size {
+    every measure: Measure {
+      amount_at(migration.loads_left(), open_of, at, measure)
+        == amount_at(migration.loads(), weekend_of, migration.calendar.past + at, measure)
+    }
+  }
 }

@@ -24,6 +24,8 @@ pub fn Mailbox.earlier_date(self) -> Date? {
 
 // What it still asks of a weekend.
 pub fn Mailbox.load_left(self) -> Load {
+  claim result == if @status is :new | :announced(_) { @load } else { Load {} }
+
   if @has_moved() { Load {} } else { @load }
 }
 

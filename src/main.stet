@@ -91,6 +91,11 @@ fn main() -> u8 {
     after planner.make_plan(_, _) returned _ { report.of_plan returned _ }
   }
 
+  // Rule 17. No file is written unless there's a plan, and then only by a save that's all or
+  // nothing.
+  claim before io.save_with(_, _, _) { planner.make_plan returned _ }
+  claim never uses files except [files.read, io.save_with]
+
   options = cli.read<Options>("mailwaves", reject_repeats: true) catch e { return cli.report(e) }
   if would_overwrite_input(options) {
     return cli.report(cli.invalid("mailwaves", "--save would overwrite one of the inputs"))

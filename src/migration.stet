@@ -15,7 +15,11 @@ pub data Migration {
   calendar: Calendar,
   is_replan: Bool = false,
   dropped: List<Dropped> = [],
-} where every link in links { link.user < mailboxes.size and link.owner < mailboxes.size }
+}
+  where every link in links { link.user < mailboxes.size and link.owner < mailboxes.size },
+    every mailbox in mailboxes {
+      if mailbox.status is :moved(saturday) { calendar.saturdays[..calendar.past].has(saturday) }
+    }
 
 pub fn Migration.with_only_essential_links(self) -> Migration {
   Migration { ..self, links: @links.filter(link => link.is_essential) }
@@ -57,6 +61,14 @@ pub fn Migration.has_one_end_moved(self, link: Link) -> Bool {
 
 // The essential links that a finished move has already split.
 pub fn Migration.stranded_links(self) -> List<Link> {
+  claim every link in result { @links.has(link) }
+  claim every link in @links {
+    result.has(link)
+      == (link.is_essential
+        and (@mailboxes[link.user].status is :moved(_))
+          != (@mailboxes[link.owner].status is :moved(_)))
+  }
+
   @links.filter(link => link.is_essential and @has_one_end_moved(link))
 }
 
@@ -79,4 +91,12 @@ pub spec fn Migration.allows(self, weekend_of: [Size]) -> Bool {
         weekend_of[link.user] == weekend_of[link.owner]
       }
     }
+}
+
+// Each mailbox has the date that it was announced for, or that it moved on. So none is new.
+pub spec fn Migration.is_unchanged_by(self, weekend_of: [Size]) -> Bool {
+  weekend_of.size == @mailboxes.size and every position, mailbox in @mailboxes {
+    @calendar.saturdays.get(weekend_of[position]) is some(saturday)
+      and (mailbox.status == :announced(saturday) or mailbox.status == :moved(saturday))
+  }
 }

@@ -54,32 +54,59 @@ pub fn make_plan(migration: Migration, tries: Int = exhausting.default_tries) ->
 
   claim if fails :too_big(reported) { reported == too_big_among(bundles, migration.calendar) }
 
-  // Rule 11 follows from these.
+  // Rule 10. If no mailbox is new, and the announced dates keep every rule, they are the plan.
+  claim every weekend_of: List<Size> {
+    if migration.allows(weekend_of) and migration.is_unchanged_by(weekend_of) {
+      succeeds and result.weekend_of == weekend_of
+    }
+  }
+
+  // Rules 11, 14 and 16 follow from these.
   claim if succeeds { migration.allows(result.weekend_of) }
-  claim if fails :none_found { without_ordinary_links(migration, tries) is none }
-  claim if succeeds and migration.links.all(link => link.is_essential) {
-    without_ordinary_links(migration, tries) is not none
+  claim if fails :none_found {
+    as_announced(migration) is none and propose(migration, tries) fails :none_found
+  }
+
+  claim if fails :none_found and migration.has_announced_dates() {
+    without_announced_dates(migration, tries) is none
+  }
+
+  claim if succeeds {
+    as_announced(migration) is not none
+      or propose(migration, tries) succeeds
+      or migration.has_announced_dates() and without_announced_dates(migration, tries) is not none
   }
 
   stranded = migration.stranded_links()
   if not stranded.is_empty() { fail Obstacle.stranded(stranded) }
 
-  if as_announced(migration) is some(plan) { return plan }
+  checked = as_announced(migration) else {
+    weekend_of = propose(migration, tries) catch :none_found {
+      if not migration.has_announced_dates() { fail Obstacle.none_found }
+      start = without_announced_dates(migration, tries) else fail Obstacle.none_found
+      refined(migration, start, tries)
+    }
 
-  // Announced dates can lead the search away from every fit, though they rule none out.
-  weekend_of = propose(migration, tries) catch :none_found {
-    if not migration.has_announced_dates() { fail Obstacle.none_found }
-    refined(migration, propose(migration.without_announced_dates(), tries), tries)
+    Plan.checked(migration, weekend_of)
+      else panic("the search only proposes plans that keep the rules")
   }
 
-  checked = Plan.checked(migration, weekend_of)
-    else panic("the search only proposes plans that keep the rules")
-  proof rules.follows_proposal(checked, weekend_of)
+  proof rules.follows_proposal(checked, checked.weekend_of)
   checked
 }
 
 // The earlier plan, if no mailbox is new and it still keeps the rules.
 fn as_announced(migration: Migration) -> Plan? {
+  claim if result is some(plan) {
+    migration.is_unchanged_by(plan.weekend_of) and Plan.checked(migration, plan.weekend_of) == plan
+  }
+
+  claim every weekend_of: List<Size> {
+    if migration.allows(weekend_of) and migration.is_unchanged_by(weekend_of) {
+      result is some(plan) and plan.weekend_of == weekend_of
+    }
+  }
+
   earlier = migration.earlier_weekends()
   if earlier.has(none) { return none }
 
@@ -88,16 +115,54 @@ fn as_announced(migration: Migration) -> Plan? {
 
 // Links are only broken if no way is found to keep every group whole. But it can be better to cut a
 // group than to change its dates, or to have it wait for room while it loses a moved mailbox.
-fn with_groups_whole(migration: Migration, tries: Int) -> List<Size>? {
+fn with_groups_whole(migration: Migration, linked: Partition, tries: Int) -> List<Size>? {
+  proved require linked.part_of.size == migration.mailboxes.size
+
   if migration.has_announced_dates() { return none }
   if migration.links.any(link => migration.has_one_end_moved(link)) { return none }
 
-  choose_weekends(migration, groups.by_any_link(migration), none, tries) catch Obstacle(_) { none }
+  choose_weekends(migration, linked, none, tries) catch Obstacle(_) { none }
 }
 
 // Returns a weekend for each mailbox.
 fn propose(migration: Migration, tries: Int) -> List<Size> {
-  if with_groups_whole(migration, tries) is some(weekend_of) { return weekend_of }
+  spec bundles = groups.by_essential_link(migration).groups(migration)
+
+  // It can refuse when everything has moved and no weekend is open, but then the earlier plan
+  // stands.
+  claim if fails and not fails :none_found {
+    every weekend_of: List<Size> {
+      if migration.allows(weekend_of) { migration.is_unchanged_by(weekend_of) }
+    }
+  }
+
+  claim never fails :stranded(_)
+  claim if fails :no_weekends { migration.calendar.open.is_empty() }
+  claim if fails :short_by(missing) {
+    is_missing(missing, migration.loads_left(), migration.calendar.limits())
+  }
+
+  claim if fails {
+    (fails :too_big(_)) == has_too_big(bundles, migration.calendar)
+  }
+
+  claim if fails :too_big(reported) { reported == too_big_among(bundles, migration.calendar) }
+  claim if fails :none_found { without_ordinary_links(migration, tries) is none }
+  claim if succeeds and migration.links.all(link => link.is_essential) {
+    without_ordinary_links(migration, tries) is not none
+  }
+
+  linked = groups.by_any_link(migration)
+
+  // With no ordinary links, each search below is the one that `without_ordinary_links` makes.
+  prove if migration.links.all(link => link.is_essential) {
+    identical(migration.with_only_essential_links(), migration)
+      and identical(linked, groups.by_essential_link(migration))
+      and without_unused_links(migration, tries) is none
+  }
+
+  proof impossibility.rest_doesnt_fit(migration, groups.by_essential_link(migration))
+  if with_groups_whole(migration, linked, tries) is some(weekend_of) { return weekend_of }
 
   known = without_unused_links(migration, tries)
   choose_weekends(migration, groups.by_essential_link(migration), known, tries) catch :none_found {
@@ -110,6 +175,7 @@ fn propose(migration: Migration, tries: Int) -> List<Size> {
 // Rule 11. Files that get a plan without their ordinary links get one with them.
 pub proof fn ordinary_links_never_cost_the_plan(full: Migration, bare: Migration, tries: Int) {
   require bare.mailboxes == full.mailboxes and identical(bare.calendar, full.calendar)
+  require bare.is_replan == full.is_replan and bare.dropped == full.dropped
   require bare.links == full.links.filter(link => link.is_essential)
   claim if make_plan(bare, tries) succeeds { make_plan(full, tries) never fails }
 
@@ -118,6 +184,65 @@ pub proof fn ordinary_links_never_cost_the_plan(full: Migration, bare: Migration
 
   // Before giving up, it makes the very search that found the bare plan.
   prove identical(full.with_only_essential_links(), bare.with_only_essential_links())
+  prove identical(
+    full.without_announced_dates().with_only_essential_links(),
+    bare.without_announced_dates().with_only_essential_links(),
+  )
+
+  announced_dates_rule_nothing_out(full)
+  prove if as_announced(bare) is some(plan) {
+    full.allows(plan.weekend_of) and full.is_unchanged_by(plan.weekend_of)
+  }
+}
+
+// Rule 16. Files that get a plan without their announced dates get one with them.
+pub proof fn announced_dates_never_cost_the_plan(full: Migration, tries: Int) {
+  claim if make_plan(full.without_announced_dates(), tries) succeeds {
+    make_plan(full, tries) never fails
+  }
+
+  announced_dates_rule_nothing_out(full)
+  prove if make_plan(full.without_announced_dates(), tries) returns plan {
+    full.allows(plan.weekend_of)
+  }
+}
+
+proof fn announced_dates_rule_nothing_out(full: Migration) {
+  spec bare = full.without_announced_dates()
+  claim every weekend_of: List<Size> { bare.allows(weekend_of) == full.allows(weekend_of) }
+  claim not bare.has_announced_dates()
+  claim if not full.has_announced_dates() { identical(bare, full) }
+  claim if full.has_announced_dates() {
+    every weekend_of: List<Size> { not bare.is_unchanged_by(weekend_of) }
+  }
+
+  prove bare.loads() == full.loads()
+}
+
+// Rule 14. `saved` is `first` again, with each mailbox that hasn't moved announced for its date.
+pub proof fn replanning_changes_no_date(
+  first: Migration,
+  saved: Migration,
+  plan: Plan,
+  tries: Int,
+) {
+  require saved.links == first.links and identical(saved.calendar, first.calendar)
+  require first.allows(plan.weekend_of) and saved.mailboxes.size == first.mailboxes.size
+  require every position, mailbox in first.mailboxes {
+    saved.mailboxes[position].load == mailbox.load
+      and saved.mailboxes[position].status
+        == if mailbox.has_moved() {
+          mailbox.status
+        } else {
+          :announced(first.calendar.saturdays[plan.weekend_of[position]])
+        }
+  }
+
+  claim make_plan(saved, tries) never fails
+  claim if make_plan(saved, tries) returns again { again.weekend_of == plan.weekend_of }
+
+  prove saved.loads() == first.loads()
+  prove saved.allows(plan.weekend_of) and saved.is_unchanged_by(plan.weekend_of)
 }
 
 // Unused links can lead the search astray, so it's given the plan without them to beat. Returns
@@ -134,6 +259,11 @@ fn without_unused_links(migration: Migration, tries: Int) -> Plan? {
 fn without_ordinary_links(migration: Migration, tries: Int) -> List<Size>? {
   bare = migration.with_only_essential_links()
   choose_weekends(bare, groups.by_essential_link(bare), none, tries) catch Obstacle(_) { none }
+}
+
+// So can announced dates.
+fn without_announced_dates(migration: Migration, tries: Int) -> List<Size>? {
+  propose(migration.without_announced_dates(), tries) catch Obstacle(_) { none }
 }
 
 // Takes a weekend for each mailbox that keeps the rules, and brings linked mailboxes together.
@@ -170,7 +300,7 @@ fn choose_weekends(
   known: Plan?,
   tries: Int,
 ) -> List<Size> {
-  proved require bundles.part_of.size == migration.mailboxes.size and bundles.count > 0
+  proved require bundles.part_of.size == migration.mailboxes.size
   claim if fails and not fails :none_found {
     every weekend_of: List<Size> {
       not (is_packing(migration.loads_left(), migration.calendar.limits(), weekend_of)
@@ -178,6 +308,7 @@ fn choose_weekends(
     }
   }
 
+  claim never fails :stranded(_)
   claim if fails :no_weekends { migration.calendar.open.is_empty() }
   claim if fails :short_by(missing) {
     is_missing(missing, migration.loads_left(), migration.calendar.limits())
@@ -191,6 +322,7 @@ fn choose_weekends(
     reported == too_big_among(bundles.groups(migration), migration.calendar)
   }
 
+  if bundles.count == 0 { return [] }
   parts = bundles.groups(migration)
   spec totals = parts.map(part => part.left)
   proof impossibility.parts_dont_fit(
@@ -237,6 +369,7 @@ fn plain_obstacle(bundles: [Group], calendar: Calendar) -> Obstacle? {
   spec loads = bundles.map(bundle => bundle.left)
   proved require not bundles.is_empty() and has_no_negative(loads)
   claim if result is not none { has_no_packing(loads, calendar.limits()) }
+  claim result is not some(:stranded(_))
   claim (result is some(:no_weekends)) == calendar.open.is_empty()
   claim if result is some(:short_by(missing)) { is_missing(missing, loads, calendar.limits()) }
 
