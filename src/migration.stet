@@ -40,6 +40,11 @@ pub fn Migration.has_announced_dates(self) -> Bool {
   @mailboxes.any(mailbox => mailbox.is_announced())
 }
 
+// Whether any announced date could be kept.
+pub fn Migration.has_dates_on_offer(self) -> Bool {
+  @earlier_weekends().any(weekend => weekend is some(at) and at >= @calendar.past)
+}
+
 // The positions of the mailboxes that haven't moved.
 pub fn Migration.left_to_move(self) -> List<Size> {
   everyone: List<Size> = List.filled_by(@mailboxes.size, at => at)

@@ -118,7 +118,7 @@ fn as_announced(migration: Migration) -> Plan? {
 fn with_groups_whole(migration: Migration, linked: Partition, tries: Int) -> List<Size>? {
   proved require linked.part_of.size == migration.mailboxes.size
 
-  if migration.has_announced_dates() { return none }
+  if migration.has_dates_on_offer() { return none }
   if migration.links.any(link => migration.has_one_end_moved(link)) { return none }
 
   choose_weekends(migration, linked, none, tries) catch Obstacle(_) { none }

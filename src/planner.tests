@@ -376,3 +376,16 @@ test "announced dates don't cost a tight company its plan" {
   migration = samples.replan(first, weekends, statuses)
   expect model.keeps_rules(migration, make_plan(migration).weekend_of)
 }
+
+test "if every announced date is withdrawn, the plan is the one that a first run gives" {
+  set_time_limit(120s)
+  for seed in 0..1000 {
+    drawn = Drawn.from_seed(seed)
+    first = drawn.migration()
+    if model.best_score(first) is none { continue }
+
+    statuses = List.filled(first.mailboxes.size, mailboxes.Status.announced(day(-7)))
+    postponed = samples.replan(first, drawn.offered(), statuses)
+    expect search_plan(postponed).weekend_of == search_plan(first).weekend_of
+  }
+}
