@@ -189,7 +189,13 @@ pub proof fn ordinary_links_never_cost_the_plan(full: Migration, bare: Migration
     bare.without_announced_dates().with_only_essential_links(),
   )
 
+  // The bare plan may be the one without announced dates, or it may be just those dates.
   announced_dates_rule_nothing_out(full)
+  prove bare.without_announced_dates().links.all(link => link.is_essential)
+  prove if without_announced_dates(bare, tries) is not none {
+    without_ordinary_links(bare.without_announced_dates(), tries) is not none
+  }
+
   prove if as_announced(bare) is some(plan) {
     full.allows(plan.weekend_of) and full.is_unchanged_by(plan.weekend_of)
   }
@@ -202,9 +208,6 @@ pub proof fn announced_dates_never_cost_the_plan(full: Migration, tries: Int) {
   }
 
   announced_dates_rule_nothing_out(full)
-  prove if make_plan(full.without_announced_dates(), tries) returns plan {
-    full.allows(plan.weekend_of)
-  }
 }
 
 proof fn announced_dates_rule_nothing_out(full: Migration) {
