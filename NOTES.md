@@ -61,5 +61,5 @@
 - A row of the earlier plan is checked even if it's dropped, so it can't be given twice or have a
   date that isn't a Saturday.
 - "Changes" is printed even if there are no mailboxes left in the list, so that the dropped ones show.
-- "Blacked out" lists such weekends up to the last wave, even among the waves that have moved.
+- "Blacked out" lists such weekends before the last wave, even among the waves that have moved.
 - If the disk fills up during `--save`, the plan may already have been printed. The exit code is 3.

@@ -861,6 +861,30 @@ test "every kind of line in a replan is read back, in cases that don't change" w
   })
 }
 
+test "a move on a weekend that's now blacked out stands, and needs no open weekend" with scenarios {
+  with_tool(() => {
+    write_file("m.csv", "mailbox,size\nann,60GB\n")
+    write_file("l.csv", "user,mailbox,uses_per_week\n")
+    write_file("b.csv", "from,to\n2027-03-13,2027-12-31\n")
+    write_file("plan.csv", "mailbox,weekend,moved\nann,2027-03-13,yes\n")
+    expect run_command("{files} --blackouts b.csv --earlier plan.csv").stdout == """
+      Plan for 1 mailbox, 60.0 GB in all
+        Waves: 1 (2027-03-13)
+        Links that break for a time: 0 of 0
+        Dates changed: 0
+
+      Wave 1: weekend of 2027-03-13 (moved)
+        1 mailbox, 60.0 GB
+          ann  60.0 GB
+
+      Warnings: none. Nobody loses access.
+
+      Changes: none.
+
+      """
+  })
+}
+
 test "the last mailbox to be dropped is still listed" with scenarios {
   with_tool(() => {
     write_file("m.csv", "mailbox,size\n")

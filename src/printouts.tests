@@ -99,7 +99,7 @@ fn Reading.summary(self, offered: [Weekend]) -> List<Text> {
     )
     expect closing.is_empty()
       or @members_on(weekend.saturday).all(each => model.has_moved(@migration, each))
-    if closing.is_empty() or last < weekend.saturday { continue }
+    if closing.is_empty() or last <= weekend.saturday { continue }
 
     reasons = closing.map(blackout => blackout.reason).filter(reason => not reason.is_empty())
     why = if reasons.is_empty() { "" } else { " ({reasons.join("; ")})" }
