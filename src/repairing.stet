@@ -37,7 +37,10 @@ pub fn rework(network: Network, edit placement: Placement, total: Load, edit rng
 
     before = placement.cost
     var trail = Trail(), present = copy pieces.on[weekend]
-    for _ in 0..=rng.below(2 * drawn.size) / (1 << rng.below(4)) {
+
+    // Some gains need most of them to come at once, and others are spoiled by more than a few.
+    count = 1 + rng.below(2 * drawn.size) / (1 << rng.below(4))
+    for _ in 0..count {
       piece = drawn[rng.below(drawn.size)]
       present.push(piece)
       present += piece.map(node => [node])

@@ -13,7 +13,7 @@ import ./placement { Placement }
 import ./repairing
 import ./squeezing
 
-// A replan starts close to its best plan, so it stops after this many that gain nothing. It
+// A replan starts close to its best plan, so it stops after this many rounds that gain nothing. It
 // also makes just half of the attempts, which pays for reworking.
 const max_fruitless_attempts = 16
 const max_fruitless_refinements = 128
