@@ -1,10 +1,9 @@
 # Notes
 
 ## Open questions about the spec
-- Should `--save` keep a plan that couldn't be printed? For now it doesn't. If it replaced the
-  `--earlier` file, the next run would list no changes, and nobody would hear of their new date.
-- Should `--save` overwrite the mailboxes, links, weekends or blackouts, if it names that file? For
-  now that's refused as bad input.
+- What if a mailbox has already moved, on another Saturday than its pin? For now rule 13 wins: it
+  keeps the date that it moved on, and counts as having no pin. A refusal would hold up everyone else
+  for something that can't be undone.
 
 ## Rules that must always hold
 1. Every mailbox moves exactly once.
@@ -16,12 +15,12 @@
    with one moved end is broken from that end's date, and one with two loses nothing.
 6. A linked group is too big if all of it, moved or not, fits no open weekend. It's reported, whether
    or not there's a plan, unless it has wholly moved. With no open weekend at all, no group is.
-7. People stay with the mailboxes that they use wherever the planner finds room, unless rule 10 puts
-   their announced dates first, and it's the weakest links that are cut.
+7. People stay with the mailboxes that they use wherever the planner finds room, unless a pin parts
+   them or rule 10 puts their announced dates first, and it's the weakest links that are cut.
 8. It only says that there's no plan when there is none. If it gives up, it says that instead.
 9. No size is read in a unit that wasn't written. Any number with no unit but a plain `0` is bad
    input, even `0.0` or `1e9`.
-10. If no mailbox is new, and the announced dates keep rules 1 to 4 and 13, they are the plan.
+10. If no mailbox is new, and the announced dates keep rules 1 to 4, 13 and 18, they are the plan.
     Otherwise plans are compared by the fewest lost uses, where each changed date counts as 10 more,
     then the fewest changed dates, then the fewest weeks that links with 0 uses are broken, added up,
     and then the earliest finish. Up to 8 mailboxes left to move and 4 open weekends get the best.
@@ -31,7 +30,13 @@
 14. Replanning from a saved plan, with the same files, changes no date.
 15. Every changed date is listed under "Changes", and no date that stayed is.
 16. Files that get a plan without their announced dates get one with them.
-17. The `--save` file is replaced whole or not at all, and never when there's no plan.
+17. The `--save` file is replaced whole or not at all, and never when there's no plan, or the plan
+    couldn't be printed. It's never the mailboxes, links, weekends or blackouts file.
+18. A pinned mailbox is never scheduled for another weekend. If its pin can't be kept along with rules
+    2 to 4 and 13, there's no plan.
+19. Every refusal names each mailbox that's left to move and is pinned to a weekend that isn't open,
+    with its date.
+20. Pins change nothing for files that have none.
 
 ## Other rules
 - The help desk limit counts tickets. A mailbox raises one, unless its row gives another number, and a
@@ -63,3 +68,9 @@
 - "Changes" is printed even if there are no mailboxes left in the list, so that the dropped ones show.
 - "Blacked out" lists such weekends before the last wave, even among the waves that have moved.
 - If the disk fills up during `--save`, the plan may already have been printed. The exit code is 3.
+- A pin also holds whoever essential links join to that mailbox, but only its own line says "pinned".
+- A mailbox that moved on its pinned Saturday is still marked "pinned", and that weekend needn't be
+  offered any more. If its move failed, there's no plan until the pin is changed.
+- Pins are only given as the reason for a refusal if none of these is: a half-moved essential link, no
+  open weekend, a group that can't be split and is too big, or too little room in all. Pins on weekends
+  that aren't open come first, then pins that would split essential links, then overfull weekends.
