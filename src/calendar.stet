@@ -101,7 +101,10 @@ pub fn Calendar.position_of(self, date: Date) -> Size? {
 // Whether a mailbox can be on the Saturday at this position, if room and links are no object.
 pub fn Calendar.admits(self, mailbox: Mailbox, at: Size) -> Bool {
   claim if mailbox.status is not :moved(_) {
-    result == any weekend in @open { @saturdays.get(at) == weekend.saturday }
+    result == any weekend in @open {
+      @saturdays.get(at) == weekend.saturday
+        and (mailbox.pin is none or mailbox.pin == weekend.saturday)
+    }
   }
 
   claim if mailbox.status is :moved(saturday) {
@@ -112,7 +115,7 @@ pub fn Calendar.admits(self, mailbox: Mailbox, at: Size) -> Bool {
     and if mailbox.status is :moved(saturday) {
       at < @past and @saturdays[at] == saturday
     } else {
-      at >= @past
+      at >= @past and (mailbox.pin is none or mailbox.pin == @saturdays[at])
     }
 }
 

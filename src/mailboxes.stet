@@ -7,7 +7,8 @@ import ./sheet
 // What the earlier plan says of a mailbox. Each date is a Saturday.
 pub type Status = new | announced(Date) | moved(Date)
 
-pub data Mailbox { name: Text, load: Load, status: Status = :new }
+// `pin` is the only Saturday that it may be scheduled for.
+pub data Mailbox { name: Text, load: Load, status: Status = :new, pin: Date? = none }
   where load.bytes >= 0 and load.tickets >= 0
 
 pub fn Mailbox.has_moved(self) -> Bool { @status is :moved(_) }

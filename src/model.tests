@@ -19,6 +19,7 @@ pub fn is_between_moved(migration: Migration, link: Link) -> Bool {
 
 fn may_move_on(migration: Migration, mailbox: Size, date: time.Date) -> Bool {
   if migration.mailboxes[mailbox].status is :moved(saturday) { return date == saturday }
+  if migration.mailboxes[mailbox].pin is some(pin) and date != pin { return false }
 
   migration.calendar.open.any(open => open.saturday == date)
     and not migration.mailboxes.any(other => other.status is :moved(saturday) and date <= saturday)

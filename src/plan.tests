@@ -32,3 +32,15 @@ test "a proposal is refused if it moves a mailbox again, or puts one with those 
   roomy = samples.replan(sample(), [weekend(2, 99, 9)], [:new, :new, :moved(day(0)), :new])
   expect Plan.checked(roomy, [1, 1, 1, 1]) is none
 }
+
+test "a proposal is refused if it has a pinned mailbox on another weekend" {
+  expect Plan.checked(samples.pinned(sample(), [(2, 2)]), [0, 0, 1, 0]) is not none
+  expect Plan.checked(samples.pinned(sample(), [(2, each(0, 1, 3))]), [0, 0, 1, 0]) is none
+}
+
+test "a mailbox that has moved keeps its date, whatever its pin" {
+  first = samples.pinned(sample(), [(2, each(0, 1, 2))])
+  migration = samples.replan(first, [weekend(2, 99, 9)], [:new, :new, :moved(day(0)), :new])
+  expect Plan.checked(migration, [1, 1, 0, 1]) is not none
+  expect Plan.checked(migration, [1, 1, 1, 1]) is none
+}

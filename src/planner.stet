@@ -32,6 +32,7 @@ pub fn make_plan(migration: Migration, tries: Int = exhausting.default_tries) ->
   claim if succeeds { rules.avoids_blackouts(migration, result) }
   claim if succeeds { rules.warns_of_each_loss(migration, result) }
   claim if succeeds { rules.leaves_the_moved_alone(migration, result) }
+  claim if succeeds { rules.keeps_pins(migration, result) }
 
   // It only says that there's no plan when there really is none.
   claim if fails and not fails :none_found {
@@ -233,6 +234,7 @@ pub proof fn replanning_changes_no_date(
   require first.allows(plan.weekend_of) and saved.mailboxes.size == first.mailboxes.size
   require every position, mailbox in first.mailboxes {
     saved.mailboxes[position].load == mailbox.load
+      and saved.mailboxes[position].pin == mailbox.pin
       and saved.mailboxes[position].status
         == if mailbox.has_moved() {
           mailbox.status

@@ -12,6 +12,7 @@ pub spec fn are_kept(migration: Migration, plan: Plan) -> Bool {
     and avoids_blackouts(migration, plan)
     and warns_of_each_loss(migration, plan)
     and leaves_the_moved_alone(migration, plan)
+    and keeps_pins(migration, plan)
 }
 
 // Rule 1.
@@ -95,6 +96,17 @@ pub spec fn leaves_the_moved_alone(migration: Migration, plan: Plan) -> Bool {
             }
           }
         }
+      }
+    }
+  }
+}
+
+// Rule 18.
+pub spec fn keeps_pins(migration: Migration, plan: Plan) -> Bool {
+  every position, mailbox in migration.mailboxes {
+    every wave in plan.waves {
+      if wave.members.has(position) and mailbox.status is not :moved(_) {
+        if mailbox.pin is some(saturday) { wave.saturday == saturday }
       }
     }
   }

@@ -34,6 +34,13 @@ pub fn replan(first: Migration, offered: [Weekend], statuses: [Status]) -> Migra
   Migration { ..first, mailboxes: listed, calendar, is_replan: true }
 }
 
+// The same files, with each of these mailboxes pinned to the Saturday of that week.
+pub fn pinned(take migration: Migration, pins: [(Size, Int)]) -> Migration {
+  var listed = copy migration.mailboxes
+  for (mailbox, week) in pins { listed[mailbox].pin = day(7 * week) }
+  Migration { ..migration, mailboxes: listed }
+}
+
 pub fn link(user: Size, owner: Size, uses: Int) -> Link {
   Link { user, owner, uses: links.UsesPerWeek.units(100 * uses) }
 }
