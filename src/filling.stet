@@ -4,8 +4,8 @@ import ./load { Load }
 import ./network { Network, Tie }
 import ./placement { Placement }
 
-// `pull` is the share of the node's ties, by strength, that lead to placed nodes or to moved
-// mailboxes.
+// `pull` is the share of the node's ties, by strength, that lead to placed nodes, or to moved or
+// pinned mailboxes.
 data Candidate { node: Size, pull: F64, rank: F64 }
 
 fn goes_first(a: Candidate, b: Candidate) -> Bool { (a.pull, a.rank) > (b.pull, b.rank) }
@@ -13,7 +13,7 @@ fn goes_first(a: Candidate, b: Candidate) -> Bool { (a.pull, a.rank) > (b.pull, 
 // Places each waiting node that fits somewhere. The one that's most tied to what's already placed
 // goes next, so a group spreads outward and its close parts land on close weekends.
 pub fn fill(network: Network, edit placement: Placement, scale: Load, edit rng: random.Rng) {
-  var totals = network.nodes().map(node => network.anchor(node).pull.rough())
+  var totals = network.nodes().map(node => network.anchor(node).rough_strength())
   var to_placed = copy totals
   for node, ties in network.ties {
     for tie in ties {

@@ -2,7 +2,7 @@
 // tie stands for all the links between two nodes.
 import graph
 import random
-import ./anchor { Anchor, Announced }
+import ./anchor { Anchor, Announced, Tether }
 import ./cost { Cost }
 import ./groups { Partition }
 import ./load { Load, Measure, amount, are_totals, has_no_negative, share_at }
@@ -55,6 +55,30 @@ pub fn Network.of(migration: Migration) -> Network {
     migration.mailboxes.filter(mailbox => not mailbox.has_moved()).map(mailbox => mailbox.load)
   if anchors.all(anchor => anchor == no_anchor) { anchors = [] }
   Network { loads, ties, anchors }
+}
+
+// Takes any open weekend that each node is pinned to. The result has just the other nodes, in the
+// same order, so nothing that the search does can move a pinned one.
+pub fn Network.around(take self, pins: [Size?]) -> Network {
+  free = @nodes().filter(node => pins[node] is none)
+  if free.size == @size() { return self }
+
+  var number_of: List<Size> = List.filled(@size(), 0)
+  for number, node in free { number_of[node] = number }
+
+  var ties = List.filled(free.size, List<Tie>()), anchors = free.map(node => copy @anchor(node))
+  for number, node in free {
+    for Tie { other, strength } in @ties[node] {
+      if pins[other] is some(weekend) {
+        anchors[number].add_tether(Tether { weekend, strength })
+      } else {
+        ties[number].push(Tie { other: number_of[other], strength })
+      }
+    }
+  }
+
+  if anchors.all(anchor => anchor == no_anchor) { anchors = [] }
+  Network { loads: free.map(node => @loads[node]), ties, anchors }
 }
 
 pub fn Network.size(self) -> Size { @loads.size }

@@ -13,6 +13,17 @@ test "merging adds up loads and ties, and drops the ties inside a part" {
   expect merged.ties == [[Tie { other: 1, strength }], [Tie { other: 0, strength }]]
 }
 
+test "ties to pinned nodes become tethers, which merging adds up" {
+  network = two_pairs().around([none, 5, none, 7])
+  expect network.loads.map(load => load.bytes) == [1, 3] and network.ties == [[], []]
+  expect network.anchor(0).tethers.map(each => (each.weekend, each.strength.uses))
+    == [(5, 900), (7, 200)]
+  expect network.merged(Partition.by_label([0, 0])).anchor(0).tethers == [
+    Tether { weekend: 5, strength: Cost { uses: 1000, unused_weeks: 1 } },
+    Tether { weekend: 7, strength: Cost { uses: 1100 } },
+  ]
+}
+
 test "clusters follow the strong ties, as far as they're allowed" (seed: u8) {
   var rng = random.new(seed)
   roomy = Load { bytes: 100, tickets: 100 }

@@ -87,6 +87,10 @@ pub fn Placement.move(edit self, network: Network, node: Size, weekend: Size) {
 pub fn Placement.cost_on(self, ties: [Tie], anchor: Anchor, weekend: Size) -> Cost {
   var cost = anchor.pull.times(@weeks[weekend])
   if not anchor.announced.is_empty() { cost = cost.plus(anchor.changes_on(weekend)) }
+  for tether in anchor.tethers {
+    cost = cost.plus(tether.strength.times((@weeks[weekend] - @weeks[tether.weekend]).abs()))
+  }
+
   for tie in ties {
     if @spots[tie.other] is :on(theirs) {
       cost = cost.plus(tie.strength.times((@weeks[weekend] - @weeks[theirs]).abs()))
@@ -140,9 +144,18 @@ fn Placement.median_weekend(self, ties: [Tie], anchor: Anchor) -> Size {
     total = total.plus(tie.strength)
   }
 
+  for tether in anchor.tethers {
+    (low, high) = (min(low, tether.weekend), max(high, tether.weekend))
+    total = total.plus(tether.strength)
+  }
+
   while low < high {
     middle = (low + high) / 2
     var so_far = anchor.pull
+    for tether in anchor.tethers {
+      if tether.weekend <= middle { so_far = so_far.plus(tether.strength) }
+    }
+
     for tie in ties {
       if @spots[tie.other] is :on(theirs) and theirs <= middle {
         so_far = so_far.plus(tie.strength)

@@ -38,18 +38,27 @@ test "the cost, the room and the best weekend are as if worked out afresh" (
   }
 }
 
-test "the cost and the best weekend count changed dates, and links to moved mailboxes" (
+test "the cost and the best weekend count changed dates, and links to moved or pinned mailboxes" (
   drawn: Drawn,
   earlier: DrawnEarlier,
+  pinned: List<(Position, WeekendPosition)>,
   moves: List<(Position, WeekendPosition)>,
 ) {
   migration = drawn.replan(earlier)
-  (left, calendar) = (migration.left_to_move(), migration.calendar)
-  if left.is_empty() or calendar.open.is_empty() { return }
+  (unmoved, calendar) = (migration.left_to_move(), migration.calendar)
+  if unmoved.is_empty() or calendar.open.is_empty() { return }
 
-  network = Network.of(migration)
-  var placement = Placement(network, calendar.open)
   var weekend_of = migration.earlier_weekends().map(at => at else 0)
+  var pins: List<Size?> = List.filled(unmoved.size, none)
+  for (position, weekend_position) in pinned.first_items(unmoved.size - 1) {
+    (at, pin) = (position % unmoved.size, weekend_position % calendar.open.size)
+    pins[at] = pin
+    weekend_of[unmoved[at]] = calendar.past + pin
+  }
+
+  left = unmoved.filter(mailbox => unmoved.find(mailbox) is some(at) and pins[at] is none)
+  network = Network.of(migration).around(pins)
+  var placement = Placement(network, calendar.open)
   for node, mailbox in left {
     placement.put(network, node, 0)
     weekend_of[mailbox] = calendar.past

@@ -25,6 +25,11 @@ pub fn Roster.of(network: Network, placement: Placement) -> Roster {
       stake = Cost.of_changed_dates(each.count).rough()
       looseness[node] += if each.weekend == weekend { -stake } else { stake }
     }
+
+    for tether in anchor.tethers {
+      stake = tether.strength.rough()
+      looseness[node] += if tether.weekend == weekend { -stake } else { stake }
+    }
   }
 
   // Trying a move takes time for each tie, so an inbox that everyone uses is seldom worth picking.
