@@ -98,6 +98,12 @@ pub fn Calendar.position_of(self, date: Date) -> Size? {
   if @saturdays.get(at) == date { at } else { none }
 }
 
+// Where a date is among the open weekends.
+pub fn Calendar.open_position_of(self, date: Date) -> Size? {
+  at = try @position_of(date)
+  Size.of(at - @past)
+}
+
 // Whether a mailbox can be on the Saturday at this position, if room and links are no object.
 pub fn Calendar.admits(self, mailbox: Mailbox, at: Size) -> Bool {
   claim if mailbox.status is not :moved(_) {

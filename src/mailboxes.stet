@@ -23,6 +23,11 @@ pub fn Mailbox.earlier_date(self) -> Date? {
   }
 }
 
+// A pin asks nothing of a mailbox that has moved.
+pub fn Mailbox.pin_left(self) -> Date? {
+  if @has_moved() { none } else { @pin }
+}
+
 // What it still asks of a weekend.
 pub fn Mailbox.load_left(self) -> Load {
   claim result == if @status is :new | :announced(_) { @load } else { Load {} }

@@ -56,6 +56,19 @@ pub fn Migration.earlier_weekends(self) -> List<Size?> {
   @mailboxes.map(mailbox => @calendar.position_of(try mailbox.earlier_date()))
 }
 
+// For each mailbox that's left to move, the position of its pin among the open weekends, if it's
+// there.
+pub fn Migration.open_pins(self) -> List<Size?> {
+  @mailboxes.map(mailbox => @calendar.open_position_of(try mailbox.pin_left()))
+}
+
+// The mailboxes that are left to move, and are pinned to a weekend that isn't open.
+pub fn Migration.closed_pins(self) -> List<Mailbox> {
+  @mailboxes.filter(
+    mailbox => mailbox.pin_left() is some(pin) and @calendar.open_position_of(pin) is none
+  )
+}
+
 pub fn Migration.has_both_ends_moved(self, link: Link) -> Bool {
   @mailboxes[link.user].has_moved() and @mailboxes[link.owner].has_moved()
 }

@@ -93,6 +93,11 @@ pub fn Network.has_announced_dates(self) -> Bool {
   @anchors.any(anchor => not anchor.announced.is_empty())
 }
 
+// The latest weekend that any node is tethered to.
+pub fn Network.last_tether(self) -> Size? {
+  @anchors.flat_map(anchor => anchor.tethers.map(tether => tether.weekend)).max()
+}
+
 // Nodes share a part if any chain of ties joins them.
 pub fn Network.components(self) -> Partition { @joined_by(_ => true) }
 

@@ -1,5 +1,6 @@
 // Makes a plan, or says what stands in its way.
 import ./backlog { Backlog }
+import ./bookings { Bookings, Conflict }
 import ./calendar { Calendar, shortfall }
 import ./exhausting
 import ./groups { Group, Partition }
@@ -17,8 +18,9 @@ pub type Obstacle =
   | no_weekends
   | too_big(List<Group>)  // These bundles fit no weekend.
   | short_by(Load)        // All the weekends together offer this much too little.
-  | no_fit                // Every arrangement was tried.
-  | none_found            // The search gave up, so there may be a plan.
+  | pins(Conflict)
+  | no_fit      // Every arrangement was tried.
+  | none_found  // The search gave up, so there may be a plan.
 
 // This is a second or two of work.
 const max_packing_steps = 200_000_000
@@ -273,8 +275,9 @@ fn without_announced_dates(migration: Migration, tries: Int) -> List<Size>? {
 
 // Takes a weekend for each mailbox that keeps the rules, and brings linked mailboxes together.
 fn refined(migration: Migration, weekend_of: [Size], tries: Int) -> List<Size> {
-  backlog = Backlog(migration, groups.by_essential_link(migration))
-  var search = Search(backlog.network, migration.calendar)
+  bundles = groups.by_essential_link(migration)
+  backlog = Backlog(migration, bundles, Bookings.of(migration, bundles.groups(migration)))
+  var search = Search(backlog.network, backlog.open)
   var placement = backlog.placed(migration, weekend_of)
   search.refine(edit placement, tries)
   backlog.weekends(migration, placement)
@@ -342,11 +345,14 @@ fn choose_weekends(
   proof impossibility.totals_add_up(totals, migration.loads_left(), bundles.part_of, :tickets)
   if plain_obstacle(parts, migration.calendar) is some(obstacle) { fail obstacle }
 
-  backlog = Backlog(migration, bundles)
-  var search = Search(backlog.network, migration.calendar)
+  booked = Bookings.of(migration, parts)
+  if booked.conflict(migration, parts) is some(conflict) { fail Obstacle.pins(conflict) }
+
+  backlog = Backlog(migration, bundles, booked)
+  var search = Search(backlog.network, backlog.open)
   start = known.map(plan => backlog.placed(migration, plan.weekend_of))
   var placement = search.best_attempt(start) else {
-    packed = pack(parts.map(part => part.left), migration.calendar)
+    packed = pack(booked.loads_left(parts), booked.room)
     backlog.placed(migration, bundles.part_of.map(part => migration.calendar.past + packed[part]))
   }
 
@@ -356,12 +362,11 @@ fn choose_weekends(
 
 // The last resort, for limits so tight that following the links finds no fit. Returns an open
 // weekend for each load.
-fn pack(loads: [Load], calendar: Calendar) -> List<Size> {
+fn pack(loads: [Load], limits: [Load]) -> List<Size> {
   proved require has_no_negative(loads)
   claim if fails { fails :no_fit or fails :none_found }
-  claim if fails :no_fit { has_no_packing(loads, calendar.limits()) }
+  claim if fails :no_fit { has_no_packing(loads, limits) }
 
-  limits = calendar.open.map(weekend => weekend.limit)
   match packing.pack(loads, limits, max_packing_steps) {
     :packed(weekends) => weekends
     :impossible => fail Obstacle.no_fit

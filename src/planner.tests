@@ -3,7 +3,7 @@ import ./calendar { Weekend }
 import ./links { Link }
 import ./mailboxes
 import ./model
-import ./samples { Amount, Drawn, DrawnEarlier, Position, day, essential, link, weekend }
+import ./samples { Amount, Drawn, DrawnEarlier, DrawnPins, Position, day, essential, link, weekend }
 
 // For each mailbox, the position of its weekend.
 fn weekends_in(plan: Plan, mailbox_count: Size) -> List<Size> {
@@ -285,8 +285,8 @@ test "for 120 mailboxes, the search beats the plan that the company was built ar
   expect 100 * lost <= 85 * known_lost
 }
 
-// A replan gets the best plan, or a refusal if there's none. The search alone finds a plan too.
-fn check_replan(migration: Migration) {
+// It gets the best plan, or a refusal if there's none. The search alone finds a plan too.
+fn check_best(migration: Migration) {
   best = model.best_score(migration) else {
     expect make_plan(migration) fails Obstacle(obstacle) and obstacle is not :none_found
     return
@@ -299,13 +299,13 @@ fn check_replan(migration: Migration) {
 }
 
 test "what's left of a small company gets the best plan" (drawn: Drawn, earlier: DrawnEarlier) {
-  check_replan(drawn.replan(earlier))
+  check_best(drawn.replan(earlier))
 }
 
 test "what's left of a small company gets the best plan, in cases that don't change" {
   set_time_limit(120s)
   for seed in 0..3000 {
-    check_replan(Drawn.from_seed(seed).replan(DrawnEarlier.from_seed(seed)))
+    check_best(Drawn.from_seed(seed).replan(DrawnEarlier.from_seed(seed)))
   }
 }
 
@@ -319,7 +319,7 @@ test "8 mailboxes get the best plan, however many have moved" (drawn: Drawn, use
   first = Migration { ..usual, mailboxes: usual.mailboxes + moved, links }
   statuses: List<mailboxes.Status> =
     List.filled_by(count + 20, at => if at < count { :new } else { :moved(day(-7 - 7 * (at % 2))) })
-  check_replan(samples.replan(first, drawn.offered(), statuses))
+  check_best(samples.replan(first, drawn.offered(), statuses))
 }
 
 test "a group is cut sooner than have it wait, if part of it uses a moved mailbox" {
@@ -388,4 +388,62 @@ test "if every announced date is withdrawn, the plan is the one that a first run
     postponed = samples.replan(first, drawn.offered(), statuses)
     expect search_plan(postponed).weekend_of == search_plan(first).weekend_of
   }
+}
+
+test "a small company gets the best plan that keeps its pins" (
+  drawn: Drawn,
+  earlier: DrawnEarlier?,
+  pins: DrawnPins,
+) {
+  check_best(drawn.with_options(earlier, pins))
+}
+
+fn pinned_case(seed: Int) -> Migration {
+  earlier: DrawnEarlier? = if seed % 3 == 0 { DrawnEarlier.from_seed(seed) } else { none }
+  Drawn.from_seed(seed).with_options(earlier, DrawnPins.from_seed(seed))
+}
+
+test "a small company gets the best plan that keeps its pins, in cases that don't change" {
+  set_time_limit(120s)
+  for seed in 0..6000 { check_best(pinned_case(seed)) }
+}
+
+test "no single move around the pins would lose fewer uses" (drawn: Drawn, pins: DrawnPins) {
+  migration = drawn.with_options(none, pins)
+  if model.best_score(migration) is none { return }
+
+  expect_no_better_move(migration, search_plan(migration))
+}
+
+test "8 mailboxes get the best plan, however many others are pinned" (
+  drawn: Drawn,
+  uses: [Amount; 20],
+) {
+  usual = drawn.migration()
+  (count, open) = (usual.mailboxes.size, usual.calendar.open)
+  if count == 0 or open.is_empty() { return }
+
+  // They come first, so that the model doesn't try them for each plan.
+  pinned = List.filled_by(20, at => mailboxes.Mailbox {
+    name: "p{at}",
+    load: Load {},
+    pin: open[at % open.size].saturday,
+  })
+
+  links = usual.links.map(each => Link { ..each, user: each.user + 20, owner: each.owner + 20 })
+    + List.filled_by(20, at => link(20 + at % count, at, uses[at] / 4))
+  check_best(Migration { ..usual, mailboxes: pinned + usual.mailboxes, links })
+}
+
+test "a pin holds whoever essential links join to it, whatever that loses" {
+  links = [essential(0, 1), essential(2, 1), link(2, 3, 900)]
+  first = samples.migration([1; 4], links, [weekend(0, 9, 9), weekend(50, 9, 9)])
+  expect make_plan(samples.pinned(first, [(0, 0), (3, 50)])).weekend_of == [0, 0, 0, 1]
+  expect make_plan(samples.pinned(first, [(0, 0), (2, 50)])) fails :pins(:torn(_))
+}
+
+test "pins may fill a weekend to the byte, and no further" {
+  first = samples.migration([5, 5, 1], [], [weekend(0, 10, 9), weekend(1, 10, 9)])
+  expect make_plan(samples.pinned(first, [(0, 0), (1, 0)])).weekend_of == [0, 0, 1]
+  expect make_plan(samples.pinned(first, [(0, 1), (1, 1), (2, 1)])) fails :pins(:overfull(_))
 }

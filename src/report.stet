@@ -1,12 +1,14 @@
 // Puts a plan, or the reason that there's none, into words.
 import printf
 import unicode
+import ./bookings { Conflict, Overfull }
 import ./calendar { Calendar, Weekend }
 import ./changes { Change }
 import ./cuts { Cut }
 import ./groups { Group }
 import ./links { Link }
 import ./load { Load }
+import ./mailboxes { Mailbox }
 import ./migration { Migration }
 import ./plan { Outage, Plan, Wave }
 import ./planner { Obstacle }
@@ -183,6 +185,7 @@ fn obstacle_section(migration: Migration, obstacle: Obstacle) -> Text {
       No plan: all the open weekends together are short by {excess_text(load)}.
       Offer another weekend, or raise a limit.
       """
+    :pins(conflict) => "No plan: {conflict_text(migration, conflict)}"
     :no_fit => """
       No plan: no arrangement of the mailboxes fits the weekends' limits.
       Offer another weekend, or raise a limit.
@@ -194,13 +197,60 @@ fn obstacle_section(migration: Migration, obstacle: Obstacle) -> Text {
   }
 }
 
+fn conflict_text(migration: Migration, conflict: Conflict) -> Text {
+  match conflict {
+    :closed => "these mailboxes are pinned to weekends that aren't open.\n"
+      + migration.closed_pins().map(mailbox => closed_line(migration.calendar, mailbox)).join("")
+      + "Change these pins, or open those weekends."
+    :torn(bundles) => "these can't be split, and are pinned to different weekends.\n"
+      + bundles.map(bundle => torn_lines(migration, bundle)).join("")
+      + "Change a pin, or mark fewer links as essential."
+    :overfull(weekends) => "more is pinned to these weekends than they can take.\n"
+      + weekends.map(weekend => overfull_lines(migration, weekend)).join("")
+      + "Raise their limits, or change some pins."
+  }
+}
+
+fn closed_line(calendar: Calendar, mailbox: Mailbox) -> Text {
+  pin = mailbox.pin else panic("it's listed for its pin")
+  why = if calendar.saturdays[..calendar.past].last() is some(last) and pin <= last {
+    "isn't after the last move, on {last}"
+  } else if calendar.closed.any(weekend => weekend.saturday == pin) {
+    "is blacked out"
+  } else {
+    "isn't offered"
+  }
+
+  "  {mailbox.name} is pinned to {pin}, which {why}\n"
+}
+
+fn torn_lines(migration: Migration, bundle: Group) -> Text {
+  var text = "  {group_title(migration, bundle)}\n"
+  for member in bundle.members {
+    mailbox = migration.mailboxes[member]
+    if mailbox.pin is some(pin) { text += "    {mailbox.name} is pinned to {pin}\n" }
+  }
+
+  text + essential_lines(migration, bundle)
+}
+
+fn overfull_lines(migration: Migration, weekend: Overfull) -> Text {
+  rows: List<List<Text>> = weekend.members.map(member => {
+    mailbox = migration.mailboxes[member]
+    why = if mailbox.pin is none { "held by an essential link" } else { "pinned" }
+    [mailbox.name, size_text(mailbox.load.bytes), count_tickets(mailbox.load.tickets), why]
+  })
+
+  "  {weekend.saturday} is short by {excess_text(weekend.short_by)}.\n"
+    + indented_table(rows.sorted_by(row => row[0].lower_ascii()), [:left, :right], 4)
+}
+
 fn stranded_line(migration: Migration, link: Link) -> Text {
   (user, owner) = (migration.mailboxes[link.user], migration.mailboxes[link.owner])
   moved = if user.has_moved() { user.name } else { owner.name }
   "  {user.name} uses {owner.name} ({uses_text(link)} a week), and only {moved} has moved\n"
 }
 
-// The essential links are listed least used first, as those are the likeliest to be given up.
 fn too_big_lines(migration: Migration, bundle: Group) -> Text {
   closest = migration.calendar.open.min_by(
     weekend => bundle.load.beyond(weekend.limit).share_of(bundle.load)
@@ -208,6 +258,12 @@ fn too_big_lines(migration: Migration, bundle: Group) -> Text {
   var text = "  {group_title(migration, bundle)}\n"
   text += "    The closest fit is {closest.saturday}, which is short by "
   text += "{excess_text(bundle.load.beyond(closest.limit))}.\n"
+  text + essential_lines(migration, bundle)
+}
+
+// They're listed least used first, as those are the likeliest to be given up.
+fn essential_lines(migration: Migration, bundle: Group) -> Text {
+  var text = ""
   for link in bundle.links.filter(each => each.is_essential).sorted_by(each => each.uses) {
     text += "    Essential: {migration.mailboxes[link.user].name} uses "
     text += "{migration.mailboxes[link.owner].name} ({uses_text(link)} a week)\n"

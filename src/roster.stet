@@ -33,7 +33,7 @@ pub fn Roster.of(network: Network, placement: Placement) -> Roster {
   }
 
   // Trying a move takes time for each tie, so an inbox that everyone uses is seldom worth picking.
-  many_ties = 20 * (1 + network.ties.sum(ties => ties.size) / network.size())
+  many_ties = 20 * (1 + network.ties.sum(ties => ties.size) / max(network.size(), 1))
   for node, ties in network.ties {
     if ties.size > many_ties { looseness[node] = Int.min_value() }
   }

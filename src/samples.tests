@@ -204,3 +204,35 @@ pub fn DrawnEarlier.from_seed(seed: Int) -> DrawnEarlier {
   for edit row in rows { row = DrawnRow { kind: rng.below(6), date: rng.below(9) } }
   DrawnEarlier { rows, mix: rng.below(6), has_leaver: rng.chance(0.3) }
 }
+
+pub data DrawnPin { turn: Small, date: Amount }
+
+// A pin for each drawn mailbox. `mix` picks how many of them are used.
+pub data DrawnPins { pins: [DrawnPin; 8], mix: Small }
+
+// Of every 6 mailboxes, about this many are pinned.
+const pinned_shares = [1, 2, 1, 3, 2, 6]
+
+// Most pins are for a weekend that's `offered`, and the rest for the one before the first.
+pub fn DrawnPins.added_to(self, migration: Migration, offered: [Weekend]) -> Migration {
+  var listed = copy migration.mailboxes
+  for at, edit mailbox in listed {
+    DrawnPin { turn, date } = @pins[at]
+    if (turn + at) % 6 >= pinned_shares[@mix] { continue }
+    mailbox.pin = if date == 8 { day(-7) } else { offered[date % offered.size].saturday }
+  }
+
+  Migration { ..migration, mailboxes: listed }
+}
+
+pub fn DrawnPins.from_seed(seed: Int) -> DrawnPins {
+  var rng = random.new(seed + 2_000_000), pins = [DrawnPin { turn: 0, date: 0 }; 8]
+  for edit pin in pins { pin = DrawnPin { turn: rng.below(6), date: rng.below(9) } }
+  DrawnPins { pins, mix: rng.below(6) }
+}
+
+// A first plan or a replan, with any pins.
+pub fn Drawn.with_options(self, earlier: DrawnEarlier?, pins: DrawnPins?) -> Migration {
+  unpinned = if earlier is some(rows) { @replan(rows) } else { @migration() }
+  if pins is some(drawn) { drawn.added_to(unpinned, @offered()) } else { unpinned }
+}

@@ -2,7 +2,7 @@
 // larger clusters, places those, and then takes them apart again, so that only the clusters that
 // don't fit are cut, and at the ties that were the last to be merged, which are the weakest.
 import random
-import ./calendar { Calendar, shortfall }
+import ./calendar { Weekend, shortfall }
 import ./exhausting
 import ./filling
 import ./groups { Partition }
@@ -23,18 +23,18 @@ const max_fruitless_refinements = 128
 pub type Search {
   network: Network,
   linked: Partition,
-  calendar: Calendar,
+  open: List<Weekend>,
   total: Load,
   has_dates: Bool,
   rng: random.Rng,
 }
 
-pub fn Search.new(take network: Network, take calendar: Calendar) -> Search {
+pub fn Search.new(take network: Network, take open: List<Weekend>) -> Search {
   total = load.total(network.loads)
   has_dates = network.has_announced_dates()
 
   // The seed is fixed, so that the same files always give the same plan.
-  Search { linked: network.components(), network, calendar, total, has_dates, rng: random.new(1) }
+  Search { linked: network.components(), network, open, total, has_dates, rng: random.new(1) }
 }
 
 // Returns the best of `known` and several attempts. An attempt that leaves something without room
@@ -95,7 +95,7 @@ fn Search.mend_unused_ties(edit self, edit placement: Placement) {
     var trial = copy best
     for piece in uncut { _ = trial.lift(network, piece) }
     settle(network, edit trial, @total, @total, edit @rng)
-    if not squeezing.squeeze_in(network, edit trial, @calendar.open, @total, edit @rng) { continue }
+    if not squeezing.squeeze_in(network, edit trial, @open, @total, edit @rng) { continue }
     settle(network, edit trial, @total, @total, edit @rng)
     if trial.score() < best.score() { best = trial }
   }
@@ -103,9 +103,10 @@ fn Search.mend_unused_ties(edit self, edit placement: Placement) {
   placement = best.unmerged(pieces)
 }
 
-// Bisects for the fewest weekends that cost no more.
+// Bisects for the fewest weekends that cost no more. No plan ends before a pin, and a tether's cost
+// can't be worked out without its weekend.
 fn Search.finish_sooner(edit self, edit placement: Placement) {
-  var too_few = 0, enough = placement.weekends_needed()
+  var too_few = @network.last_tether() else 0, enough = placement.weekends_needed()
   while too_few + 1 < enough {
     count = (too_few + enough) / 2
     if @squeezed_into(count, placement) is some(sooner) and sooner.cost <= placement.cost {
@@ -119,7 +120,7 @@ fn Search.finish_sooner(edit self, edit placement: Placement) {
 
 // Fits a placement into the first `count` weekends, without cutting any group further.
 fn Search.squeezed_into(edit self, count: Size, placement: Placement) -> Placement? {
-  weekends = @calendar.open[..count]
+  weekends = @open[..count]
   if shortfall(@total, weekends) != Load {} { return none }
 
   pieces =
@@ -129,7 +130,7 @@ fn Search.squeezed_into(edit self, count: Size, placement: Placement) -> Placeme
   filling.fill(network, edit coarse, @total, edit @rng)
   if not squeezing.squeeze_in(network, edit coarse, weekends, @total, edit @rng) { return none }
 
-  coarse.within(network, @calendar.open).unmerged(pieces)
+  coarse.within(network, @open).unmerged(pieces)
 }
 
 // Moves whole waves first, and then ever smaller clusters within them.
@@ -153,7 +154,7 @@ fn on_waves(network: Network, edit placement: Placement, change: fn(Network, edi
 
 // A tiny network needs few rounds, and a large one can afford few if the search is to take seconds.
 fn Search.rounds(self) -> Int {
-  size = @network.size() + @network.ties.sum(ties => ties.size) + @calendar.open.size
+  size = @network.size() + @network.ties.sum(ties => ties.size) + @open.size
   max(min(size, 2_000_000 / size), 4)
 }
 
@@ -163,25 +164,23 @@ type Turn = large_group | oversized_group | small_group
 
 fn Search.attempt(edit self, round: Int) -> Placement? {
   // Attempts differ in how large a cluster may grow, from a whole weekend to an eighth of one.
-  limit = @calendar.open[@rng.below(@calendar.open.size)].limit
+  limit = @open[@rng.below(@open.size)].limit
   divisor = 1 << (round % 4)
   cap = Load { bytes: limit.bytes / divisor, tickets: limit.tickets / divisor }
   turns = @network.merged(@linked).loads.map(load => if load.fits(cap) {
     Turn.small_group
-  } else if @calendar.has_room_for(load) {
+  } else if @open.any(weekend => load.fits(weekend.limit)) {
     Turn.large_group
   } else {
     Turn.oversized_group
   })
 
-  var placement = Placement(@network, @calendar.open)
+  var placement = Placement(@network, @open)
 
   // Every other attempt starts from the announced dates, and each size of cluster gets both kinds.
   if @has_dates and (round + round / 4) % 2 == 0 {
     repairing.restore(@network, edit placement, @total, edit @rng)
-    if not squeezing.squeeze_in(@network, edit placement, @calendar.open, @total, edit @rng) {
-      return none
-    }
+    if not squeezing.squeeze_in(@network, edit placement, @open, @total, edit @rng) { return none }
   }
 
   for turn in Turn.all {
@@ -200,7 +199,7 @@ fn Search.attempt(edit self, round: Int) -> Placement? {
     )
   }
 
-  fits = squeezing.squeeze_in(@network, edit placement, @calendar.open, @total, edit @rng)
+  fits = squeezing.squeeze_in(@network, edit placement, @open, @total, edit @rng)
   if not fits { return none }
 
   @refine_once(edit placement)
