@@ -28,6 +28,11 @@ pub fn Mailbox.pin_left(self) -> Date? {
   if @has_moved() { none } else { @pin }
 }
 
+// One that has moved on another weekend isn't called pinned, as that would pass for its pin.
+pub fn Mailbox.is_pinned(self) -> Bool {
+  if @status is :moved(saturday) { @pin == saturday } else { @pin is not none }
+}
+
 // What it still asks of a weekend.
 pub fn Mailbox.load_left(self) -> Load {
   claim result == if @status is :new | :announced(_) { @load } else { Load {} }
@@ -48,7 +53,7 @@ pub fn Directory.find(self, name: Str) -> Size? { try @position_by_key.get(unico
 
 // The total is checked here, so that no sum of mailboxes can overflow later.
 pub fn parse(text: Str) -> Directory {
-  columns = sheet.Columns { required: ["mailbox", "size"], optional: ["tickets"] }
+  columns = sheet.Columns { required: ["mailbox", "size"], optional: ["tickets", "pinned"] }
   rows = sheet.rows(text, columns)
   var directory = Directory { mailboxes: [], position_by_key: Map() }, total = Load {}
   for position, row in rows {
@@ -69,7 +74,8 @@ pub fn parse(text: Str) -> Directory {
 fn parse_mailbox(row: sheet.Row) -> Mailbox {
   name = parse_name(row)
   tickets = if row.text("tickets").is_empty() { 1 } else { row.count("tickets") }
-  Mailbox { name, load: Load { bytes: row.bytes("size"), tickets } }
+  pin: Date? = if row.text("pinned").is_empty() { none } else { row.saturday("pinned") }
+  Mailbox { name, load: Load { bytes: row.bytes("size"), tickets }, pin }
 }
 
 pub fn parse_name(row: sheet.Row) -> Str {

@@ -30,3 +30,17 @@ expect parse("mailbox,size\nann,5000PB\nbo,5000PB") fails sheet.Mistake {
   line: 3,
   message: "the mailboxes add up to more than can be counted",
 }
+
+test "a pin is empty or a Saturday" {
+  pins = parse("mailbox,size,pinned\nann,1B, 2027-03-06 \nbo,1B,\ncy,1B, ").mailboxes
+    .map(mailbox => mailbox.pin)
+  expect pins == [Date.read("2027-03-06"), none, none]
+
+  expect parse("mailbox,size,pinned\nann,1B,\nbo,1B,2027-03-05") fails sheet.Mistake {
+    line: 3,
+    message: "pinned should be a Saturday, but is \"2027-03-05\"",
+  }
+
+  cell = each("yes", "no", "0", "2027-3-6", "20270306", "2027-02-34", "2027-03-06T00:00", "6/3/27")
+  expect parse("mailbox,size,pinned\nann,1B,{cell}") fails sheet.Mistake { line: 2, .. }
+}

@@ -17,7 +17,7 @@ claim never uses Random
 
 // Divides mailboxes into migration weekends, keeping people with the mailboxes that they use.
 data Options {
-  mailboxes: cli.File,   // CSV: mailbox, size, and optionally tickets
+  mailboxes: cli.File,   // CSV: mailbox, size, and optionally tickets and pinned
   links: cli.File,       // CSV: user, mailbox, uses_per_week, and optionally essential and access
   weekends: cli.File,    // CSV: from, transfer, help_desk, and optionally to
   blackouts: cli.File?,  // CSV: from, and optionally to and reason

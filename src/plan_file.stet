@@ -33,9 +33,7 @@ pub fn parse(text: Str, directory: Directory) -> Earlier {
     }
 
     line_by_key[key] = row.line
-    saturday = row.date("weekend")
-    if saturday.weekday() != 6 { fail row.expected("weekend", "a Saturday") }
-
+    saturday = row.saturday("weekend")
     has_moved = row.flag("moved")
     if directory.find(name) is some(position) {
       earlier.mailboxes[position].status = if has_moved {

@@ -72,11 +72,14 @@ fn wave_section(migration: Migration, number: Int, wave: Wave) -> Text {
     text += " (moved)\n  {totals}\n"
   }
 
-  text + indented_table(
-    wave.by_name(migration).map(mailbox => [mailbox.name, size_text(mailbox.load.bytes)]),
-    [:left, :right],
-    4,
-  )
+  rows = wave.by_name(migration).map(mailbox => wave_row(mailbox))
+  text + indented_table(rows, [:left, :right], 4)
+}
+
+fn wave_row(mailbox: Mailbox) -> List<Text> {
+  var cells: List<Text> = [mailbox.name, size_text(mailbox.load.bytes)]
+  if mailbox.is_pinned() { cells.push("pinned") }
+  cells
 }
 
 fn cuts_section(migration: Migration, plan: Plan, all_cuts: [Cut]) -> Text {
@@ -91,6 +94,8 @@ fn cuts_section(migration: Migration, plan: Plan, all_cuts: [Cut]) -> Text {
   for cut in all_cuts {
     reason = if cut.is_too_big {
       "Too big for any weekend"
+    } else if cut.group.members.any(member => migration.mailboxes[member].is_pinned()) {
+      "Fixed dates or a lack of room split it"
     } else if migration.is_replan {
       "Earlier dates or a lack of room split it"
     } else {

@@ -90,6 +90,12 @@ pub fn Row.date(self, column: Str) -> time.Date {
   time.Date.read(@text(column)) else fail @expected(column, "a date such as 2027-03-06")
 }
 
+pub fn Row.saturday(self, column: Str) -> time.Date {
+  day = @date(column)
+  if day.weekday() != 6 { fail @expected(column, "a Saturday") }
+  day
+}
+
 // Any other word is refused, since taking it for "no" could split an essential link, or move a
 // mailbox twice.
 pub fn Row.flag(self, column: Str) -> Bool {
