@@ -3,7 +3,7 @@ import server/scenarios {
   CommandResult, check_all_or_nothing, read_file_bytes, run_command, set_disk_fault, write_file,
 }
 import ./printouts
-import ./samples { Drawn, DrawnEarlier }
+import ./samples { Drawn, DrawnEarlier, DrawnPins }
 
 const files = "m.csv l.csv w.csv"
 
@@ -929,15 +929,13 @@ test "a moved mailbox is only called pinned if it moved on that weekend" with sc
 }
 
 // Writes the case's files, runs the command, and returns all that it printed, once that's checked.
-fn check_drawn(drawn: Drawn, earlier: DrawnEarlier? = none) -> Text {
-  migration = if earlier is some(rows) { drawn.replan(rows) } else { drawn.migration() }
-  write_file(
-    "m.csv",
-    csv_of(
-      "mailbox,size,tickets",
-      migration.mailboxes.map(each => "{each.name},{each.load.bytes}B,{each.load.tickets}"),
-    ),
-  )
+fn check_drawn(drawn: Drawn, earlier: DrawnEarlier? = none, pins: DrawnPins? = none) -> Text {
+  migration = drawn.with_options(earlier, pins)
+  write_file("m.csv", csv_of("mailbox,size,tickets,pinned", migration.mailboxes.map(each => {
+    pin = if each.pin is some(saturday) { "{saturday}" } else { "" }
+    "{each.name},{each.load.bytes}B,{each.load.tickets},{pin}"
+  })))
+
   write_file(
     "l.csv",
     csv_of("user,mailbox,uses_per_week,essential,access", migration.links.map(link => {
@@ -980,7 +978,7 @@ fn check_drawn(drawn: Drawn, earlier: DrawnEarlier? = none) -> Text {
     expect scenarios.read_file("plan.csv") == saved
   } else {
     expect outcome.exit_code == 1 and outcome.stdout == "" and saved == rows
-    printouts.check_refusal(migration, outcome.stderr)
+    printouts.check_refusal(migration, drawn.offered(), outcome.stderr)
   }
 
   outcome.stdout + outcome.stderr
@@ -1052,6 +1050,43 @@ test "every kind of line in a replan is read back, in cases that don't change" w
       "Essential:",
       "together are short",
       "would have to be cut",
+    ] {
+      expect printed.contains(phrase)
+    }
+  })
+}
+
+test "every line is right for files with pins" (
+  drawn: Drawn,
+  earlier: DrawnEarlier?,
+  pins: DrawnPins,
+) with scenarios {
+  with_tool(() => { _ = check_drawn(drawn, earlier, pins) })
+}
+
+test "every kind of line about pins is read back, in cases that don't change" with scenarios {
+  set_time_limit(120s)
+  with_tool(() => {
+    var printed = ""
+    for seed in 0..900 {
+      earlier: DrawnEarlier? = if seed % 3 == 0 { DrawnEarlier.from_seed(seed) } else { none }
+      printed += check_drawn(Drawn.from_seed(seed), earlier, DrawnPins.from_seed(seed))
+    }
+
+    for phrase in [
+      " B  pinned\n",
+      "Fixed dates or a lack of room",
+      "Earlier dates or a lack of room",
+      "No weekend had enough room left",
+      "No plan: these mailboxes are pinned",
+      "Also, these mailboxes are pinned",
+      "which isn't offered",
+      "which is blacked out",
+      "which isn't after the last move",
+      "pinned to different weekends",
+      "than they can take",
+      "held by an essential link",
+      "change what's pinned",
     ] {
       expect printed.contains(phrase)
     }

@@ -66,6 +66,10 @@ fn Reading.date_of(self, mailbox: Size) -> Date {
   @migration.calendar.saturdays[@weekend_of[mailbox]]
 }
 
+fn Reading.is_on_pin(self, mailbox: Size) -> Bool {
+  @migration.mailboxes[mailbox].pin == @date_of(mailbox)
+}
+
 fn Reading.members_on(self, saturday: Date) -> List<Size> {
   everyone: List<Size> = List.filled_by(@weekend_of.size, each => each)
   everyone.filter(each => @date_of(each) == saturday)
@@ -128,9 +132,11 @@ fn Reading.wave_lists(self) -> List<Text> {
       )
     }
 
-    rows = members.map(
-      each => "{@migration.mailboxes[each].name}|{@migration.mailboxes[each].load.bytes} B"
-    )
+    rows = members.map(each => {
+      mark = if @is_on_pin(each) { "|pinned" } else { "" }
+      "{@migration.mailboxes[each].name}|{@migration.mailboxes[each].load.bytes} B{mark}"
+    })
+
     lines += rows.sorted_by(row => row.lower_ascii())
   }
 
@@ -152,6 +158,8 @@ fn Reading.cuts(self) -> List<Text> {
 
     reason = if is_too_big {
       "Too big for any weekend"
+    } else if members.any(member => @is_on_pin(member)) {
+      "Fixed dates or a lack of room split it"
     } else if @migration.is_replan {
       "Earlier dates or a lack of room split it"
     } else {
@@ -224,7 +232,7 @@ fn title(migration: Migration, members: [Size]) -> Text {
 
 fn uses(link: Link) -> Text { "{F64(link.uses.units) / 100.0}" }
 
-pub fn check_refusal(migration: Migration, printed: Str) {
+pub fn check_refusal(migration: Migration, offered: [Weekend], printed: Str) {
   expect model.best_score(migration) is none
 
   open = migration.calendar.open
@@ -258,16 +266,21 @@ pub fn check_refusal(migration: Migration, printed: Str) {
     to_cut.insert(0, "Linked groups that would have to be cut, as they're too big for any weekend")
   }
 
-  expect unpadded_lines(rest else "") == to_cut
+  // So does rule 19.
+  closed = closed_pin_lines(migration, offered)
+  has_other_reason = not stranded.is_empty()
+    or open.is_empty()
+    or not too_big.is_empty()
+    or missing.bytes > 0
+    or missing.tickets > 0
+  also = if has_other_reason { led_by("Also, ", closed) } else { [] }
+  expect unpadded_lines(rest else "") == also + to_cut
 
   advice = "Offer another weekend, or raise a limit."
   if not stranded.is_empty() {
     check_stranded(migration, stranded, lines)
   } else if open.is_empty() {
-    last_move = migration.mailboxes
-      .filter_map(each => if each.status is :moved(saturday) { saturday } else { none })
-      .max()
-    when = if last_move is some(date) { "after the last move, on {date}, " } else { "" }
+    when = if last_move(migration) is some(date) { "after the last move, on {date}, " } else { "" }
     expect lines == ["No plan: {when}no weekend is offered that isn't blacked out."]
   } else if not too_big.is_empty() {
     check_too_big(migration, too_big, essential, lines)
@@ -275,8 +288,121 @@ pub fn check_refusal(migration: Migration, printed: Str) {
     expect lines
       == ["No plan: all the open weekends together are short by {amount(missing)}.", advice]
   } else {
-    expect lines == ["No plan: no arrangement of the mailboxes fits the weekends' limits.", advice]
+    bundles = model.groups(migration.mailboxes.size, essential)
+    reasons = [
+      closed,
+      torn_lines(migration, bundles, essential),
+      overfull_lines(migration, bundles),
+    ]
+    has_pins = left.any(each => each.pin is not none)
+    no_fit: List<Text> = [
+      "no arrangement of the mailboxes fits the weekends' limits.",
+      if has_pins {
+        "Offer another weekend, raise a limit, or change what's pinned."
+      } else {
+        advice
+      },
+    ]
+
+    expect lines
+      == led_by("No plan: ", reasons.first_where(each => not each.is_empty()) else no_fit)
   }
+}
+
+fn led_by(opening: Str, lines: [Text]) -> List<Text> {
+  List.filled_by(lines.size, at => if at == 0 { "{opening}{lines[at]}" } else { lines[at] })
+}
+
+// Puts a heading and advice around the lines, if there are any.
+fn framed(heading: Str, lines: [Text], advice: Str) -> List<Text> {
+  if lines.is_empty() { return [] }
+
+  var all: List<Text> = [heading]
+  all += lines
+  all.push(advice)
+  all
+}
+
+fn last_move(migration: Migration) -> Date? {
+  migration.mailboxes
+    .filter_map(each => if each.status is :moved(saturday) { saturday } else { none })
+    .max()
+}
+
+fn closed_pin_lines(migration: Migration, offered: [Weekend]) -> List<Text> {
+  var lines = List<Text>()
+  for mailbox in migration.mailboxes.filter(each => each.status is not :moved(_)) {
+    pin = mailbox.pin else continue
+    start = "{mailbox.name} is pinned to {pin}, which"
+    if last_move(migration) is some(last) and pin <= last {
+      lines.push("{start} isn't after the last move, on {last}")
+    } else if not offered.any(weekend => weekend.saturday == pin) {
+      lines.push("{start} isn't offered")
+    } else if not migration.calendar.open.any(weekend => weekend.saturday == pin) {
+      lines.push("{start} is blacked out")
+    }
+  }
+
+  framed(
+    "these mailboxes are pinned to weekends that aren't open.",
+    lines,
+    "Change these pins, or open those weekends.",
+  )
+}
+
+fn pins_left(migration: Migration, members: [Size]) -> Set<Date> {
+  left = members.filter(member => not model.has_moved(migration, member))
+  Set.of(left.filter_map(member => migration.mailboxes[member].pin))
+}
+
+fn torn_lines(migration: Migration, bundles: [List<Size>], essential: [Link]) -> List<Text> {
+  var lines = List<Text>()
+  for members in bundles.filter(each => pins_left(migration, each).size > 1) {
+    lines.push(title(migration, members))
+    for mailbox in members.map(member => migration.mailboxes[member]) {
+      if mailbox.pin is some(pin) { lines.push("{mailbox.name} is pinned to {pin}") }
+    }
+
+    lines += essential_lines(migration, members, essential)
+  }
+
+  framed(
+    "these can't be split, and are pinned to different weekends.",
+    lines,
+    "Change a pin, or mark fewer links as essential.",
+  )
+}
+
+fn overfull_lines(migration: Migration, bundles: [List<Size>]) -> List<Text> {
+  var lines = List<Text>()
+  for Weekend { saturday, limit } in migration.calendar.open {
+    members = bundles.filter(each => pins_left(migration, each).has(saturday)).join([])
+    load = model.load_of(migration, members)
+    short = Load { bytes: load.bytes - limit.bytes, tickets: load.tickets - limit.tickets }
+    if short.bytes <= 0 and short.tickets <= 0 { continue }
+
+    lines.push("{saturday} is short by {amount(short)}.")
+    rows = members.map(member => {
+      each = migration.mailboxes[member]
+      why = if each.pin == saturday { "pinned" } else { "held by an essential link" }
+      "{each.name}|{each.load.bytes} B|{each.load.tickets.with_noun("ticket")}|{why}"
+    })
+
+    lines += rows.sorted_by(row => row.lower_ascii())
+  }
+
+  framed(
+    "more is pinned to these weekends than they can take.",
+    lines,
+    "Raise their limits, or change some pins.",
+  )
+}
+
+fn essential_lines(migration: Migration, members: [Size], essential: [Link]) -> List<Text> {
+  essential.filter(each => members.has(each.user)).sorted_by(each => each.uses).map(link => {
+    (user, owner) = (migration.mailboxes[link.user].name, migration.mailboxes[link.owner].name)
+    "Essential: {user} uses {owner} ({uses(link)} a week)"
+  })
 }
 
 fn check_stranded(migration: Migration, stranded: [Link], lines: [Text]) {
@@ -314,10 +440,7 @@ fn check_too_big(migration: Migration, bundles: [List<Size>], essential: [Link],
       "The closest fit is {migration.calendar.open[named].saturday}, which is short by {amount(short)}."
     )
 
-    for link in essential.filter(each => members.has(each.user)).sorted_by(each => each.uses) {
-      (user, owner) = (migration.mailboxes[link.user].name, migration.mailboxes[link.owner].name)
-      expected.push("Essential: {user} uses {owner} ({uses(link)} a week)")
-    }
+    expected += essential_lines(migration, members, essential)
   }
 
   expected.push("Raise a weekend's limits, shrink a mailbox, or mark fewer links as essential.")

@@ -164,6 +164,10 @@ fn changes_section(all_changes: [Change]) -> Text {
 
 pub fn of_obstacle(migration: Migration, obstacle: Obstacle) -> Text {
   var text = obstacle_section(migration, obstacle)
+  if obstacle is not :pins(:closed) and not migration.closed_pins().is_empty() {
+    text += "\n\nAlso, {conflict_text(migration, :closed)}"
+  }
+
   to_cut = cuts.foreseen(migration)
   if not to_cut.is_empty() {
     text += "\n\nLinked groups that would have to be cut, as they're too big for any weekend"
@@ -193,12 +197,20 @@ fn obstacle_section(migration: Migration, obstacle: Obstacle) -> Text {
     :pins(conflict) => "No plan: {conflict_text(migration, conflict)}"
     :no_fit => """
       No plan: no arrangement of the mailboxes fits the weekends' limits.
-      Offer another weekend, or raise a limit.
+      {advice_on_fit(migration)}
       """
     :none_found => """
       No plan found: the limits are so tight that the search gave up, though a plan may exist.
-      Offer another weekend, or raise a limit.
+      {advice_on_fit(migration)}
       """
+  }
+}
+
+fn advice_on_fit(migration: Migration) -> Str {
+  if migration.mailboxes.any(mailbox => mailbox.pin_left() is not none) {
+    "Offer another weekend, raise a limit, or change what's pinned."
+  } else {
+    "Offer another weekend, or raise a limit."
   }
 }
 
