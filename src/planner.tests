@@ -447,3 +447,27 @@ test "pins may fill a weekend to the byte, and no further" {
   expect make_plan(samples.pinned(first, [(0, 0), (1, 0)])).weekend_of == [0, 0, 1]
   expect make_plan(samples.pinned(first, [(0, 1), (1, 1), (2, 1)])) fails :pins(:overfull(_))
 }
+
+// As for files with no pins, this counts the search's misses. Today there are 7, in 1,286 cases.
+test "the search finds the best plan around the pins in nearly all small cases" {
+  set_time_limit(120s)
+  var solvable = 0, missed = 0
+  for seed in 0..6000 {
+    migration = pinned_case(seed)
+    best = model.best_score(migration) else continue
+    solvable += 1
+    if score_of(migration, search_plan(migration)) != best { missed += 1 }
+  }
+
+  expect solvable > 1250 and missed <= 12
+}
+
+test "with a tenth of 120 mailboxes pinned as in a known plan, the search does no worse" {
+  set_time_limit(120s)
+  for seed in 0..6 {
+    (unpinned, known) = company_with_plan(seed)
+    pins: List<(Size, Int)> = List.filled_by(12, at => (at, known[at]))
+    migration = samples.pinned(unpinned, pins)
+    expect score_of(migration, search_plan(migration)) <= model.score(migration, known)
+  }
+}

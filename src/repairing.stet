@@ -1,5 +1,6 @@
-// Keeps as many announced dates as it can. It lets a weekend be overloaded by those who belong
-// there, and then sends away whoever frees the most room for the least cost.
+// Keeps as many announced dates as it can, and brings colleagues to pinned mailboxes. It lets a
+// weekend be overloaded by those who belong there, and then sends away whoever frees the most room
+// for the least cost.
 import random
 import ./anchor { Anchor }
 import ./load { Load }

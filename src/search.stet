@@ -14,27 +14,39 @@ import ./repairing
 import ./squeezing
 
 // A replan starts close to its best plan, so it stops after this many rounds that gain nothing. It
-// also makes just half of the attempts, which pays for reworking.
+// also makes just half of the attempts, which pays for reworking. So does a search with tethers,
+// but that doesn't stop early.
 const max_fruitless_attempts = 16
 const max_fruitless_refinements = 128
 
 // `network` has a node for each bundle, and `linked` divides those into the linked groups.
-// `has_dates` says whether any was announced for a weekend that's open.
+// `has_dates` says whether any was announced for a weekend that's open, and `has_tethers` whether
+// any is linked to a pinned mailbox.
 pub type Search {
   network: Network,
   linked: Partition,
   open: List<Weekend>,
   total: Load,
   has_dates: Bool,
+  has_tethers: Bool,
   rng: random.Rng,
 }
 
 pub fn Search.new(take network: Network, take open: List<Weekend>) -> Search {
   total = load.total(network.loads)
   has_dates = network.has_announced_dates()
+  has_tethers = network.last_tether() is not none
 
   // The seed is fixed, so that the same files always give the same plan.
-  Search { linked: network.components(), network, open, total, has_dates, rng: random.new(1) }
+  Search {
+    linked: network.components(),
+    network,
+    open,
+    total,
+    has_dates,
+    has_tethers,
+    rng: random.new(1),
+  }
 }
 
 // Returns the best of `known` and several attempts. An attempt that leaves something without room
@@ -45,6 +57,7 @@ pub fn Search.best_attempt(edit self, take known: Placement?) -> Placement? {
   for round in 0..rounds {
     has_tried_enough = round - last_gain > max_fruitless_attempts or round >= rounds / 2
     if @has_dates and best is not none and has_tried_enough { break }
+    if @has_tethers and best is not none and round >= rounds / 2 { break }
 
     placement = @attempt(round) else continue
     if best is some(so_far) and so_far.score() <= placement.score() { continue }
@@ -64,7 +77,7 @@ pub fn Search.refine(edit self, edit placement: Placement, tries: Int) {
 
     before = placement.cost
     @refine_once(edit placement)
-    if @has_dates {
+    if @has_dates or @has_tethers {
       repairing.rework(@network, edit placement, @total, edit @rng)
     }
 

@@ -11,7 +11,7 @@ import subprocess
 FIRST_SATURDAY = datetime.date(2027, 3, 6)
 BLACKED_OUT = FIRST_SATURDAY + datetime.timedelta(weeks=3)
 
-Loss = collections.namedtuple("Loss", "share_of_links uses")
+Loss = collections.namedtuple("Loss", "share_of_links uses dates")
 
 
 def teams(count, rng):
@@ -70,8 +70,9 @@ def write(name, header, rows):
         print(header, *(",".join(map(str, row)) for row in rows), sep="\n", file=file)
 
 
-def check(shape, count, weekend_count, ticket_choices=(1,), labels=("",)):
-    """Returns the share of the links that break and the uses that are lost, when both limits have 2% to spare."""
+def check(shape, count, weekend_count, ticket_choices=(1,), labels=("",), pins={}):
+    """Returns the share of the links that break, the uses that are lost and each mailbox's date, when both limits have
+    2% to spare."""
     rng = random.Random(1)
     sizes = [int(rng.lognormvariate(21, 1)) for _ in range(count)]
     links = shape(count, rng)
@@ -80,7 +81,8 @@ def check(shape, count, weekend_count, ticket_choices=(1,), labels=("",)):
     transfer = math.ceil(sum(sizes) / weekend_count * 1.02)
     help_desk = math.ceil(sum(tickets) / weekend_count * 1.02)
     last_saturday = FIRST_SATURDAY + datetime.timedelta(weeks=weekend_count)
-    write("m.csv", "mailbox,size,tickets", zip(range(count), (f"{size}B" for size in sizes), tickets))
+    write("m.csv", "mailbox,size,tickets,pinned",
+          [(each, f"{sizes[each]}B", tickets[each], pins.get(each, "")) for each in range(count)])
     write("l.csv", "user,mailbox,uses_per_week,essential,access", [(*link, label) for link, label in zip(links, access)])
     write("w.csv", "from,to,transfer,help_desk", [(FIRST_SATURDAY, last_saturday, f"{transfer}B", help_desk)])
     write("b.csv", "from", [(BLACKED_OUT,)])
@@ -99,7 +101,9 @@ def check(shape, count, weekend_count, ticket_choices=(1,), labels=("",)):
         for member in members:
             assert member not in moves_on
             moves_on[member] = date
+        assert [row.endswith("B  pinned") for row in rows] == [member in pins for member in members]
     assert sorted(moves_on) == list(range(count))
+    assert all(moves_on[each] == pins[each] for each in pins)
 
     expected = []
     for (user, owner, uses, is_essential), label in zip(links, access):
@@ -118,20 +122,32 @@ def check(shape, count, weekend_count, ticket_choices=(1,), labels=("",)):
         is_too_big = sum(sizes[member] for member in group) > transfer or group_tickets > help_desk
         if is_too_big or len(waves) > 1:
             largest = max(group, key=sizes.__getitem__)
-            reason = "Too big for any weekend" if is_too_big else "No weekend had enough room left"
+            reason = ("Too big for any weekend" if is_too_big
+                      else "Fixed dates or a lack of room split it" if any(member in pins for member in group)
+                      else "No weekend had enough room left")
             cuts.append(f"  {largest} and {len(group) - 1:,} other: {group_tickets:,} ticket")
             cuts.append(f"    {reason}, so it moves in waves {', '.join(map(str, waves))}.")
     # The rounded sizes and the plural endings aren't compared.
     assert [re.sub(r"[0-9.]+ [kMGT]B, |(?<=other)s|(?<=ticket)s", "", line) for line in sections[-2]] == cuts
     assert "Too big for any weekend" in output
-    return Loss(len(expected) / len(links), sum(int(days) // 7 * int(uses) for *_, days, uses in expected))
+    return Loss(len(expected) / len(links), sum(int(days) // 7 * int(uses) for *_, days, uses in expected), moves_on)
 
 
-assert check(teams, 100_000, 30).share_of_links < 0.01
+unpinned = check(teams, 100_000, 30)
+assert unpinned.share_of_links < 0.01
+
+# Pins that agree with that plan needn't lose anything more, though the search may not find it again.
+agreeing = check(teams, 100_000, 30, pins={each: unpinned.dates[each] for each in range(300)})
+assert agreeing.uses <= 1.5 * unpinned.uses, (agreeing.uses, unpinned.uses)
+
+# Pilot users from all over the company go first. A team that follows one breaks about 4 weak links
+# for 15 weeks, and one that stayed behind would lose four times as much.
+assert check(teams, 100_000, 30, pins=dict.fromkeys(range(200), FIRST_SATURDAY)).uses <= 200 * 4 * 15
+
 assert check(departments, 20_000, 20, [0, 1, 1, 2, 7], ["", "calendar", "send as"]).share_of_links < 0.01
 
 with_unused, without = check(teams_with_unused_links, 20_000, 20), check(teams, 20_000, 20)
-assert with_unused.uses <= without.uses, (with_unused, without)
+assert with_unused.uses <= without.uses, (with_unused.uses, without.uses)
 
 # These two shapes once took quadratic time.
 check(one_inbox, 20_000, 20)

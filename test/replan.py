@@ -28,7 +28,7 @@ class Company:
     def __init__(self, count):
         rng = random.Random(1)
         self.sizes = [int(rng.lognormvariate(21, 1)) for _ in range(count)]
-        self.links, self.moved, self.dates = [], set(), {}
+        self.links, self.moved, self.dates, self.pins = [], set(), {}, {}
         people = rng.sample(range(count), count - count // 8)
         while len(people) > 20:
             team = [people.pop() for _ in range(rng.randint(3, 12))]
@@ -40,7 +40,8 @@ class Company:
         self.run()
 
     def run(self, *options):
-        write("m.csv", "mailbox,size", enumerate(f"{size}B" for size in self.sizes))
+        write("m.csv", "mailbox,size,pinned",
+              [(each, f"{size}B", self.pins.get(each, "")) for each, size in enumerate(self.sizes)])
         write("l.csv", "user,mailbox,uses_per_week,essential", self.links)
         limits = (FIRST_SATURDAY, saturday(WAVES + 1), f"{self.transfer}B", self.help_desk)
         write("w.csv", "from,to,transfer,help_desk", [limits])
@@ -51,6 +52,7 @@ class Company:
         assert sorted(int(row["mailbox"]) for row in rows) == list(range(len(self.sizes)))
         assert {int(row["mailbox"]) for row in rows if row["moved"] == "yes"} == self.moved
         self.dates = {int(row["mailbox"]): datetime.date.fromisoformat(row["weekend"]) for row in rows}
+        assert all(self.dates[each] == date for each, date in self.pins.items())
         return output
 
     def replan(self):
@@ -87,7 +89,7 @@ def at_most(limit, changed):
 
 
 def follow(count):
-    """Takes one company through a new hire, growth and failed moves."""
+    """Takes one company through a new hire, growth, failed moves and pins."""
     company = Company(count)
     at_most(0, company.replan())
 
@@ -105,6 +107,15 @@ def follow(count):
     failed = set(sorted(due - essential)[::20])
     company.moved = due - failed
     at_most(2 * len(failed), company.replan())
+    at_most(0, company.replan())
+
+    # A manager is pinned ten weeks early. Her team follows, and about as many may have to make way.
+    _, manager, *_ = next(link for link in company.links if link[3] and company.dates[link[1]] == saturday(15))
+    inbox = next(owner for user, owner, uses, _ in company.links if user == manager and uses > 1)
+    team = {user for user, owner, uses, _ in company.links if owner == inbox and uses > 1} | {inbox}
+    company.pins[manager] = saturday(5)
+    at_most(3 * len(team), company.replan())
+    assert all(company.dates[member] == saturday(5) for member in team)
     at_most(0, company.replan())
 
 
