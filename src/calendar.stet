@@ -100,6 +100,9 @@ pub fn Calendar.position_of(self, date: Date) -> Size? {
 
 // Where a date is among the open weekends.
 pub fn Calendar.open_position_of(self, date: Date) -> Size? {
+  claim every at, weekend in @open { (result == at) == (weekend.saturday == date) }
+  claim if result is some(at) { at < @open.size }
+
   at = try @position_of(date)
   Size.of(at - @past)
 }

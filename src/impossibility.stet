@@ -1,9 +1,10 @@
 // Lemmas that show that there's no plan, whatever the search does.
-import ./groups { Partition }
+import ./bookings { has_two_pins, is_room_left, is_unpinned_part, pinned_share }
+import ./groups { Group, Partition }
 import ./joining { splits_none }
 import ./load {
-  Load, Measure, amount, amount_at, are_totals, has_no_negative, has_no_packing, is_packing,
-  share_at,
+  Load, Measure, amount, amount_at, are_totals, follows_pins, has_no_negative, has_no_packing,
+  is_packing, share_at,
 }
 import ./migration { Migration }
 
@@ -96,15 +97,34 @@ pub proof fn parts_dont_fit(totals: [Load], loads: [Load], part_of: [Size], limi
       not has_no_packing(totals, limits)
     }
   } by {
-    part_weekends = weekends_of_parts(part_of, weekend_of, totals.size)
-    prove every at in 0..limits.size {
-      every measure: Measure {
-        amount_at(totals, part_weekends, at, measure) == amount_at(loads, weekend_of, at, measure)
-      }
-    } by {
-      regrouping(totals, loads, part_of, part_weekends, weekend_of, at, :bytes)
-      regrouping(totals, loads, part_of, part_weekends, weekend_of, at, :tickets)
+    packs_the_parts(totals, loads, part_of, limits, weekend_of)
+  }
+}
+
+proof fn packs_the_parts(
+  totals: [Load],
+  loads: [Load],
+  part_of: [Size],
+  limits: [Load],
+  weekend_of: [Size],
+) {
+  spec part_weekends = weekends_of_parts(part_of, weekend_of, totals.size)
+
+  require are_totals(totals, loads, part_of) and part_of.size == loads.size
+  require every part in part_of { part < totals.size }
+  require every part in 0..totals.size { part_of.has(part) }
+  require is_packing(loads, limits, weekend_of) and moves_whole(part_of, weekend_of)
+
+  claim is_packing(totals, limits, part_weekends)
+  claim every item, part in part_of { weekend_of[item] == part_weekends[part] }
+
+  prove every at in 0..limits.size {
+    every measure: Measure {
+      amount_at(totals, part_weekends, at, measure) == amount_at(loads, weekend_of, at, measure)
     }
+  } by {
+    regrouping(totals, loads, part_of, part_weekends, weekend_of, at, :bytes)
+    regrouping(totals, loads, part_of, part_weekends, weekend_of, at, :tickets)
   }
 }
 
@@ -164,14 +184,100 @@ proof fn regrouping(
   )
 }
 
+// A packing that follows the pins leaves room for the rest of its loads.
+proof fn packs_around_pins(
+  loads: [Load],
+  limits: [Load],
+  pins: [Size?],
+  rest: [Load],
+  room: [Load],
+  weekend_of: [Size],
+) {
+  require is_unpinned_part(rest, loads, pins) and is_room_left(room, limits, loads, pins)
+  require has_no_negative(loads)
+  require is_packing(loads, limits, weekend_of) and follows_pins(pins, weekend_of)
+  claim is_packing(rest, room, weekend_of) and has_no_negative(room)
+
+  prove every at in 0..limits.size {
+    every measure: Measure {
+      amount_at(loads, weekend_of, at, measure)
+        == amount_at(rest, weekend_of, at, measure)
+          + range_list(0, loads.size).sum(item => pinned_share(loads, pins, at, measure, item))
+    }
+  }
+
+  prove every at in 0..limits.size {
+    every measure: Measure { amount_at(rest, weekend_of, at, measure) >= 0 }
+  }
+}
+
+// No way of placing what's left keeps the limits and the pins, and moves each part whole.
+// Weekends are numbered from the first open one.
+pub spec fn has_no_fit(migration: Migration, part_of: [Size]) -> Bool {
+  not migration.closed_pins().is_empty() or every open_of: List<Size> {
+    not (is_packing(migration.loads_left(), migration.calendar.limits(), open_of)
+      and moves_whole(part_of, open_of)
+      and follows_pins(migration.open_pins(), open_of))
+  }
+}
+
+// Nothing fits if a part has two pins, or the pinned parts don't leave room for the rest.
+pub proof fn pins_dont_fit(
+  loads: [Load],
+  limits: [Load],
+  pins: [Size?],
+  part_of: [Size],
+  parts: [Group],
+  part_pins: [Size?],
+  rest: [Load],
+  room: [Load],
+) {
+  spec totals = parts.map(part => part.left)
+
+  require are_totals(totals, loads, part_of) and has_no_negative(totals)
+  require part_of.size == loads.size and pins.size == loads.size
+  require every part in part_of { part < parts.size }
+  require every part in 0..parts.size { part_of.has(part) }
+  require every at, part in parts {
+    every member in part.members { part_of.get(member) == at }
+  }
+
+  require is_unpinned_part(rest, totals, part_pins)
+    and is_room_left(room, limits, totals, part_pins)
+  require every at, pin in part_pins {
+    pin is none or any member in parts[at].members { pins.get(member) == some(pin) }
+  }
+
+  claim if has_no_packing(rest, room)
+      or not has_no_negative(room)
+      or any part in parts { has_two_pins(part, pins) } {
+    every weekend_of: List<Size> {
+      not (is_packing(loads, limits, weekend_of)
+        and moves_whole(part_of, weekend_of)
+        and follows_pins(pins, weekend_of))
+    }
+  }
+
+  prove every weekend_of: List<Size> {
+    if is_packing(loads, limits, weekend_of)
+        and moves_whole(part_of, weekend_of)
+        and follows_pins(pins, weekend_of) {
+      not has_no_packing(rest, room)
+        and has_no_negative(room)
+        and every part in parts { not has_two_pins(part, pins) }
+    }
+  } by {
+    packs_the_parts(totals, loads, part_of, limits, weekend_of)
+    part_weekends = weekends_of_parts(part_of, weekend_of, totals.size)
+    packs_around_pins(totals, limits, part_pins, rest, room, part_weekends)
+  }
+}
+
 // If what's left to move can't be packed into the open weekends, then no dates keep the rules.
 pub proof fn rest_doesnt_fit(migration: Migration, bundles: Partition) {
   require bundles.part_of.size == migration.mailboxes.size
   require bundles.follows(migration.links.filter(link => link.is_essential))
-  claim if every open_of: List<Size> {
-    not (is_packing(migration.loads_left(), migration.calendar.limits(), open_of)
-      and moves_whole(bundles.part_of, open_of))
-  } {
+  claim if has_no_fit(migration, bundles.part_of) {
     every weekend_of: List<Size> {
       if migration.allows(weekend_of) { migration.is_unchanged_by(weekend_of) }
     }
@@ -183,7 +289,10 @@ pub proof fn rest_doesnt_fit(migration: Migration, bundles: Partition) {
         migration.loads_left(),
         migration.calendar.limits(),
         among_open(migration, weekend_of),
-      ) and moves_whole(bundles.part_of, among_open(migration, weekend_of))
+      )
+        and moves_whole(bundles.part_of, among_open(migration, weekend_of))
+        and follows_pins(migration.open_pins(), among_open(migration, weekend_of))
+        and migration.closed_pins().is_empty()
     }
   } by {
     packs_the_rest(migration, weekend_of)
@@ -203,6 +312,7 @@ proof fn packs_the_rest(migration: Migration, weekend_of: [Size]) {
 
   claim is_packing(migration.loads_left(), migration.calendar.limits(), open_of)
   claim splits_none(migration.links.filter(link => link.is_essential), open_of)
+  claim follows_pins(migration.open_pins(), open_of) and migration.closed_pins().is_empty()
 
   prove every at in 0..migration.calendar.open.size {
     every measure: Measure {

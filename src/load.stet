@@ -84,6 +84,11 @@ pub spec fn is_packing(loads: [Load], limits: [Load], weekend_of: [Size]) -> Boo
     }
 }
 
+// Each load that's pinned to a weekend is on it.
+pub spec fn follows_pins(pins: [Size?], weekend_of: [Size]) -> Bool {
+  every item, pin in pins { pin is none or weekend_of.get(item) == pin }
+}
+
 pub spec fn has_no_packing(loads: [Load], limits: [Load]) -> Bool {
   every weekend_of: List<Size> { not is_packing(loads, limits, weekend_of) }
 }

@@ -59,11 +59,28 @@ pub fn Migration.earlier_weekends(self) -> List<Size?> {
 // For each mailbox that's left to move, the position of its pin among the open weekends, if it's
 // there.
 pub fn Migration.open_pins(self) -> List<Size?> {
+  claim result.size == @mailboxes.size
+  claim every position, pin in result {
+    if pin is some(at) {
+      at < @calendar.open.size
+        and @mailboxes[position].status is not :moved(_)
+        and @mailboxes[position].pin == @calendar.open[at].saturday
+    }
+  }
+
   @mailboxes.map(mailbox => @calendar.open_position_of(try mailbox.pin_left()))
 }
 
 // The mailboxes that are left to move, and are pinned to a weekend that isn't open.
 pub fn Migration.closed_pins(self) -> List<Mailbox> {
+  claim every mailbox in result { @mailboxes.has(mailbox) }
+  claim every mailbox in @mailboxes {
+    result.has(mailbox)
+      == (mailbox.status is not :moved(_)
+        and mailbox.pin is not none
+        and every weekend in @calendar.open { mailbox.pin != weekend.saturday })
+  }
+
   @mailboxes.filter(
     mailbox => mailbox.pin_left() is some(pin) and @calendar.open_position_of(pin) is none
   )

@@ -4,9 +4,9 @@ import ./bookings { Bookings, Conflict }
 import ./calendar { Calendar, shortfall }
 import ./exhausting
 import ./groups { Group, Partition }
-import ./impossibility { moves_whole }
+import ./impossibility { has_no_fit }
 import ./links { Link }
-import ./load { Load, Measure, amount, has_no_negative, has_no_packing, is_packing }
+import ./load { Load, Measure, amount, has_no_negative, has_no_packing }
 import ./migration { Migration }
 import ./packing
 import ./plan { Plan }
@@ -45,6 +45,9 @@ pub fn make_plan(migration: Migration, tries: Int = exhausting.default_tries) ->
   claim if fails :short_by(missing) {
     is_missing(missing, migration.loads_left(), migration.calendar.limits())
   }
+
+  // Rules 18 and 19. A pin on a weekend that isn't open is never passed over.
+  claim if not migration.closed_pins().is_empty() { fails }
 
   // Rule 3. Every essential link with one moved end is named, before anything else is said.
   claim (fails :stranded(_)) == not migration.stranded_links().is_empty()
@@ -309,13 +312,7 @@ fn choose_weekends(
   tries: Int,
 ) -> List<Size> {
   proved require bundles.part_of.size == migration.mailboxes.size
-  claim if fails and not fails :none_found {
-    every weekend_of: List<Size> {
-      not (is_packing(migration.loads_left(), migration.calendar.limits(), weekend_of)
-        and moves_whole(bundles.part_of, weekend_of))
-    }
-  }
-
+  claim if fails and not fails :none_found { has_no_fit(migration, bundles.part_of) }
   claim never fails :stranded(_)
   claim if fails :no_weekends { migration.calendar.open.is_empty() }
   claim if fails :short_by(missing) {
@@ -346,13 +343,25 @@ fn choose_weekends(
   if plain_obstacle(parts, migration.calendar) is some(obstacle) { fail obstacle }
 
   booked = Bookings.of(migration, parts)
+  unpinned = booked.loads_left(parts)
+  proof impossibility.pins_dont_fit(
+    migration.loads_left(),
+    migration.calendar.limits(),
+    migration.open_pins(),
+    bundles.part_of,
+    parts,
+    booked.pin_of,
+    unpinned,
+    booked.room,
+  )
+
   if booked.conflict(migration, parts) is some(conflict) { fail Obstacle.pins(conflict) }
 
   backlog = Backlog(migration, bundles, booked)
   var search = Search(backlog.network, backlog.open)
   start = known.map(plan => backlog.placed(migration, plan.weekend_of))
   var placement = search.best_attempt(start) else {
-    packed = pack(booked.loads_left(parts), booked.room)
+    packed = pack(unpinned, booked.room)
     backlog.placed(migration, bundles.part_of.map(part => migration.calendar.past + packed[part]))
   }
 
