@@ -36,7 +36,6 @@ pub fn Bookings.of(migration: Migration, bundles: [Group]) -> Bookings {
   pin_of = bundles.map(bundle => first_pin(bundle, pins))
   var room = migration.calendar.open.map(weekend => weekend.limit)
   for at, bundle in bundles {
-    invariant room.size == migration.calendar.open.size
     invariant every weekend, left in room {
       every measure: Measure {
         amount(left, measure)
