@@ -413,6 +413,102 @@ test "a plan isn't saved over an input" with scenarios {
   })
 }
 
+// Ana and Ben can only move together on 2027-03-06 or 2027-03-20, and Cy only on 2027-03-13.
+fn with_saved_plan(rows: Str, scene: fn()) {
+  with_tool(() => {
+    write_file("m.csv", "mailbox,size\nana,30GB\nben,5GB\ncy,50GB\n")
+    write_file("l.csv", "user,mailbox,uses_per_week\nben,ana,10\n")
+    write_file(
+      "w.csv",
+      "from,transfer,help_desk\n2027-03-06,40GB,2\n2027-03-13,60GB,2\n2027-03-20,40GB,2\n",
+    )
+    write_file("plan.csv", rows)
+    scene()
+  })
+}
+
+const nobody_moved = "mailbox,weekend,moved\nana,2027-03-06,\nben,2027-03-06,\ncy,2027-03-13,\n"
+const ana_moved = "mailbox,weekend,moved\nana,2027-03-06,yes\nben,2027-03-06,\ncy,2027-03-13,\n"
+const both_moved = "mailbox,weekend,moved\nana,2027-03-06,yes\nben,2027-03-06,yes\ncy,2027-03-13,\n"
+
+// Returns what's said when plan.csv is refused as a place to save.
+fn refusal_to_save(options: Str = "") -> Text {
+  before = read_file_bytes("plan.csv")
+  outcome = run_command("{files} --save plan.csv {options}")
+  expect outcome.exit_code == 2 and outcome.stdout == "" and read_file_bytes("plan.csv") == before
+  outcome.stderr
+}
+
+test "a plan isn't saved over a finished move that it doesn't have" with scenarios {
+  with_saved_plan(both_moved, () => {
+    expect refusal_to_save()
+      == "mailwaves: --save won't replace plan.csv: line 2 says that \"ana\" moved on 2027-03-06, and the new plan doesn't\n"
+
+    write_file("old.csv", ana_moved)
+    expect refusal_to_save("--earlier old.csv").contains("plan.csv: line 3 says that \"ben\" moved")
+
+    write_file("old.csv", both_moved.replace("ana,2027-03-06", "ana,2027-02-27"))
+    expect refusal_to_save("--earlier old.csv").contains("\"ana\" moved on 2027-03-06")
+
+    write_file("plan.csv", "{nobody_moved}leo,2027-02-27,yes\n")
+    expect refusal_to_save().contains("\"leo\" moved on 2027-02-27")
+  })
+}
+
+test "a plan isn't saved over a file that can't be read as one" with scenarios {
+  with_saved_plan(both_moved.replace("2027-03-06", "3/6/2027"), () => {
+    expect refusal_to_save()
+      == "mailwaves: --save won't replace plan.csv: it can't be read as a saved plan (line 2: weekend should be a date such as 2027-03-06, but is \"3/6/2027\")\n"
+
+    for contents in ["notes".bytes, "\n".bytes, [0xff, 0xfe, 'm', 0]] {
+      write_file("plan.csv", contents)
+      expect refusal_to_save().contains("plan.csv: it can't be read as a saved plan")
+    }
+  })
+}
+
+test "a plan is saved over finished moves that it has too" with scenarios {
+  with_saved_plan(both_moved, () => {
+    expected = CommandResult {
+      stdout: """
+        Plan for 3 mailboxes, 85.0 GB in all
+          Waves: 2 (2027-03-06 to 2027-03-13)
+          Links that break for a time: 0 of 1
+          Dates changed: 0
+
+        Wave 1: weekend of 2027-03-06 (moved)
+          2 mailboxes, 35.0 GB
+            ana  30.0 GB
+            ben   5.0 GB
+
+        Wave 2: weekend of 2027-03-13
+          1 mailbox, 50.0 GB of 60.0 GB, 1 of 2 tickets
+            cy  50.0 GB
+
+        Warnings: none. Nobody loses access.
+
+        Changes: none.
+
+        """,
+    }
+
+    expect run_command("{files} --earlier plan.csv --save plan.csv") == expected
+
+    write_file("copy.csv", both_moved)
+    write_file("plan.csv", ana_moved.replace("ana,2027-03-06,yes", "ANA,2027-03-06,true"))
+    expect run_command("{files} --earlier copy.csv --save plan.csv") == expected
+    expect scenarios.read_file("plan.csv") == both_moved
+  })
+}
+
+test "an empty file, or a plan with no marks, is replaced" with scenarios {
+  rows = each("", "mailbox,weekend,moved\nana,2027-03-20,\nben,2027-03-20,no\nleo,2027-03-13,\n")
+  with_saved_plan(rows, () => {
+    expect run_command("{files} --save plan.csv") == run_command(files)
+    expect scenarios.read_file("plan.csv") == nobody_moved
+  })
+}
+
 test "a new hire joins her team, and no announced date changes" with scenarios {
   with_tool(() => {
     write_file("m.csv", "mailbox,size\nana,30GB\nben,15GB\ncy,20GB\ndee,12GB\n")
