@@ -1,4 +1,5 @@
 // These tests run the real main on a simulated machine.
+import sim
 import server/scenarios {
   CommandResult, check_all_or_nothing, read_file_bytes, run_command, set_disk_fault, write_file,
 }
@@ -506,6 +507,83 @@ test "an empty file, or a plan with no marks, is replaced" with scenarios {
   with_saved_plan(rows, () => {
     expect run_command("{files} --save plan.csv") == run_command(files)
     expect scenarios.read_file("plan.csv") == nobody_moved
+  })
+}
+
+// What a plan file says of one mailbox.
+table DrawnMark | cells: Str {
+  announced     | "2027-03-13,"
+  moved         | "2027-02-20,yes"
+  moved_later   | "2027-02-27,yes"
+  not_mentioned | ""
+}
+
+// Leo isn't one of the listed mailboxes.
+fn marked_rows(marks: [DrawnMark]) -> List<Text> {
+  names: [Str; 4] = ["ana", "ben", "cy", "leo"]
+  List
+    .filled_by(marks.size, at => "{names[at]},{marks[at].cells}")
+    .filter(row => row.contains("2027"))
+}
+
+test "a save keeps every finished move, and is only refused if it would erase one" (
+  held: [DrawnMark; 4],
+  earlier: [DrawnMark; 3]?,
+) with scenarios {
+  with_saved_plan(csv_of("mailbox,weekend,moved", marked_rows(held)), () => {
+    var command = copy files
+    if earlier is some(marks) {
+      write_file("old.csv", csv_of("mailbox,weekend,moved", marked_rows(marks)))
+      command += " --earlier old.csv"
+    }
+
+    expect run_command("{command} --save fresh.csv").exit_code == 0
+    fresh = scenarios.read_file("fresh.csv") else panic("it was saved")
+    moves = marked_rows(held).filter(row => row.ends_with(",yes"))
+    before = scenarios.read_file("plan.csv")
+    outcome = run_command("{command} --save plan.csv")
+    if moves.first_where(row => not fresh.lines().has(row)) is some(erased) {
+      expect scenarios.read_file("plan.csv") == before
+      expect outcome.exit_code == 2 and outcome.stdout == ""
+      expect outcome.stderr.contains("\"{erased.cut(',').0}\" moved")
+    } else {
+      expect outcome.exit_code == 0 and scenarios.read_file("plan.csv") == fresh
+    }
+  })
+}
+
+// The byte is one of those before the mark, or the file would no longer have it.
+test "a file is kept however the text before its mark is damaged" (position: u16, new_byte: u8)
+    with scenarios {
+  with_saved_plan("", () => {
+    var bytes = copy nobody_moved.bytes
+    bytes[Int(position) % bytes.size] = new_byte
+    write_file("plan.csv", concat([bytes, "di,2027-02-27,yes\n"]))
+    expect refusal_to_save().contains("plan.csv")
+  })
+}
+
+test "a move that's marked during a replan is kept, up to the last look" with scenarios {
+  with_saved_plan("", () => {
+    var endings = List<(Int, Bool)>()
+    for operation in 1..100 {
+      write_file("plan.csv", nobody_moved)
+      (outcome, edit_made) = sim.pause_at_file_operation(
+        operation,
+        1m,
+        () => run_command("{files} --earlier plan.csv --save plan.csv"),
+        _ => write_file("plan.csv", ana_moved),
+      )
+
+      if edit_made is none { break }
+      saved = scenarios.read_file("plan.csv") else panic("it's never removed")
+      endings.push((outcome.exit_code, saved.contains("ana,2027-03-06,yes")))
+    }
+
+    // In turn, the mark is read with the earlier plan, seen at the first look, seen at the last,
+    // too late for that, and made in the new file.
+    endings.dedup()
+    expect endings == [(0, true), (2, true), (3, true), (0, false), (0, true)]
   })
 }
 
