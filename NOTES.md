@@ -1,9 +1,7 @@
 # Notes
 
 ## Open questions about the spec
-- What if a mailbox has already moved, on another Saturday than its pin? For now rule 13 wins: it
-  keeps the date that it moved on, and counts as having no pin. A refusal would hold up everyone else
-  for something that can't be undone.
+None.
 
 ## Rules that must always hold
 1. Every mailbox moves exactly once.
@@ -37,6 +35,8 @@
 19. Every refusal names each mailbox that's left to move and is pinned to a weekend that isn't open,
     with its date.
 20. Pins change nothing for files that have none.
+21. Saving never erases a finished move that the file held at the last look. An ordinary file that
+    isn't empty and can't be read as a saved plan may hold one, so it's never replaced.
 
 ## Other rules
 - The help desk limit counts tickets. A mailbox raises one, unless its row gives another number, and a
@@ -67,8 +67,11 @@
   date that isn't a Saturday.
 - "Changes" is printed even if there are no mailboxes left in the list, so that the dropped ones show.
 - "Blacked out" lists such weekends before the last wave, even among the waves that have moved.
+- A `--save` file that mustn't be replaced is refused before the search, so the exit code is 2 even if
+  there's no plan. A file that holds only a blank line isn't empty.
 - If the disk fills up during `--save`, the plan may already have been printed. The exit code is 3.
 - A pin also holds whoever essential links join to that mailbox, but only its own line says "pinned".
+- A mailbox that moved on another Saturday than its pin keeps that date, and counts as having no pin.
 - A mailbox that moved on its pinned Saturday is still marked "pinned", and that weekend needn't be
   offered any more. If its move failed, there's no plan until the pin is changed.
 - Pins are only given as the reason for a refusal if none of these is: a half-moved essential link, no

@@ -6,6 +6,7 @@ import ./calendar { Calendar }
 import ./links
 import ./mailboxes
 import ./migration { Migration }
+import ./plan { Plan }
 import ./plan_file
 import ./planner
 import ./report
@@ -72,12 +73,47 @@ fn would_overwrite_input(options: Options) -> Bool {
   )
 }
 
+// Why the --save file has to stay as it is.
+type Irreplaceable { reason: Text }
+
+// Rule 21. Only an ordinary file is read, since a pipe would wait for a writer.
+fn check_replaceable(file: cli.File, migration: Migration) {
+  stat = io.stat(file.path()) else return
+  if stat.kind is not :file or stat.size == 0 { return }
+
+  erased = plan_file.first_erased_move(io.read_text(file.path()), migration) catch e {
+    detail = match e {
+      io.Error(error) => error.unquoted()
+      sheet.Mistake(mistake) => "line {mistake.line}: {mistake.message}"
+    }
+
+    fail Irreplaceable { reason: "it can't be read as a saved plan ({detail})" }
+  }
+
+  if erased is some(plan_file.Entry { line, name, saturday, .. }) {
+    fail Irreplaceable {
+      reason: "line {line} says that \"{name}\" moved on {saturday}, and the new plan doesn't",
+    }
+  }
+}
+
+fn report_irreplaceable(code: u8, file: cli.File, refusal: Irreplaceable) -> u8 {
+  message = "--save won't replace {file.text()}: {refusal.reason}"
+  io.report(code, "mailwaves: {system.unquoted_line(message)}")
+}
+
 // The file is opened before the plan is printed, but only replaced afterward. If it were replaced
 // and the printout lost, the next run would start from dates that nobody had seen.
-fn print_and_save(printout: Str, file: cli.File, rows: Str) {
+fn print_and_save(printout: Str, file: cli.File, migration: Migration, plan: Plan) {
   io.save_with(file.path(), add => {
-    add(rows)
+    // Rule 21. The last look comes after the printout, which waits for as long as its reader does.
+    claim if succeeds {
+      after io.write_stdout(_) returned _ { check_replaceable returned _ }
+    }
+
+    add(plan_file.text(migration, plan))
     io.write_stdout(printout)
+    check_replaceable(file, migration)
   })
 }
 
@@ -96,6 +132,9 @@ fn main() -> u8 {
   claim before io.save_with(_, _, _) { planner.make_plan returned _ }
   claim never uses files except [files.read, io.save_with]
 
+  // Rule 21. Every save takes the last look.
+  claim never uses io.save_with except [print_and_save]
+
   options = cli.read<Options>("mailwaves", reject_repeats: true) catch e { return cli.report(e) }
   if would_overwrite_input(options) {
     return cli.report(cli.invalid("mailwaves", "--save would overwrite one of the inputs"))
@@ -103,6 +142,13 @@ fn main() -> u8 {
 
   migration = read_migration(options) catch e {
     return io.report(2, "mailwaves: {system.unquoted_line(e.message)}")
+  }
+
+  // A path that can't even be looked at is reported by the save.
+  if options.save is some(file) {
+    (check_replaceable(file, migration) catch io.Error(_) {}) catch refusal {
+      return report_irreplaceable(2, file, refusal)
+    }
   }
 
   plan = planner.make_plan(migration) catch obstacle {
@@ -113,7 +159,9 @@ fn main() -> u8 {
   printout = report.of_plan(migration, plan)
   {
     if options.save is some(file) {
-      print_and_save(printout, file, plan_file.text(migration, plan))
+      print_and_save(printout, file, migration, plan) catch Irreplaceable(refusal) {
+        return report_irreplaceable(3, file, refusal)
+      }
     } else {
       io.with_stdout(add => add(printout))
     }

@@ -385,7 +385,7 @@ test "a plan is saved in the order that it's printed" with scenarios {
 
 test "the saved file is left alone if there's no plan, or it can't be written" with scenarios {
   with_tool(() => {
-    write_file("plan.csv", "as it was")
+    write_file("plan.csv", nobody_moved)
     write_file("none.csv", "from,transfer,help_desk\n")
     expect run_command("m.csv l.csv none.csv --save plan.csv").exit_code == 1
     expect run_command("m.csv l.csv missing.csv --save plan.csv").exit_code == 2
@@ -393,13 +393,13 @@ test "the saved file is left alone if there's no plan, or it can't be written" w
     set_disk_fault(:full)
     outcome = run_command("{files} --save plan.csv")
     expect outcome.exit_code == 3 and outcome.stderr.contains("plan.csv")
-    expect scenarios.read_file("plan.csv") == "as it was"
+    expect scenarios.read_file("plan.csv") == nobody_moved
   })
 }
 
 test "a plan is saved whole or not at all" with scenarios {
   with_tool(() => {
-    write_file("plan.csv", "as it was")
+    write_file("plan.csv", nobody_moved)
     check_all_or_nothing("{files} --save plan.csv")
   })
 }

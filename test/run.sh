@@ -29,7 +29,7 @@ expect_exit 3 sh -c '"$PROGRAM" mailboxes.csv links.csv weekends.csv > /dev/full
 expect_text err "the plan wasn't written in full"
 
 # Nor is it saved then. A file that can't be opened is noticed before anything is printed.
-echo 'as it was' > plan.csv
+printf 'mailbox,weekend\nas it was,2027-03-06\n' > plan.csv
 expect_exit 3 sh -c '"$PROGRAM" mailboxes.csv links.csv weekends.csv --save plan.csv > /dev/full'
 expect_text plan.csv 'as it was'
 expect_exit 3 "$PROGRAM" mailboxes.csv links.csv weekends.csv --save missing/plan.csv
