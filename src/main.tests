@@ -333,6 +333,16 @@ test "a size or a transfer limit with no unit is bad input" with scenarios {
   })
 }
 
+test "a size as Exchange prints it is refused, but not for want of a unit" with scenarios {
+  with_tool(() => {
+    write_file("m.csv", "mailbox,size\nana,\"1.5 GB (1,610,612,736 bytes)\"\n")
+    expect run_command(files) == CommandResult {
+      exit_code: 2,
+      stderr: "mailwaves: m.csv:2: size should be a size such as 750MB or 1.5GB, but is \"1.5 GB (1,610,612,736 bytes)\"\n",
+    }
+  })
+}
+
 test "B is the unit for bytes, and a plain 0 needs none" with scenarios {
   with_tool(() => {
     write_file("m.csv", "mailbox,size\nana,1500B\nben,0\n")
