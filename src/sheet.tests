@@ -62,4 +62,18 @@ test "any number but a plain 0 needs a unit, however it's written" (whole: u64, 
   }
 }
 
+test "a cell that has a unit is never said to need one, whatever is around it" (number: u16) {
+  for unit in units.map(each => each.0) + ["Go", "ГБ"] {
+    for start in ["{number}", "{number}.5 ", "~{number}", ""] {
+      for end in [".", "*", "/2", " {number}", " ({number})", " ({number} bytes)"] {
+        cell = "{start}{unit}{end}"
+        expect size_row(cell).bytes("size") fails Mistake {
+          line: 2,
+          message: "size should be a size such as 750MB or 1.5GB, but is \"{cell}\"",
+        }
+      }
+    }
+  }
+}
+
 expect size_row("0").bytes("size") == 0
