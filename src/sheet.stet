@@ -70,13 +70,20 @@ pub fn Row.bytes(self, column: Str) -> Int {
   claim if succeeds { @text(column) == "0" or ends_in_letter(@text(column)) }
 
   text = @text(column)
-  has_unit = text.bytes.last() is some(last) and last.is_letter()
-  if not has_unit and text != "0" and text.bytes.any(byte => byte.is_digit()) {
+  ends_in_unit = text.bytes.last() is some(last) and last.is_letter()
+  if ends_in_unit or text == "0" {
+    if settings.SizeBase.decimal.parse_size(text) is some(bytes) { return bytes }
+  } else if is_bare_number(text) {
     fail @mistake("{column} needs a unit such as GB, or B for bytes, but is \"{text}\"")
   }
 
-  settings.SizeBase.decimal.parse_size(text)
-    else fail @expected(column, "a size such as 750MB or 1.5GB")
+  fail @expected(column, "a size such as 750MB or 1.5GB")
+}
+
+// It has a digit, and no letter but an exponent's.
+fn is_bare_number(text: Str) -> Bool {
+  text.chars.any(c => c.is_digit())
+    and text.chars.all(c => c is 'e' | 'E' or not unicode.is_letter(c))
 }
 
 spec fn ends_in_letter(text: [u8]) -> Bool { text.last() is some('a'..='z' | 'A'..='Z') }
