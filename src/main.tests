@@ -155,6 +155,100 @@ test "a pair isn't cut for want of room while weekends stand empty" with scenari
   })
 }
 
+test "a cut group waits for the run of weekends that suits its waves best" with scenarios {
+  with_tool(() => {
+    write_file(
+      "m.csv",
+      """
+        mailbox,size
+        inbox,5GB
+        ana,15GB
+        ben,10GB
+        cy,10GB
+        dev,2GB
+        erin,10GB
+        farid,5GB
+        gus,2GB
+        hana,2GB
+        ivo,5GB
+        """,
+    )
+    write_file(
+      "l.csv",
+      """
+        user,mailbox,uses_per_week
+        ana,inbox,14
+        ben,inbox,1
+        cy,inbox,8
+        dev,inbox,5
+        erin,inbox,5
+        farid,inbox,12
+        gus,inbox,14
+        hana,inbox,15
+        ivo,inbox,12
+        """,
+    )
+    write_file(
+      "w.csv",
+      """
+        from,transfer,help_desk
+        2027-03-06,20GB,3
+        2027-03-13,30GB,3
+        2027-03-20,25GB,3
+        2027-03-27,25GB,4
+        2027-04-03,15GB,3
+        2027-04-10,30GB,3
+        2027-04-17,30GB,4
+        2027-04-24,15GB,3
+        2027-05-01,30GB,3
+        2027-05-08,40GB,3
+        """,
+    )
+    write_file("b.csv", "from,to\n2027-03-20,2027-03-21\n")
+    expect run_command("{files} --blackouts b.csv") == CommandResult {
+      stdout: """
+        Plan for 10 mailboxes, 66.0 GB in all
+          Waves: 3 (2027-04-10 to 2027-04-24)
+          Links that break for a time: 6 of 9
+          Blacked out: weekend of 2027-03-20
+
+        Wave 1: weekend of 2027-04-10
+          3 mailboxes, 30.0 GB of 30.0 GB, 3 of 3 tickets
+            ben   10.0 GB
+            cy    10.0 GB
+            erin  10.0 GB
+
+        Wave 2: weekend of 2027-04-17
+          4 mailboxes, 24.0 GB of 30.0 GB, 4 of 4 tickets
+            ana    15.0 GB
+            gus     2.0 GB
+            hana    2.0 GB
+            inbox   5.0 GB
+
+        Wave 3: weekend of 2027-04-24
+          3 mailboxes, 12.0 GB of 15.0 GB, 3 of 3 tickets
+            dev    2.0 GB
+            farid  5.0 GB
+            ivo    5.0 GB
+
+        Linked groups that were cut
+          ana and 9 others: 66.0 GB, 10 tickets
+            Too big for any weekend, so it moves in waves 1, 2, 3.
+
+        Warnings
+          Who    Loses access to  From        Until       Days  Uses a week
+          ben    inbox            2027-04-10  2027-04-17     7            1
+          cy     inbox            2027-04-10  2027-04-17     7            8
+          erin   inbox            2027-04-10  2027-04-17     7            5
+          dev    inbox            2027-04-17  2027-04-24     7            5
+          farid  inbox            2027-04-17  2027-04-24     7           12
+          ivo    inbox            2027-04-17  2027-04-24     7           12
+
+        """,
+    }
+  })
+}
+
 test "26 unused links don't take an inbox from someone who uses it monthly" with scenarios {
   with_tool(() => {
     others = List.filled_by(26, at => "p{(at + 1).zero_pad(2)}")

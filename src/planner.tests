@@ -124,6 +124,13 @@ test "a group isn't cut across a blackout that it can wait out" {
   expect plan.waves.map(wave => wave.members.size) == [0, 5, 5, 0]
 }
 
+test "a group of three waves waits out a blackout of eight weeks" {
+  weekends = List.filled_by(18, at => weekend(if at < 2 { at } else { at + 8 }, 9, 3))
+  plan = make_plan(samples.migration([1; 9], List.filled_by(8, at => link(at + 1, 0, 5)), weekends))
+  expect plan.waves[..5].map(wave => wave.members.size) == [0, 0, 3, 3, 3]
+  expect plan.outages.map(outage => outage.days) == List.filled(6, 7)
+}
+
 test "with weekends to spare, the plan takes the first ones" {
   weekends = List.filled_by(20, week => weekend(week, 5, 5))
   plan = search_plan(chain_of_teams(5, each(1, 2, 3), weekends))

@@ -1,0 +1,45 @@
+#!/usr/bin/env python3
+"""Checks which weekends the built program picks for the waves of large companies."""
+import csv
+import datetime
+import os
+import subprocess
+
+FIRST_SATURDAY = datetime.date(2027, 3, 6)
+
+
+def saturday(week):
+    return FIRST_SATURDAY + datetime.timedelta(weeks=week)
+
+
+def write(name, header, rows):
+    with open(name, "w") as file:
+        print(header, *(",".join(map(str, row)) for row in rows), sep="\n", file=file)
+
+
+def plan(count, links, help_desk):
+    """Returns each mailbox's week. `help_desk` has the tickets that each open week takes, and each mailbox raises one."""
+    write("m.csv", "mailbox,size", [(each, "1GB") for each in range(count)])
+    write("l.csv", "user,mailbox,uses_per_week", links)
+    write("w.csv", "from,transfer,help_desk", [(saturday(week), "99TB", limit) for week, limit in help_desk.items()])
+    command = [os.environ["PROGRAM"], "m.csv", "l.csv", "w.csv", "--save", "plan.csv"]
+    subprocess.run(command, stdout=subprocess.DEVNULL, check=True, timeout=120)
+    with open("plan.csv") as file:
+        return {int(row["mailbox"]): (datetime.date.fromisoformat(row["weekend"]) - FIRST_SATURDAY).days // 7
+                for row in csv.DictReader(file)}
+
+
+def score(links, week_of):
+    """The lost uses, and the last week."""
+    return sum(uses * abs(week_of[user] - week_of[owner]) for user, owner, uses in links), max(week_of.values())
+
+
+# Three waves wait out a blackout of eight weeks.
+links = [(user, 0, 5) for user in range(1, 3000)]
+found = score(links, plan(3000, links, dict.fromkeys([0, 1, *range(10, 26)], 1000)))
+assert found == (10_000, 12), found
+
+# Sixteen waves start as soon as the two small weekends are over.
+links = [(user, 0, 1 + user % 9) for user in range(1, 605)]
+found = score(links, plan(605, links, {week: 10 if week < 2 else 40 for week in range(53)}))
+assert found[0] <= 8016 and found[1] <= 17, found
