@@ -124,6 +124,25 @@ fn best_after(migration: Migration, start: [Size], best_so_far: Score?) -> Score
   best
 }
 
+// The best score that a plan's own waves can get on any weekends, whole and in the same order.
+pub fn best_score_of_waves(migration: Migration, weekend_of: [Size]) -> Score? {
+  used = Set.of(weekend_of).keys().sorted()
+  wave_of: List<Size> = weekend_of.map(at => used.find(at) else panic("it's used"))
+  choices(used.size, migration.calendar.saturdays.size)
+    .map(chosen => wave_of.map(wave => chosen[wave]))
+    .filter(redated => keeps_rules(migration, redated))
+    .map(redated => score(migration, redated))
+    .min()
+}
+
+// Every way to pick `count` of the numbers below `end`, each in rising order.
+fn choices(count: Size, end: Size) -> List<List<Size>> {
+  if count == 0 { return [[]] }
+  if count > end { return [] }
+
+  choices(count, end - 1) + choices(count - 1, end - 1).map(rest => rest + [end - 1])
+}
+
 // The mailboxes that some chain of these links joins, in the order of each group's first mailbox.
 pub fn groups(mailbox_count: Size, links: [Link]) -> List<List<Size>> {
   everyone: List<Size> = List.filled_by(mailbox_count, at => at)

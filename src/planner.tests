@@ -478,3 +478,52 @@ test "with a tenth of 120 mailboxes pinned as in a known plan, the search does n
     expect score_of(migration, search_plan(migration)) <= model.score(migration, known)
   }
 }
+
+// Too many mailboxes to try every plan, on weekends that differ, have gaps and are more than
+// enough. Some companies have pins, finished moves or announced dates. Mailbox 0 is new, and often
+// used.
+fn company_with_spare_weekends(seed: Int) -> Migration {
+  var rng = random.new(seed), weekends = List<Weekend>(), week = 0
+  count = rng.between(9, 14)
+  is_even = rng.chance(0.3)
+  for _ in 0..10 {
+    weekends.push(weekend(week, 12, if is_even { 4 } else { rng.between(2, 5) }))
+    week += if rng.chance(0.2) { rng.between(2, 9) } else { 1 }
+  }
+
+  links = List.filled_by(count - 1, at => {
+    owner = if rng.chance(0.6) { 0 } else { rng.below(at + 1) }
+    link(at + 1, owner, rng.below(9))
+  })
+
+  var first = samples.migration(List.filled_by(count, _ => rng.between(1, 4)), links, weekends)
+  if rng.chance(0.3) {
+    for at in 1..=rng.between(1, 2) { first.mailboxes[at].pin = weekends[rng.below(10)].saturday }
+  }
+
+  if rng.chance(0.6) { return first }
+
+  statuses: List<mailboxes.Status> = List.filled_by(count, at => match rng.below(8) {
+    0 if at > 0 => :moved(day(-7))
+    1 | 2 if at > 0 => :announced(weekends[rng.below(10)].saturday)
+    else => :new
+  })
+
+  samples.replan(first, weekends, statuses)
+}
+
+// Rule 22.
+fn check_dates(migration: Migration) {
+  plan = search_plan(migration)
+  expect model.best_score_of_waves(migration, plan.weekend_of) == score_of(migration, plan)
+}
+
+test "no plan would be better with the same waves on other weekends" (seed: Int) {
+  set_time_limit(120s)
+  check_dates(company_with_spare_weekends(seed))
+}
+
+test "no plan would be better with the same waves on other weekends, in cases that don't change" {
+  set_time_limit(120s)
+  for seed in 0..400 { check_dates(company_with_spare_weekends(seed)) }
+}

@@ -1,8 +1,10 @@
 #!/usr/bin/env python3
 """Checks which weekends the built program picks for the waves of large companies."""
+import collections
 import csv
 import datetime
 import os
+import random
 import subprocess
 
 FIRST_SATURDAY = datetime.date(2027, 3, 6)
@@ -34,6 +36,18 @@ def score(links, week_of):
     return sum(uses * abs(week_of[user] - week_of[owner]) for user, owner, uses in links), max(week_of.values())
 
 
+def best_score_of_waves(links, week_of, help_desk):
+    """The best score that the plan's own waves can get on any open weeks, whole and in the same order."""
+    scores = None  # For each week that the latest wave could have, the fewest uses lost by then.
+    for was, size in sorted(collections.Counter(week_of.values()).items()):
+        crossing = sum(uses for user, owner, uses in links if (week_of[user] < was) != (week_of[owner] < was))
+        fitting = [week for week, limit in help_desk.items() if size <= limit]
+        scores = dict.fromkeys(fitting, 0) if scores is None else {
+            week: min(lost + crossing * (week - before) for before, lost in scores.items() if before < week)
+            for week in fitting if min(scores) < week}
+    return min((lost, week) for week, lost in scores.items())
+
+
 # Three waves wait out a blackout of eight weeks.
 links = [(user, 0, 5) for user in range(1, 3000)]
 found = score(links, plan(3000, links, dict.fromkeys([0, 1, *range(10, 26)], 1000)))
@@ -43,3 +57,14 @@ assert found == (10_000, 12), found
 links = [(user, 0, 1 + user % 9) for user in range(1, 605)]
 found = score(links, plan(605, links, {week: 10 if week < 2 else 40 for week in range(53)}))
 assert found[0] <= 8016 and found[1] <= 17, found
+
+# Inboxes, chains and trees, on a year of weekends with a few small ones and an early blackout.
+for seed in range(24):
+    rng = random.Random(seed)
+    count = rng.choice([30, 300, 3000])
+    links = [(user, [0, user - 1, rng.randrange(user)][seed % 3], rng.randint(1, 9)) for user in range(1, count)]
+    usual, start = count // rng.randint(2, 12) + 1, rng.randint(1, 6)
+    blackout = range(start, start + rng.randint(1, 8))
+    help_desk = {week: usual // 4 if rng.random() < 0.1 else usual for week in range(53) if week not in blackout}
+    week_of = plan(count, links, help_desk)
+    assert score(links, week_of) == best_score_of_waves(links, week_of, help_desk), seed
