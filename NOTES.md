@@ -37,6 +37,8 @@ None.
 20. Pins change nothing for files that have none.
 21. Saving never erases a finished move that the file held at the last look. An ordinary file that
     isn't empty and can't be read as a saved plan may hold one, so it's never replaced.
+22. No plan that the search chose would be better, by rule 10, with the same waves in the same order
+    on other weekends. That holds at any size.
 
 ## Other rules
 - The help desk limit counts tickets. A mailbox raises one, unless its row gives another number, and a

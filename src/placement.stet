@@ -19,7 +19,7 @@ pub type Placement {
   // only counts once both ends are placed. What every placement would lose anyway is left out.
   pub readonly cost: Cost,
   // For each weekend, the number of weeks since the first.
-  weeks: List<Int>,
+  pub readonly weeks: List<Int>,
 }
 
 // Every node starts out held.

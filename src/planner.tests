@@ -516,6 +516,7 @@ fn company_with_spare_weekends(seed: Int) -> Migration {
 fn check_dates(migration: Migration) {
   plan = search_plan(migration)
   expect model.best_score_of_waves(migration, plan.weekend_of) == score_of(migration, plan)
+  if not migration.is_replan { expect_no_better_move(migration, plan) }
 }
 
 test "no plan would be better with the same waves on other weekends" (seed: Int) {

@@ -10,6 +10,7 @@ import ./improving
 import ./load { Load }
 import ./network { Network }
 import ./placement { Placement }
+import ./redating
 import ./repairing
 import ./squeezing
 
@@ -88,6 +89,14 @@ pub fn Search.refine(edit self, edit placement: Placement, tries: Int) {
   improving.polish(@network, edit placement, @linked)
   if exhausting.find_better(@network, placement, tries) is some(better) {
     placement = better
+    improving.polish(@network, edit placement, @linked)
+  }
+
+  // Rule 22. New dates can make room for a single move, and that changes the waves.
+  loop {
+    before = placement.score()
+    on_waves(@network, edit placement, (waves, edit coarse) => redating.redate(waves, edit coarse))
+    if placement.score() == before { break }
     improving.polish(@network, edit placement, @linked)
   }
 }
