@@ -51,6 +51,16 @@ def mostly_unused(user, rng):
     return [(colleague(user, rng), uses) for uses in [rng.randint(1, 20), 0, 0, 0, 0, 0]]
 
 
+def all_used(user, rng):
+    return [(colleague(user, rng), rng.randint(1, 20)) for _ in range(6)]
+
+
+def teams_of_ten(user, rng):
+    """Each team shares an inbox, and has a few weak links to other teams."""
+    weak = [(colleague(user, rng), uses) for uses in [int(rng.random() < 0.2), 0, 0, 0, 0]]
+    return [(user // 10 * 10, rng.randint(5, 30)), *weak]
+
+
 def check(company, pins, most_lost):
     """`most_lost` is what a search among single mailboxes loses."""
     seconds, lost = company.plan(pins)
@@ -64,3 +74,9 @@ departments = Company(mostly_unused)
 unpinned_seconds, _ = departments.plan({})
 check(departments, {0: 0, 1: 1}, 1)
 check(departments, pilots, 3413)
+
+# Pins on any weekends, and departments of other shapes with about as many links.
+draw = random.Random(2)
+check(departments, {each: draw.randrange(20) for each in draw.sample(range(COUNT), 300)}, 2143)
+check(Company(teams_of_ten), dict.fromkeys(draw.sample(range(COUNT), 300), draw.randrange(20)), 6889)
+check(Company(all_used), {each: draw.randrange(20) for each in draw.sample(range(DEPARTMENT), 3)}, 1482)
