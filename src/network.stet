@@ -93,6 +93,8 @@ pub fn Network.has_announced_dates(self) -> Bool {
   @anchors.any(anchor => not anchor.announced.is_empty())
 }
 
+pub fn Network.has_pull(self) -> Bool { @anchors.any(anchor => anchor.pull != Cost {}) }
+
 // The latest weekend that any node is tethered to.
 pub fn Network.last_tether(self) -> Size? {
   @anchors.flat_map(anchor => anchor.tethers.map(tether => tether.weekend)).max()

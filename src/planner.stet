@@ -360,6 +360,8 @@ fn choose_weekends(
   backlog = Backlog(migration, bundles, booked)
   var search = Search(backlog.network, backlog.open)
   start = known.map(plan => backlog.placed(migration, plan.weekend_of))
+  if search.in_pieces(start, tries) is some(found) { return backlog.weekends(migration, found) }
+
   var placement = search.best_attempt(start) else {
     packed = pack(unpinned, booked.room)
     backlog.placed(migration, bundles.part_of.map(part => migration.calendar.past + packed[part]))

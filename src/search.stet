@@ -3,6 +3,7 @@
 // don't fit are cut, and at the ties that were the last to be merged, which are the weakest.
 import random
 import ./calendar { Weekend, shortfall }
+import ./condensing
 import ./exhausting
 import ./filling
 import ./groups { Partition }
@@ -20,6 +21,13 @@ import ./squeezing
 const max_fruitless_attempts = 16
 const max_fruitless_refinements = 128
 
+// Effort is the number of rounds times the size of the network. The usual amount takes seconds.
+const usual_effort = 2_000_000
+const effort_for_pieces = 200_000
+
+// A smaller network gets enough rounds to do as well without the shortcut.
+const min_nodes_for_pieces = 10_000
+
 // `network` has a node for each bundle, and `linked` divides those into the linked groups.
 // `has_dates` says whether any was announced for a weekend that's open, and `has_tethers` whether
 // any is linked to a pinned mailbox.
@@ -30,10 +38,15 @@ pub type Search {
   total: Load,
   has_dates: Bool,
   has_tethers: Bool,
+  effort: Int,
   rng: random.Rng,
 }
 
-pub fn Search.new(take network: Network, take open: List<Weekend>) -> Search {
+pub fn Search.new(
+  take network: Network,
+  take open: List<Weekend>,
+  effort: Int = usual_effort,
+) -> Search {
   total = load.total(network.loads)
   has_dates = network.has_announced_dates()
   has_tethers = network.last_tether() is not none
@@ -46,8 +59,82 @@ pub fn Search.new(take network: Network, take open: List<Weekend>) -> Search {
     total,
     has_dates,
     has_tethers,
+    effort,
     rng: random.new(1),
   }
+}
+
+// A shortcut for a large company whose groups could all stay whole, were it not for the pins. It
+// searches among a few large pieces, and its result is finished, as `refine`'s is. Returns none for
+// any other company, or if the pieces are too many or don't fit.
+pub fn Search.in_pieces(edit self, known: Placement?, tries: Int) -> Placement? {
+  if not @is_only_cut_by_pins() or @network.size() < min_nodes_for_pieces { return none }
+
+  pieces = condensing.pieces(@network, @total)
+  if pieces.count > @network.size() / 2 { return none }
+
+  var placement = if known is some(start) {
+    // That's the plan without the unused links, so it's just those that are left to mend.
+    whole =
+      Partition.by_label(@network.nodes().map(node => (pieces.part_of[node], start.spots[node])))
+    var search = @among(whole), coarse = start.merged(whole)
+    search.refine(edit coarse, tries)
+    coarse.unmerged(whole)
+  } else {
+    var search = @among(pieces)
+    var coarse = try search.best_attempt(search.auctioned())
+    search.refine(edit coarse, tries)
+    @recut(coarse.unmerged(pieces))
+  }
+
+  improving.polish(@network, edit placement, @linked)
+  @redate(edit placement)
+  placement
+}
+
+fn Search.is_only_cut_by_pins(self) -> Bool {
+  if not @has_tethers or @has_dates or @network.has_pull() { return false }
+
+  @linked.members().all(nodes => {
+    whole = load.total(nodes.map(node => @network.loads[node]))
+    @open.any(weekend => whole.fits(weekend.limit))
+  })
+}
+
+fn Search.among(self, pieces: Partition) -> Search {
+  Search(@network.merged(pieces), copy @open, effort_for_pieces)
+}
+
+// An attempt that gives the room near the pins to the highest bidders. A group's nodes that bid the
+// same are one lot, since each may only be worth its room along with the rest.
+fn Search.auctioned(edit self) -> Placement? {
+  bids = condensing.bids(@network, @total)
+  lots = Partition.by_label(@network.nodes().map(node => (@linked.part_of[node], bids[node])))
+  (network, bid_of) = (@network.merged(lots), lots.per_part(bids))
+  var coarse = Placement(network, @open)
+  for lot in network.nodes().sorted_by(lot => -bid_of[lot]) {
+    coarse.release(lot)
+    if bid_of[lot] > 0 and coarse.best_weekend(network, lot) is some(weekend) {
+      coarse.put(network, lot, weekend)
+    }
+  }
+
+  var placement = coarse.unmerged(lots)
+  settle(@network, edit placement, @total, @total, edit @rng)
+  if not squeezing.squeeze_in(@network, edit placement, @open, @total, edit @rng) { return none }
+
+  placement
+}
+
+// The pieces were a guess, so this moves other clusters, until that gains little.
+fn Search.recut(edit self, take placement: Placement) -> Placement {
+  for _ in 0..@rounds() {
+    before = placement.cost.uses
+    settle(@network, edit placement, @total, @total, edit @rng)
+    if before - placement.cost.uses <= before / 200 { break }
+  }
+
+  placement
 }
 
 // Returns the best of `known` and several attempts. An attempt that leaves something without room
@@ -92,7 +179,12 @@ pub fn Search.refine(edit self, edit placement: Placement, tries: Int) {
     improving.polish(@network, edit placement, @linked)
   }
 
-  // Rule 22. New dates can make room for a single move, and that changes the waves.
+  @redate(edit placement)
+}
+
+// Rule 22, for a polished placement. New dates can make room for a single move, and that changes
+// the waves.
+fn Search.redate(self, edit placement: Placement) {
   loop {
     before = placement.score()
     on_waves(@network, edit placement, (waves, edit coarse) => redating.redate(waves, edit coarse))
@@ -177,7 +269,7 @@ fn on_waves(network: Network, edit placement: Placement, change: fn(Network, edi
 // A tiny network needs few rounds, and a large one can afford few if the search is to take seconds.
 fn Search.rounds(self) -> Int {
   size = @network.size() + @network.ties.sum(ties => ties.size) + @open.size
-  max(min(size, 2_000_000 / size), 4)
+  max(min(size, @effort / size), 4)
 }
 
 // Groups that have to be cut need a run of weekends, so small groups wait to fill the gaps. But

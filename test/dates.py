@@ -19,9 +19,10 @@ def write(name, header, rows):
         print(header, *(",".join(map(str, row)) for row in rows), sep="\n", file=file)
 
 
-def plan(count, links, help_desk):
+def plan(count, links, help_desk, pins={}):
     """Returns each mailbox's week. `help_desk` has the tickets that each open week takes, and each mailbox raises one."""
-    write("m.csv", "mailbox,size", [(each, "1GB") for each in range(count)])
+    write("m.csv", "mailbox,size,pinned",
+          [(each, "1GB", saturday(pins[each]) if each in pins else "") for each in range(count)])
     write("l.csv", "user,mailbox,uses_per_week", links)
     write("w.csv", "from,transfer,help_desk", [(saturday(week), "99TB", limit) for week, limit in help_desk.items()])
     command = [os.environ["PROGRAM"], "m.csv", "l.csv", "w.csv", "--save", "plan.csv"]
@@ -36,12 +37,12 @@ def score(links, week_of):
     return sum(uses * abs(week_of[user] - week_of[owner]) for user, owner, uses in links), max(week_of.values())
 
 
-def best_score_of_waves(links, week_of, help_desk):
+def best_score_of_waves(links, week_of, help_desk, pins={}):
     """The best score that the plan's own waves can get on any open weeks, whole and in the same order."""
     scores = None  # For each week that the latest wave could have, the fewest uses lost by then.
     for was, size in sorted(collections.Counter(week_of.values()).items()):
         crossing = sum(uses for user, owner, uses in links if (week_of[user] < was) != (week_of[owner] < was))
-        fitting = [week for week, limit in help_desk.items() if size <= limit]
+        fitting = [was] if was in pins.values() else [week for week, limit in help_desk.items() if size <= limit]
         scores = dict.fromkeys(fitting, 0) if scores is None else {
             week: min(lost + crossing * (week - before) for before, lost in scores.items() if before < week)
             for week in fitting if min(scores) < week}
@@ -68,3 +69,12 @@ for seed in range(24):
     help_desk = {week: usual // 4 if rng.random() < 0.1 else usual for week in range(53) if week not in blackout}
     week_of = plan(count, links, help_desk)
     assert score(links, week_of) == best_score_of_waves(links, week_of, help_desk), seed
+
+# Departments that only pins cut, which are planned in large pieces.
+for seed in range(3):
+    rng = random.Random(seed)
+    links = [(user, user // 400 * 400 + rng.randrange(400), rng.randint(1, 9)) for user in range(12_000)]
+    help_desk = {week: rng.choice([300, 1000, 1000]) for week in range(53) if rng.random() < 0.8}
+    pins = {each: rng.choice(list(help_desk)[:4]) for each in rng.sample(range(12_000), 100)}
+    week_of = plan(12_000, links, help_desk, pins)
+    assert score(links, week_of) == best_score_of_waves(links, week_of, help_desk, pins), seed
