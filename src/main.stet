@@ -108,7 +108,9 @@ fn print_and_save(printout: Str, file: cli.File, migration: Migration, plan: Pla
   io.save_with(file.path(), add => {
     // Rule 21. The last look comes after the printout, which waits for as long as its reader does.
     claim if succeeds {
-      after io.write_stdout(_) returned _ { check_replaceable returned _ }
+      after io.write_stdout(_) returned _ {
+        check_replaceable(file: file, migration: migration) returned _
+      }
     }
 
     add(plan_file.text(migration, plan))
