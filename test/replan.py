@@ -5,6 +5,7 @@ import csv
 import datetime
 import math
 import os
+import pathlib
 import random
 import re
 import subprocess
@@ -37,6 +38,7 @@ class Company:
             self.links.append((rng.choice(team), rng.choice(people[-60:]), 1, False))
         self.transfer = math.ceil(sum(self.sizes) / WAVES * 1.02)
         self.help_desk = math.ceil(count / WAVES * 1.02)
+        pathlib.Path("plan.csv").unlink(missing_ok=True)  # It has the last company's finished moves.
         self.run()
 
     def run(self, *options):
