@@ -226,7 +226,7 @@ test "trying every placement stops in time on a long calendar" {
 }
 
 // The search isn't exact, so this counts its misses. Today, of 1,847 cases that have a plan, it
-// breaks more than it has to in 17, losing 1.5% more uses in all, and finishes later in 3 more.
+// breaks more than it has to in 16, losing 1.5% more uses in all, and finishes later in 3 more.
 test "the search finds the best plan in nearly all small cases" {
   set_time_limit(120s)
   var solvable = 0, lost_more = 0, finished_later = 0, lost = 0, least_lost = 0
@@ -455,7 +455,7 @@ test "pins may fill a weekend to the byte, and no further" {
   expect make_plan(samples.pinned(first, [(0, 1), (1, 1), (2, 1)])) fails :pins(:overfull(_))
 }
 
-// As for files with no pins, this counts the search's misses. Today there are 7, in 1,286 cases.
+// As for files with no pins, this counts the search's misses. Today there are 6, in 1,286 cases.
 test "the search finds the best plan around the pins in nearly all small cases" {
   set_time_limit(120s)
   var solvable = 0, missed = 0
