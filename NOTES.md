@@ -1,8 +1,5 @@
 # Notes
 
-## Open questions about the spec
-None.
-
 ## Rules that must always hold
 1. Every mailbox moves exactly once.
 2. No open weekend goes over its byte limit or its help desk limit.
@@ -18,36 +15,27 @@ None.
 8. It only says that there's no plan when there is none. If it gives up, it says that instead.
 9. No size is read in a unit that wasn't written. Any number with no unit but a plain `0` is bad
    input, even `0.0` or `1e9`.
-10. If no mailbox is new, and the announced dates keep rules 1 to 4, 13 and 18, they are the plan.
-    Otherwise plans are compared by the fewest lost uses, where each changed date counts as 10 more,
-    then the fewest changed dates, then the fewest weeks that links with 0 uses are broken, added up,
-    and then the earliest finish. Up to 8 mailboxes left to move and 4 open weekends get the best.
-11. Files that get a plan without their ordinary links get one with them.
+10. If no mailbox is new, and the announced dates keep rules 1 to 4, 13 and 16, they are the plan. So
+    replanning from a saved plan, with the same files, changes no date. Otherwise plans are compared
+    by the fewest lost uses, where each changed date counts as 10 more, then the fewest changed dates,
+    then the fewest weeks that links with 0 uses are broken, added up, and then the earliest finish.
+    Up to 8 mailboxes left to move and 4 open weekends get the best. At any size, no plan that the
+    search chose would be better with the same waves in the same order on other weekends.
+11. Files that get a plan without their ordinary links, or without their announced dates, get one
+    with them.
 12. A printed shortage is never less than the real one. It counts only what's left to move.
 13. A mailbox that has moved never moves again, and nothing more is put on or before its weekend.
-14. Replanning from a saved plan, with the same files, changes no date.
-15. Every changed date is listed under "Changes", and no date that stayed is.
-16. Files that get a plan without their announced dates get one with them.
-17. The `--save` file is replaced whole or not at all, and never when there's no plan, or the plan
-    couldn't be printed. It's never the mailboxes, links, weekends or blackouts file.
-18. A pinned mailbox is never scheduled for another weekend. If its pin can't be kept along with rules
-    2 to 4 and 13, there's no plan.
-19. Every refusal names each mailbox that's left to move and is pinned to a weekend that isn't open,
-    with its date.
-20. Pins change nothing for files that have none.
-21. Saving never erases a finished move that the file held at the last look. An ordinary file that
-    isn't empty and can't be read as a saved plan may hold one, so it's never replaced.
-22. No plan that the search chose would be better, by rule 10, with the same waves in the same order
-    on other weekends. That holds at any size.
+14. Every changed date is listed under "Changes", and no date that stayed is.
+15. The `--save` file is replaced whole or not at all, and never when there's no plan, or the plan
+    couldn't be printed. It's never the mailboxes, links, weekends or blackouts file. Saving never
+    erases a finished move that the file held at the last look. An ordinary file that isn't empty and
+    can't be read as a saved plan may hold one, so it's never replaced.
+16. A pinned mailbox is never scheduled for another weekend. If its pin can't be kept along with rules
+    2 to 4 and 13, there's no plan. Every refusal names each mailbox that's left to move and is pinned
+    to a weekend that isn't open, with its date.
 
 ## Other rules
-- The help desk limit counts tickets. A mailbox raises one, unless its row gives another number, and a
-  broken link adds none.
-- A group that's too big for any weekend is cut if ordinary links hold it together. If essential links
-  do, it's reported and no plan is printed, not even for the other mailboxes.
-- Keeping people together outranks finishing early, so the plan uses a later weekend if that saves lost
-  access. To set a deadline, offer no weekends after it.
-- A blackout on a weekday closes nothing. To protect a Monday, black out the Sunday before it too.
+- A broken link adds no help desk ticket.
 - A weekend in the past may be used, with no warning, since today's date plays no part. Only a moved
   mailbox closes the weekends up to its own.
 - Mailbox names are matched whatever their case. A mailbox or a weekend that's listed twice is refused,
@@ -58,8 +46,7 @@ None.
 - `essential` and `moved` may be yes, true, no, false or empty. `uses_per_week` may have two decimals.
 - A link has a direction only in its warning: it's the user who loses access. Each row is its own
   link, so two rows for one pair add up, and each gets a warning. A link to oneself never breaks.
-- A link with 0 uses still joins a group, is kept whole where that loses no uses, and is warned of if
-  it breaks. If it's essential, it's never split.
+- A link with 0 uses still joins a group, and is warned of if it breaks. It may be essential too.
 - Days without access run from the Saturday that one end moves to the Saturday that the other does.
 - Names and labels with control characters are refused, and so are totals too large to add up: over
   9 EB of mail, or 10 billion uses a week.
@@ -72,10 +59,9 @@ None.
 - A `--save` file that mustn't be replaced is refused before the search, so the exit code is 2 even if
   there's no plan. A file that holds only a blank line isn't empty.
 - If the disk fills up during `--save`, the plan may already have been printed. The exit code is 3.
-- A pin also holds whoever essential links join to that mailbox, but only its own line says "pinned".
-- A mailbox that moved on another Saturday than its pin keeps that date, and counts as having no pin.
+- In a plan, only a pinned mailbox's own line says "pinned", and not those of the others that it holds.
 - A mailbox that moved on its pinned Saturday is still marked "pinned", and that weekend needn't be
-  offered any more. If its move failed, there's no plan until the pin is changed.
+  offered any more. One that moved on another Saturday counts as having no pin.
 - Pins are only given as the reason for a refusal if none of these is: a half-moved essential link, no
   open weekend, a group that can't be split and is too big, or too little room in all. Pins on weekends
   that aren't open come first, then pins that would split essential links, then overfull weekends.

@@ -14,7 +14,7 @@ pub fn find(migration: Migration, plan: Plan) -> List<Change> {
   proved require plan.weekend_of.size == migration.mailboxes.size
   proved require every at in plan.weekend_of { at < plan.waves.size }
 
-  // Rule 15. Every changed, new and dropped mailbox is listed, and no date that stayed is.
+  // Rule 14. Every changed, new and dropped mailbox is listed, and no date that stayed is.
   claim every position, mailbox in migration.mailboxes {
     now = plan.waves[plan.weekend_of[position]].saturday
     mailbox.status == :announced(now)

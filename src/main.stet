@@ -76,7 +76,7 @@ fn would_overwrite_input(options: Options) -> Bool {
 // Why the --save file has to stay as it is.
 type Irreplaceable { reason: Text }
 
-// Rule 21. Only an ordinary file is read, since a pipe would wait for a writer.
+// Rule 15. Only an ordinary file is read, since a pipe would wait for a writer.
 fn check_replaceable(file: cli.File, migration: Migration) {
   stat = io.stat(file.path()) else return
   if stat.kind is not :file or stat.size == 0 { return }
@@ -106,7 +106,7 @@ fn report_irreplaceable(code: u8, file: cli.File, refusal: Irreplaceable) -> u8 
 // and the printout lost, the next run would start from dates that nobody had seen.
 fn print_and_save(printout: Str, file: cli.File, migration: Migration, plan: Plan) {
   io.save_with(file.path(), add => {
-    // Rule 21. The last look comes after the printout, which waits for as long as its reader does.
+    // Rule 15. The last look comes after the printout, which waits for as long as its reader does.
     claim if succeeds {
       after io.write_stdout(_) returned _ {
         check_replaceable(file: file, migration: migration) returned _
@@ -129,12 +129,12 @@ fn main() -> u8 {
     after planner.make_plan(_, _) returned _ { report.of_plan returned _ }
   }
 
-  // Rule 17. No file is written unless there's a plan, and then only by a save that's all or
+  // Rule 15. No file is written unless there's a plan, and then only by a save that's all or
   // nothing.
   claim before io.save_with(_, _, _) { planner.make_plan returned _ }
   claim never uses files except [files.read, io.save_with]
 
-  // Rule 21. Every save takes the last look.
+  // Rule 15. Every save takes the last look.
   claim never uses io.save_with except [print_and_save]
 
   options = cli.read<Options>("mailwaves", reject_repeats: true) catch e { return cli.report(e) }

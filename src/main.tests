@@ -1251,7 +1251,7 @@ fn check_drawn(drawn: Drawn, earlier: DrawnEarlier? = none, pins: DrawnPins? = n
     expect outcome.stderr == ""
     printouts.check_plan(migration, drawn.offered(), outcome.stdout, saved)
 
-    // Rule 14.
+    // Rule 10.
     expect run_command(replan).stdout.ends_with("\n\nChanges: none.\n")
     expect scenarios.read_file("plan.csv") == saved
   } else {

@@ -113,7 +113,7 @@ pub spec fn Migration.loads_left(self) -> List<Load> {
   @mailboxes.map(mailbox => mailbox.load_left())
 }
 
-// Rules 1 to 4, 13 and 18, for a position in the calendar's Saturdays for each mailbox.
+// Rules 1 to 4, 13 and 16, for a position in the calendar's Saturdays for each mailbox.
 pub spec fn Migration.allows(self, weekend_of: [Size]) -> Bool {
   weekend_of.size == @mailboxes.size
     and every position, mailbox in @mailboxes { @calendar.admits(mailbox, weekend_of[position]) }

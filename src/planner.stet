@@ -46,7 +46,7 @@ pub fn make_plan(migration: Migration, tries: Int = exhausting.default_tries) ->
     is_missing(missing, migration.loads_left(), migration.calendar.limits())
   }
 
-  // Rules 18 and 19. A pin on a weekend that isn't open is never passed over.
+  // Rule 16. A pin on a weekend that isn't open is never passed over.
   claim if not migration.closed_pins().is_empty() { fails }
 
   // Rule 3. Every essential link with one moved end is named, before anything else is said.
@@ -67,7 +67,7 @@ pub fn make_plan(migration: Migration, tries: Int = exhausting.default_tries) ->
     }
   }
 
-  // Rules 11, 14 and 16 follow from these.
+  // The proofs of rules 10 and 11 rely on these.
   claim if succeeds { migration.allows(result.weekend_of) }
   claim if fails :none_found {
     as_announced(migration) is none and propose(migration, tries) fails :none_found
@@ -207,7 +207,7 @@ pub proof fn ordinary_links_never_cost_the_plan(full: Migration, bare: Migration
   }
 }
 
-// Rule 16. Files that get a plan without their announced dates get one with them.
+// Rule 11. Files that get a plan without their announced dates get one with them.
 pub proof fn announced_dates_never_cost_the_plan(full: Migration, tries: Int) {
   claim if make_plan(full.without_announced_dates(), tries) succeeds {
     make_plan(full, tries) never fails
@@ -228,7 +228,7 @@ proof fn announced_dates_rule_nothing_out(full: Migration) {
   prove bare.loads() == full.loads()
 }
 
-// Rule 14. `saved` is `first` again, with each mailbox that hasn't moved announced for its date.
+// Rule 10. `saved` is `first` again, with each mailbox that hasn't moved announced for its date.
 pub proof fn replanning_changes_no_date(
   first: Migration,
   saved: Migration,

@@ -512,7 +512,7 @@ fn company_with_spare_weekends(seed: Int) -> Migration {
   samples.replan(first, weekends, statuses)
 }
 
-// Rule 22.
+// Rule 10, on the dates of the waves.
 fn check_dates(migration: Migration) {
   plan = search_plan(migration)
   expect model.best_score_of_waves(migration, plan.weekend_of) == score_of(migration, plan)

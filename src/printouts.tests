@@ -266,7 +266,7 @@ pub fn check_refusal(migration: Migration, offered: [Weekend], printed: Str) {
     to_cut.insert(0, "Linked groups that would have to be cut, as they're too big for any weekend")
   }
 
-  // So does rule 19.
+  // So does rule 16.
   closed = closed_pin_lines(migration, offered)
   has_other_reason = not stranded.is_empty()
     or open.is_empty()

@@ -101,7 +101,7 @@ pub spec fn leaves_the_moved_alone(migration: Migration, plan: Plan) -> Bool {
   }
 }
 
-// Rule 18.
+// Rule 16.
 pub spec fn keeps_pins(migration: Migration, plan: Plan) -> Bool {
   every position, mailbox in migration.mailboxes {
     every wave in plan.waves {

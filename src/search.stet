@@ -182,7 +182,7 @@ pub fn Search.refine(edit self, edit placement: Placement, tries: Int) {
   @redate(edit placement)
 }
 
-// Rule 22, for a polished placement. New dates can make room for a single move, and that changes
+// Rule 10, for a polished placement. New dates can make room for a single move, and that changes
 // the waves.
 fn Search.redate(self, edit placement: Placement) {
   loop {
