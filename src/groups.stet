@@ -41,6 +41,11 @@ pub fn Partition.by_label<Label: Key + Copy + Owned>(labels: [Label]) -> Partiti
   Partition { part_of, count: numbers.size }
 }
 
+// Takes a label for each item. Items still share a part if their labels are equal.
+pub fn Partition.divided_by<Label: Key + Copy + Owned>(self, labels: [Label]) -> Partition {
+  Partition.by_label(List.filled_by(@part_of.size, item => (@part_of[item], labels[item])))
+}
+
 // The items of each part.
 pub fn Partition.members(self) -> List<List<Size>> {
   var members = List.filled(@count, List<Size>())

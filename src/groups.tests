@@ -42,3 +42,8 @@ test "the groups, their loads and their links are the model's" (
       })
   }
 }
+
+test "dividing a partition only leaves together the items that share a part and a label" {
+  divided = Partition.by_label([7, 7, 7, 8, 8]).divided_by([1, 2, 1, 1, 1])
+  expect divided.part_of == [0, 1, 0, 2, 2] and divided.count == 3
+}

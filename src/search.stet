@@ -13,6 +13,7 @@ import ./network { Network }
 import ./placement { Placement }
 import ./redating
 import ./repairing
+import ./settling { settle, settle_capped }
 import ./squeezing
 
 // A replan starts close to its best plan, so it stops after this many rounds that gain nothing. It
@@ -75,8 +76,7 @@ pub fn Search.in_pieces(edit self, known: Placement?, tries: Int) -> Placement? 
 
   var placement = if known is some(start) {
     // That's the plan without the unused links, so it's just those that are left to mend.
-    whole =
-      Partition.by_label(@network.nodes().map(node => (pieces.part_of[node], start.spots[node])))
+    whole = pieces.divided_by(start.spots)
     var search = @among(whole), coarse = start.merged(whole)
     search.refine(edit coarse, tries)
     coarse.unmerged(whole)
@@ -109,7 +109,7 @@ fn Search.among(self, pieces: Partition) -> Search {
 // same are one lot, since each may only be worth its room along with the rest.
 fn Search.auctioned(edit self) -> Placement? {
   bids = condensing.bids(@network, @total)
-  lots = Partition.by_label(@network.nodes().map(node => (@linked.part_of[node], bids[node])))
+  lots = @linked.divided_by(bids)
   (network, bid_of) = (@network.merged(lots), lots.per_part(bids))
   var coarse = Placement(network, @open)
   for lot in network.nodes().sorted_by(lot => -bid_of[lot]) {
@@ -120,7 +120,7 @@ fn Search.auctioned(edit self) -> Placement? {
   }
 
   var placement = coarse.unmerged(lots)
-  settle(@network, edit placement, @total, @total, edit @rng)
+  settle(@network, edit placement, @total, edit @rng)
   if not squeezing.squeeze_in(@network, edit placement, @open, @total, edit @rng) { return none }
 
   placement
@@ -130,7 +130,7 @@ fn Search.auctioned(edit self) -> Placement? {
 fn Search.recut(edit self, take placement: Placement) -> Placement {
   for _ in 0..@rounds() {
     before = placement.cost.uses
-    settle(@network, edit placement, @total, @total, edit @rng)
+    settle(@network, edit placement, @total, edit @rng)
     if before - placement.cost.uses <= before / 200 { break }
   }
 
@@ -199,18 +199,16 @@ fn Search.redate(self, edit placement: Placement) {
 fn Search.mend_unused_ties(edit self, edit placement: Placement) {
   if placement.cost.unused_weeks == 0 { return }
 
-  teams = @network.used_components()
-  pieces =
-    Partition.by_label(@network.nodes().map(node => (teams.part_of[node], placement.spots[node])))
+  pieces = @network.used_components().divided_by(placement.spots)
   network = @network.merged(pieces)
   uncut = network.nodes().filter(piece => network.ties[piece].all(tie => tie.strength.uses == 0))
   var best = placement.merged(pieces)
   for _ in 0..@rounds() {
     var trial = copy best
     for piece in uncut { _ = trial.lift(network, piece) }
-    settle(network, edit trial, @total, @total, edit @rng)
+    settle(network, edit trial, @total, edit @rng)
     if not squeezing.squeeze_in(network, edit trial, @open, @total, edit @rng) { continue }
-    settle(network, edit trial, @total, @total, edit @rng)
+    settle(network, edit trial, @total, edit @rng)
     if trial.score() < best.score() { best = trial }
   }
 
@@ -237,8 +235,7 @@ fn Search.squeezed_into(edit self, count: Size, placement: Placement) -> Placeme
   weekends = @open[..count]
   if shortfall(@total, weekends) != Load {} { return none }
 
-  pieces =
-    Partition.by_label(@network.nodes().map(node => (@linked.part_of[node], placement.spots[node])))
+  pieces = @linked.divided_by(placement.spots)
   network = @network.merged(pieces)
   var coarse = placement.merged(pieces).within(network, weekends)
   filling.fill(network, edit coarse, @total, edit @rng)
@@ -255,7 +252,7 @@ fn Search.refine_once(edit self, edit placement: Placement) {
     (waves, edit coarse) => improving.improve(waves, edit coarse, edit @rng),
   )
   on_waves(@network, edit placement, (waves, edit coarse) => improving.close_up(waves, edit coarse))
-  settle(@network, edit placement, @total, @total, edit @rng)
+  settle(@network, edit placement, @total, edit @rng)
 }
 
 // Makes a change to a network that has one node for each wave.
@@ -304,13 +301,11 @@ fn Search.attempt(edit self, round: Int) -> Placement? {
 
     if @has_dates and not placement.spots.has(:waiting) { continue }
 
-    settle(
-      @network,
-      edit placement,
-      if turn is :oversized_group { cap } else { @total },
-      @total,
-      edit @rng,
-    )
+    if turn is :oversized_group {
+      settle_capped(@network, edit placement, cap, @total, edit @rng)
+    } else {
+      settle(@network, edit placement, @total, edit @rng)
+    }
   }
 
   fits = squeezing.squeeze_in(@network, edit placement, @open, @total, edit @rng)
@@ -318,23 +313,4 @@ fn Search.attempt(edit self, round: Int) -> Placement? {
 
   @refine_once(edit placement)
   placement
-}
-
-// Places the waiting nodes, in clusters no larger than `cap`, keeping each whole if there's room.
-fn settle(
-  network: Network,
-  edit placement: Placement,
-  cap: Load,
-  total: Load,
-  edit rng: random.Rng,
-) {
-  clusters = network.clusters(cap, edit rng, (a, b) => placement.spots[a] == placement.spots[b])
-  if clusters.count < network.size() {
-    var coarse = placement.merged(clusters)
-    settle(network.merged(clusters), edit coarse, cap, total, edit rng)
-    placement = coarse.unmerged(clusters)
-  }
-
-  filling.fill(network, edit placement, total, edit rng)
-  improving.improve(network, edit placement, edit rng)
 }
