@@ -95,6 +95,8 @@ pub fn Network.has_announced_dates(self) -> Bool {
 
 pub fn Network.has_pull(self) -> Bool { @anchors.any(anchor => anchor.pull != Cost {}) }
 
+pub fn Network.has_tethers(self) -> Bool { @anchors.any(anchor => not anchor.tethers.is_empty()) }
+
 // The latest weekend that any node is tethered to.
 pub fn Network.last_tether(self) -> Size? {
   @anchors.flat_map(anchor => anchor.tethers.map(tether => tether.weekend)).max()

@@ -4,6 +4,7 @@
 import random
 import ./calendar { Weekend, shortfall }
 import ./condensing
+import ./effort { Effort, usual_budget }
 import ./exhausting
 import ./filling
 import ./groups { Partition }
@@ -16,53 +17,31 @@ import ./repairing
 import ./settling { settle, settle_capped }
 import ./squeezing
 
-// A replan starts close to its best plan, so it stops after this many rounds that gain nothing. It
-// also makes just half of the attempts, which pays for reworking. So does a search with tethers,
-// but that doesn't stop early.
-const max_fruitless_attempts = 16
-const max_fruitless_refinements = 128
-
-// Effort is the number of rounds times the size of the network. The usual amount takes seconds.
-const usual_effort = 2_000_000
-const effort_for_pieces = 200_000
+const budget_for_pieces = 200_000
 
 // A smaller network gets enough rounds to do as well without the shortcut.
 const min_nodes_for_pieces = 10_000
 
 // `network` has a node for each bundle, and `linked` divides those into the linked groups.
-// `has_dates` says whether any was announced for a weekend that's open, and `has_tethers` whether
-// any is linked to a pinned mailbox.
 pub type Search {
   network: Network,
   linked: Partition,
   open: List<Weekend>,
   total: Load,
-  has_dates: Bool,
-  has_tethers: Bool,
-  effort: Int,
+  effort: Effort,
   rng: random.Rng,
 }
 
 pub fn Search.new(
   take network: Network,
   take open: List<Weekend>,
-  effort: Int = usual_effort,
+  budget: Int = usual_budget,
 ) -> Search {
   total = load.total(network.loads)
-  has_dates = network.has_announced_dates()
-  has_tethers = network.last_tether() is not none
+  effort = Effort(network, open.size, budget)
 
   // The seed is fixed, so that the same files always give the same plan.
-  Search {
-    linked: network.components(),
-    network,
-    open,
-    total,
-    has_dates,
-    has_tethers,
-    effort,
-    rng: random.new(1),
-  }
+  Search { linked: network.components(), network, open, total, effort, rng: random.new(1) }
 }
 
 // A shortcut for a large company whose groups could all stay whole, were it not for the pins. It
@@ -93,7 +72,9 @@ pub fn Search.in_pieces(edit self, known: Placement?, tries: Int) -> Placement? 
 }
 
 fn Search.is_only_cut_by_pins(self) -> Bool {
-  if not @has_tethers or @has_dates or @network.has_pull() { return false }
+  if not @network.has_tethers() or @network.has_announced_dates() or @network.has_pull() {
+    return false
+  }
 
   @linked.members().all(nodes => {
     whole = load.total(nodes.map(node => @network.loads[node]))
@@ -102,7 +83,7 @@ fn Search.is_only_cut_by_pins(self) -> Bool {
 }
 
 fn Search.among(self, pieces: Partition) -> Search {
-  Search(@network.merged(pieces), copy @open, effort_for_pieces)
+  Search(@network.merged(pieces), copy @open, budget_for_pieces)
 }
 
 // An attempt that gives the room near the pins to the highest bidders. A group's nodes that bid the
@@ -128,7 +109,7 @@ fn Search.auctioned(edit self) -> Placement? {
 
 // The pieces were a guess, so this moves other clusters, until that gains little.
 fn Search.recut(edit self, take placement: Placement) -> Placement {
-  for _ in 0..@rounds() {
+  for _ in 0..@effort.rounds {
     before = placement.cost.uses
     settle(@network, edit placement, @total, edit @rng)
     if before - placement.cost.uses <= before / 200 { break }
@@ -140,12 +121,9 @@ fn Search.recut(edit self, take placement: Placement) -> Placement {
 // Returns the best of `known` and several attempts. An attempt that leaves something without room
 // doesn't count.
 pub fn Search.best_attempt(edit self, take known: Placement?) -> Placement? {
-  rounds = @rounds()
   var best = known, last_gain = 0
-  for round in 0..rounds {
-    has_tried_enough = round - last_gain > max_fruitless_attempts or round >= rounds / 2
-    if @has_dates and best is not none and has_tried_enough { break }
-    if @has_tethers and best is not none and round >= rounds / 2 { break }
+  for round in 0..@effort.rounds {
+    if best is not none and @effort.has_attempted_enough(round, last_gain) { break }
 
     placement = @attempt(round) else continue
     if best is some(so_far) and so_far.score() <= placement.score() { continue }
@@ -160,12 +138,12 @@ pub fn Search.best_attempt(edit self, take known: Placement?) -> Placement? {
 pub fn Search.refine(edit self, edit placement: Placement, tries: Int) {
   @mend_unused_ties(edit placement)
   var last_gain = 0
-  for round in 0..@rounds() {
-    if @has_dates and round - last_gain > max_fruitless_refinements { break }
+  for round in 0..@effort.rounds {
+    if @effort.has_refined_enough(round, last_gain) { break }
 
     before = placement.cost
     @refine_once(edit placement)
-    if @has_dates or @has_tethers {
+    if @effort.reworks {
       repairing.rework(@network, edit placement, @total, edit @rng)
     }
 
@@ -203,7 +181,7 @@ fn Search.mend_unused_ties(edit self, edit placement: Placement) {
   network = @network.merged(pieces)
   uncut = network.nodes().filter(piece => network.ties[piece].all(tie => tie.strength.uses == 0))
   var best = placement.merged(pieces)
-  for _ in 0..@rounds() {
+  for _ in 0..@effort.rounds {
     var trial = copy best
     for piece in uncut { _ = trial.lift(network, piece) }
     settle(network, edit trial, @total, edit @rng)
@@ -263,12 +241,6 @@ fn on_waves(network: Network, edit placement: Placement, change: fn(Network, edi
   placement = coarse.unmerged(waves)
 }
 
-// A tiny network needs few rounds, and a large one can afford few if the search is to take seconds.
-fn Search.rounds(self) -> Int {
-  size = @network.size() + @network.ties.sum(ties => ties.size) + @open.size
-  max(min(size, @effort / size), 4)
-}
-
 // Groups that have to be cut need a run of weekends, so small groups wait to fill the gaps. But
 // large groups that can stay whole go first, while there are empty weekends.
 type Turn = large_group | oversized_group | small_group
@@ -287,9 +259,10 @@ fn Search.attempt(edit self, round: Int) -> Placement? {
   })
 
   var placement = Placement(@network, @open)
+  has_dates = @network.has_announced_dates()
 
   // Every other attempt starts from the announced dates, and each size of cluster gets both kinds.
-  if @has_dates and (round + round / 4) % 2 == 0 {
+  if has_dates and (round + round / 4) % 2 == 0 {
     repairing.restore(@network, edit placement, @total, edit @rng)
     if not squeezing.squeeze_in(@network, edit placement, @open, @total, edit @rng) { return none }
   }
@@ -299,7 +272,7 @@ fn Search.attempt(edit self, round: Int) -> Placement? {
       if turns[group] == turn and placement.spots[node] is :held { placement.release(node) }
     }
 
-    if @has_dates and not placement.spots.has(:waiting) { continue }
+    if has_dates and not placement.spots.has(:waiting) { continue }
 
     if turn is :oversized_group {
       settle_capped(@network, edit placement, cap, @total, edit @rng)
