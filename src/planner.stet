@@ -9,6 +9,7 @@ import ./links { Link }
 import ./load { Load, Measure, amount, has_no_negative, has_no_packing }
 import ./migration { Migration }
 import ./packing
+import ./pin_shortcut
 import ./plan { Plan }
 import ./rules
 import ./search { Search }
@@ -360,7 +361,9 @@ fn choose_weekends(
   backlog = Backlog(migration, bundles, booked)
   var search = Search(backlog.network, backlog.open)
   start = known.map(plan => backlog.placed(migration, plan.weekend_of))
-  if search.in_pieces(start, tries) is some(found) { return backlog.weekends(migration, found) }
+  if pin_shortcut.find(edit search, start, tries) is some(found) {
+    return backlog.weekends(migration, found)
+  }
 
   var placement = search.best_attempt(start) else {
     packed = pack(unpinned, booked.room)

@@ -3,7 +3,6 @@
 // don't fit are cut, and at the ties that were the last to be merged, which are the weakest.
 import random
 import ./calendar { Weekend, shortfall }
-import ./condensing
 import ./effort { Effort, usual_budget }
 import ./exhausting
 import ./filling
@@ -14,21 +13,16 @@ import ./network { Network }
 import ./placement { Placement }
 import ./redating
 import ./repairing
-import ./settling { settle, settle_capped }
+import ./settling
 import ./squeezing
-
-const budget_for_pieces = 200_000
-
-// A smaller network gets enough rounds to do as well without the shortcut.
-const min_nodes_for_pieces = 10_000
 
 // `network` has a node for each bundle, and `linked` divides those into the linked groups.
 pub type Search {
-  network: Network,
-  linked: Partition,
-  open: List<Weekend>,
-  total: Load,
-  effort: Effort,
+  pub readonly network: Network,
+  pub readonly linked: Partition,
+  pub readonly open: List<Weekend>,
+  pub readonly total: Load,
+  pub readonly effort: Effort,
   rng: random.Rng,
 }
 
@@ -42,80 +36,6 @@ pub fn Search.new(
 
   // The seed is fixed, so that the same files always give the same plan.
   Search { linked: network.components(), network, open, total, effort, rng: random.new(1) }
-}
-
-// A shortcut for a large company whose groups could all stay whole, were it not for the pins. It
-// searches among a few large pieces, and its result is finished, as `refine`'s is. Returns none for
-// any other company, or if the pieces are too many or don't fit.
-pub fn Search.in_pieces(edit self, known: Placement?, tries: Int) -> Placement? {
-  if not @is_only_cut_by_pins() or @network.size() < min_nodes_for_pieces { return none }
-
-  pieces = condensing.pieces(@network, @total)
-  if pieces.count > @network.size() / 2 { return none }
-
-  var placement = if known is some(start) {
-    // That's the plan without the unused links, so it's just those that are left to mend.
-    whole = pieces.divided_by(start.spots)
-    var search = @among(whole), coarse = start.merged(whole)
-    search.refine(edit coarse, tries)
-    coarse.unmerged(whole)
-  } else {
-    var search = @among(pieces)
-    var coarse = try search.best_attempt(search.auctioned())
-    search.refine(edit coarse, tries)
-    @recut(coarse.unmerged(pieces))
-  }
-
-  improving.polish(@network, edit placement, @linked)
-  @redate(edit placement)
-  placement
-}
-
-fn Search.is_only_cut_by_pins(self) -> Bool {
-  if not @network.has_tethers() or @network.has_announced_dates() or @network.has_pull() {
-    return false
-  }
-
-  @linked.members().all(nodes => {
-    whole = load.total(nodes.map(node => @network.loads[node]))
-    @open.any(weekend => whole.fits(weekend.limit))
-  })
-}
-
-fn Search.among(self, pieces: Partition) -> Search {
-  Search(@network.merged(pieces), copy @open, budget_for_pieces)
-}
-
-// An attempt that gives the room near the pins to the highest bidders. A group's nodes that bid the
-// same are one lot, since each may only be worth its room along with the rest.
-fn Search.auctioned(edit self) -> Placement? {
-  bids = condensing.bids(@network, @total)
-  lots = @linked.divided_by(bids)
-  (network, bid_of) = (@network.merged(lots), lots.per_part(bids))
-  var coarse = Placement(network, @open)
-  for lot in network.nodes().sorted_by(lot => -bid_of[lot]) {
-    coarse.release(lot)
-    if bid_of[lot] > 0 and coarse.best_weekend(network, lot) is some(weekend) {
-      coarse.put(network, lot, weekend)
-    }
-  }
-
-  var placement = coarse.unmerged(lots)
-  settle(@network, edit placement, @total, edit @rng)
-  if not squeezing.squeeze_in(@network, edit placement, @open, @total, edit @rng) { return none }
-
-  placement
-}
-
-// The pieces were a guess, so this moves other clusters, until that gains little.
-fn Search.recut(edit self, take placement: Placement) -> Placement {
-  for _ in 0..@effort.rounds {
-    before = placement.cost.uses
-    settle(@network, edit placement, @total, edit @rng)
-    if before - placement.cost.uses <= before / 200 { break }
-  }
-
-  placement
 }
 
 // Returns the best of `known` and several attempts. An attempt that leaves something without room
@@ -133,8 +53,7 @@ pub fn Search.best_attempt(edit self, take known: Placement?) -> Placement? {
   best
 }
 
-// Improves a placement that has every node on a weekend with room for it. What it leaves is always
-// polished, since the report says of each group that's cut that no weekend had room for it.
+// Improves a placement that has every node on a weekend with room for it, and finishes it.
 pub fn Search.refine(edit self, edit placement: Placement, tries: Int) {
   @mend_unused_ties(edit placement)
   var last_gain = 0
@@ -150,7 +69,13 @@ pub fn Search.refine(edit self, edit placement: Placement, tries: Int) {
     if placement.cost < before { last_gain = round }
   }
 
-  @finish_sooner(edit placement)
+  @end_sooner(edit placement)
+  @finish(edit placement, tries)
+}
+
+// Every search ends with this. What it leaves is always polished, since the report says of each
+// group that's cut that no weekend had room for it.
+pub fn Search.finish(self, edit placement: Placement, tries: Int) {
   improving.polish(@network, edit placement, @linked)
   if exhausting.find_better(@network, placement, tries) is some(better) {
     placement = better
@@ -184,9 +109,9 @@ fn Search.mend_unused_ties(edit self, edit placement: Placement) {
   for _ in 0..@effort.rounds {
     var trial = copy best
     for piece in uncut { _ = trial.lift(network, piece) }
-    settle(network, edit trial, @total, edit @rng)
+    settling.settle(network, edit trial, @total, edit @rng)
     if not squeezing.squeeze_in(network, edit trial, @open, @total, edit @rng) { continue }
-    settle(network, edit trial, @total, edit @rng)
+    settling.settle(network, edit trial, @total, edit @rng)
     if trial.score() < best.score() { best = trial }
   }
 
@@ -195,7 +120,7 @@ fn Search.mend_unused_ties(edit self, edit placement: Placement) {
 
 // Bisects for the fewest weekends that cost no more. No plan ends before a pin, and a tether's cost
 // can't be worked out without its weekend.
-fn Search.finish_sooner(edit self, edit placement: Placement) {
+fn Search.end_sooner(edit self, edit placement: Placement) {
   var too_few = @network.last_tether() else 0, enough = placement.weekends_needed()
   while too_few + 1 < enough {
     count = (too_few + enough) / 2
@@ -230,7 +155,7 @@ fn Search.refine_once(edit self, edit placement: Placement) {
     (waves, edit coarse) => improving.improve(waves, edit coarse, edit @rng),
   )
   on_waves(@network, edit placement, (waves, edit coarse) => improving.close_up(waves, edit coarse))
-  settle(@network, edit placement, @total, edit @rng)
+  @settle(edit placement)
 }
 
 // Makes a change to a network that has one node for each wave.
@@ -264,7 +189,7 @@ fn Search.attempt(edit self, round: Int) -> Placement? {
   // Every other attempt starts from the announced dates, and each size of cluster gets both kinds.
   if has_dates and (round + round / 4) % 2 == 0 {
     repairing.restore(@network, edit placement, @total, edit @rng)
-    if not squeezing.squeeze_in(@network, edit placement, @open, @total, edit @rng) { return none }
+    if not @squeeze_in(edit placement) { return none }
   }
 
   for turn in Turn.all {
@@ -272,18 +197,27 @@ fn Search.attempt(edit self, round: Int) -> Placement? {
       if turns[group] == turn and placement.spots[node] is :held { placement.release(node) }
     }
 
+    // The announced dates may have left this turn nothing to place.
     if has_dates and not placement.spots.has(:waiting) { continue }
 
     if turn is :oversized_group {
-      settle_capped(@network, edit placement, cap, @total, edit @rng)
+      settling.settle_capped(@network, edit placement, cap, @total, edit @rng)
     } else {
-      settle(@network, edit placement, @total, edit @rng)
+      @settle(edit placement)
     }
   }
 
-  fits = squeezing.squeeze_in(@network, edit placement, @open, @total, edit @rng)
-  if not fits { return none }
+  if not @squeeze_in(edit placement) { return none }
 
   @refine_once(edit placement)
   placement
+}
+
+pub fn Search.settle(edit self, edit placement: Placement) {
+  settling.settle(@network, edit placement, @total, edit @rng)
+}
+
+// Places the waiting nodes. Returns false if that leaves a weekend overloaded, or one has no place.
+pub fn Search.squeeze_in(edit self, edit placement: Placement) -> Bool {
+  squeezing.squeeze_in(@network, edit placement, @open, @total, edit @rng)
 }
