@@ -4,11 +4,13 @@ import ./load { Load }
 import ./network { Network, Tie }
 import ./placement { Placement }
 
-// `pull` is the share of the node's ties, by strength, that lead to placed nodes, or to moved or
-// pinned mailboxes.
-data Candidate { node: Size, pull: F64, rank: F64 }
+// `attachment` is the share of the node's ties, by strength, that lead to placed nodes, or to moved
+// or pinned mailboxes.
+data Candidate { node: Size, attachment: F64, rank: F64 }
 
-fn goes_first(a: Candidate, b: Candidate) -> Bool { (a.pull, a.rank) > (b.pull, b.rank) }
+fn goes_first(a: Candidate, b: Candidate) -> Bool {
+  (a.attachment, a.rank) > (b.attachment, b.rank)
+}
 
 // Places each waiting node that fits somewhere. The one that's most tied to what's already placed
 // goes next, so a group spreads outward and its close parts land on close weekends.
@@ -30,11 +32,11 @@ pub fn fill(network: Network, edit placement: Placement, scale: Load, edit rng: 
     // Whole groups go largest first, which packs best. Any other group starts at its edge, since
     // one that spreads both ways from its middle is cut twice between each pair of weekends.
     candidate = if totals[node] == 0 {
-      Candidate { node, pull: 0.0, rank: network.loads[node].share_of(scale) }
+      Candidate { node, attachment: 0.0, rank: network.loads[node].share_of(scale) }
     } else {
       Candidate {
         node,
-        pull: F64(to_placed[node]) / F64(totals[node]),
+        attachment: F64(to_placed[node]) / F64(totals[node]),
         rank: F64(hops[node]) + rng.float(),
       }
     }
@@ -42,7 +44,7 @@ pub fn fill(network: Network, edit placement: Placement, scale: Load, edit rng: 
     queue.push(candidate, goes_first)
   }
 
-  // A node is queued again whenever its pull grows, and only its first turn counts.
+  // A node is queued again whenever its attachment grows, and only its first turn counts.
   var has_had_turn = List.filled(network.size(), false)
   while queue.pop(goes_first) is some(Candidate { node, .. }) {
     if replace(edit has_had_turn[node], true) { continue }
@@ -53,7 +55,11 @@ pub fn fill(network: Network, edit placement: Placement, scale: Load, edit rng: 
       if has_had_turn[other] or placement.spots[other] is not :waiting { continue }
       to_placed[other] += strength.rough()
       queue.push(
-        Candidate { node: other, pull: F64(to_placed[other]) / F64(totals[other]), rank: 0.0 },
+        Candidate {
+          node: other,
+          attachment: F64(to_placed[other]) / F64(totals[other]),
+          rank: 0.0,
+        },
         goes_first,
       )
     }

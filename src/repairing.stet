@@ -7,9 +7,10 @@ import ./load { Load }
 import ./network { Network }
 import ./placement { Placement }
 
-// A piece is one node, or a cluster of them on one weekend. For each weekend, `on` has the pieces
-// that are there, and `drawn_to` those that would cost less there than anywhere else.
-data Pieces { on: List<List<List<Size>>>, drawn_to: List<List<List<Size>>> }
+// A cluster is one node, or several on one weekend that are tied closely. For each weekend, `on`
+// has the clusters that are there, and `drawn_to` those that would cost less there than anywhere
+// else.
+data Clusters { on: List<List<List<Size>>>, drawn_to: List<List<List<Size>>> }
 
 // Each node that has moved, with the weekend that it came from.
 type Trail = List<(Size, Size)>
@@ -22,9 +23,9 @@ pub fn restore(network: Network, edit placement: Placement, total: Load, edit rn
     placement.put(network, node, usual.weekend)
   }
 
-  pieces = Pieces.of(network, placement, total, edit rng)
+  clusters = Clusters.of(network, placement, total, edit rng)
   var trail = Trail()
-  for weekend, present in pieces.on {
+  for weekend, present in clusters.on {
     relieve(network, edit placement, weekend, present, total, edit trail, edit rng)
   }
 }
@@ -32,20 +33,20 @@ pub fn restore(network: Network, edit placement: Placement, total: Load, edit rn
 // For each weekend, brings in some of those who'd do better there, and makes room for them. It
 // keeps each result that costs no more, since a tie may open the way for a gain.
 pub fn rework(network: Network, edit placement: Placement, total: Load, edit rng: random.Rng) {
-  pieces = Pieces.of(network, placement, total, edit rng)
-  for weekend, drawn in pieces.drawn_to {
+  clusters = Clusters.of(network, placement, total, edit rng)
+  for weekend, drawn in clusters.drawn_to {
     if drawn.is_empty() { continue }
 
     before = placement.cost
-    var trail = Trail(), present = copy pieces.on[weekend]
+    var trail = Trail(), present = copy clusters.on[weekend]
 
     // Some gains need most of them to come at once, and others are spoiled by more than a few.
     count = 1 + rng.below(2 * drawn.size) / (1 << rng.below(4))
     for _ in 0..count {
-      piece = drawn[rng.below(drawn.size)]
-      present.push(piece)
-      present += piece.map(node => [node])
-      move(network, edit placement, piece, weekend, edit trail)
+      cluster = drawn[rng.below(drawn.size)]
+      present.push(cluster)
+      present += cluster.map(node => [node])
+      move(network, edit placement, cluster, weekend, edit trail)
     }
 
     relieve(network, edit placement, weekend, present, total, edit trail, edit rng)
@@ -55,16 +56,21 @@ pub fn rework(network: Network, edit placement: Placement, total: Load, edit rng
   }
 }
 
-fn Pieces.of(network: Network, placement: Placement, total: Load, edit rng: random.Rng) -> Pieces {
+fn Clusters.of(
+  network: Network,
+  placement: Placement,
+  total: Load,
+  edit rng: random.Rng,
+) -> Clusters {
   empty = List.filled(placement.room.size, List<List<Size>>())
-  var pieces = Pieces { on: empty, drawn_to: empty }
+  var clusters = Clusters { on: empty, drawn_to: empty }
   members: List<List<Size>> = network.nodes().map(node => [node])
-  pieces.gather(network, placement, members, network.nodes(), total, edit rng)
-  pieces
+  clusters.gather(network, placement, members, network.nodes(), total, edit rng)
+  clusters
 }
 
 // Adds the `fresh` nodes of a merged network, and then ever larger clusters of its nodes.
-fn Pieces.gather(
+fn Clusters.gather(
   edit self,
   network: Network,
   placement: Placement,
@@ -81,14 +87,14 @@ fn Pieces.gather(
     }
   }
 
-  clusters = network.clusters(total, edit rng, (a, b) => placement.spots[a] == placement.spots[b])
-  if clusters.count == network.size() { return }
+  larger = network.clusters(total, edit rng, (a, b) => placement.spots[a] == placement.spots[b])
+  if larger.count == network.size() { return }
 
-  parts = clusters.members()
-  coarse = network.merged(clusters)
+  parts = larger.members()
+  coarse = network.merged(larger)
   @gather(
     coarse,
-    placement.merged(clusters),
+    placement.merged(larger),
     parts.map(part => part.flat_map(node => copy members[node])),
     coarse.nodes().filter(node => parts[node].size > 1),
     total,
@@ -99,12 +105,12 @@ fn Pieces.gather(
 // `price` is what it costs to send the nodes to `target`, for the overload that this removes.
 data Eviction { nodes: List<Size>, target: Size, price: F64 }
 
-// Sends pieces away until the weekend is within its limits, or none that would help has room.
+// Sends clusters away until the weekend is within its limits, or none that would help has room.
 fn relieve(
   network: Network,
   edit placement: Placement,
   weekend: Size,
-  pieces: [List<Size>],
+  clusters: [List<Size>],
   total: Load,
   edit trail: Trail,
   edit rng: random.Rng,
@@ -113,10 +119,10 @@ fn relieve(
 
   // The lowest price isn't always best in the end, so each is off by a little.
   spread = rng.float()
-  bias = pieces.map(_ => 1.0 + spread * rng.float())
-  var queue = Heap.of(List.filled_by(pieces.size, at => (-F64.infinity(), at)), (a, b) => a < b)
+  bias = clusters.map(_ => 1.0 + spread * rng.float())
+  var queue = Heap.of(List.filled_by(clusters.size, at => (-F64.infinity(), at)), (a, b) => a < b)
   while placement.is_overloaded(weekend) and queue.pop((a, b) => a < b) is some((queued, at)) {
-    eviction = Eviction.of(network, edit placement, weekend, pieces[at], total) else continue
+    eviction = Eviction.of(network, edit placement, weekend, clusters[at], total) else continue
 
     // Prices rise as the overload shrinks and other weekends fill up.
     price = eviction.price * bias[at]
@@ -128,15 +134,15 @@ fn relieve(
   }
 }
 
-// Tries sending away those of a piece's nodes that are still on the weekend, and takes that back.
+// Tries sending away those of a cluster's nodes that are still on the weekend, and takes that back.
 fn Eviction.of(
   network: Network,
   edit placement: Placement,
   weekend: Size,
-  piece: [Size],
+  cluster: [Size],
   total: Load,
 ) -> Eviction? {
-  nodes = piece.filter(node => placement.spots[node] == :on(weekend))
+  nodes = cluster.filter(node => placement.spots[node] == :on(weekend))
   (cost, overload) = (placement.cost, placement.overload(weekend))
   var load = Load {}, anchor = Anchor {}
   for node in nodes {

@@ -1,6 +1,8 @@
 // Looks for the placement with the lowest cost. It merges tightly linked nodes into ever
 // larger clusters, places those, and then takes them apart again, so that only the clusters that
 // don't fit are cut, and at the ties that were the last to be merged, which are the weakest.
+//
+// A fragment is as much of a group, or of a team, as is on one weekend.
 import random
 import ./calendar { Weekend, shortfall }
 import ./effort { Effort, usual_budget }
@@ -102,20 +104,21 @@ fn Search.redate(self, edit placement: Placement) {
 fn Search.mend_unused_ties(edit self, edit placement: Placement) {
   if placement.cost.unused_weeks == 0 { return }
 
-  pieces = @network.used_components().divided_by(placement.spots)
-  network = @network.merged(pieces)
-  uncut = network.nodes().filter(piece => network.ties[piece].all(tie => tie.strength.uses == 0))
-  var best = placement.merged(pieces)
+  fragments = @network.used_components().divided_by(placement.spots)
+  network = @network.merged(fragments)
+  uncut =
+    network.nodes().filter(fragment => network.ties[fragment].all(tie => tie.strength.uses == 0))
+  var best = placement.merged(fragments)
   for _ in 0..@effort.rounds {
     var trial = copy best
-    for piece in uncut { _ = trial.lift(network, piece) }
+    for fragment in uncut { _ = trial.lift(network, fragment) }
     settling.settle(network, edit trial, @total, edit @rng)
     if not squeezing.squeeze_in(network, edit trial, @open, @total, edit @rng) { continue }
     settling.settle(network, edit trial, @total, edit @rng)
     if trial.score() < best.score() { best = trial }
   }
 
-  placement = best.unmerged(pieces)
+  placement = best.unmerged(fragments)
 }
 
 // Bisects for the fewest weekends that cost no more. No plan ends before a pin, and a tether's cost
@@ -138,13 +141,13 @@ fn Search.squeezed_into(edit self, count: Size, placement: Placement) -> Placeme
   weekends = @open[..count]
   if shortfall(@total, weekends) != Load {} { return none }
 
-  pieces = @linked.divided_by(placement.spots)
-  network = @network.merged(pieces)
-  var coarse = placement.merged(pieces).within(network, weekends)
+  fragments = @linked.divided_by(placement.spots)
+  network = @network.merged(fragments)
+  var coarse = placement.merged(fragments).within(network, weekends)
   filling.fill(network, edit coarse, @total, edit @rng)
   if not squeezing.squeeze_in(network, edit coarse, weekends, @total, edit @rng) { return none }
 
-  coarse.within(network, @open).unmerged(pieces)
+  coarse.within(network, @open).unmerged(fragments)
 }
 
 // Moves whole waves first, and then ever smaller clusters within them.
