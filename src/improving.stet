@@ -1,10 +1,9 @@
 // Moves placed nodes to lower the cost. No move overloads a weekend or raises the cost.
 import random
-import ./anchor { Anchor }
+import ./cost { Cost }
 import ./groups { Partition }
-import ./load { Load }
 import ./network { Network }
-import ./placement { Placement }
+import ./placement { JointMove, Placement }
 import ./roster { Roster }
 
 const max_passes = 3
@@ -153,23 +152,16 @@ pub fn polish(network: Network, edit placement: Placement, linked: Partition) {
 // Moves a group to the best weekend with room for all of it, if that's cheaper or earlier. It may
 // be neither, if the group's parts are anchored. Returns whether anything moved.
 fn move_whole(network: Network, edit placement: Placement, nodes: [Size]) -> Bool {
-  before = placement.cost
-  var load = Load {}, anchor = Anchor {}, origins = List<Size>()
-  for node in nodes {
-    load = load.plus(network.loads[node])
-    anchor.add(network.anchor(node))
-    origins.push(placement.lift(network, node))
-  }
+  JointMove { weekend, added } = placement.best_joint_move(network, nodes) else return false
+  is_better = added < Cost {} or (added == Cost {} and is_earlier(placement, nodes, weekend))
+  if not is_better { return false }
 
-  ties = nodes.flat_map(node => copy network.ties[node])
-  if placement.best_weekend_for(load, ties, anchor) is some(target) {
-    for node in nodes { placement.put(network, node, target) }
-    if placement.cost < before { return true }
-    if placement.cost == before and origins.all(origin => target <= origin) {
-      return origins.any(origin => origin != target)
-    }
-  }
+  for node in nodes { placement.move(network, node, weekend) }
+  true
+}
 
-  for at, node in nodes { placement.move(network, node, origins[at]) }
-  false
+// Whether some of the nodes would go sooner on that weekend, and none would go later.
+fn is_earlier(placement: Placement, nodes: [Size], weekend: Size) -> Bool {
+  nodes.any(node => placement.spots[node] is :on(origin) and weekend < origin)
+    and nodes.all(node => placement.spots[node] is :on(origin) and weekend <= origin)
 }

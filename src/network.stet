@@ -85,6 +85,12 @@ pub fn Network.size(self) -> Size { @loads.size }
 
 pub fn Network.nodes(self) -> List<Size> { List.filled_by(@size(), node => node) }
 
+pub fn Network.load_of(self, nodes: [Size]) -> Load {
+  var total = Load {}
+  for node in nodes { total = total.plus(@loads[node]) }
+  total
+}
+
 pub fn Network.anchor(self, node: Size) -> read Anchor {
   if @anchors.is_empty() { no_anchor } else { @anchors[node] }
 }

@@ -2,7 +2,6 @@
 // It condenses them into a few large pieces, and runs the general search on those.
 import ./condensing
 import ./groups { Partition }
-import ./load
 import ./placement { Placement }
 import ./search { Search }
 
@@ -37,7 +36,7 @@ fn is_only_cut_by_pins(search: Search) -> Bool {
   }
 
   search.linked.members().all(nodes => {
-    whole = load.total(nodes.map(node => network.loads[node]))
+    whole = network.load_of(nodes)
     search.open.any(weekend => whole.fits(weekend.limit))
   })
 }

@@ -172,8 +172,32 @@ pub fn Placement.best_weekend(self, network: Network, node: Size) -> Size? {
   @best_weekend_for(network.loads[node], network.ties[node], network.anchor(node))
 }
 
+// `added` is what it would add to the cost if some nodes all went to that weekend.
+pub data JointMove { weekend: Size, added: Cost }
+
+// Finds the best weekend with room for all of these placed nodes, which may be one that they're on.
+// It lifts them to do that, and puts them back.
+pub fn Placement.best_joint_move(edit self, network: Network, nodes: [Size]) -> JointMove? {
+  before = @cost
+  var anchor = Anchor {}, origins = List<Size>()
+  for node in nodes {
+    anchor.add(network.anchor(node))
+    origins.push(@lift(network, node))
+  }
+
+  // The ties among them would cost nothing, and don't count while they're lifted.
+  ties = nodes.flat_map(node => copy network.ties[node])
+  best = @best_weekend_for(network.load_of(nodes), ties, anchor).map(weekend => JointMove {
+    weekend,
+    added: @cost.plus(@cost_on(ties, anchor, weekend)).minus(before),
+  })
+
+  for at, node in nodes { @put(network, node, origins[at]) }
+  best
+}
+
 // The cheapest weekend that has room for nodes that aren't placed. The earliest wins a tie.
-pub fn Placement.best_weekend_for(self, load: Load, ties: [Tie], anchor: Anchor) -> Size? {
+fn Placement.best_weekend_for(self, load: Load, ties: [Tie], anchor: Anchor) -> Size? {
   @or_announced(try @nearest_room(load, ties, anchor), ties, anchor, room => load.fits(room))
 }
 

@@ -86,6 +86,38 @@ test "the cost and the best weekend count changed dates, and links to moved or p
   }
 }
 
+test "the best joint move is as if each weekend were tried, and nothing moves" (
+  drawn: Drawn,
+  earlier: DrawnEarlier,
+  pin: WeekendPosition?,
+  starts: [(WeekendPosition, Bool); 8],
+) {
+  migration = drawn.replan(earlier)
+  (count, open) = (migration.left_to_move().size, migration.calendar.open)
+  if count == 0 or open.is_empty() { return }
+
+  var pins: List<Size?> = List.filled(count, none)
+  if pin is some(at) { pins[0] = at % open.size }
+  network = Network.of(migration).around(pins)
+  var placement = Placement(network, open)
+  for node in network.nodes() { placement.put(network, node, starts[node].0 % open.size) }
+
+  nodes = network.nodes().filter(node => starts[node].1)
+  var choices = List<(Cost, Size)>()
+  for weekend in 0..open.size {
+    var trial = copy placement
+    for node in nodes { trial.move(network, node, weekend) }
+    if not trial.is_overloaded(weekend) {
+      choices.push((trial.cost.minus(placement.cost), weekend))
+    }
+  }
+
+  before = copy placement
+  expect placement.best_joint_move(network, nodes).map(best => (best.added, best.weekend))
+    == choices.min()
+  expect placement == before
+}
+
 fn cost_of(score: model.Score) -> Cost {
   Cost {
     uses: score.lost_uses,

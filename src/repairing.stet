@@ -2,7 +2,6 @@
 // weekend be overloaded by those who belong there, and then sends away whoever frees the most room
 // for the least cost.
 import random
-import ./anchor { Anchor }
 import ./load { Load }
 import ./network { Network }
 import ./placement { Placement }
@@ -134,7 +133,8 @@ fn relieve(
   }
 }
 
-// Tries sending away those of a cluster's nodes that are still on the weekend, and takes that back.
+// The best way to send away those of a cluster's nodes that are still on the weekend. Nothing
+// moves.
 fn Eviction.of(
   network: Network,
   edit placement: Placement,
@@ -143,23 +143,12 @@ fn Eviction.of(
   total: Load,
 ) -> Eviction? {
   nodes = cluster.filter(node => placement.spots[node] == :on(weekend))
-  (cost, overload) = (placement.cost, placement.overload(weekend))
-  var load = Load {}, anchor = Anchor {}
-  for node in nodes {
-    load = load.plus(network.loads[node])
-    anchor.add(network.anchor(node))
-  }
-
-  relief = overload.minus(overload.beyond(load)).share_of(total)
+  overload = placement.overload(weekend)
+  relief = overload.minus(overload.beyond(network.load_of(nodes))).share_of(total)
   if relief == 0.0 { return none }
 
-  for node in nodes { _ = placement.lift(network, node) }
-  ties = nodes.flat_map(node => copy network.ties[node])
-  target = placement.best_weekend_for(load, ties, anchor)
-  for node in nodes { placement.put(network, node, target else weekend) }
-  added = placement.cost.minus(cost)
-  for node in nodes { placement.move(network, node, weekend) }
-  Eviction { nodes, target: try target, price: F64(added.rough() + 1) / relief }
+  best = try placement.best_joint_move(network, nodes)
+  Eviction { nodes, target: best.weekend, price: F64(best.added.rough() + 1) / relief }
 }
 
 fn move(network: Network, edit placement: Placement, nodes: [Size], to: Size, edit trail: Trail) {
