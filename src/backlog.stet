@@ -1,7 +1,7 @@
 // What's left to decide, as the search sees it. The search knows nothing of the mailboxes that have
-// moved or that a pin holds, and it numbers the weekends from the first one that's open.
+// moved or that a pin holds, nor of the slots that are past.
 import ./bookings { Bookings }
-import ./calendar { Weekend }
+import ./calendar { Slot, Weekend }
 import ./groups { Partition }
 import ./migration { Migration }
 import ./network { Network }
@@ -33,22 +33,32 @@ pub fn Backlog.new(migration: Migration, bundles: Partition, bookings: Bookings)
   Backlog { network: Network.of(migration).around(pins).merged(nodes), left, nodes, pinned, open }
 }
 
-// `weekend_of` has a position in the calendar's Saturdays for each mailbox.
-pub fn Backlog.placed(self, migration: Migration, weekend_of: [Size]) -> Placement {
-  open: List<Size> = @left.map(mailbox => weekend_of[mailbox] - migration.calendar.past)
+// `weekend_of` gives a weekend for each mailbox that the search can move.
+pub fn Backlog.placed(self, weekend_of: fn(Size) -> Size) -> Placement {
   var placement = Placement(@network, @open)
-  for node, weekend in @nodes.per_part(open) { placement.put(@network, node, weekend) }
+  for node, weekend in @nodes.per_part(@left.map(mailbox => weekend_of(mailbox))) {
+    placement.put(@network, node, weekend)
+  }
+
   placement
 }
 
-// Undoes `placed`, giving each of the other mailboxes the weekend that it moved on or is pinned to.
-pub fn Backlog.weekends(self, migration: Migration, placement: Placement) -> List<Size> {
-  var found = migration.earlier_weekends()
-  for (mailbox, open) in @pinned { found[mailbox] = migration.calendar.past + open }
+pub fn Backlog.placed_in_slots(self, migration: Migration, slot_of: [Slot]) -> Placement {
+  @placed(mailbox => {
+    migration.calendar.weekend_of_slot(slot_of[mailbox]) else panic("what's left has an open slot")
+  })
+}
+
+// Undoes `placed_in_slots`, giving each of the other mailboxes the slot that it moved in or is
+// pinned to.
+pub fn Backlog.slots(self, migration: Migration, placement: Placement) -> List<Slot> {
+  calendar = migration.calendar
+  var found = migration.earlier_slots()
+  for (mailbox, weekend) in @pinned { found[mailbox] = calendar.slot_of_weekend(weekend) }
   for at, mailbox in @left {
-    open = placement.weekend_of(@nodes.part_of[at]) else panic("every bundle is placed")
-    found[mailbox] = migration.calendar.past + open
+    weekend = placement.weekend_of(@nodes.part_of[at]) else panic("every bundle is placed")
+    found[mailbox] = calendar.slot_of_weekend(weekend)
   }
 
-  found.map(weekend => weekend else panic("the calendar has each moved mailbox's date"))
+  found.map(slot => slot else panic("the calendar has each moved mailbox's date"))
 }

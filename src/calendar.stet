@@ -1,4 +1,8 @@
 // The weekends that mailboxes may move on, with their limits.
+//
+// They're numbered in two ways. A *slot* is a position among all the Saturdays that a plan can
+// have, including those that mailboxes have already moved on. A number that's called a *weekend* is
+// always a position among the open ones. Plans use slots, and the search and the pins use weekends.
 import time { Date }
 import ./load { Load }
 import ./mailboxes { Mailbox }
@@ -10,6 +14,9 @@ pub data Weekend { saturday: Date, limit: Load } where limit.bytes >= 0 and limi
 pub data Period { first: Date, last: Date } where first <= last
 
 pub data Blackout { period: Period, reason: Text = "" }
+
+// A position in a Calendar's `saturdays`.
+pub type Slot = Size
 
 // `saturdays` are the dates that a plan can have. The first `past` of them are those that mailboxes
 // have already moved on, and the rest are the open weekends'. `closed` weekends are blacked out.
@@ -89,42 +96,47 @@ fn push_later(edit dates: List<Date>, date: Date) {
   dates.push(date)
 }
 
-// Where a date is among the Saturdays.
-pub fn Calendar.position_of(self, date: Date) -> Size? {
-  claim every at, saturday in @saturdays { (result == at) == (saturday == date) }
-  claim if result is some(at) { at < @saturdays.size }
+pub fn Calendar.slot_of_weekend(self, weekend: Size) -> Slot { @past + weekend }
 
-  at = @saturdays.partition_point(saturday => saturday.day_number() < date.day_number())
-  if @saturdays.get(at) == date { at } else { none }
+// Returns none for a slot that's past.
+pub fn Calendar.weekend_of_slot(self, slot: Slot) -> Size? { Size.of(slot - @past) }
+
+pub fn Calendar.slot_on(self, date: Date) -> Slot? {
+  claim every slot, saturday in @saturdays { (result == slot) == (saturday == date) }
+  claim if result is some(slot) { slot < @saturdays.size }
+
+  slot = @saturdays.partition_point(saturday => saturday.day_number() < date.day_number())
+  if @saturdays.get(slot) == date { slot } else { none }
 }
 
-// Where a date is among the open weekends.
-pub fn Calendar.open_position_of(self, date: Date) -> Size? {
+pub fn Calendar.weekend_on(self, date: Date) -> Size? {
   claim every at, weekend in @open { (result == at) == (weekend.saturday == date) }
   claim if result is some(at) { at < @open.size }
 
-  at = try @position_of(date)
-  Size.of(at - @past)
+  @weekend_of_slot(try @slot_on(date))
 }
 
-// Whether a mailbox can be on the Saturday at this position, if room and links are no object.
-pub fn Calendar.admits(self, mailbox: Mailbox, at: Size) -> Bool {
+// A slot that's past has no limit.
+pub fn Calendar.limit_of_slot(self, slot: Slot) -> Load? { @open[try @weekend_of_slot(slot)].limit }
+
+// Whether a mailbox can be in this slot, if room and links are no object.
+pub fn Calendar.admits(self, mailbox: Mailbox, slot: Slot) -> Bool {
   claim if mailbox.status is not :moved(_) {
     result == any weekend in @open {
-      @saturdays.get(at) == weekend.saturday
+      @saturdays.get(slot) == weekend.saturday
         and (mailbox.pin is none or mailbox.pin == weekend.saturday)
     }
   }
 
   claim if mailbox.status is :moved(saturday) {
-    result == (@saturdays[..@past].get(at) == saturday)
+    result == (@saturdays[..@past].get(slot) == saturday)
   }
 
-  at < @saturdays.size
+  slot < @saturdays.size
     and if mailbox.status is :moved(saturday) {
-      at < @past and @saturdays[at] == saturday
+      slot < @past and @saturdays[slot] == saturday
     } else {
-      at >= @past and (mailbox.pin is none or mailbox.pin == @saturdays[at])
+      slot >= @past and (mailbox.pin is none or mailbox.pin == @saturdays[slot])
     }
 }
 

@@ -28,7 +28,7 @@ test "every weekend up to the last move is closed, whether or not that was on of
   calendar = Calendar(weekends_in("2027-03-01,2027-03-31,1B,1"), [], moved)
   expect calendar.open.map(weekend => Int(weekend.saturday.day)) == [20, 27]
   expect calendar.saturdays.map(saturday => Int(saturday.day)) == [20, 13, 20, 27]
-  expect [0, 7, 14, 28].map(day => calendar.position_of(samples.day(day))) == [none, 1, 2, none]
+  expect [0, 7, 14, 28].map(day => calendar.slot_on(samples.day(day))) == [none, 1, 2, none]
 }
 
 expect weekends_in("9999-12-20,9999-12-31,1B,1").size == 1

@@ -11,12 +11,12 @@ pub data Change { name: Text, was: Date?, now: Date? }
 pub fn Change.is_changed_date(self) -> Bool { @was is not none and @now is not none }
 
 pub fn find(migration: Migration, plan: Plan) -> List<Change> {
-  proved require plan.weekend_of.size == migration.mailboxes.size
-  proved require every at in plan.weekend_of { at < plan.waves.size }
+  proved require plan.slot_of.size == migration.mailboxes.size
+  proved require every slot in plan.slot_of { slot < plan.waves.size }
 
   // Rule 14. Every changed, new and dropped mailbox is listed, and no date that stayed is.
   claim every position, mailbox in migration.mailboxes {
-    now = plan.waves[plan.weekend_of[position]].saturday
+    now = plan.waves[plan.slot_of[position]].saturday
     mailbox.status == :announced(now)
       or mailbox.status == :moved(now)
       or any change in result { describes(change, mailbox, now) }
@@ -32,14 +32,14 @@ pub fn find(migration: Migration, plan: Plan) -> List<Change> {
       any row in migration.dropped { change.name == row.name and change.was == row.saturday }
     } else {
       any position, mailbox in migration.mailboxes {
-        describes(change, mailbox, plan.waves[plan.weekend_of[position]].saturday)
+        describes(change, mailbox, plan.waves[plan.slot_of[position]].saturday)
       }
     }
   }
 
   var found = migration.dropped.map(row => Change { name: row.name, was: row.saturday, now: none })
   for position, mailbox in migration.mailboxes {
-    (was, now) = (mailbox.earlier_date(), plan.waves[plan.weekend_of[position]].saturday)
+    (was, now) = (mailbox.earlier_date(), plan.waves[plan.slot_of[position]].saturday)
     if was != now { found.push(Change { name: mailbox.name, was, now }) }
   }
 

@@ -1,14 +1,15 @@
 // Finds the linked groups that a plan, or a refusal, has to report.
+import ./calendar { Slot }
 import ./groups { Group }
 import ./migration { Migration }
 import ./plan { Plan }
 
-// `weekends` are the positions of the waves that the group moves on, in order.
-pub data Cut { group: Group, weekends: List<Size>, is_too_big: Bool }
+// `slots` are those of the waves that the group moves on, in order.
+pub data Cut { group: Group, slots: List<Slot>, is_too_big: Bool }
 
 pub fn find(migration: Migration, plan: Plan) -> List<Cut> {
   spec linked = groups.by_any_link(migration).groups(migration)
-  proved require plan.weekend_of.size == migration.mailboxes.size
+  proved require plan.slot_of.size == migration.mailboxes.size
 
   // Rule 6. Every group that's too big for any weekend is listed as that, and no other is. One
   // that has wholly moved is never listed.
@@ -26,7 +27,7 @@ pub fn find(migration: Migration, plan: Plan) -> List<Cut> {
 
   // Nobody loses access without their group being listed.
   claim every link in migration.links {
-    if plan.weekend_of[link.user] != plan.weekend_of[link.owner]
+    if plan.slot_of[link.user] != plan.slot_of[link.owner]
         and not migration.has_both_ends_moved(link) {
       any cut in result { cut.group.members.has(link.user) }
     }
@@ -40,7 +41,7 @@ pub fn find(migration: Migration, plan: Plan) -> List<Cut> {
   }
 
   prove every link in migration.links {
-    if plan.weekend_of[link.user] != plan.weekend_of[link.owner] {
+    if plan.slot_of[link.user] != plan.slot_of[link.owner] {
       is_divided(plan, all_groups[partition.part_of[link.user]])
     }
   }
@@ -63,9 +64,9 @@ pub fn find(migration: Migration, plan: Plan) -> List<Cut> {
     if group.has_moved(migration) { continue }
 
     is_too_big = not migration.calendar.has_room_for(group.load)
-    weekends = group.members.map(member => plan.weekend_of[member])
-    if is_too_big or weekends.any(weekend => weekend != weekends[0]) {
-      found.push(Cut { group, weekends: Set.of(weekends).keys().sorted(), is_too_big })
+    slots = group.members.map(member => plan.slot_of[member])
+    if is_too_big or slots.any(slot => slot != slots[0]) {
+      found.push(Cut { group, slots: Set.of(slots).keys().sorted(), is_too_big })
     }
   }
 
@@ -125,6 +126,6 @@ spec fn is_unfinished(migration: Migration, group: Group) -> Bool {
 
 spec fn is_divided(plan: Plan, group: Group) -> Bool {
   any one in group.members {
-    any other in group.members { plan.weekend_of.get(one) != plan.weekend_of.get(other) }
+    any other in group.members { plan.slot_of.get(one) != plan.slot_of.get(other) }
   }
 }

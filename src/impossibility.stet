@@ -1,5 +1,6 @@
 // Lemmas that show that there's no plan, whatever the search does.
 import ./bookings { has_two_pins, is_room_left, is_unpinned_part, pinned_share }
+import ./calendar { Slot }
 import ./groups { Group, Partition }
 import ./joining { splits_none }
 import ./load {
@@ -212,12 +213,11 @@ proof fn packs_around_pins(
 }
 
 // No way of placing what's left keeps the limits and the pins, and moves each part whole.
-// Weekends are numbered from the first open one.
 pub spec fn has_no_fit(migration: Migration, part_of: [Size]) -> Bool {
-  not migration.closed_pins().is_empty() or every open_of: List<Size> {
-    not (is_packing(migration.loads_left(), migration.calendar.limits(), open_of)
-      and moves_whole(part_of, open_of)
-      and follows_pins(migration.open_pins(), open_of))
+  not migration.closed_pins().is_empty() or every weekend_of: List<Size> {
+    not (is_packing(migration.loads_left(), migration.calendar.limits(), weekend_of)
+      and moves_whole(part_of, weekend_of)
+      and follows_pins(migration.open_pins(), weekend_of))
   }
 }
 
@@ -278,46 +278,45 @@ pub proof fn rest_doesnt_fit(migration: Migration, bundles: Partition) {
   require bundles.part_of.size == migration.mailboxes.size
   require bundles.follows(migration.links.filter(link => link.is_essential))
   claim if has_no_fit(migration, bundles.part_of) {
-    every weekend_of: List<Size> {
-      if migration.allows(weekend_of) { migration.is_unchanged_by(weekend_of) }
+    every slot_of: List<Slot> {
+      if migration.allows(slot_of) { migration.is_unchanged_by(slot_of) }
     }
   }
 
-  prove every weekend_of: List<Size> {
-    if migration.allows(weekend_of) and not migration.is_unchanged_by(weekend_of) {
+  prove every slot_of: List<Slot> {
+    if migration.allows(slot_of) and not migration.is_unchanged_by(slot_of) {
       is_packing(
         migration.loads_left(),
         migration.calendar.limits(),
-        among_open(migration, weekend_of),
+        among_open(migration, slot_of),
       )
-        and moves_whole(bundles.part_of, among_open(migration, weekend_of))
-        and follows_pins(migration.open_pins(), among_open(migration, weekend_of))
+        and moves_whole(bundles.part_of, among_open(migration, slot_of))
+        and follows_pins(migration.open_pins(), among_open(migration, slot_of))
         and migration.closed_pins().is_empty()
     }
   } by {
-    packs_the_rest(migration, weekend_of)
+    packs_the_rest(migration, slot_of)
   }
 }
 
-// Numbers the weekends from the first open one. A moved mailbox has no load left, so it can go
-// there.
-spec fn among_open(migration: Migration, weekend_of: [Size]) -> List<Size> {
-  weekend_of.map(at => max(at - migration.calendar.past, 0))
+// Turns slots into weekends. A moved mailbox has no load left, so it can go on the first.
+spec fn among_open(migration: Migration, slot_of: [Slot]) -> List<Size> {
+  slot_of.map(slot => max(slot - migration.calendar.past, 0))
 }
 
-proof fn packs_the_rest(migration: Migration, weekend_of: [Size]) {
-  spec open_of = among_open(migration, weekend_of)
+proof fn packs_the_rest(migration: Migration, slot_of: [Slot]) {
+  spec weekend_of = among_open(migration, slot_of)
 
-  require migration.allows(weekend_of) and not migration.is_unchanged_by(weekend_of)
+  require migration.allows(slot_of) and not migration.is_unchanged_by(slot_of)
 
-  claim is_packing(migration.loads_left(), migration.calendar.limits(), open_of)
-  claim splits_none(migration.links.filter(link => link.is_essential), open_of)
-  claim follows_pins(migration.open_pins(), open_of) and migration.closed_pins().is_empty()
+  claim is_packing(migration.loads_left(), migration.calendar.limits(), weekend_of)
+  claim splits_none(migration.links.filter(link => link.is_essential), weekend_of)
+  claim follows_pins(migration.open_pins(), weekend_of) and migration.closed_pins().is_empty()
 
   prove every at in 0..migration.calendar.open.size {
     every measure: Measure {
-      amount_at(migration.loads_left(), open_of, at, measure)
-        == amount_at(migration.loads(), weekend_of, migration.calendar.past + at, measure)
+      amount_at(migration.loads_left(), weekend_of, at, measure)
+        == amount_at(migration.loads(), slot_of, migration.calendar.past + at, measure)
     }
   }
 }

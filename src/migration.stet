@@ -1,6 +1,6 @@
 // Everything that the IT team supplies.
 import time { Date }
-import ./calendar { Calendar }
+import ./calendar { Calendar, Slot }
 import ./links { Link }
 import ./load { Load, amount_at }
 import ./mailboxes { Mailbox }
@@ -42,7 +42,8 @@ pub fn Migration.has_announced_dates(self) -> Bool {
 
 // Whether any announced date could be kept.
 pub fn Migration.has_dates_on_offer(self) -> Bool {
-  @earlier_weekends().any(weekend => weekend is some(at) and at >= @calendar.past)
+  @earlier_slots()
+    .any(earlier => earlier is some(slot) and @calendar.weekend_of_slot(slot) is not none)
 }
 
 // The positions of the mailboxes that haven't moved.
@@ -51,13 +52,12 @@ pub fn Migration.left_to_move(self) -> List<Size> {
   everyone.filter(at => not @mailboxes[at].has_moved())
 }
 
-// For each mailbox, the position of its earlier date among the calendar's Saturdays, if it's there.
-pub fn Migration.earlier_weekends(self) -> List<Size?> {
-  @mailboxes.map(mailbox => @calendar.position_of(try mailbox.earlier_date()))
+// For each mailbox, the slot of its earlier date, if the calendar has that.
+pub fn Migration.earlier_slots(self) -> List<Slot?> {
+  @mailboxes.map(mailbox => @calendar.slot_on(try mailbox.earlier_date()))
 }
 
-// For each mailbox that's left to move, the position of its pin among the open weekends, if it's
-// there.
+// For each mailbox that's left to move, the weekend that it's pinned to, if that's open.
 pub fn Migration.open_pins(self) -> List<Size?> {
   claim result.size == @mailboxes.size
   claim every position, pin in result {
@@ -68,7 +68,7 @@ pub fn Migration.open_pins(self) -> List<Size?> {
     }
   }
 
-  @mailboxes.map(mailbox => @calendar.open_position_of(try mailbox.pin_left()))
+  @mailboxes.map(mailbox => @calendar.weekend_on(try mailbox.pin_left()))
 }
 
 // The mailboxes that are left to move, and are pinned to a weekend that isn't open.
@@ -82,7 +82,7 @@ pub fn Migration.closed_pins(self) -> List<Mailbox> {
   }
 
   @mailboxes.filter(
-    mailbox => mailbox.pin_left() is some(pin) and @calendar.open_position_of(pin) is none
+    mailbox => mailbox.pin_left() is some(pin) and @calendar.weekend_on(pin) is none
   )
 }
 
@@ -113,25 +113,25 @@ pub spec fn Migration.loads_left(self) -> List<Load> {
   @mailboxes.map(mailbox => mailbox.load_left())
 }
 
-// Rules 1 to 4, 13 and 16, for a position in the calendar's Saturdays for each mailbox.
-pub spec fn Migration.allows(self, weekend_of: [Size]) -> Bool {
-  weekend_of.size == @mailboxes.size
-    and every position, mailbox in @mailboxes { @calendar.admits(mailbox, weekend_of[position]) }
+// Rules 1 to 4, 13 and 16, for a slot for each mailbox.
+pub spec fn Migration.allows(self, slot_of: [Slot]) -> Bool {
+  slot_of.size == @mailboxes.size
+    and every position, mailbox in @mailboxes { @calendar.admits(mailbox, slot_of[position]) }
     and every at, weekend in @calendar.open {
-      amount_at(@loads(), weekend_of, @calendar.past + at, :bytes) <= weekend.limit.bytes
-        and amount_at(@loads(), weekend_of, @calendar.past + at, :tickets) <= weekend.limit.tickets
+      amount_at(@loads(), slot_of, @calendar.past + at, :bytes) <= weekend.limit.bytes
+        and amount_at(@loads(), slot_of, @calendar.past + at, :tickets) <= weekend.limit.tickets
     }
     and every link in @links {
       if link.is_essential and not @has_both_ends_moved(link) {
-        weekend_of[link.user] == weekend_of[link.owner]
+        slot_of[link.user] == slot_of[link.owner]
       }
     }
 }
 
 // Each mailbox has the date that it was announced for, or that it moved on. So none is new.
-pub spec fn Migration.is_unchanged_by(self, weekend_of: [Size]) -> Bool {
-  weekend_of.size == @mailboxes.size and every position, mailbox in @mailboxes {
-    @calendar.saturdays.get(weekend_of[position]) is some(saturday)
+pub spec fn Migration.is_unchanged_by(self, slot_of: [Slot]) -> Bool {
+  slot_of.size == @mailboxes.size and every position, mailbox in @mailboxes {
+    @calendar.saturdays.get(slot_of[position]) is some(saturday)
       and (mailbox.status == :announced(saturday) or mailbox.status == :moved(saturday))
   }
 }

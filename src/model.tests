@@ -1,6 +1,7 @@
-// The spec's rules, written out slowly and with nothing of the planner's. Each `weekend_of` has a
-// position in the calendar's Saturdays for each mailbox, or for just the first few.
+// The spec's rules, written out slowly and with nothing of the planner's. Each `slot_of` has a
+// slot for each mailbox, or for just the first few.
 import time
+import ./calendar { Slot }
 import ./links { Link }
 import ./load { Load }
 import ./migration { Migration }
@@ -25,15 +26,15 @@ fn may_move_on(migration: Migration, mailbox: Size, date: time.Date) -> Bool {
     and not migration.mailboxes.any(other => other.status is :moved(saturday) and date <= saturday)
 }
 
-pub fn keeps_rules(migration: Migration, weekend_of: [Size]) -> Bool {
+pub fn keeps_rules(migration: Migration, slot_of: [Slot]) -> Bool {
   saturdays = migration.calendar.saturdays
-  for position, chosen in weekend_of {
+  for position, chosen in slot_of {
     if not may_move_on(migration, position, saturdays[chosen]) { return false }
   }
 
   for open in migration.calendar.open {
     var bytes = 0, tickets = 0
-    for position, chosen in weekend_of {
+    for position, chosen in slot_of {
       if saturdays[chosen] != open.saturday { continue }
       bytes += migration.mailboxes[position].load.bytes
       tickets += migration.mailboxes[position].load.tickets
@@ -45,71 +46,71 @@ pub fn keeps_rules(migration: Migration, weekend_of: [Size]) -> Bool {
   migration.links.all(
     link => not link.is_essential
       or is_between_moved(migration, link)
-      or max(link.user, link.owner) >= weekend_of.size
-      or weekend_of[link.user] == weekend_of[link.owner]
+      or max(link.user, link.owner) >= slot_of.size
+      or slot_of[link.user] == slot_of[link.owner]
   )
 }
 
 // A link with an end that isn't placed yet isn't broken.
-fn weeks_broken(migration: Migration, weekend_of: [Size], link: Link) -> Int {
-  if max(link.user, link.owner) >= weekend_of.size { return 0 }
+fn weeks_broken(migration: Migration, slot_of: [Slot], link: Link) -> Int {
+  if max(link.user, link.owner) >= slot_of.size { return 0 }
   if is_between_moved(migration, link) { return 0 }
 
   saturdays = migration.calendar.saturdays
-  days = time.days_between(saturdays[weekend_of[link.user]], saturdays[weekend_of[link.owner]])
+  days = time.days_between(saturdays[slot_of[link.user]], saturdays[slot_of[link.owner]])
   days.abs() / 7
 }
 
 // Lower is better, and each field only settles a tie in those before it. Uses are in hundredths,
 // and each changed date counts as 10 whole ones.
-pub data Score { lost_uses: Int, changed_dates: Int, unused_weeks: Int, last_weekend: Int }
+pub data Score { lost_uses: Int, changed_dates: Int, unused_weeks: Int, last_slot: Int }
 
 Score is Ordered
 
-pub fn score(migration: Migration, weekend_of: [Size]) -> Score {
+pub fn score(migration: Migration, slot_of: [Slot]) -> Score {
   var lost_uses = 0, unused_weeks = 0
   for link in migration.links {
-    weeks = weeks_broken(migration, weekend_of, link)
+    weeks = weeks_broken(migration, slot_of, link)
     lost_uses += link.uses.units * weeks
     if link.uses == 0 { unused_weeks += weeks }
   }
 
   var changed_dates = 0
-  for position, chosen in weekend_of {
+  for position, chosen in slot_of {
     :announced(saturday) = migration.mailboxes[position].status else continue
     if saturday != migration.calendar.saturdays[chosen] { changed_dates += 1 }
   }
 
   lost_uses += 1000 * changed_dates
-  Score { lost_uses, changed_dates, unused_weeks, last_weekend: weekend_of.max() else 0 }
+  Score { lost_uses, changed_dates, unused_weeks, last_slot: slot_of.max() else 0 }
 }
 
 // The part of the score that broken links make.
-pub fn loss(migration: Migration, weekend_of: [Size]) -> (Int, Int) {
-  Score { lost_uses, unused_weeks, .. } = score(migration, weekend_of)
+pub fn loss(migration: Migration, slot_of: [Slot]) -> (Int, Int) {
+  Score { lost_uses, unused_weeks, .. } = score(migration, slot_of)
   (lost_uses, unused_weeks)
 }
 
 // Tries every weekend for every mailbox. Returns none if no plan keeps the rules.
 pub fn best_score(migration: Migration) -> Score? {
-  if announced_plan(migration) is some(weekend_of) { return score(migration, weekend_of) }
+  if announced_plan(migration) is some(slot_of) { return score(migration, slot_of) }
 
   best_after(migration, [], none)
 }
 
 // If no mailbox is new, and the announced dates keep every rule, they are the plan.
-pub fn announced_plan(migration: Migration) -> List<Size>? {
-  var weekend_of = List<Size>()
+pub fn announced_plan(migration: Migration) -> List<Slot>? {
+  var slot_of = List<Slot>()
   for mailbox in migration.mailboxes {
     (:announced(saturday) | :moved(saturday)) = mailbox.status else return none
-    weekend_of.push(try migration.calendar.saturdays.find(saturday))
+    slot_of.push(try migration.calendar.saturdays.find(saturday))
   }
 
-  if keeps_rules(migration, weekend_of) { weekend_of } else { none }
+  if keeps_rules(migration, slot_of) { slot_of } else { none }
 }
 
 // Placing more mailboxes can't mend a rule or lower a score, so a start that's no good is dropped.
-fn best_after(migration: Migration, start: [Size], best_so_far: Score?) -> Score? {
+fn best_after(migration: Migration, start: [Slot], best_so_far: Score?) -> Score? {
   if not keeps_rules(migration, start) { return best_so_far }
 
   reached = score(migration, start)
@@ -125,9 +126,9 @@ fn best_after(migration: Migration, start: [Size], best_so_far: Score?) -> Score
 }
 
 // The best score that a plan's own waves can get on any weekends, whole and in the same order.
-pub fn best_score_of_waves(migration: Migration, weekend_of: [Size]) -> Score? {
-  used = Set.of(weekend_of).keys().sorted()
-  wave_of: List<Size> = weekend_of.map(at => used.find(at) else panic("it's used"))
+pub fn best_score_of_waves(migration: Migration, slot_of: [Slot]) -> Score? {
+  used = Set.of(slot_of).keys().sorted()
+  wave_of: List<Size> = slot_of.map(at => used.find(at) else panic("it's used"))
   choices(used.size, migration.calendar.saturdays.size)
     .map(chosen => wave_of.map(wave => chosen[wave]))
     .filter(redated => keeps_rules(migration, redated))

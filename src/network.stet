@@ -31,9 +31,10 @@ pub fn Network.of(migration: Migration) -> Network {
   for node, mailbox in left { node_of[mailbox] = node }
 
   var ties = List.filled(left.size, List<Tie>()), anchors = List.filled(left.size, Anchor {})
-  earlier = migration.earlier_weekends()
+  earlier = migration.earlier_slots()
   for node, mailbox in left {
-    weekend = Size.of((earlier[mailbox] else continue) - migration.calendar.past) else continue
+    slot = earlier[mailbox] else continue
+    weekend = migration.calendar.weekend_of_slot(slot) else continue
     anchors[node].announced.push(Announced { weekend, count: 1 })
   }
 

@@ -48,12 +48,12 @@ test "the cost and the best weekend count changed dates, and links to moved or p
   (unmoved, calendar) = (migration.left_to_move(), migration.calendar)
   if unmoved.is_empty() or calendar.open.is_empty() { return }
 
-  var weekend_of = migration.earlier_weekends().map(at => at else 0)
+  var slot_of = migration.earlier_slots().map(slot => slot else 0)
   var pins: List<Size?> = List.filled(unmoved.size, none)
   for (position, weekend_position) in pinned.first_items(unmoved.size - 1) {
     (at, pin) = (position % unmoved.size, weekend_position % calendar.open.size)
     pins[at] = pin
-    weekend_of[unmoved[at]] = calendar.past + pin
+    slot_of[unmoved[at]] = calendar.past + pin
   }
 
   left = unmoved.filter(mailbox => unmoved.find(mailbox) is some(at) and pins[at] is none)
@@ -61,18 +61,18 @@ test "the cost and the best weekend count changed dates, and links to moved or p
   var placement = Placement(network, calendar.open)
   for node, mailbox in left {
     placement.put(network, node, 0)
-    weekend_of[mailbox] = calendar.past
+    slot_of[mailbox] = calendar.past
   }
 
-  unavoidable = cost_of(model.score(migration, weekend_of)).minus(placement.cost)
+  unavoidable = cost_of(model.score(migration, slot_of)).minus(placement.cost)
   for (position, weekend_position) in moves {
     (node, target) = (position % network.size(), weekend_position % calendar.open.size)
     _ = placement.lift(network, node)
 
     var choices = List<(Cost, Size)>()
     for at in 0..calendar.open.size {
-      weekend_of[left[node]] = calendar.past + at
-      choices.push((cost_of(model.score(migration, weekend_of)), at))
+      slot_of[left[node]] = calendar.past + at
+      choices.push((cost_of(model.score(migration, slot_of)), at))
     }
 
     choices.sort()
@@ -81,8 +81,8 @@ test "the cost and the best weekend count changed dates, and links to moved or p
       == choices.map(each => each.1).first_where(at => network.loads[node].fits(placement.room[at]))
 
     placement.put(network, node, target)
-    weekend_of[left[node]] = calendar.past + target
-    expect placement.cost.plus(unavoidable) == cost_of(model.score(migration, weekend_of))
+    slot_of[left[node]] = calendar.past + target
+    expect placement.cost.plus(unavoidable) == cost_of(model.score(migration, slot_of))
   }
 }
 

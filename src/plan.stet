@@ -1,7 +1,7 @@
-// A plan that keeps the rules. The planner only proposes a weekend for each mailbox: this module
+// A plan that keeps the rules. The planner only proposes a slot for each mailbox: this module
 // checks the proposal, and works out the waves and the warnings from it.
 import time { Date }
-import ./calendar { Calendar }
+import ./calendar { Calendar, Slot }
 import ./links { Link }
 import ./load { Load, Measure, amount, are_totals, share_at }
 import ./mailboxes { Mailbox }
@@ -19,35 +19,34 @@ pub fn Wave.by_name(self, migration: Migration) -> List<Mailbox> {
 // A link doesn't work from the Saturday that one end moves until the Saturday that the other does.
 pub data Outage { link: Link, from: Date, until: Date, days: Int }
 
-// There's a wave for each of the calendar's Saturdays, even if nothing moves then.
-// `weekend_of` has the position of each mailbox's wave.
+// There's a wave for each of the calendar's slots, even if nothing moves then. `slot_of` has each
+// mailbox's.
 pub type Plan {
-  pub readonly weekend_of: List<Size>,
+  pub readonly slot_of: List<Slot>,
   pub readonly waves: List<Wave>,
   pub readonly outages: List<Outage>,
 }
 
-// `weekend_of` has a position in the calendar's Saturdays for each mailbox. Returns none if that
-// breaks a rule.
-pub fn Plan.checked(migration: Migration, weekend_of: [Size]) -> Plan? {
+// `slot_of` has a slot for each mailbox. Returns none if that breaks a rule.
+pub fn Plan.checked(migration: Migration, slot_of: [Slot]) -> Plan? {
   spec mailboxes = migration.mailboxes
   spec saturdays = migration.calendar.saturdays
 
   // A proposal is only refused if it breaks a rule.
-  claim (result is not none) == migration.allows(weekend_of)
+  claim (result is not none) == migration.allows(slot_of)
 
   // Every mailbox moves exactly once, on an open weekend unless it has moved already.
   claim if result is some(plan) {
-    plan.weekend_of == weekend_of
-      and weekend_of.size == mailboxes.size
+    plan.slot_of == slot_of
+      and slot_of.size == mailboxes.size
       and plan.waves.size == saturdays.size
-      and every at in weekend_of { at < saturdays.size }
+      and every slot in slot_of { slot < saturdays.size }
   }
 
   claim if result is some(plan) {
-    every at, wave in plan.waves {
-      is_dated(wave, migration.calendar, at) and every mailbox in 0..mailboxes.size {
-        wave.members.count(each => each == mailbox) == if weekend_of[mailbox] == at { 1 } else { 0 }
+    every slot, wave in plan.waves {
+      is_dated(wave, migration.calendar, slot) and every mailbox in 0..mailboxes.size {
+        wave.members.count(each => each == mailbox) == if slot_of[mailbox] == slot { 1 } else { 0 }
       }
     }
   }
@@ -66,7 +65,7 @@ pub fn Plan.checked(migration: Migration, weekend_of: [Size]) -> Plan? {
   claim if result is not none {
     every link in migration.links {
       if link.is_essential and not migration.has_both_ends_moved(link) {
-        weekend_of[link.user] == weekend_of[link.owner]
+        slot_of[link.user] == slot_of[link.owner]
       }
     }
   }
@@ -75,54 +74,48 @@ pub fn Plan.checked(migration: Migration, weekend_of: [Size]) -> Plan? {
   // the dates that its ends move.
   claim if result is some(plan) {
     plan.outages.map(outage => outage.link) == migration.links.filter(
-      link => weekend_of[link.user] != weekend_of[link.owner]
-        and not migration.has_both_ends_moved(link)
+      link => slot_of[link.user] != slot_of[link.owner] and not migration.has_both_ends_moved(link)
     )
   }
 
   claim if result is some(plan) {
     every outage in plan.outages {
-      spans(
-        outage,
-        saturdays[weekend_of[outage.link.user]],
-        saturdays[weekend_of[outage.link.owner]],
-      )
+      spans(outage, saturdays[slot_of[outage.link.user]], saturdays[slot_of[outage.link.owner]])
     }
   }
 
-  // Nobody is told that they'll lose access for no time at all.
+  // Nobody is told that they'll lose access for no time slot all.
   claim if result is some(plan) {
     every outage in plan.outages { outage.days > 0 }
   }
 
-  if weekend_of.size != migration.mailboxes.size { return none }
+  if slot_of.size != migration.mailboxes.size { return none }
   for position, mailbox in migration.mailboxes {
-    if not migration.calendar.admits(mailbox, weekend_of[position]) { return none }
+    if not migration.calendar.admits(mailbox, slot_of[position]) { return none }
   }
 
-  waves = gather_waves(migration.mailboxes, migration.calendar, weekend_of)
+  waves = gather_waves(migration.mailboxes, migration.calendar, slot_of)
   if waves.any(wave => wave.limit is some(limit) and not wave.load.fits(limit)) { return none }
 
   split = migration.links.filter(
-    link => weekend_of[link.user] != weekend_of[link.owner]
-      and not migration.has_both_ends_moved(link)
+    link => slot_of[link.user] != slot_of[link.owner] and not migration.has_both_ends_moved(link)
   )
   if split.any(link => link.is_essential) { return none }
 
   outages = split.map(
     link => outage_between(
       link,
-      migration.calendar.saturdays[weekend_of[link.user]],
-      migration.calendar.saturdays[weekend_of[link.owner]],
+      migration.calendar.saturdays[slot_of[link.user]],
+      migration.calendar.saturdays[slot_of[link.owner]],
     )
   )
-  Plan { weekend_of, waves, outages }
+  Plan { slot_of, waves, outages }
 }
 
-// The wave has the date and any limits of the calendar's Saturday at this position.
-pub spec fn is_dated(wave: Wave, calendar: Calendar, at: Int) -> Bool {
-  calendar.saturdays.get(at) == wave.saturday
-    and wave.limit == calendar.open.get(at - calendar.past)?.limit
+// The wave has the date and any limits of this slot.
+pub spec fn is_dated(wave: Wave, calendar: Calendar, slot: Int) -> Bool {
+  calendar.saturdays.get(slot) == wave.saturday
+    and wave.limit == calendar.open.get(slot - calendar.past)?.limit
 }
 
 pub spec fn is_total(load: Load, members: [Size], mailboxes: [Mailbox]) -> Bool {
@@ -137,48 +130,44 @@ pub spec fn spans(outage: Outage, one: Date, other: Date) -> Bool {
     and outage.days == (one.day_number() - other.day_number()).abs()
 }
 
-fn gather_waves(mailboxes: [Mailbox], calendar: Calendar, weekend_of: [Size]) -> List<Wave> {
-  require weekend_of.size == mailboxes.size
+fn gather_waves(mailboxes: [Mailbox], calendar: Calendar, slot_of: [Slot]) -> List<Wave> {
+  require slot_of.size == mailboxes.size
   claim result.size == calendar.saturdays.size
-  claim every at, wave in result {
-    is_dated(wave, calendar, at) and is_total(wave.load, wave.members, mailboxes)
+  claim every slot, wave in result {
+    is_dated(wave, calendar, slot) and is_total(wave.load, wave.members, mailboxes)
   }
 
-  claim every at, wave in result {
+  claim every slot, wave in result {
     every mailbox in 0..mailboxes.size {
-      wave.members.count(each => each == mailbox) == if weekend_of[mailbox] == at { 1 } else { 0 }
+      wave.members.count(each => each == mailbox) == if slot_of[mailbox] == slot { 1 } else { 0 }
     }
   }
 
-  claim are_totals(
-    result.map(wave => wave.load),
-    mailboxes.map(mailbox => mailbox.load),
-    weekend_of,
-  )
+  claim are_totals(result.map(wave => wave.load), mailboxes.map(mailbox => mailbox.load), slot_of)
 
-  var waves = List.filled_by(calendar.saturdays.size, at => Wave {
-    saturday: calendar.saturdays[at],
-    limit: calendar.open.get(at - calendar.past)?.limit,
+  var waves = List.filled_by(calendar.saturdays.size, slot => Wave {
+    saturday: calendar.saturdays[slot],
+    limit: calendar.limit_of_slot(slot),
     members: [],
     load: Load {},
   })
 
   for position, mailbox in mailboxes {
-    invariant every at, wave in waves {
+    invariant every slot, wave in waves {
       every other in 0..mailboxes.size {
         wave.members.count(each => each == other)
-          == if other < position and weekend_of[other] == at { 1 } else { 0 }
+          == if other < position and slot_of[other] == slot { 1 } else { 0 }
       }
     }
 
-    invariant every at, wave in waves {
+    invariant every slot, wave in waves {
       every measure: Measure {
         amount(wave.load, measure) == range_list(0, position)
-          .sum(item => share_at(mailboxes.map(each => each.load), weekend_of, at, measure, item))
+          .sum(item => share_at(mailboxes.map(each => each.load), slot_of, slot, measure, item))
       }
     }
 
-    edit chosen = waves[weekend_of[position]]
+    edit chosen = waves[slot_of[position]]
     chosen.members.push(position)
     chosen.load = chosen.load.plus(mailbox.load)
   }

@@ -1,7 +1,7 @@
 // Makes a plan, or says what stands in its way.
 import ./backlog { Backlog }
 import ./bookings { Bookings, Conflict }
-import ./calendar { Calendar, shortfall }
+import ./calendar { Calendar, Slot, shortfall }
 import ./exhausting
 import ./groups { Group, Partition }
 import ./impossibility { has_no_fit }
@@ -39,7 +39,7 @@ pub fn make_plan(migration: Migration, tries: Int = exhausting.default_tries) ->
 
   // It only says that there's no plan when there really is none.
   claim if fails and not fails :none_found {
-    every weekend_of: List<Size> { not migration.allows(weekend_of) }
+    every slot_of: List<Slot> { not migration.allows(slot_of) }
   }
 
   claim if fails :no_weekends { migration.calendar.open.is_empty() }
@@ -62,14 +62,14 @@ pub fn make_plan(migration: Migration, tries: Int = exhausting.default_tries) ->
   claim if fails :too_big(reported) { reported == too_big_among(bundles, migration.calendar) }
 
   // Rule 10. If no mailbox is new, and the announced dates keep every rule, they are the plan.
-  claim every weekend_of: List<Size> {
-    if migration.allows(weekend_of) and migration.is_unchanged_by(weekend_of) {
-      succeeds and result.weekend_of == weekend_of
+  claim every slot_of: List<Slot> {
+    if migration.allows(slot_of) and migration.is_unchanged_by(slot_of) {
+      succeeds and result.slot_of == slot_of
     }
   }
 
   // The proofs of rules 10 and 11 rely on these.
-  claim if succeeds { migration.allows(result.weekend_of) }
+  claim if succeeds { migration.allows(result.slot_of) }
   claim if fails :none_found {
     as_announced(migration) is none and propose(migration, tries) fails :none_found
   }
@@ -88,58 +88,58 @@ pub fn make_plan(migration: Migration, tries: Int = exhausting.default_tries) ->
   if not stranded.is_empty() { fail Obstacle.stranded(stranded) }
 
   checked = as_announced(migration) else {
-    weekend_of = propose(migration, tries) catch :none_found {
+    slot_of = propose(migration, tries) catch :none_found {
       if not migration.has_announced_dates() { fail Obstacle.none_found }
       start = without_announced_dates(migration, tries) else fail Obstacle.none_found
       refined(migration, start, tries)
     }
 
-    Plan.checked(migration, weekend_of)
+    Plan.checked(migration, slot_of)
       else panic("the search only proposes plans that keep the rules")
   }
 
-  proof rules.follows_proposal(checked, checked.weekend_of)
+  proof rules.follows_proposal(checked, checked.slot_of)
   checked
 }
 
 // The earlier plan, if no mailbox is new and it still keeps the rules.
 fn as_announced(migration: Migration) -> Plan? {
   claim if result is some(plan) {
-    migration.is_unchanged_by(plan.weekend_of) and Plan.checked(migration, plan.weekend_of) == plan
+    migration.is_unchanged_by(plan.slot_of) and Plan.checked(migration, plan.slot_of) == plan
   }
 
-  claim every weekend_of: List<Size> {
-    if migration.allows(weekend_of) and migration.is_unchanged_by(weekend_of) {
-      result is some(plan) and plan.weekend_of == weekend_of
+  claim every slot_of: List<Slot> {
+    if migration.allows(slot_of) and migration.is_unchanged_by(slot_of) {
+      result is some(plan) and plan.slot_of == slot_of
     }
   }
 
-  earlier = migration.earlier_weekends()
+  earlier = migration.earlier_slots()
   if earlier.has(none) { return none }
 
-  Plan.checked(migration, earlier.map(at => at else panic("each mailbox has a weekend")))
+  Plan.checked(migration, earlier.map(slot => slot else panic("each mailbox has a slot")))
 }
 
 // Links are only broken if no way is found to keep every group whole. But it can be better to cut a
 // group than to change its dates, or to have it wait for room while it loses a moved mailbox.
-fn with_groups_whole(migration: Migration, linked: Partition, tries: Int) -> List<Size>? {
+fn with_groups_whole(migration: Migration, linked: Partition, tries: Int) -> List<Slot>? {
   proved require linked.part_of.size == migration.mailboxes.size
 
   if migration.has_dates_on_offer() { return none }
   if migration.links.any(link => migration.has_one_end_moved(link)) { return none }
 
-  choose_weekends(migration, linked, none, tries) catch Obstacle(_) { none }
+  choose_slots(migration, linked, none, tries) catch Obstacle(_) { none }
 }
 
-// Returns a weekend for each mailbox.
-fn propose(migration: Migration, tries: Int) -> List<Size> {
+// Returns a slot for each mailbox.
+fn propose(migration: Migration, tries: Int) -> List<Slot> {
   spec bundles = groups.by_essential_link(migration).groups(migration)
 
   // It can refuse when everything has moved and no weekend is open, but then the earlier plan
   // stands.
   claim if fails and not fails :none_found {
-    every weekend_of: List<Size> {
-      if migration.allows(weekend_of) { migration.is_unchanged_by(weekend_of) }
+    every slot_of: List<Slot> {
+      if migration.allows(slot_of) { migration.is_unchanged_by(slot_of) }
     }
   }
 
@@ -169,10 +169,10 @@ fn propose(migration: Migration, tries: Int) -> List<Size> {
   }
 
   proof impossibility.rest_doesnt_fit(migration, groups.by_essential_link(migration))
-  if with_groups_whole(migration, linked, tries) is some(weekend_of) { return weekend_of }
+  if with_groups_whole(migration, linked, tries) is some(slot_of) { return slot_of }
 
   known = without_unused_links(migration, tries)
-  choose_weekends(migration, groups.by_essential_link(migration), known, tries) catch :none_found {
+  choose_slots(migration, groups.by_essential_link(migration), known, tries) catch :none_found {
     if migration.links.all(link => link.is_essential) { fail Obstacle.none_found }
     start = without_ordinary_links(migration, tries) else fail Obstacle.none_found
     refined(migration, start, tries)
@@ -187,7 +187,7 @@ pub proof fn ordinary_links_never_cost_the_plan(full: Migration, bare: Migration
   claim if make_plan(bare, tries) succeeds { make_plan(full, tries) never fails }
 
   // Any other refusal means that no dates keep the rules, and those of the bare plan would.
-  prove if make_plan(bare, tries) returns plan { full.allows(plan.weekend_of) }
+  prove if make_plan(bare, tries) returns plan { full.allows(plan.slot_of) }
 
   // Before giving up, it makes the very search that found the bare plan.
   prove identical(full.with_only_essential_links(), bare.with_only_essential_links())
@@ -204,7 +204,7 @@ pub proof fn ordinary_links_never_cost_the_plan(full: Migration, bare: Migration
   }
 
   prove if as_announced(bare) is some(plan) {
-    full.allows(plan.weekend_of) and full.is_unchanged_by(plan.weekend_of)
+    full.allows(plan.slot_of) and full.is_unchanged_by(plan.slot_of)
   }
 }
 
@@ -219,11 +219,11 @@ pub proof fn announced_dates_never_cost_the_plan(full: Migration, tries: Int) {
 
 proof fn announced_dates_rule_nothing_out(full: Migration) {
   spec bare = full.without_announced_dates()
-  claim every weekend_of: List<Size> { bare.allows(weekend_of) == full.allows(weekend_of) }
+  claim every slot_of: List<Slot> { bare.allows(slot_of) == full.allows(slot_of) }
   claim not bare.has_announced_dates()
   claim if not full.has_announced_dates() { identical(bare, full) }
   claim if full.has_announced_dates() {
-    every weekend_of: List<Size> { not bare.is_unchanged_by(weekend_of) }
+    every slot_of: List<Slot> { not bare.is_unchanged_by(slot_of) }
   }
 
   prove bare.loads() == full.loads()
@@ -237,7 +237,7 @@ pub proof fn replanning_changes_no_date(
   tries: Int,
 ) {
   require saved.links == first.links and identical(saved.calendar, first.calendar)
-  require first.allows(plan.weekend_of) and saved.mailboxes.size == first.mailboxes.size
+  require first.allows(plan.slot_of) and saved.mailboxes.size == first.mailboxes.size
   require every position, mailbox in first.mailboxes {
     saved.mailboxes[position].load == mailbox.load
       and saved.mailboxes[position].pin == mailbox.pin
@@ -245,15 +245,15 @@ pub proof fn replanning_changes_no_date(
         == if mailbox.has_moved() {
           mailbox.status
         } else {
-          :announced(first.calendar.saturdays[plan.weekend_of[position]])
+          :announced(first.calendar.saturdays[plan.slot_of[position]])
         }
   }
 
   claim make_plan(saved, tries) never fails
-  claim if make_plan(saved, tries) returns again { again.weekend_of == plan.weekend_of }
+  claim if make_plan(saved, tries) returns again { again.slot_of == plan.slot_of }
 
   prove saved.loads() == first.loads()
-  prove saved.allows(plan.weekend_of) and saved.is_unchanged_by(plan.weekend_of)
+  prove saved.allows(plan.slot_of) and saved.is_unchanged_by(plan.slot_of)
 }
 
 // Unused links can lead the search astray, so it's given the plan without them to beat. Returns
@@ -266,25 +266,25 @@ fn without_unused_links(migration: Migration, tries: Int) -> Plan? {
 }
 
 // Ordinary links can lead the search away from every fit, though they rule none out. This returns
-// the weekends that it would choose without them.
-fn without_ordinary_links(migration: Migration, tries: Int) -> List<Size>? {
+// the slots that it would choose without them.
+fn without_ordinary_links(migration: Migration, tries: Int) -> List<Slot>? {
   bare = migration.with_only_essential_links()
-  choose_weekends(bare, groups.by_essential_link(bare), none, tries) catch Obstacle(_) { none }
+  choose_slots(bare, groups.by_essential_link(bare), none, tries) catch Obstacle(_) { none }
 }
 
 // So can announced dates.
-fn without_announced_dates(migration: Migration, tries: Int) -> List<Size>? {
+fn without_announced_dates(migration: Migration, tries: Int) -> List<Slot>? {
   propose(migration.without_announced_dates(), tries) catch Obstacle(_) { none }
 }
 
-// Takes a weekend for each mailbox that keeps the rules, and brings linked mailboxes together.
-fn refined(migration: Migration, weekend_of: [Size], tries: Int) -> List<Size> {
+// Takes a slot for each mailbox that keeps the rules, and brings linked mailboxes together.
+fn refined(migration: Migration, slot_of: [Slot], tries: Int) -> List<Slot> {
   bundles = groups.by_essential_link(migration)
   backlog = Backlog(migration, bundles, Bookings.of(migration, bundles.groups(migration)))
   var search = Search(backlog.network, backlog.open)
-  var placement = backlog.placed(migration, weekend_of)
+  var placement = backlog.placed_in_slots(migration, slot_of)
   search.refine(edit placement, tries)
-  backlog.weekends(migration, placement)
+  backlog.slots(migration, placement)
 }
 
 spec fn has_too_big(bundles: [Group], calendar: Calendar) -> Bool {
@@ -304,14 +304,9 @@ spec fn is_missing(missing: Load, loads: [Load], limits: [Load]) -> Bool {
   }
 }
 
-// Returns a weekend for each mailbox. Each part of `bundles` moves whole, and has to in `known`.
+// Returns a slot for each mailbox. Each part of `bundles` moves whole, and has to in `known`.
 // The result is no worse than that plan.
-fn choose_weekends(
-  migration: Migration,
-  bundles: Partition,
-  known: Plan?,
-  tries: Int,
-) -> List<Size> {
+fn choose_slots(migration: Migration, bundles: Partition, known: Plan?, tries: Int) -> List<Slot> {
   proved require bundles.part_of.size == migration.mailboxes.size
   claim if fails and not fails :none_found { has_no_fit(migration, bundles.part_of) }
   claim never fails :stranded(_)
@@ -360,18 +355,18 @@ fn choose_weekends(
 
   backlog = Backlog(migration, bundles, booked)
   var search = Search(backlog.network, backlog.open)
-  start = known.map(plan => backlog.placed(migration, plan.weekend_of))
+  start = known.map(plan => backlog.placed_in_slots(migration, plan.slot_of))
   if pin_shortcut.find(edit search, start, tries) is some(found) {
-    return backlog.weekends(migration, found)
+    return backlog.slots(migration, found)
   }
 
   var placement = search.best_attempt(start) else {
     packed = pack(unpinned, booked.room)
-    backlog.placed(migration, bundles.part_of.map(part => migration.calendar.past + packed[part]))
+    backlog.placed(mailbox => packed[bundles.part_of[mailbox]])
   }
 
   search.refine(edit placement, tries)
-  backlog.weekends(migration, placement)
+  backlog.slots(migration, placement)
 }
 
 // The last resort, for limits so tight that following the links finds no fit. Returns an open

@@ -5,8 +5,8 @@ import ./mailboxes
 import ./model
 import ./samples { Amount, Drawn, DrawnEarlier, DrawnPins, Position, day, essential, link, weekend }
 
-// For each mailbox, the position of its weekend.
-fn weekends_in(plan: Plan, mailbox_count: Size) -> List<Size> {
+// For each mailbox, the slot of the wave that lists it.
+fn slots_in(plan: Plan, mailbox_count: Size) -> List<Slot> {
   List.filled_by(
     mailbox_count,
     mailbox => plan.waves.find_where(wave => wave.members.has(mailbox)) else panic("it moves"),
@@ -30,7 +30,7 @@ test "groups that fit stay whole, on the earliest weekends" {
 test "a group waits for a weekend that can take all of it" {
   weekends = [weekend(0, 2, 9), weekend(1, 2, 9), weekend(5, 3, 9)]
   plan = search_plan(samples.migration([1; 3], [link(0, 1, 1), link(1, 2, 1)], weekends))
-  expect weekends_in(plan, 3) == [2, 2, 2]
+  expect slots_in(plan, 3) == [2, 2, 2]
 }
 
 test "an oversized group is cut at its weakest link, unless that's essential" {
@@ -48,13 +48,13 @@ test "there's a plan just when trying everything finds one" (drawn: Drawn) {
     return
   }
 
-  expect model.keeps_rules(migration, weekends_in(plan, migration.mailboxes.size))
+  expect model.keeps_rules(migration, slots_in(plan, migration.mailboxes.size))
 }
 
 // Rule 7, as far as anyone could check it by hand. It's also what makes "No weekend had enough room
 // left" true.
 fn expect_no_better_move(migration: Migration, plan: Plan) {
-  chosen = weekends_in(plan, migration.mailboxes.size)
+  chosen = slots_in(plan, migration.mailboxes.size)
   essential_links = migration.links.filter(each => each.is_essential)
   used_links = migration.links.filter(each => each.is_essential or each.uses > 0)
   joins = [essential_links, used_links, migration.links]
@@ -175,7 +175,7 @@ test "a long chain is cut once between each pair of weekends" {
 }
 
 fn score_of(migration: Migration, plan: Plan) -> model.Score {
-  model.score(migration, weekends_in(plan, migration.mailboxes.size))
+  model.score(migration, slots_in(plan, migration.mailboxes.size))
 }
 
 test "a small company gets the best plan" (drawn: Drawn) {
@@ -240,7 +240,7 @@ test "the search finds the best plan in nearly all small cases" {
     least_lost += best.lost_uses
     if (found.lost_uses, found.unused_weeks) > (best.lost_uses, best.unused_weeks) {
       lost_more += 1
-    } else if found.last_weekend > best.last_weekend {
+    } else if found.last_slot > best.last_slot {
       finished_later += 1
     }
   }
@@ -251,14 +251,14 @@ test "the search finds the best plan in nearly all small cases" {
 
 // A company that's built around a good plan, which is returned with it. Teams share an inbox, and
 // have weak links to teams on their own weekend or the one before. Limits have a tenth to spare.
-fn company_with_plan(seed: Int) -> (Migration, List<Size>) {
+fn company_with_plan(seed: Int) -> (Migration, List<Slot>) {
   var rng = random.new(seed), links = List<Link>(), inboxes = List<Size>()
-  var sizes = List.filled(120, 0), weekend_of: List<Size> = List.filled(120, 0)
+  var sizes = List.filled(120, 0), slot_of: List<Slot> = List.filled(120, 0)
   var people: List<Size> = List.filled_by(120, at => at)
   rng.shuffle(edit people)
   for team, members in people.chunks(5).list() {
     for member in members {
-      (sizes[member], weekend_of[member]) = (rng.between(1, 9), team / 4)
+      (sizes[member], slot_of[member]) = (rng.between(1, 9), team / 4)
       if member != members[0] { links.push(link(member, members[0], rng.between(5, 30))) }
     }
 
@@ -272,7 +272,7 @@ fn company_with_plan(seed: Int) -> (Migration, List<Size>) {
 
   most = people.chunks(20).map(wave => wave.sum(member => sizes[member])).max() else 0
   weekends = List.filled_by(8, week => weekend(week, most + most / 10, 22))
-  (samples.migration(sizes, links, weekends), weekend_of)
+  (samples.migration(sizes, links, weekends), slot_of)
 }
 
 // These are too large to try every plan. Today the search loses 78% of what the known plans do.
@@ -300,9 +300,9 @@ fn check_best(migration: Migration) {
   }
 
   plan = make_plan(migration)
-  expect model.keeps_rules(migration, plan.weekend_of) and score_of(migration, plan) == best
-  if model.announced_plan(migration) is some(announced) { expect plan.weekend_of == announced }
-  expect model.keeps_rules(migration, search_plan(migration).weekend_of)
+  expect model.keeps_rules(migration, plan.slot_of) and score_of(migration, plan) == best
+  if model.announced_plan(migration) is some(announced) { expect plan.slot_of == announced }
+  expect model.keeps_rules(migration, search_plan(migration).slot_of)
 }
 
 test "what's left of a small company gets the best plan" (drawn: Drawn, earlier: DrawnEarlier) {
@@ -333,13 +333,13 @@ test "a group is cut sooner than have it wait, if part of it uses a moved mailbo
   weekends = [weekend(1, 1, 9), weekend(2, 2, 9)]
   first = samples.migration([1; 3], [link(1, 0, 9), link(2, 1, 1)], weekends)
   plan = search_plan(samples.replan(first, weekends, [:moved(day(0)), :new, :new]))
-  expect plan.weekend_of == [0, 1, 2]
+  expect plan.slot_of == [0, 1, 2]
 }
 
 test "no weekend is needed if everything has moved, whatever the links now say" {
   first = samples.migration([5, 5], [essential(0, 1)], [])
   plan = make_plan(samples.replan(first, [], [:moved(day(7)), :moved(day(0))]))
-  expect plan.weekend_of == [1, 0] and plan.outages.is_empty()
+  expect plan.slot_of == [1, 0] and plan.outages.is_empty()
 }
 
 // Mailbox 2 is new, so the announced dates may change. Mailbox 0 only fits the first weekend.
@@ -349,7 +349,7 @@ test "a date is changed to save more than 10 uses, and not to save 10 or an unus
   used = Link { user: 1, owner: 0, uses: links.UsesPerWeek.units(uses) }
   first = samples.migration([5, 1, 1], [used, link(1, 0, 0)], weekends)
   migration = samples.replan(first, weekends, [:announced(day(0)), :announced(day(7)), :new])
-  expect search_plan(migration).weekend_of == [0, expected, 0]
+  expect search_plan(migration).slot_of == [0, expected, 0]
 }
 
 // As for first plans, this counts the search's misses. Today there are 8, in 1,753 cases.
@@ -377,11 +377,11 @@ test "announced dates don't cost a tight company its plan" {
   weekends = List.filled_by(limits.size, week => weekend(week, limits[week].0, limits[week].1))
   var first = samples.migration(sizes, [], weekends)
   for at, edit mailbox in first.mailboxes { mailbox.load.tickets = tickets[at] }
-  expect model.keeps_rules(first, make_plan(first).weekend_of)
+  expect model.keeps_rules(first, make_plan(first).slot_of)
 
   statuses = List.filled(sizes.size, mailboxes.Status.announced(day(0)))
   migration = samples.replan(first, weekends, statuses)
-  expect model.keeps_rules(migration, make_plan(migration).weekend_of)
+  expect model.keeps_rules(migration, make_plan(migration).slot_of)
 }
 
 test "if every announced date is withdrawn, the plan is the one that a first run gives" {
@@ -393,7 +393,7 @@ test "if every announced date is withdrawn, the plan is the one that a first run
 
     statuses = List.filled(first.mailboxes.size, mailboxes.Status.announced(day(-7)))
     postponed = samples.replan(first, drawn.offered(), statuses)
-    expect search_plan(postponed).weekend_of == search_plan(first).weekend_of
+    expect search_plan(postponed).slot_of == search_plan(first).slot_of
   }
 }
 
@@ -445,13 +445,13 @@ test "8 mailboxes get the best plan, however many others are pinned" (
 test "a pin holds whoever essential links join to it, whatever that loses" {
   links = [essential(0, 1), essential(2, 1), link(2, 3, 900)]
   first = samples.migration([1; 4], links, [weekend(0, 9, 9), weekend(50, 9, 9)])
-  expect make_plan(samples.pinned(first, [(0, 0), (3, 50)])).weekend_of == [0, 0, 0, 1]
+  expect make_plan(samples.pinned(first, [(0, 0), (3, 50)])).slot_of == [0, 0, 0, 1]
   expect make_plan(samples.pinned(first, [(0, 0), (2, 50)])) fails :pins(:torn(_))
 }
 
 test "pins may fill a weekend to the byte, and no further" {
   first = samples.migration([5, 5, 1], [], [weekend(0, 10, 9), weekend(1, 10, 9)])
-  expect make_plan(samples.pinned(first, [(0, 0), (1, 0)])).weekend_of == [0, 0, 1]
+  expect make_plan(samples.pinned(first, [(0, 0), (1, 0)])).slot_of == [0, 0, 1]
   expect make_plan(samples.pinned(first, [(0, 1), (1, 1), (2, 1)])) fails :pins(:overfull(_))
 }
 
@@ -515,7 +515,7 @@ fn company_with_spare_weekends(seed: Int) -> Migration {
 // Rule 10, on the dates of the waves.
 fn check_dates(migration: Migration) {
   plan = search_plan(migration)
-  expect model.best_score_of_waves(migration, plan.weekend_of) == score_of(migration, plan)
+  expect model.best_score_of_waves(migration, plan.slot_of) == score_of(migration, plan)
   if not migration.is_replan { expect_no_better_move(migration, plan) }
 }
 

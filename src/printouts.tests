@@ -1,7 +1,7 @@
 // Reads back what the command printed for a drawn case, and checks each line against the model.
 // Drawn sizes are a few bytes, so they print exactly.
 import time { Date }
-import ./calendar { Weekend }
+import ./calendar { Slot, Weekend }
 import ./links { Link }
 import ./load { Load }
 import ./migration { Migration }
@@ -11,11 +11,11 @@ import ./model
 // that was saved.
 pub fn check_plan(migration: Migration, offered: [Weekend], printed: Str, saved: Str) {
   lines = unpadded_lines(printed)
-  weekend_of = read_waves(migration, lines)
-  expect model.keeps_rules(migration, weekend_of)
-  expect model.best_score(migration) == model.score(migration, weekend_of)
+  slot_of = read_waves(migration, lines)
+  expect model.keeps_rules(migration, slot_of)
+  expect model.best_score(migration) == model.score(migration, slot_of)
 
-  reading = Reading { migration, weekend_of, waves: Set.of(weekend_of).keys().sorted() }
+  reading = Reading { migration, slot_of, waves: Set.of(slot_of).keys().sorted() }
   expect saved == reading.saved_rows().join("\n") + "\n"
   if migration.mailboxes.is_empty() {
     expect migration.is_replan or printed == "There are no mailboxes to move.\n"
@@ -43,8 +43,8 @@ fn unpadded_lines(printed: Str) -> List<Text> {
     )
 }
 
-fn read_waves(migration: Migration, lines: [Text]) -> List<Size> {
-  var found: List<Size?> = List.filled(migration.mailboxes.size, none), current: Size? = none
+fn read_waves(migration: Migration, lines: [Text]) -> List<Slot> {
+  var found: List<Slot?> = List.filled(migration.mailboxes.size, none), current: Slot? = none
   for line in lines {
     if line.starts_with("Warnings") { break }
     if line.starts_with("Wave ") {
@@ -56,28 +56,26 @@ fn read_waves(migration: Migration, lines: [Text]) -> List<Size> {
     found[mailbox] = current
   }
 
-  found.map(weekend => weekend else panic("every mailbox is listed under one of the Saturdays"))
+  found.map(slot => slot else panic("every mailbox is listed under one of the Saturdays"))
 }
 
-// `waves` has the positions of the weekends that are used.
-data Reading { migration: Migration, weekend_of: List<Size>, waves: List<Size> }
+// `waves` has the slots that are used.
+data Reading { migration: Migration, slot_of: List<Slot>, waves: List<Slot> }
 
-fn Reading.date_of(self, mailbox: Size) -> Date {
-  @migration.calendar.saturdays[@weekend_of[mailbox]]
-}
+fn Reading.date_of(self, mailbox: Size) -> Date { @migration.calendar.saturdays[@slot_of[mailbox]] }
 
 fn Reading.is_on_pin(self, mailbox: Size) -> Bool {
   @migration.mailboxes[mailbox].pin == @date_of(mailbox)
 }
 
 fn Reading.members_on(self, saturday: Date) -> List<Size> {
-  everyone: List<Size> = List.filled_by(@weekend_of.size, each => each)
+  everyone: List<Size> = List.filled_by(@slot_of.size, each => each)
   everyone.filter(each => @date_of(each) == saturday)
 }
 
 fn Reading.broken_links(self) -> List<Link> {
   @migration.links.filter(
-    link => @weekend_of[link.user] != @weekend_of[link.owner]
+    link => @slot_of[link.user] != @slot_of[link.owner]
       and not model.is_between_moved(@migration, link)
   )
 }
@@ -87,13 +85,13 @@ fn Reading.summary(self, offered: [Weekend]) -> List<Text> {
   (first, last) = (dates[0], dates[dates.size - 1])
   bytes = @migration.mailboxes.sum(mailbox => mailbox.load.bytes)
   var lines: List<Text> = [
-    "Plan for {@weekend_of.size.with_noun("mailbox", "mailboxes")}, {bytes} B in all",
+    "Plan for {@slot_of.size.with_noun("mailbox", "mailboxes")}, {bytes} B in all",
     if dates.size == 1 { "Waves: 1 ({first})" } else { "Waves: {dates.size} ({first} to {last})" },
     "Links that break for a time: {@broken_links().size} of {@migration.links.size}",
   ]
 
   if @migration.is_replan {
-    lines.push("Dates changed: {model.score(@migration, @weekend_of).changed_dates}")
+    lines.push("Dates changed: {model.score(@migration, @slot_of).changed_dates}")
   }
 
   for weekend in offered {
@@ -145,12 +143,12 @@ fn Reading.wave_lists(self) -> List<Text> {
 
 fn Reading.cuts(self) -> List<Text> {
   var lines = List<Text>()
-  for members in model.groups(@weekend_of.size, @migration.links) {
+  for members in model.groups(@slot_of.size, @migration.links) {
     if model.have_moved(@migration, members) { continue }
 
     var numbers = List<Text>()
     for earlier, at in @waves {
-      if members.any(member => @weekend_of[member] == at) { numbers.push("{earlier + 1}") }
+      if members.any(member => @slot_of[member] == at) { numbers.push("{earlier + 1}") }
     }
 
     is_too_big = model.is_too_big(@migration, members)
@@ -180,7 +178,7 @@ fn Reading.warnings(self) -> List<Text> {
   var lines: List<Text> = ["Warnings", "Who|Loses access to|From|Until|Days|Uses a week"]
   in_order = @broken_links().sorted_by(
     link => (
-      min(@weekend_of[link.user], @weekend_of[link.owner]),
+      min(@slot_of[link.user], @slot_of[link.owner]),
       @migration.mailboxes[link.user].name.lower_ascii(),
     )
   )

@@ -1,5 +1,5 @@
 import random
-import ./calendar { Weekend }
+import ./calendar { Slot, Weekend }
 import ./mailboxes { Status }
 import ./model
 import ./samples { day, link, weekend }
@@ -32,8 +32,8 @@ test "three waves get their best weekends, wherever they start on a long calenda
     for wave, at in start { placement.put(waves, wave, at) }
 
     redate(waves, edit placement)
-    weekend_of: List<Size> =
+    slot_of: List<Slot> =
       waves.nodes().map(wave => 1 + (placement.weekend_of(wave) else panic("it's placed"))) + [0]
-    expect model.best_score_of_waves(migration, weekend_of) == model.score(migration, weekend_of)
+    expect model.best_score_of_waves(migration, slot_of) == model.score(migration, slot_of)
   }
 }

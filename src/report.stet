@@ -25,7 +25,7 @@ pub fn of_plan(migration: Migration, plan: Plan) -> Text {
 }
 
 fn plan_sections(migration: Migration, plan: Plan, dates_changed: Int?) -> Text {
-  proved require plan.weekend_of.size == migration.mailboxes.size
+  proved require plan.slot_of.size == migration.mailboxes.size
 
   waves = plan.waves.filter(wave => not wave.members.is_empty())
   if waves.is_empty() { return "There are no mailboxes to move.\n" }
@@ -83,7 +83,7 @@ fn wave_row(mailbox: Mailbox) -> List<Text> {
 }
 
 fn cuts_section(migration: Migration, plan: Plan, all_cuts: [Cut]) -> Text {
-  // A weekend on which nothing moves has no number of its own.
+  // A slot in which nothing moves has no number of its own.
   var wave_numbers = List<Int>(), count = 0
   for wave in plan.waves {
     if not wave.members.is_empty() { count += 1 }
@@ -102,7 +102,7 @@ fn cuts_section(migration: Migration, plan: Plan, all_cuts: [Cut]) -> Text {
       "No weekend had enough room left"
     }
 
-    numbers = cut.weekends.map(weekend => "{wave_numbers[weekend]}").join(", ")
+    numbers = cut.slots.map(slot => "{wave_numbers[slot]}").join(", ")
     text += "  {group_title(migration, cut.group)}\n"
     text += "    {reason}, so it moves in waves {numbers}.\n"
   }

@@ -1,6 +1,6 @@
 // What NOTES.md's rules say of a finished plan. They're worded by who is listed in which wave, as
 // the IT team sees it, and not by the proposal that the plan was made from.
-import ./calendar { falls_on }
+import ./calendar { Slot, falls_on }
 import ./links { Link }
 import ./migration { Migration }
 import ./plan { Plan, is_dated, is_total, spans }
@@ -17,21 +17,21 @@ pub spec fn are_kept(migration: Migration, plan: Plan) -> Bool {
 
 // Rule 1.
 pub spec fn moves_each_once(migration: Migration, plan: Plan) -> Bool {
-  plan.weekend_of.size == migration.mailboxes.size and every mailbox, home in plan.weekend_of {
+  plan.slot_of.size == migration.mailboxes.size and every mailbox, home in plan.slot_of {
     home < plan.waves.size and is_only_in(plan, mailbox, home)
   }
 }
 
 pub spec fn is_only_in(plan: Plan, mailbox: Int, home: Int) -> Bool {
-  every at, wave in plan.waves {
-    wave.members.count(each => each == mailbox) == if at == home { 1 } else { 0 }
+  every slot, wave in plan.waves {
+    wave.members.count(each => each == mailbox) == if slot == home { 1 } else { 0 }
   }
 }
 
 // Rule 2. No weekend has two waves, which would double its limits.
 pub spec fn stays_within_limits(migration: Migration, plan: Plan) -> Bool {
-  plan.waves.size == migration.calendar.saturdays.size and every at, wave in plan.waves {
-    is_dated(wave, migration.calendar, at)
+  plan.waves.size == migration.calendar.saturdays.size and every slot, wave in plan.waves {
+    is_dated(wave, migration.calendar, slot)
       and is_total(wave.load, wave.members, migration.mailboxes)
       and if wave.limit is some(limit) {
         wave.load.bytes <= limit.bytes and wave.load.tickets <= limit.tickets
@@ -53,9 +53,9 @@ pub spec fn keeps_essential_links(migration: Migration, plan: Plan) -> Bool {
 // Rule 4. What's left to move is in a wave that has an open weekend's date and limits.
 pub spec fn avoids_blackouts(migration: Migration, plan: Plan) -> Bool {
   every position, mailbox in migration.mailboxes {
-    every at, wave in plan.waves {
+    every slot, wave in plan.waves {
       if wave.members.has(position) and mailbox.status is not :moved(_) {
-        migration.calendar.open.get(at - migration.calendar.past) is some(weekend)
+        migration.calendar.open.get(slot - migration.calendar.past) is some(weekend)
           and wave.saturday == weekend.saturday
           and wave.limit == weekend.limit
           and every blackout in migration.calendar.blackouts {
@@ -121,26 +121,26 @@ pub spec fn are_apart(plan: Plan, one: Size, other: Size) -> Bool {
   any wave in plan.waves { wave.members.has(one) and not wave.members.has(other) }
 }
 
-// A plan that lists each mailbox under its proposed weekend has the same neighbors as the proposal.
-pub proof fn follows_proposal(plan: Plan, weekend_of: [Size]) {
-  require every at in weekend_of { at < plan.waves.size }
-  require every at, wave in plan.waves {
-    every mailbox in 0..weekend_of.size {
-      wave.members.count(each => each == mailbox) == if weekend_of[mailbox] == at { 1 } else { 0 }
+// A plan that lists each mailbox under its proposed slot has the same neighbors as the proposal.
+pub proof fn follows_proposal(plan: Plan, slot_of: [Slot]) {
+  require every slot in slot_of { slot < plan.waves.size }
+  require every slot, wave in plan.waves {
+    every mailbox in 0..slot_of.size {
+      wave.members.count(each => each == mailbox) == if slot_of[mailbox] == slot { 1 } else { 0 }
     }
   }
 
-  claim every at, wave in plan.waves {
-    every mailbox in 0..weekend_of.size { wave.members.has(mailbox) == (weekend_of[mailbox] == at) }
+  claim every slot, wave in plan.waves {
+    every mailbox in 0..slot_of.size { wave.members.has(mailbox) == (slot_of[mailbox] == slot) }
   }
 
-  claim every one in 0..weekend_of.size {
-    every other in 0..weekend_of.size {
-      are_apart(plan, one, other) == (weekend_of[one] != weekend_of[other])
+  claim every one in 0..slot_of.size {
+    every other in 0..slot_of.size {
+      are_apart(plan, one, other) == (slot_of[one] != slot_of[other])
     }
   }
 
-  claim every mailbox in 0..weekend_of.size { is_only_in(plan, mailbox, weekend_of[mailbox]) }
+  claim every mailbox in 0..slot_of.size { is_only_in(plan, mailbox, slot_of[mailbox]) }
 
-  prove every mailbox in 0..weekend_of.size { plan.waves[weekend_of[mailbox]].members.has(mailbox) }
+  prove every mailbox in 0..slot_of.size { plan.waves[slot_of[mailbox]].members.has(mailbox) }
 }
