@@ -1,6 +1,7 @@
 import random
 import ./calendar { Weekend }
 import ./links { Link }
+import ./load { Load }
 import ./mailboxes
 import ./model
 import ./samples { Amount, Drawn, DrawnEarlier, DrawnPins, Position, day, essential, link, weekend }

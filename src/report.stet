@@ -10,8 +10,8 @@ import ./links { Link }
 import ./load { Load }
 import ./mailboxes { Mailbox }
 import ./migration { Migration }
+import ./obstacle { Obstacle }
 import ./plan { Outage, Plan, Wave }
-import ./planner { Obstacle }
 import ./rules
 
 pub fn of_plan(migration: Migration, plan: Plan) -> Text {
