@@ -44,7 +44,7 @@ pub proof fn total_is_too_big(loads: [Load], limits: [Load], measure: Measure) {
 }
 
 // Totals by group add up to the total of all the mailboxes.
-pub proof fn totals_add_up(totals: [Load], loads: [Load], part_of: [Size], measure: Measure) {
+proof fn totals_add_up(totals: [Load], loads: [Load], part_of: [Size], measure: Measure) {
   require are_totals(totals, loads, part_of) and part_of.size == loads.size
   require every part in part_of { part < totals.size }
   claim totals.sum(total => amount(total, measure)) == loads.sum(load => amount(load, measure))
@@ -83,7 +83,7 @@ proof fn places_add_up(loads: [Load], place_of: [Size], count: Int, measure: Mea
 }
 
 // If the parts can't be packed, then nor can the mailboxes, unless a part is divided.
-pub proof fn parts_dont_fit(totals: [Load], loads: [Load], part_of: [Size], limits: [Load]) {
+proof fn parts_dont_fit(totals: [Load], loads: [Load], part_of: [Size], limits: [Load]) {
   require are_totals(totals, loads, part_of) and part_of.size == loads.size
   require every part in part_of { part < totals.size }
   require every part in 0..totals.size { part_of.has(part) }
@@ -100,6 +100,28 @@ pub proof fn parts_dont_fit(totals: [Load], loads: [Load], part_of: [Size], limi
   } by {
     packs_the_parts(totals, loads, part_of, limits, weekend_of)
   }
+}
+
+// What the parts are short by is what the mailboxes are, and if the parts don't fit then nor do
+// they.
+pub proof fn parts_stand_for_mailboxes(migration: Migration, bundles: Partition, parts: [Group]) {
+  spec totals = parts.map(part => part.left)
+  spec loads = migration.loads_left()
+
+  require bundles.part_of.size == migration.mailboxes.size and parts.size == bundles.count
+  require are_totals(totals, loads, bundles.part_of)
+
+  claim if has_no_packing(totals, migration.calendar.limits()) {
+    has_no_fit(migration, bundles.part_of)
+  }
+
+  claim every measure: Measure {
+    totals.sum(total => amount(total, measure)) == loads.sum(load => amount(load, measure))
+  }
+
+  parts_dont_fit(totals, loads, bundles.part_of, migration.calendar.limits())
+  totals_add_up(totals, loads, bundles.part_of, :bytes)
+  totals_add_up(totals, loads, bundles.part_of, :tickets)
 }
 
 proof fn packs_the_parts(

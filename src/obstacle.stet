@@ -5,6 +5,7 @@ import ./groups { Group }
 import ./impossibility
 import ./links { Link }
 import ./load { Load, Measure, amount, has_no_negative, has_no_packing }
+import ./migration { Migration }
 
 pub type Obstacle =
   | stranded(List<Link>)  // Only one end of each of these essential links has moved.
@@ -38,6 +39,18 @@ pub fn plain_obstacle(bundles: [Group], calendar: Calendar) -> Obstacle? {
 
   left = shortfall(load.total(bundles.map(bundle => bundle.left)), calendar.open)
   if left == Load {} { none } else { :short_by(left) }
+}
+
+// What the obstacle says of the bundles is so, and it doesn't pass over any that's too big.
+pub spec fn is_accurate(obstacle: Obstacle, migration: Migration, bundles: [Group]) -> Bool {
+  calendar = migration.calendar
+  (obstacle is :too_big(_)) == has_too_big(bundles, calendar) and match obstacle {
+    :stranded(_) => false  // That's found before any bundle is looked at.
+    :no_weekends => calendar.open.is_empty()
+    :too_big(reported) => reported == too_big_among(bundles, calendar)
+    :short_by(missing) => is_missing(missing, migration.loads_left(), calendar.limits())
+    :pins(_) | :no_fit | :none_found => true
+  }
 }
 
 pub spec fn has_too_big(bundles: [Group], calendar: Calendar) -> Bool {

@@ -1,4 +1,4 @@
-// The rules that compare the plans for two sets of files.
+// Proofs of the rules that compare the plans for two sets of files.
 part of planner
 
 // Rule 11. Files that get a plan without their ordinary links get one with them.
@@ -21,12 +21,20 @@ pub proof fn ordinary_links_never_cost_the_plan(full: Migration, bare: Migration
   // The bare plan may be the one without announced dates, or it may be just those dates.
   announced_dates_rule_nothing_out(full)
   prove bare.without_announced_dates().links.all(link => link.is_essential)
-  prove if without_announced_dates(bare, tries) is not none {
-    without_ordinary_links(bare.without_announced_dates(), tries) is not none
+  prove if ignoring_announced_dates(bare, tries) is not none {
+    on_essential_links(bare.without_announced_dates(), tries) is not none
   }
 
   prove if as_announced(bare) is some(plan) {
     full.allows(plan.slot_of) and full.is_unchanged_by(plan.slot_of)
+  }
+}
+
+// With no ordinary links, the first two searches of `propose` are each the one on essential links.
+proof fn searches_agree_if_all_links_are_essential(migration: Migration, tries: Int) {
+  claim if migration.links.all(link => link.is_essential) {
+    identical(migration.with_only_essential_links(), migration)
+      and identical(groups.by_any_link(migration), groups.by_essential_link(migration))
   }
 }
 
@@ -36,7 +44,17 @@ pub proof fn announced_dates_never_cost_the_plan(full: Migration, tries: Int) {
     make_plan(full, tries) never fails
   }
 
+  // Any other refusal means that no dates keep the rules, and those of the bare plan would.
   announced_dates_rule_nothing_out(full)
+  prove if make_plan(full.without_announced_dates(), tries) returns plan {
+    full.allows(plan.slot_of)
+  }
+
+  // Before giving up, it makes the very search that found the bare plan.
+  prove if full.has_announced_dates() { as_announced(full.without_announced_dates()) is none }
+  prove if full.has_announced_dates() and propose(full, tries) fails :none_found {
+    propose(full.without_announced_dates(), tries) fails
+  }
 }
 
 proof fn announced_dates_rule_nothing_out(full: Migration) {

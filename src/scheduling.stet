@@ -6,52 +6,33 @@ import ./groups { Partition }
 import ./impossibility { has_no_fit }
 import ./load { Load, has_no_negative, has_no_packing }
 import ./migration { Migration }
-import ./obstacle { Obstacle, has_too_big, is_missing, plain_obstacle, too_big_among }
+import ./obstacle { Obstacle, is_accurate, plain_obstacle }
 import ./packing
 import ./pin_shortcut
-import ./plan { Plan }
 import ./search { Search }
 
 // This is a second or two of work.
 const max_packing_steps = 200_000_000
 
-// Returns a slot for each mailbox. Each part of `bundles` moves whole, and has to in `known`.
-// The result is no worse than that plan.
+// Returns a slot for each mailbox. Each part of `bundles` moves whole, and has to in `to_beat`. The
+// result is no worse than that. Unless there's an obstacle that takes no search to find, it tries:
+// 1. the pins' shortcut,
+// 2. the general search's attempts, and then
+// 3. a packing that has no thought for links.
 pub fn choose_slots(
   migration: Migration,
   bundles: Partition,
-  known: Plan?,
+  to_beat: List<Slot>?,
   tries: Int,
 ) -> List<Slot> {
   proved require bundles.part_of.size == migration.mailboxes.size
   claim if fails and not fails :none_found { has_no_fit(migration, bundles.part_of) }
-  claim never fails :stranded(_)
-  claim if fails :no_weekends { migration.calendar.open.is_empty() }
-  claim if fails :short_by(missing) {
-    is_missing(missing, migration.loads_left(), migration.calendar.limits())
-  }
-
-  claim if fails {
-    (fails :too_big(_)) == has_too_big(bundles.groups(migration), migration.calendar)
-  }
-
-  claim if fails :too_big(reported) {
-    reported == too_big_among(bundles.groups(migration), migration.calendar)
-  }
+  claim if fails Obstacle(obstacle) { is_accurate(obstacle, migration, bundles.groups(migration)) }
 
   if bundles.count == 0 { return [] }
-  parts = bundles.groups(migration)
-  spec totals = parts.map(part => part.left)
-  proof impossibility.parts_dont_fit(
-    totals,
-    migration.loads_left(),
-    bundles.part_of,
-    migration.calendar.limits(),
-  )
 
-  // What the bundles are short by is what the mailboxes are, in either measure.
-  proof impossibility.totals_add_up(totals, migration.loads_left(), bundles.part_of, :bytes)
-  proof impossibility.totals_add_up(totals, migration.loads_left(), bundles.part_of, :tickets)
+  parts = bundles.groups(migration)
+  proof impossibility.parts_stand_for_mailboxes(migration, bundles, parts)
   if plain_obstacle(parts, migration.calendar) is some(obstacle) { fail obstacle }
 
   booked = Bookings.of(migration, parts)
@@ -71,12 +52,12 @@ pub fn choose_slots(
 
   backlog = Backlog(migration, bundles, booked)
   var search = Search(backlog.network, backlog.open)
-  start = known.map(plan => backlog.placed_in_slots(migration, plan.slot_of))
-  if pin_shortcut.find(edit search, start, tries) is some(found) {
+  known = to_beat.map(slot_of => backlog.placed_in_slots(migration, slot_of))
+  if pin_shortcut.find(edit search, known, tries) is some(found) {
     return backlog.slots(migration, found)
   }
 
-  var placement = search.best_attempt(start) else {
+  var placement = search.best_attempt(known) else {
     packed = pack(unpinned, booked.room)
     backlog.placed(mailbox => packed[bundles.part_of[mailbox]])
   }
