@@ -120,6 +120,8 @@ pub proof fn parts_stand_for_mailboxes(migration: Migration, bundles: Partition,
   }
 
   parts_dont_fit(totals, loads, bundles.part_of, migration.calendar.limits())
+
+  // The bytes add up, and so do the tickets.
   totals_add_up(totals, loads, bundles.part_of, :bytes)
   totals_add_up(totals, loads, bundles.part_of, :tickets)
 }

@@ -170,6 +170,7 @@ fn ignoring_announced_dates(migration: Migration, tries: Int) -> List<Slot>? {
   propose(migration.without_announced_dates(), tries) catch Obstacle(_) { none }
 }
 
+// It has no test for something to leave out, so that the proofs can name it for any files.
 fn on_essential_links(migration: Migration, tries: Int) -> List<Slot>? {
   bare = migration.with_only_essential_links()
   choose_slots(bare, groups.by_essential_link(bare), none, tries) catch Obstacle(_) { none }

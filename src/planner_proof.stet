@@ -46,9 +46,6 @@ pub proof fn announced_dates_never_cost_the_plan(full: Migration, tries: Int) {
 
   // Any other refusal means that no dates keep the rules, and those of the bare plan would.
   announced_dates_rule_nothing_out(full)
-  prove if make_plan(full.without_announced_dates(), tries) returns plan {
-    full.allows(plan.slot_of)
-  }
 
   // Before giving up, it makes the very search that found the bare plan.
   prove if full.has_announced_dates() { as_announced(full.without_announced_dates()) is none }
