@@ -27,184 +27,14 @@ pub fn with_tool(scene: fn()) {
   })
 }
 
+pub table Input | path: Str {
+  mailboxes     | "m.csv"
+  links         | "l.csv"
+  weekends      | "w.csv"
+  blackouts     | "b.csv"
+}
+
 pub fn csv_of(header: Str, rows: [Text]) -> Text { "{header}\n{rows.join("\n")}" }
-
-test "a limit is applied to the byte, though sizes are printed rounded" with scenarios {
-  with_tool(() => {
-    write_file("m.csv", "mailbox,size\nann,1GiB\nbo,1GB\n")
-    write_file("l.csv", "user,mailbox,uses_per_week\n")
-    expect refusal("2027-03-06,,2073741823B,2").contains(" short by 1 B.\n")
-    write_file("w.csv", "from,transfer,help_desk\n2027-03-06,2073741824B,2\n")
-    expect run_command(files).stdout.contains("  2 mailboxes, 2.1 GB of 2.1 GB, 2 of 2 tickets\n")
-  })
-}
-
-// Returns what's said when there's no plan for these weekends.
-fn refusal(weekend_rows: Str) -> Text {
-  write_file("w.csv", "from,to,transfer,help_desk\n{weekend_rows}")
-  outcome = run_command(files)
-  expect outcome.exit_code == 1 and outcome.stdout == ""
-  outcome.stderr
-}
-
-test "there's no plan if the mailboxes can't be arranged to fit" with scenarios {
-  with_tool(() => {
-    expect refusal("2027-03-06,,10GB,3\n2027-03-13,,8GB,3") == """
-      No plan: no arrangement of the mailboxes fits the weekends' limits.
-      Offer another weekend, or raise a limit.
-
-      Linked groups that would have to be cut, as they're too big for any weekend
-        ann and 3 others: 18.0 GB, 4 tickets
-
-      """
-  })
-}
-
-test "everything that can't be split and fits no weekend is reported" with scenarios {
-  with_tool(() => {
-    expect refusal("2027-03-06,,4GB,9\n2027-03-13,,4.5GB,9") == """
-      No plan: these can't be split, and are too big for any weekend.
-        ann and 1 other: 9.0 GB, 2 tickets
-          The closest fit is 2027-03-13, which is short by 4.5 GB.
-          Essential: bo uses ann (40 a week)
-        cy: 5.0 GB, 1 ticket
-          The closest fit is 2027-03-13, which is short by 500.0 MB.
-      Raise a weekend's limits, shrink a mailbox, or mark fewer links as essential.
-
-      Linked groups that would have to be cut, as they're too big for any weekend
-        ann and 3 others: 18.0 GB, 4 tickets
-
-      """
-
-    // One weekend has the bytes and another the tickets, but none has both.
-    expect refusal("2027-03-06,,1TB,1\n2027-03-13,,4GB,9")
-      .contains("The closest fit is 2027-03-06, which is short by 1 ticket.\n")
-  })
-}
-
-test "too few weekends are reported, with what's missing" with scenarios {
-  with_tool(() => {
-    expect refusal("") == "No plan: no weekend is offered that isn't blacked out.\n"
-    expect refusal("2027-03-06,,10GB,3") == """
-      No plan: all the open weekends together are short by 8.0 GB and 1 ticket.
-      Offer another weekend, or raise a limit.
-
-      Linked groups that would have to be cut, as they're too big for any weekend
-        ann and 3 others: 18.0 GB, 4 tickets
-
-      """
-  })
-}
-
-test "a shortage is rounded up, so that adding that much is enough" with scenarios {
-  with_tool(() => {
-    write_file("l.csv", "user,mailbox,uses_per_week\n")
-    write_file("m.csv", "mailbox,size\nana,1TB\nben,1TB\ncy,1TB\ndee,49GB\n")
-    expect refusal("2027-03-06,,2TB,5") == """
-      No plan: all the open weekends together are short by 1.1 TB.
-      Offer another weekend, or raise a limit.
-
-      """
-    expect refusal("2027-03-06,,2049.09GB,5").contains(" short by 1.0 TB.\n")
-    expect refusal("2027-03-06,,2049GB,5").contains(" short by 1.0 TB.\n")
-
-    // The mailbox's own size is still rounded to the nearest.
-    write_file("m.csv", "mailbox,size\nana,51.04GB\n")
-    expect refusal("2027-03-06,,50GB,5") == """
-      No plan: these can't be split, and are too big for any weekend.
-        ana: 51.0 GB, 1 ticket
-          The closest fit is 2027-03-06, which is short by 1.1 GB.
-      Raise a weekend's limits, shrink a mailbox, or mark fewer links as essential.
-
-      """
-  })
-}
-
-test "a linked group that's too big is reported even when there's no plan" with scenarios {
-  with_tool(() => {
-    expect refusal("2027-03-06,,10GB,9") == """
-      No plan: all the open weekends together are short by 8.0 GB.
-      Offer another weekend, or raise a limit.
-
-      Linked groups that would have to be cut, as they're too big for any weekend
-        ann and 3 others: 18.0 GB, 4 tickets
-
-      """
-  })
-}
-
-test "bad input exits with 2, and says where it is" with scenarios {
-  with_tool(() => {
-    expect run_command("{files} --blackouts x.csv")
-      == CommandResult { exit_code: 2, stderr: "mailwaves: x.csv: no such file or folder\n" }
-    write_file("m.csv", "mailbox,size\nann,big\n")
-    expect run_command(files) == CommandResult {
-      exit_code: 2,
-      stderr: "mailwaves: m.csv:2: size should be a size such as 750MB or 1.5GB, but is \"big\"\n",
-    }
-  })
-}
-
-test "a size or a transfer limit with no unit is bad input" with scenarios {
-  with_tool(() => {
-    write_file("m.csv", "mailbox,size\nana,38\nben,45\n")
-    write_file("l.csv", "user,mailbox,uses_per_week\n")
-    write_file("w.csv", "from,to,transfer,help_desk\n2027-03-06,2027-03-13,50GB,5\n")
-    expect run_command(files) == CommandResult {
-      exit_code: 2,
-      stderr: "mailwaves: m.csv:2: size needs a unit such as GB, or B for bytes, but is \"38\"\n",
-    }
-
-    write_file("m.csv", "mailbox,size\nana,38GB\nben,45GB\n")
-    write_file("w.csv", "from,to,transfer,help_desk\n2027-03-06,2027-03-13,50,5\n")
-    expect run_command(files) == CommandResult {
-      exit_code: 2,
-      stderr: "mailwaves: w.csv:2: transfer needs a unit such as GB, or B for bytes, but is \"50\"\n",
-    }
-  })
-}
-
-test "a size as Exchange prints it is refused, but not for want of a unit" with scenarios {
-  with_tool(() => {
-    write_file("m.csv", "mailbox,size\nana,\"1.5 GB (1,610,612,736 bytes)\"\n")
-    expect run_command(files) == CommandResult {
-      exit_code: 2,
-      stderr: "mailwaves: m.csv:2: size should be a size such as 750MB or 1.5GB, but is \"1.5 GB (1,610,612,736 bytes)\"\n",
-    }
-  })
-}
-
-test "B is the unit for bytes, and a plain 0 needs none" with scenarios {
-  with_tool(() => {
-    write_file("m.csv", "mailbox,size\nana,1500B\nben,0\n")
-    write_file("l.csv", "user,mailbox,uses_per_week\nana,ben,0\n")
-    write_file(
-      "w.csv",
-      "from,transfer,help_desk\n2027-03-06,2kB,1\n2027-03-13,0,1\n2027-03-20,2000B,2\n",
-    )
-    expect run_command(files) == CommandResult {
-      stdout: """
-        Plan for 2 mailboxes, 1.5 kB in all
-          Waves: 1 (2027-03-20)
-          Links that break for a time: 0 of 1
-
-        Wave 1: weekend of 2027-03-20
-          2 mailboxes, 1.5 kB of 2.0 kB, 2 of 2 tickets
-            ana  1.5 kB
-            ben     0 B
-
-        Warnings: none. Nobody loses access.
-
-        """,
-    }
-  })
-}
-
-test "a second file of blackouts is refused, so that it can't hide the first" with scenarios {
-  with_tool(() => {
-    expect run_command("{files} --blackouts b.csv --blackouts b.csv").exit_code == 2
-  })
-}
 
 test "a plan is saved in the order that it's printed" with scenarios {
   with_tool(() => {
@@ -1144,56 +974,6 @@ test "the last mailbox to be dropped is still listed" with scenarios {
 
       """
   })
-}
-
-table Input | path: Str {
-  mailboxes | "m.csv"
-  links     | "l.csv"
-  weekends  | "w.csv"
-  blackouts | "b.csv"
-}
-
-test "damaged input gives a plan or a reason, and never a crash" (
-  input: Input,
-  position: u16,
-  new_byte: u8?,
-) with scenarios {
-  with_tool(() => {
-    damage(input.path, position, new_byte)
-    expect_plan_or_reason(run_command("{files} --blackouts b.csv"))
-  })
-}
-
-test "a damaged earlier plan gives a plan or a reason, and never a crash" (
-  position: u16,
-  new_byte: u8?,
-) with scenarios {
-  with_tool(() => {
-    write_file(
-      "plan.csv",
-      "mailbox,weekend,moved\nann,2027-03-06,yes\nbo,2027-03-06,yes\ncy,2027-03-13,\nleo,2027-03-20,\n",
-    )
-    damage("plan.csv", position, new_byte)
-    expect_plan_or_reason(run_command("{files} --earlier plan.csv"))
-  })
-}
-
-// Changes one byte of a file, or cuts the file off there.
-fn damage(path: Str, position: u16, new_byte: u8?) {
-  var bytes = read_file_bytes(path) else panic("it was written")
-  at = Int(position) % bytes.size
-  if new_byte is some(byte) { bytes[at] = byte } else { bytes.truncate(at) }
-  write_file(path, bytes)
-}
-
-fn expect_plan_or_reason(outcome: CommandResult) {
-  match outcome.exit_code {
-    0 => expect outcome.stdout.starts_with("Plan for ") and outcome.stderr == ""
-    1 => expect outcome.stderr.starts_with("No plan: ") and outcome.stdout == ""
-    else => expect outcome.exit_code == 2
-      and outcome.stderr.starts_with("mailwaves: ")
-      and outcome.stdout == ""
-  }
 }
 
 const example: [(Str, [u8])] = embed "../example/"
