@@ -4,7 +4,9 @@ import ./links { Link }
 import ./load { Load }
 import ./mailboxes
 import ./model
-import ./samples { Amount, Drawn, DrawnEarlier, DrawnPins, Position, day, essential, link, weekend }
+import ./samples {
+  Amount, Case, Drawn, DrawnEarlier, DrawnPins, Position, day, essential, link, weekend,
+}
 
 // For each mailbox, the slot of the wave that lists it.
 fn slots_in(plan: Plan, mailbox_count: Size) -> List<Slot> {
@@ -226,28 +228,58 @@ test "trying every placement stops in time on a long calendar" {
   expect make_plan(samples.migration([1; 16], links, weekends)).outages.size == 7
 }
 
-// The search isn't exact, so this counts its misses. Today, of 1,847 cases that have a plan, it
-// breaks more than it has to in 16, losing 1.5% more uses in all, and finishes later in 3 more.
-test "the search finds the best plan in nearly all small cases" {
-  set_time_limit(120s)
-  var solvable = 0, lost_more = 0, finished_later = 0, lost = 0, least_lost = 0
-  for seed in 0..4000 {
-    migration = Drawn.from_seed(seed).migration()
+// Of the `solvable` cases, the search's plan costs more than the best in some, and in some others
+// it only finishes later. `lost` adds up its lost uses, and `least_lost` those of the best plans.
+data Misses {
+  solvable: Int = 0,
+  cost_more: Int = 0,
+  finished_later: Int = 0,
+  lost: Int = 0,
+  least_lost: Int = 0,
+}
+
+// The search isn't exact, so this counts its misses in the first `count` cases of a series.
+fn count_misses(case_of: fn(Int) -> Case, count: Int) -> Misses {
+  var misses = Misses {}
+  for seed in 0..count {
+    migration = case_of(seed).migration()
     best = model.best_score(migration) else continue
     found = score_of(migration, search_plan(migration))
     expect best <= found
-    solvable += 1
-    lost += found.lost_uses
-    least_lost += best.lost_uses
-    if (found.lost_uses, found.unused_weeks) > (best.lost_uses, best.unused_weeks) {
-      lost_more += 1
-    } else if found.last_slot > best.last_slot {
-      finished_later += 1
+    misses.solvable += 1
+    misses.lost += found.lost_uses
+    misses.least_lost += best.lost_uses
+    if model.Score { ..found, last_slot: best.last_slot } != best {
+      misses.cost_more += 1
+    } else if found != best {
+      misses.finished_later += 1
     }
   }
 
-  expect solvable > 1800 and lost_more <= 25 and finished_later <= 6
-  expect 100 * lost <= 103 * least_lost
+  misses
+}
+
+// Today, of 1,847 cases that have a plan, it breaks more than it has to in 16, losing 1.5% more
+// uses in all, and finishes later in 3 more.
+test "the search finds the best plan in nearly all small cases" {
+  set_time_limit(120s)
+  misses = count_misses(samples.first_case, 4000)
+  expect misses.solvable > 1800 and misses.cost_more <= 25 and misses.finished_later <= 6
+  expect 100 * misses.lost <= 103 * misses.least_lost
+}
+
+// Today it misses 8, in 1,753 cases.
+test "the search finds the best replan in nearly all small cases" {
+  set_time_limit(120s)
+  misses = count_misses(samples.replan_case, 4000)
+  expect misses.solvable > 1700 and misses.cost_more + misses.finished_later <= 12
+}
+
+// Today it misses 6, in 1,286 cases.
+test "the search finds the best plan around the pins in nearly all small cases" {
+  set_time_limit(120s)
+  misses = count_misses(samples.pinned_case, 6000)
+  expect misses.solvable > 1250 and misses.cost_more + misses.finished_later <= 12
 }
 
 // A company that's built around a good plan, which is returned with it. Teams share an inbox, and
@@ -312,9 +344,7 @@ test "what's left of a small company gets the best plan" (drawn: Drawn, earlier:
 
 test "what's left of a small company gets the best plan, in cases that don't change" {
   set_time_limit(120s)
-  for seed in 0..3000 {
-    check_best(Drawn.from_seed(seed).replan(DrawnEarlier.from_seed(seed)))
-  }
+  for seed in 0..3000 { check_best(samples.replan_case(seed).migration()) }
 }
 
 test "8 mailboxes get the best plan, however many have moved" (drawn: Drawn, uses: [Amount; 20]) {
@@ -353,20 +383,6 @@ test "a date is changed to save more than 10 uses, and not to save 10 or an unus
   expect search_plan(migration).slot_of == [0, expected, 0]
 }
 
-// As for first plans, this counts the search's misses. Today there are 8, in 1,753 cases.
-test "the search finds the best replan in nearly all small cases" {
-  set_time_limit(120s)
-  var solvable = 0, missed = 0
-  for seed in 0..4000 {
-    migration = Drawn.from_seed(seed).replan(DrawnEarlier.from_seed(seed))
-    best = model.best_score(migration) else continue
-    solvable += 1
-    if score_of(migration, search_plan(migration)) != best { missed += 1 }
-  }
-
-  expect solvable > 1700 and missed <= 12
-}
-
 // Every ticket is needed, and nearly every byte. Starting from these dates, the search gives up.
 test "announced dates don't cost a tight company its plan" {
   set_time_limit(120s)
@@ -403,21 +419,16 @@ test "a small company gets the best plan that keeps its pins" (
   earlier: DrawnEarlier?,
   pins: DrawnPins,
 ) {
-  check_best(drawn.with_options(earlier, pins))
-}
-
-fn pinned_case(seed: Int) -> Migration {
-  earlier: DrawnEarlier? = if seed % 3 == 0 { DrawnEarlier.from_seed(seed) } else { none }
-  Drawn.from_seed(seed).with_options(earlier, DrawnPins.from_seed(seed))
+  check_best(Case { drawn, earlier, pins }.migration())
 }
 
 test "a small company gets the best plan that keeps its pins, in cases that don't change" {
   set_time_limit(120s)
-  for seed in 0..6000 { check_best(pinned_case(seed)) }
+  for seed in 0..6000 { check_best(samples.pinned_case(seed).migration()) }
 }
 
 test "no single move around the pins would lose fewer uses" (drawn: Drawn, pins: DrawnPins) {
-  migration = drawn.with_options(none, pins)
+  migration = Case { drawn, pins }.migration()
   if model.best_score(migration) is none { return }
 
   expect_no_better_move(migration, search_plan(migration))
@@ -454,20 +465,6 @@ test "pins may fill a weekend to the byte, and no further" {
   first = samples.migration([5, 5, 1], [], [weekend(0, 10, 9), weekend(1, 10, 9)])
   expect make_plan(samples.pinned(first, [(0, 0), (1, 0)])).slot_of == [0, 0, 1]
   expect make_plan(samples.pinned(first, [(0, 1), (1, 1), (2, 1)])) fails :pins(:overfull(_))
-}
-
-// As for files with no pins, this counts the search's misses. Today there are 6, in 1,286 cases.
-test "the search finds the best plan around the pins in nearly all small cases" {
-  set_time_limit(120s)
-  var solvable = 0, missed = 0
-  for seed in 0..6000 {
-    migration = pinned_case(seed)
-    best = model.best_score(migration) else continue
-    solvable += 1
-    if score_of(migration, search_plan(migration)) != best { missed += 1 }
-  }
-
-  expect solvable > 1250 and missed <= 12
 }
 
 test "with a tenth of 120 mailboxes pinned as in a known plan, the search does no worse" {

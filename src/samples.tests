@@ -232,7 +232,21 @@ pub fn DrawnPins.from_seed(seed: Int) -> DrawnPins {
 }
 
 // A first plan or a replan, with any pins.
-pub fn Drawn.with_options(self, earlier: DrawnEarlier?, pins: DrawnPins?) -> Migration {
-  unpinned = if earlier is some(rows) { @replan(rows) } else { @migration() }
-  if pins is some(drawn) { drawn.added_to(unpinned, @offered()) } else { unpinned }
+pub data Case { drawn: Drawn, earlier: DrawnEarlier? = none, pins: DrawnPins? = none }
+
+pub fn Case.migration(self) -> Migration {
+  unpinned = if @earlier is some(rows) { @drawn.replan(rows) } else { @drawn.migration() }
+  if @pins is some(pins) { pins.added_to(unpinned, @drawn.offered()) } else { unpinned }
+}
+
+// Three series of cases that don't change. A third of the pinned ones are replans.
+pub fn first_case(seed: Int) -> Case { Case { drawn: Drawn.from_seed(seed) } }
+
+pub fn replan_case(seed: Int) -> Case {
+  Case { ..first_case(seed), earlier: DrawnEarlier.from_seed(seed) }
+}
+
+pub fn pinned_case(seed: Int) -> Case {
+  unpinned = if seed % 3 == 0 { replan_case(seed) } else { first_case(seed) }
+  Case { ..unpinned, pins: DrawnPins.from_seed(seed) }
 }

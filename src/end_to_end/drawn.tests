@@ -3,11 +3,11 @@ import server/scenarios { run_command, write_file }
 import ../main { csv_of, files, with_tool }
 import ../migration { Migration }
 import ../printouts
-import ../samples { Drawn, DrawnEarlier, DrawnPins }
+import ../samples { Case, Drawn, DrawnEarlier, DrawnPins }
 
 // Writes the case's files, runs the command, and returns all that it printed, once that's checked.
-fn check_drawn(drawn: Drawn, earlier: DrawnEarlier? = none, pins: DrawnPins? = none) -> Text {
-  migration = drawn.with_options(earlier, pins)
+fn check_drawn(case: Case) -> Text {
+  (migration, offered) = (case.migration(), case.drawn.offered())
   write_file("m.csv", csv_of("mailbox,size,tickets,pinned", migration.mailboxes.map(each => {
     pin = if each.pin is some(saturday) { "{saturday}" } else { "" }
     "{each.name},{each.load.bytes}B,{each.load.tickets},{pin}"
@@ -24,9 +24,7 @@ fn check_drawn(drawn: Drawn, earlier: DrawnEarlier? = none, pins: DrawnPins? = n
     "w.csv",
     csv_of(
       "from,transfer,help_desk",
-      drawn.offered()
-        .reversed()
-        .map(each => "{each.saturday},{each.limit.bytes}B,{each.limit.tickets}"),
+      offered.reversed().map(each => "{each.saturday},{each.limit.bytes}B,{each.limit.tickets}"),
     ),
   )
   write_file(
@@ -48,14 +46,14 @@ fn check_drawn(drawn: Drawn, earlier: DrawnEarlier? = none, pins: DrawnPins? = n
   saved = scenarios.read_file("plan.csv") else panic("it's never removed")
   if outcome.exit_code == 0 {
     expect outcome.stderr == ""
-    printouts.check_plan(migration, drawn.offered(), outcome.stdout, saved)
+    printouts.check_plan(migration, offered, outcome.stdout, saved)
 
     // Rule 10.
     expect run_command(replan).stdout.ends_with("\n\nChanges: none.\n")
     expect scenarios.read_file("plan.csv") == saved
   } else {
     expect outcome.exit_code == 1 and outcome.stdout == "" and saved == rows
-    printouts.check_refusal(migration, drawn.offered(), outcome.stderr)
+    printouts.check_refusal(migration, offered, outcome.stderr)
   }
 
   outcome.stdout + outcome.stderr
@@ -75,12 +73,12 @@ fn earlier_rows(migration: Migration) -> Text {
 }
 
 test "every line that's printed is right for the files" (drawn: Drawn) with scenarios {
-  with_tool(() => { _ = check_drawn(drawn) })
+  with_tool(() => { _ = check_drawn(Case { drawn }) })
 }
 
 test "every line of a replan is right for the files" (drawn: Drawn, earlier: DrawnEarlier)
     with scenarios {
-  with_tool(() => { _ = check_drawn(drawn, earlier) })
+  with_tool(() => { _ = check_drawn(Case { drawn, earlier }) })
 }
 
 test "every line is right for files with pins" (
@@ -88,82 +86,66 @@ test "every line is right for files with pins" (
   earlier: DrawnEarlier?,
   pins: DrawnPins,
 ) with scenarios {
-  with_tool(() => { _ = check_drawn(drawn, earlier, pins) })
+  with_tool(() => { _ = check_drawn(Case { drawn, earlier, pins }) })
+}
+
+// Checks the first `count` cases of a series, which have to print each phrase between them.
+fn check_series(case_of: fn(Int) -> Case, count: Int, phrases: [Str]) {
+  with_tool(() => {
+    var printed = ""
+    for seed in 0..count { printed += check_drawn(case_of(seed)) }
+    for phrase in phrases { expect printed.contains(phrase) }
+  })
 }
 
 test "every kind of line is read back, in cases that don't change" with scenarios {
   set_time_limit(120s)
-  with_tool(() => {
-    var printed = ""
-    for seed in 0..400 { printed += check_drawn(Drawn.from_seed(seed)) }
-    for phrase in [
-      "Blacked out",
-      "Too big for any weekend",
-      "No weekend had enough room left",
-      "(send as)",
-      "Warnings: none",
-      "no weekend is offered",
-      "Essential:",
-      "together are short",
-      "no arrangement",
-      "would have to be cut",
-    ] {
-      expect printed.contains(phrase)
-    }
-  })
+  check_series(samples.first_case, 400, [
+    "Blacked out",
+    "Too big for any weekend",
+    "No weekend had enough room left",
+    "(send as)",
+    "Warnings: none",
+    "no weekend is offered",
+    "Essential:",
+    "together are short",
+    "no arrangement",
+    "would have to be cut",
+  ])
 }
 
 test "every kind of line in a replan is read back, in cases that don't change" with scenarios {
   set_time_limit(120s)
-  with_tool(() => {
-    var printed = ""
-    for seed in 0..400 {
-      printed += check_drawn(Drawn.from_seed(seed), DrawnEarlier.from_seed(seed))
-    }
-
-    for phrase in [
-      "(moved)",
-      "Dates changed: 2",
-      "Earlier dates or a lack of room",
-      "Too big for any weekend",
-      "  new  ",
-      "dropped",
-      "only one end",
-      "after the last move",
-      "Essential:",
-      "together are short",
-      "would have to be cut",
-    ] {
-      expect printed.contains(phrase)
-    }
-  })
+  check_series(samples.replan_case, 400, [
+    "(moved)",
+    "Dates changed: 2",
+    "Earlier dates or a lack of room",
+    "Too big for any weekend",
+    "  new  ",
+    "dropped",
+    "only one end",
+    "after the last move",
+    "Essential:",
+    "together are short",
+    "would have to be cut",
+  ])
 }
 
 test "every kind of line about pins is read back, in cases that don't change" with scenarios {
   set_time_limit(120s)
-  with_tool(() => {
-    var printed = ""
-    for seed in 0..900 {
-      earlier: DrawnEarlier? = if seed % 3 == 0 { DrawnEarlier.from_seed(seed) } else { none }
-      printed += check_drawn(Drawn.from_seed(seed), earlier, DrawnPins.from_seed(seed))
-    }
-
-    for phrase in [
-      " B  pinned\n",
-      "Fixed dates or a lack of room",
-      "Earlier dates or a lack of room",
-      "No weekend had enough room left",
-      "No plan: these mailboxes are pinned",
-      "Also, these mailboxes are pinned",
-      "which isn't offered",
-      "which is blacked out",
-      "which isn't after the last move",
-      "pinned to different weekends",
-      "than they can take",
-      "held by an essential link",
-      "change what's pinned",
-    ] {
-      expect printed.contains(phrase)
-    }
-  })
+  check_series(samples.pinned_case, 900, [
+    " B  pinned\n",
+    "Fixed dates or a lack of room",
+    "Earlier dates or a lack of room",
+    "No weekend had enough room left",
+    "No plan: these mailboxes are pinned",
+    "Also, these mailboxes are pinned",
+    "which isn't offered",
+    "which is blacked out",
+    "which isn't after the last move",
+    "pinned to different weekends",
+    "than they can take",
+    "held by an essential link",
+    "change what's pinned",
+  ])
 }
