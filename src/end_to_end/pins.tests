@@ -198,3 +198,78 @@ test "a moved mailbox is only called pinned if it moved on that weekend" with sc
       """)
   })
 }
+
+test "a mailbox that moved before its pinned weekend keeps its date, and isn't called pinned"
+    with scenarios {
+  with_tool(() => {
+    write_file("m.csv", "mailbox,size,pinned\nana,30GB,2027-03-06\nben,5GB,2027-03-13\ncy,20GB,\n")
+    write_file("l.csv", "user,mailbox,uses_per_week\nben,ana,10\n")
+    write_file("w.csv", "from,to,transfer,help_desk\n2027-03-06,2027-03-20,40GB,2\n")
+    write_file(
+      "plan.csv",
+      "mailbox,weekend,moved\nana,2027-03-06,yes\nben,2027-03-06,yes\ncy,2027-03-20,\n",
+    )
+    expect run_command("{files} --earlier plan.csv") == CommandResult {
+      stdout: """
+        Plan for 3 mailboxes, 55.0 GB in all
+          Waves: 2 (2027-03-06 to 2027-03-20)
+          Links that break for a time: 0 of 1
+          Dates changed: 0
+
+        Wave 1: weekend of 2027-03-06 (moved)
+          2 mailboxes, 35.0 GB
+            ana  30.0 GB  pinned
+            ben   5.0 GB
+
+        Wave 2: weekend of 2027-03-20
+          1 mailbox, 20.0 GB of 40.0 GB, 1 of 2 tickets
+            cy  20.0 GB
+
+        Warnings: none. Nobody loses access.
+
+        Changes: none.
+
+        """,
+    }
+  })
+}
+
+test "there's no plan if an essential link's ends are pinned to different weekends" with scenarios {
+  with_tool(() => {
+    write_file("m.csv", "mailbox,size,pinned\nana,30GB,2027-03-06\nben,5GB,2027-03-13\ncy,20GB,\n")
+    write_file("l.csv", "user,mailbox,uses_per_week,essential\nben,ana,10,yes\n")
+    write_file("w.csv", "from,to,transfer,help_desk\n2027-03-06,2027-03-20,40GB,2\n")
+    expect run_command(files) == CommandResult {
+      exit_code: 1,
+      stderr: """
+        No plan: these can't be split, and are pinned to different weekends.
+          ana and 1 other: 35.0 GB, 2 tickets
+            ana is pinned to 2027-03-06
+            ben is pinned to 2027-03-13
+            Essential: ben uses ana (10 a week)
+        Change a pin, or mark fewer links as essential.
+
+        """,
+    }
+  })
+}
+
+test "there's no plan if pins overfill a weekend, with those that they hold" with scenarios {
+  with_tool(() => {
+    write_file("m.csv", "mailbox,size,pinned\nana,30GB,\nben,5GB,2027-03-13\ncy,20GB,2027-03-13\n")
+    write_file("l.csv", "user,mailbox,uses_per_week,essential\nben,ana,10,yes\n")
+    write_file("w.csv", "from,to,transfer,help_desk\n2027-03-06,2027-03-20,40GB,2\n")
+    expect run_command(files) == CommandResult {
+      exit_code: 1,
+      stderr: """
+        No plan: more is pinned to these weekends than they can take.
+          2027-03-13 is short by 15.0 GB and 1 ticket.
+            ana  30.0 GB  1 ticket  held by an essential link
+            ben   5.0 GB  1 ticket  pinned
+            cy   20.0 GB  1 ticket  pinned
+        Raise their limits, or change some pins.
+
+        """,
+    }
+  })
+}

@@ -266,3 +266,41 @@ test "an unused link settles a tie between plans that lose the same uses" with s
     }
   })
 }
+
+test "two rows for one pair each get a warning, and a link to oneself gets none" with scenarios {
+  with_tool(() => {
+    write_file("m.csv", "mailbox,size\nana,7GB\nben,2GB\ncy,5GB\nsales,4GB\n")
+    write_file(
+      "l.csv",
+      "user,mailbox,uses_per_week,essential,access\nben,ana,3,,calendar\nben,ana,0.25,,send as\ncy,sales,9,yes,\ncy,cy,5,,\n",
+    )
+    write_file("w.csv", "from,transfer,help_desk\n2027-03-06,12GB,3\n2027-03-13,7GB,3\n")
+    expect run_command(files) == CommandResult {
+      stdout: """
+        Plan for 4 mailboxes, 18.0 GB in all
+          Waves: 2 (2027-03-06 to 2027-03-13)
+          Links that break for a time: 2 of 4
+
+        Wave 1: weekend of 2027-03-06
+          3 mailboxes, 11.0 GB of 12.0 GB, 3 of 3 tickets
+            ben    2.0 GB
+            cy     5.0 GB
+            sales  4.0 GB
+
+        Wave 2: weekend of 2027-03-13
+          1 mailbox, 7.0 GB of 7.0 GB, 1 of 3 tickets
+            ana  7.0 GB
+
+        Linked groups that were cut
+          ana and 1 other: 9.0 GB, 2 tickets
+            No weekend had enough room left, so it moves in waves 1, 2.
+
+        Warnings
+          Who  Loses access to  From        Until       Days  Uses a week
+          ben  ana (calendar)   2027-03-06  2027-03-13     7            3
+          ben  ana (send as)    2027-03-06  2027-03-13     7         0.25
+
+        """,
+    }
+  })
+}

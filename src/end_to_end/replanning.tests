@@ -359,3 +359,42 @@ test "the last mailbox to be dropped is still listed" with scenarios {
       """
   })
 }
+
+test "a weekend that wholly failed is replanned once it's blacked out" with scenarios {
+  with_tool(() => {
+    write_file("m.csv", "mailbox,size\nana,30GB\nben,5GB\ncy,20GB\n")
+    write_file("l.csv", "user,mailbox,uses_per_week\nben,ana,10\n")
+    write_file("w.csv", "from,to,transfer,help_desk\n2027-03-06,2027-03-20,40GB,2\n")
+    write_file("b.csv", "from\n2027-03-06\n")
+    write_file(
+      "plan.csv",
+      "mailbox,weekend,moved\nana,2027-03-06,\nben,2027-03-06,\ncy,2027-03-13,\n",
+    )
+    expect run_command("{files} --blackouts b.csv --earlier plan.csv") == CommandResult {
+      stdout: """
+        Plan for 3 mailboxes, 55.0 GB in all
+          Waves: 2 (2027-03-13 to 2027-03-20)
+          Links that break for a time: 0 of 1
+          Dates changed: 2
+          Blacked out: weekend of 2027-03-06
+
+        Wave 1: weekend of 2027-03-13
+          1 mailbox, 20.0 GB of 40.0 GB, 1 of 2 tickets
+            cy  20.0 GB
+
+        Wave 2: weekend of 2027-03-20
+          2 mailboxes, 35.0 GB of 40.0 GB, 2 of 2 tickets
+            ana  30.0 GB
+            ben   5.0 GB
+
+        Warnings: none. Nobody loses access.
+
+        Changes
+          Mailbox  Was         Now
+          ana      2027-03-06  2027-03-20
+          ben      2027-03-06  2027-03-20
+
+        """,
+    }
+  })
+}

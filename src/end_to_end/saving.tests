@@ -226,3 +226,18 @@ test "a move that's marked during a replan is kept, up to the last look" with sc
     expect endings == [(0, true), (2, true), (3, true), (0, false), (0, true)]
   })
 }
+
+test "a plan isn't saved over the links, by another spelling of their path" with scenarios {
+  with_tool(() => {
+    write_file("m.csv", "mailbox,size\nana,30GB\nben,5GB\ncy,20GB\n")
+    links = "user,mailbox,uses_per_week\nben,ana,10\n"
+    write_file("l.csv", links)
+    write_file("w.csv", "from,to,transfer,help_desk\n2027-03-06,2027-03-20,40GB,2\n")
+    expect run_command("{files} --save ./l.csv") == CommandResult {
+      exit_code: 2,
+      stderr: "mailwaves: --save would overwrite one of the inputs (see --help)\n",
+    }
+
+    expect scenarios.read_file("l.csv") == links
+  })
+}

@@ -1,4 +1,4 @@
-// Files and options that can't be read.
+// Which files and options are read, and what's said of those that can't be.
 import server/scenarios { CommandResult, read_file_bytes, run_command, write_file }
 import ../main { Input, files, with_tool }
 
@@ -115,5 +115,46 @@ test "a damaged earlier plan gives a plan or a reason, and never a crash" (
     )
     damage("plan.csv", position, new_byte)
     expect_plan_or_reason(run_command("{files} --earlier plan.csv"))
+  })
+}
+
+test "a spreadsheet's export is read, whatever its case, spaces and empty rows" with scenarios {
+  with_tool(() => {
+    write_file(
+      "m.csv",
+      "\u{feff}Size, MAILBOX,Tickets\r\n10GiB, Ana ,2\r\n,,\r\n750mb,ben,\r\n0,room,0\r\n",
+    )
+    write_file("l.csv", "user,mailbox,uses_per_week\nBEN,ana,12\nben,room,1\n")
+    write_file("w.csv", "from,to,transfer,help_desk\n2027-03-01,2027-03-21,20GB,3\n")
+    write_file("b.csv", "from,to,reason\n2027-03-07,,payroll\n2027-03-08,2027-03-12,audit\n")
+    expect run_command("{files} --blackouts b.csv") == CommandResult {
+      stdout: """
+        Plan for 3 mailboxes, 11.5 GB in all
+          Waves: 1 (2027-03-13)
+          Links that break for a time: 0 of 2
+          Blacked out: weekend of 2027-03-06 (payroll)
+
+        Wave 1: weekend of 2027-03-13
+          3 mailboxes, 11.5 GB of 20.0 GB, 3 of 3 tickets
+            Ana    10.7 GB
+            ben   750.0 MB
+            room       0 B
+
+        Warnings: none. Nobody loses access.
+
+        """,
+    }
+  })
+}
+
+test "a misspelled column is refused" with scenarios {
+  with_tool(() => {
+    write_file("m.csv", "mailbox,size\nana,30GB\nben,5GB\ncy,20GB\n")
+    write_file("l.csv", "user,mailbox,uses_per_week,esential\nben,ana,10,yes\n")
+    write_file("w.csv", "from,to,transfer,help_desk\n2027-03-06,2027-03-20,40GB,2\n")
+    expect run_command(files) == CommandResult {
+      exit_code: 2,
+      stderr: "mailwaves: l.csv:1: the column \"esential\" isn't one of user, mailbox, uses_per_week, essential, access\n",
+    }
   })
 }
