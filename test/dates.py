@@ -1,22 +1,9 @@
 #!/usr/bin/env python3
 """Checks which weekends the built program picks for the waves of large companies."""
 import collections
-import csv
-import datetime
-import os
 import random
-import subprocess
 
-FIRST_SATURDAY = datetime.date(2027, 3, 6)
-
-
-def saturday(week):
-    return FIRST_SATURDAY + datetime.timedelta(weeks=week)
-
-
-def write(name, header, rows):
-    with open(name, "w") as file:
-        print(header, *(",".join(map(str, row)) for row in rows), sep="\n", file=file)
+from harness import run, saturday, saved_weeks, write
 
 
 def plan(count, links, help_desk, pins={}):
@@ -25,11 +12,8 @@ def plan(count, links, help_desk, pins={}):
           [(each, "1GB", saturday(pins[each]) if each in pins else "") for each in range(count)])
     write("l.csv", "user,mailbox,uses_per_week", links)
     write("w.csv", "from,transfer,help_desk", [(saturday(week), "99TB", limit) for week, limit in help_desk.items()])
-    command = [os.environ["PROGRAM"], "m.csv", "l.csv", "w.csv", "--save", "plan.csv"]
-    subprocess.run(command, stdout=subprocess.DEVNULL, check=True, timeout=120)
-    with open("plan.csv") as file:
-        return {int(row["mailbox"]): (datetime.date.fromisoformat(row["weekend"]) - FIRST_SATURDAY).days // 7
-                for row in csv.DictReader(file)}
+    run("--save", "plan.csv")
+    return saved_weeks()
 
 
 def score(links, week_of):

@@ -3,27 +3,18 @@
 import collections
 import datetime
 import math
-import os
 import random
 import re
-import subprocess
 
-FIRST_SATURDAY = datetime.date(2027, 3, 6)
-BLACKED_OUT = FIRST_SATURDAY + datetime.timedelta(weeks=3)
+from harness import FIRST_SATURDAY, run, saturday, team_links, write
+
+BLACKED_OUT = saturday(3)
 
 Loss = collections.namedtuple("Loss", "share_of_links uses dates")
 
 
 def teams(count, rng):
-    """Teams with a manager, an assistant and a shared inbox, and weak links between teams."""
-    people = rng.sample(range(count), count - count // 8)
-    links = []
-    while len(people) > 20:
-        team = [people.pop() for _ in range(rng.randint(3, 18))]
-        links.append((team[1], team[0], 50, True))
-        links += [(member, team[-1], rng.randint(5, 30), False) for member in team[:-1]]
-        links += [(rng.choice(team), rng.choice(people[-60:]), 1, False) for _ in range(2)]
-    return links
+    return team_links(count, rng, largest_team=18, weak_links_per_team=2)
 
 
 def teams_with_unused_links(count, rng):
@@ -65,11 +56,6 @@ def linked_groups(count, links):
             yield sorted(group)
 
 
-def write(name, header, rows):
-    with open(name, "w") as file:
-        print(header, *(",".join(map(str, row)) for row in rows), sep="\n", file=file)
-
-
 def check(shape, count, weekend_count, ticket_choices=(1,), labels=("",), pins={}):
     """Returns the share of the links that break, the uses that are lost and each mailbox's date, when both limits have
     2% to spare."""
@@ -80,14 +66,13 @@ def check(shape, count, weekend_count, ticket_choices=(1,), labels=("",), pins={
     access = rng.choices(labels, k=len(links))
     transfer = math.ceil(sum(sizes) / weekend_count * 1.02)
     help_desk = math.ceil(sum(tickets) / weekend_count * 1.02)
-    last_saturday = FIRST_SATURDAY + datetime.timedelta(weeks=weekend_count)
+    last_saturday = saturday(weekend_count)
     write("m.csv", "mailbox,size,tickets,pinned",
           [(each, f"{sizes[each]}B", tickets[each], pins.get(each, "")) for each in range(count)])
     write("l.csv", "user,mailbox,uses_per_week,essential,access", [(*link, label) for link, label in zip(links, access)])
     write("w.csv", "from,to,transfer,help_desk", [(FIRST_SATURDAY, last_saturday, f"{transfer}B", help_desk)])
     write("b.csv", "from", [(BLACKED_OUT,)])
-    command = [os.environ["PROGRAM"], "m.csv", "l.csv", "w.csv", "--blackouts", "b.csv"]
-    output = subprocess.run(command, stdout=subprocess.PIPE, text=True, check=True, timeout=120).stdout
+    output = run("--blackouts", "b.csv")
 
     sections = [section.splitlines() for section in output.split("\n\n")]
     moves_on = {}

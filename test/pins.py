@@ -1,19 +1,12 @@
 #!/usr/bin/env python3
 """Checks that pins don't make 200,000 mailboxes slow to plan, and bounds the uses that they lose."""
-import csv
-import datetime
 import os
 import random
-import subprocess
+
+from harness import FIRST_SATURDAY, run, saturday, saved_weeks, write
 
 COUNT = 200_000
 DEPARTMENT = 4_000
-FIRST_SATURDAY = datetime.date(2027, 3, 6)
-
-
-def write(name, header, rows):
-    with open(name, "w") as file:
-        print(header, *(",".join(map(str, row)) for row in rows), sep="\n", file=file)
 
 
 class Company:
@@ -30,15 +23,12 @@ class Company:
 
     def plan(self, pins):
         """Takes the week of each pin. Returns the processor's seconds, which vary less than the clock's, and the lost uses."""
-        dates = {each: FIRST_SATURDAY + datetime.timedelta(weeks=week) for each, week in pins.items()}
+        dates = {each: saturday(week) for each, week in pins.items()}
         write("m.csv", "mailbox,size,pinned", [(each, f"{size}GB", dates.get(each, "")) for each, size in enumerate(self.sizes)])
-        command = [os.environ["PROGRAM"], "m.csv", "l.csv", "w.csv", "--save", "plan.csv"]
         start = os.times().children_user
-        subprocess.run(command, stdout=subprocess.DEVNULL, check=True, timeout=240)
+        run("--save", "plan.csv", timeout=240)
         seconds = os.times().children_user - start
-        with open("plan.csv") as file:
-            week_of = {int(row["mailbox"]): (datetime.date.fromisoformat(row["weekend"]) - FIRST_SATURDAY).days // 7
-                       for row in csv.DictReader(file)}
+        week_of = saved_weeks()
         assert all(week_of[each] == week for each, week in pins.items())
         return seconds, sum(uses * abs(week_of[user] - week_of[owner]) for user, owner, uses in self.links if uses)
 
@@ -61,22 +51,31 @@ def teams_of_ten(user, rng):
     return [(user // 10 * 10, rng.randint(5, 30)), *weak]
 
 
-def check(company, pins, most_lost):
+def check(company, pins, unpinned_seconds, most_lost):
     """`most_lost` is what a search among single mailboxes loses."""
     seconds, lost = company.plan(pins)
     print(f"{len(pins)} pins took {seconds / unpinned_seconds:.1f} times as long as none, and lost {lost} uses")
     assert seconds <= 10 * unpinned_seconds and lost <= most_lost
 
 
-pilots = {601 * each: 0 for each in range(300)}
+def main():
+    departments = Company(mostly_unused)
+    unpinned_seconds, _ = departments.plan({})
+    check(departments, {0: 0, 1: 1}, unpinned_seconds, most_lost=1)
 
-departments = Company(mostly_unused)
-unpinned_seconds, _ = departments.plan({})
-check(departments, {0: 0, 1: 1}, 1)
-check(departments, pilots, 3413)
+    pilots = {601 * each: 0 for each in range(300)}
+    check(departments, pilots, unpinned_seconds, most_lost=3413)
 
-# Pins on any weekends, and departments of other shapes with about as many links.
-draw = random.Random(2)
-check(departments, {each: draw.randrange(20) for each in draw.sample(range(COUNT), 300)}, 2143)
-check(Company(teams_of_ten), dict.fromkeys(draw.sample(range(COUNT), 300), draw.randrange(20)), 6889)
-check(Company(all_used), {each: draw.randrange(20) for each in draw.sample(range(DEPARTMENT), 3)}, 1482)
+    # Pins on any weekends, and departments of other shapes with about as many links.
+    draw = random.Random(2)
+    scattered = {each: draw.randrange(20) for each in draw.sample(range(COUNT), 300)}
+    check(departments, scattered, unpinned_seconds, most_lost=2143)
+
+    on_one_weekend = dict.fromkeys(draw.sample(range(COUNT), 300), draw.randrange(20))
+    check(Company(teams_of_ten), on_one_weekend, unpinned_seconds, most_lost=6889)
+
+    colleagues = {each: draw.randrange(20) for each in draw.sample(range(DEPARTMENT), 3)}
+    check(Company(all_used), colleagues, unpinned_seconds, most_lost=1482)
+
+
+main()

@@ -1,26 +1,15 @@
 #!/usr/bin/env python3
 """Replans large companies with the built program, and checks the saved dates and what's printed."""
 import collections
-import csv
 import datetime
 import math
-import os
 import pathlib
 import random
 import re
-import subprocess
 
-FIRST_SATURDAY = datetime.date(2027, 3, 6)
+from harness import FIRST_SATURDAY, run, saturday, saved_rows, team_links, write
+
 WAVES = 20
-
-
-def saturday(week):
-    return FIRST_SATURDAY + datetime.timedelta(weeks=week)
-
-
-def write(name, header, rows):
-    with open(name, "w") as file:
-        print(header, *(",".join(map(str, row)) for row in rows), sep="\n", file=file)
 
 
 class Company:
@@ -29,31 +18,24 @@ class Company:
     def __init__(self, count):
         rng = random.Random(1)
         self.sizes = [int(rng.lognormvariate(21, 1)) for _ in range(count)]
-        self.links, self.moved, self.dates, self.pins = [], set(), {}, {}
-        people = rng.sample(range(count), count - count // 8)
-        while len(people) > 20:
-            team = [people.pop() for _ in range(rng.randint(3, 12))]
-            self.links.append((team[1], team[0], 50, True))
-            self.links += [(member, team[-1], rng.randint(5, 30), False) for member in team[:-1]]
-            self.links.append((rng.choice(team), rng.choice(people[-60:]), 1, False))
+        self.links = team_links(count, rng, largest_team=12, weak_links_per_team=1)
+        self.moved, self.dates, self.pins = set(), {}, {}
         self.transfer = math.ceil(sum(self.sizes) / WAVES * 1.02)
         self.help_desk = math.ceil(count / WAVES * 1.02)
         pathlib.Path("plan.csv").unlink(missing_ok=True)  # It has the last company's finished moves.
-        self.run()
+        self.plan()
 
-    def run(self, *options):
+    def plan(self, *options):
         write("m.csv", "mailbox,size,pinned",
               [(each, f"{size}B", self.pins.get(each, "")) for each, size in enumerate(self.sizes)])
         write("l.csv", "user,mailbox,uses_per_week,essential", self.links)
         limits = (FIRST_SATURDAY, saturday(WAVES + 1), f"{self.transfer}B", self.help_desk)
         write("w.csv", "from,to,transfer,help_desk", [limits])
-        command = [os.environ["PROGRAM"], "m.csv", "l.csv", "w.csv", "--save", "plan.csv", *options]
-        output = subprocess.run(command, stdout=subprocess.PIPE, text=True, check=True, timeout=120).stdout
-        with open("plan.csv") as file:
-            rows = list(csv.DictReader(file))
-        assert sorted(int(row["mailbox"]) for row in rows) == list(range(len(self.sizes)))
-        assert {int(row["mailbox"]) for row in rows if row["moved"] == "yes"} == self.moved
-        self.dates = {int(row["mailbox"]): datetime.date.fromisoformat(row["weekend"]) for row in rows}
+        output = run("--save", "plan.csv", *options)
+        rows = saved_rows()
+        assert sorted(row.mailbox for row in rows) == list(range(len(self.sizes)))
+        assert {row.mailbox for row in rows if row.has_moved} == self.moved
+        self.dates = {row.mailbox: row.date for row in rows}
         assert all(self.dates[each] == date for each, date in self.pins.items())
         return output
 
@@ -61,7 +43,7 @@ class Company:
         """Returns the number of dates that change."""
         was = self.dates
         write("plan.csv", "mailbox,weekend,moved", [(each, was[each], each in self.moved) for each in was])
-        output = self.run("--earlier", "plan.csv")
+        output = self.plan("--earlier", "plan.csv")
         now = self.dates
 
         assert all(now[each] == was[each] for each in self.moved)

@@ -4,8 +4,9 @@ import os
 import pathlib
 import subprocess
 
+from harness import command
+
 COUNT = 100_000
-COMMAND = [os.environ["PROGRAM"], "m.csv", "l.csv", "w.csv", "--save"]
 
 pathlib.Path("m.csv").write_text("mailbox,size\n" + "".join(f"m{each},1GB\n" for each in range(COUNT)))
 pathlib.Path("l.csv").write_text("user,mailbox,uses_per_week\n")
@@ -13,7 +14,7 @@ pathlib.Path("w.csv").write_text(f"from,transfer,help_desk\n2027-03-06,100TB,{CO
 
 
 def save_to(path):
-    return subprocess.run([*COMMAND, path], capture_output=True, timeout=60).returncode
+    return subprocess.run(command("--save", path), capture_output=True, timeout=60).returncode
 
 
 assert save_to("plan.csv") == 0
@@ -24,7 +25,7 @@ unmarked = plan.read_text()
 for edited, reason in [(unmarked.replace("m7,2027-03-06,", "m7,2027-03-06,yes"), '"m7" moved'),
                        (unmarked.replace("2027-03-06", "3/6/2027"), "can't be read")]:
     plan.write_text(unmarked)
-    with subprocess.Popen([*COMMAND, "plan.csv", "--earlier", "plan.csv"],
+    with subprocess.Popen(command("--save", "plan.csv", "--earlier", "plan.csv"),
                           stdout=subprocess.PIPE, stderr=subprocess.PIPE, text=True) as replan:
         assert replan.stdout.readline().startswith("Plan for ")
         plan.write_text(edited)
