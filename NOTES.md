@@ -36,8 +36,6 @@
 
 ## Other rules
 - A broken link adds no help desk ticket.
-- A weekend in the past may be used, with no warning, since today's date plays no part. Only a moved
-  mailbox closes the weekends up to its own.
 - Mailbox names are matched whatever their case. A mailbox or a weekend that's listed twice is refused,
   and so is a link to a mailbox that isn't listed.
 - A column with an unknown name is refused, so that a misspelled `essential` can't be ignored.

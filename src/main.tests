@@ -41,3 +41,23 @@ test "the example prints what README.md shows" with scenarios {
     expect outcome.exit_code == 0 and readme.contains("```\n{outcome.stdout}```\n")
   })
 }
+
+test "each command in README.md runs, and prints any excerpt that follows it" with scenarios {
+  with_tool(() => {
+    for (name, contents) in example { write_file("example/{name}", contents) }
+    write_file("tmp/mailwaves", "")
+
+    // Every other section is an excerpt, since they're between fences.
+    var printed = "", commands = 0
+    for at, section in readme.utf8_lossy().split_text("```\n").list() {
+      if at % 2 == 1 { expect printed.contains(section) }
+      for line in section.replace(" \\\n     ", "").lines() {
+        outcome = run_command(line.strip_prefix("    tmp/mailwaves ") else continue)
+        expect outcome.exit_code == 0
+        (printed, commands) = (outcome.stdout, commands + 1)
+      }
+    }
+
+    expect commands == 4
+  })
+}
